@@ -1,0 +1,20 @@
+# Notes
+
+## Open questions
+SPEC.md invents a processor but doesn't describe it. These are the answers that the program assumes.
+
+- **What does the bytecode look like?** It's read and written as a text listing, with one instruction on a line. There's no binary encoding, and there are no calls or atomic read-modify-write instructions.
+- **Do all cores see a store at the same moment?** Assumed so, apart from its own core, which may see it early. If that's wrong, as on POWER, these fences aren't enough.
+- **Can two accesses to the same cell be reordered?** Assumed not.
+- **Does a dependency keep two accesses in order?** Assumed not, which can only add fences.
+- **What does a light fence order?** The table says, for each of the four kinds of pair. A full fence orders them all.
+- **Can one thread's code run on several cores at once?** Assumed not. Code that does has to be listed once for each core, or the memory that only its copies share will look private.
+
+## Rules that must always hold
+1. Every critical pair has a strong enough fence on every path between its two accesses.
+2. The fenced code can't do anything that it couldn't do on a processor that never reorders.
+3. I never pay for a full fence where a light one would do, or for a fence that could be left out.
+4. Memory that only one thread touches never causes a fence, and every fence comes with a real cycle.
+5. A second run adds nothing.
+6. A fence isn't put in a loop if its pair can be ordered outside it.
+7. Apart from its fences, my code does what it did before.
