@@ -1,0 +1,3 @@
+# fences
+
+Inserts the memory fences that keep a processor's reorderings from breaking threads that cooperate.
