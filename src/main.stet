@@ -2,14 +2,16 @@
 import cli
 import io
 import system
+import ./listing
 import ./reordering { Mistake }
 
 // Inserts the fences that keep a processor's reorderings from breaking threads that cooperate.
 data Options {
+  code: cli.File,         // the listing of every thread's bytecode
   reorderings: cli.File,  // the table of reorderings that the processor allows
 }
 
-Options is cli.Cli { reorderings as "-t --table FILE" }
+Options is cli.Cli { code as "CODE", reorderings as "-t --table FILE" }
 
 // Why a run stopped, and the message for the user.
 data Failure { exit_code: u8, message: Text }
@@ -28,6 +30,8 @@ fn mistake_in(file: cli.File, mistake: Mistake) -> Failure {
 fn run(options: Options) {
   table_text = read_text(options.reorderings)
   _ = reordering.parse(table_text) catch e { fail mistake_in(options.reorderings, e) }
+  source = read_text(options.code)
+  _ = listing.parse(source) catch e { fail mistake_in(options.code, e) }
 }
 
 fn main() -> u8 {

@@ -1,0 +1,15 @@
+// The threads' code, with just the detail that ordering depends on. Values are left out, so either
+// way of a branch may be taken, and a computed index may name any cell of its array.
+import ./reordering { Fence, Kind }
+
+// A load or a store. Variables are numbered as they're declared, and a plain one is an array of one
+// cell. There's no index if it's computed at run time.
+pub data Access { kind: Kind, variable: Size, index: Int? }
+
+// A target is a position in the thread's code. The position just past the end stops the thread.
+pub type Op = access(Access) | fence(Fence) | jump(Size) | branch(Size) | halt | compute
+
+// `text` has no label or comment, and begins `column` bytes into its line. Lines count from 1.
+pub data Instruction { op: Op, line: Size, column: Size, text: Text }
+
+pub data Thread { name: Text, code: List<Instruction> }

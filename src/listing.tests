@@ -1,0 +1,99 @@
+fn ops(text: Str) -> List<Op> { parse(text)[0].code.map(instruction => instruction.op) }
+
+fn access(kind: Kind, variable: Size, index: Int?) -> Op {
+  :access(Access { kind, variable, index })
+}
+
+test "every kind of instruction" {
+  text = """
+    memory flag, ring[16]
+    thread a
+    top: load r0, flag
+      store ring[r0], -1
+      store ring[ 0x0f ], 0xffffffffffffffff
+      move r1, 7
+      add r1, r1, r0
+      nop
+      fence.light
+      fence.full
+      jz r0, top
+      jnz r0, end
+      jump last
+    last:
+      halt
+    end:
+    """
+
+  expect ops(text) == [
+    access(:load, 0, 0),
+    access(:store, 1, none),
+    access(:store, 1, 15),
+    :compute,
+    :compute,
+    :compute,
+    :fence(:light),
+    :fence(:full),
+    :branch(0),
+    :branch(12),
+    :jump(11),
+    :halt,
+  ]
+}
+
+test "a cell is the same however it's spelled" {
+  expect ops("memory x\nthread a\nload r0, {each("x", "x[0]", "x[00]", "x[0x0]", "x[r3]")}")
+    == [access(:load, 0, 0)]
+}
+
+test "an instruction knows where its text is" {
+  expect parse("# é\r\nthread a\r\n one: two:\tnop  # why: not\r\n")[0].code
+    == [Instruction { op: :compute, line: 3, column: 11, text: "nop" }]
+}
+
+test "each thread has its own labels" {
+  threads = parse("thread a\nnop\nx: jump x\nthread b\nx: jump x\nthread empty")
+  expect threads.map(thread => thread.name) == ["a", "b", "empty"]
+  expect threads[0].code[1].op == :jump(1) and threads[1].code[0].op == :jump(0)
+}
+
+expect parse("").is_empty()
+
+fn mistake_in(text: Str) -> Text {
+  _ = parse(text) catch e { return "{e.line else 0}: {e.message}" }
+  "none"
+}
+
+test "mistakes in declarations" {
+  expect mistake_in("memory") == "1: expected 'memory NAME, NAME[SIZE], ...'"
+  expect mistake_in("memory x, x") == "1: 'x' is already declared"
+  expect mistake_in("memory x y") == "1: expected a name, not 'x y'"
+  expect mistake_in("memory x[0]") == "1: the size in 'x[0]' has to be a positive number"
+  expect mistake_in("memory x[n]") == "1: the size in 'x[n]' has to be a positive number"
+  expect mistake_in("thread") == "1: expected 'thread NAME'"
+  expect mistake_in("thread a\nthread a") == "2: there's already a thread 'a'"
+  expect mistake_in(each("nop", "x:")) == "1: code has to come after a 'thread NAME' line"
+}
+
+fn mistake_in_code(code: Str) -> Text { mistake_in("memory x, ring[4]\nthread a\n{code}") }
+
+test "mistakes in code" {
+  expect mistake_in_code("load r0, y") == "3: no earlier memory line declares 'y'"
+  expect mistake_in_code("load r0, ring") == "3: 'ring' is an array, so it needs an index"
+  expect mistake_in_code("load r0, ring[4]") == "3: 'ring[4]' is outside its array"
+  expect mistake_in_code("load r0, ring[x]") == "3: expected a register or a number, not 'x'"
+  expect mistake_in_code("load r0, ring[1") == "3: expected ']' to end 'ring[1'"
+  expect mistake_in_code("load x, r0") == "3: expected a register, not 'x'"
+  expect mistake_in_code("store x, x") == "3: expected a register or a 64-bit number, not 'x'"
+  expect mistake_in_code("load r0") == "3: load takes REGISTER, CELL"
+  expect mistake_in_code("xor r0, r1") == "3: xor takes REGISTER, VALUE, VALUE"
+  expect mistake_in_code("fence") == "3: there's no instruction 'fence'"
+  expect mistake_in_code("a:\na:") == "4: this thread already has a label 'a'"
+  expect mistake_in_code("jump b\nthread b\nb: nop") == "3: this thread has no label 'b'"
+}
+
+test "damaged text is read or refused, and never crashes" (position: u16, new_byte: u8?) {
+  var input = copy "memory x, q[4]\nthread a\nl: load r0, q[r1] # c\nstore x, 0x1\njz r0, l".bytes
+  at = Int(position) % input.size
+  if new_byte is some(byte) { input[at] = byte } else { input.truncate(at) }
+  _ = mistake_in(input.utf8_lossy())
+}
