@@ -13,3 +13,9 @@ pub type Op = access(Access) | fence(Fence) | jump(Size) | branch(Size) | halt |
 pub data Instruction { op: Op, line: Size, column: Size, text: Text }
 
 pub data Thread { name: Text, code: List<Instruction> }
+
+// A place where a fence can go, named by an instruction's position.
+pub type Site =
+  | before(Size)  // after the instruction's labels, and so on every way into it
+  | after(Size)   // only on the way from this instruction to the one below it
+  | taken(Size)   // only on the way from this branch to its label
