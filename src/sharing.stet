@@ -1,0 +1,130 @@
+// Finds the memory that threads share, and reduces each thread to the order of its accesses to it.
+//
+// Whether a pair is on a cycle depends only on what its two accesses do, and not on where they are.
+// So a thread's accesses of one kind to one cell are treated together, as a *class*. An access that
+// conflicts with nothing in another thread gets no class, and later steps never see it.
+import bitset { BitSet }
+import graph { Graph }
+import parallel
+import ./bytecode { Access }
+import ./flow { Flow, Gathered }
+import ./reordering { Kind }
+
+// One thread's classes, which are numbered in the order that they first appear.
+pub data Classes {
+  accesses: List<Access>,
+  of_node: List<u32?>,
+
+  // For each class, those that can run after it, and those that can run before it. Classes of the
+  // very same cell are left out, since the processor keeps them in order.
+  later: List<BitSet>,
+  earlier: List<BitSet>,
+}
+
+pub data Member { thread: u32, class: u32 }
+
+// A *group* is the classes that have the same access, in whichever threads.
+pub data Sharing {
+  threads: List<Classes>,
+  group_of: List<List<u32>>,    // by thread and class
+  members: List<List<Member>>,  // by group
+  conflicts: Graph,             // between groups
+}
+
+// Whether two accesses may be to the same cell, and at least one of them is a store.
+pub fn may_conflict(a: Access, b: Access) -> Bool {
+  may_overlap =
+    a.variable == b.variable and (a.index is none or b.index is none or a.index == b.index)
+  may_overlap and (a.kind == :store or b.kind == :store)
+}
+
+// An access, and the threads that make it.
+type Group { access: Access, threads: List<Size> }
+
+pub fn Sharing.new(flows: [Flow]) -> Sharing {
+  var numbers = Map<Access, Size>(), groups = List<Group>()
+  for thread, flow in flows {
+    for op in flow.ops {
+      :access(access) = op else continue
+      number = numbers.get_or_insert(access, groups.size)
+      if number == groups.size { groups.push(Group { access, threads: [] }) }
+      if groups[number].threads.last() != thread { groups[number].threads.push(thread) }
+    }
+  }
+
+  conflicts = conflict_graph(groups, numbers)
+  threads = parallel.map(List.filled_by(flows.size, thread => thread), thread => {
+    Classes(flows[thread], access => {
+      conflicts.successors(numbers[access])
+        .any(rival => { groups[rival].threads.any(other => other != thread) })
+    })
+  })
+
+  group_of = threads.map(classes => classes.accesses.map(access => u32(numbers[access])))
+  var members = List.filled(groups.size, List<Member>())
+  for thread, its_groups in group_of {
+    for class, group in its_groups {
+      members[group].push(Member { thread: u32(thread), class: u32(class) })
+    }
+  }
+
+  Sharing { threads, group_of, members, conflicts }
+}
+
+fn conflict_graph(groups: [Group], numbers: Map<Access, Size>) -> Graph {
+  var by_variable = Map<Size, List<Size>>()
+  for number, group in groups {
+    by_variable.get_or_insert(group.access.variable, []).push(number)
+  }
+
+  Graph.of(groups, (edit edges, group) => {
+    access = group.access
+    if access.index is none {
+      for rival in by_variable[access.variable] {
+        if may_conflict(access, groups[rival].access) { edges.add(rival) }
+      }
+    } else {
+      // A fixed cell has only four possible rivals, so there's no need to scan a large array.
+      for index in [access.index, none] {
+        for kind in Kind.all {
+          rival = Access { ..access, kind, index }
+          if may_conflict(access, rival) and numbers.get(rival) is some(number) {
+            edges.add(number)
+          }
+        }
+      }
+    }
+  })
+}
+
+fn Classes.new(flow: Flow, is_shared: fn(Access) -> Bool) -> Classes {
+  var numbers = Map<Access, u32>(), of_node = List<u32?>.filled(flow.ops.size, none)
+  for node, op in flow.ops {
+    :access(access) = op else continue
+    if not numbers.has(access) and is_shared(access) { numbers[access] = u32(numbers.size) }
+    of_node[node] = numbers.get(access)
+  }
+
+  later = classes_ahead(flow.forward, of_node, numbers)
+  earlier = classes_ahead(flow.backward, of_node, numbers)
+  Classes { accesses: numbers.keys(), of_node, later, earlier }
+}
+
+// For each class, the classes that its nodes lead to, apart from those of the very same cell.
+fn classes_ahead(edges: Graph, of_node: [u32?], numbers: Map<Access, u32>) -> List<BitSet> {
+  gathered = Gathered(edges, of_node)
+  var ahead = List.filled(numbers.size, BitSet.new())
+  for node, mark in of_node {
+    class = mark else continue
+    for next in edges.successors(node) { ahead[class].add_all(gathered.at(next)) }
+  }
+
+  for access, class in numbers {
+    if access.index is none { continue }
+    for kind in Kind.all {
+      if numbers.get(Access { ..access, kind }) is some(twin) { ahead[class].remove(twin) }
+    }
+  }
+
+  ahead
+}
