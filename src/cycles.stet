@@ -1,0 +1,238 @@
+// Finds the critical pairs, after Shasha and Snir (1988).
+//
+// Two accesses of a thread are *critical* if the table lets the processor reorder them, and a cycle
+// leads from the second back to the first through other threads, visiting each at most once. It
+// crosses between threads by conflicting accesses. Within one, it goes forward in program order to
+// another cell, or enters and leaves by the same store.
+//
+// "At most once" makes this NP-hard, but it seldom matters. So the search is a plain breadth-first
+// one. If a cycle that it finds visits a thread twice, it's run again with that thread *tracked*,
+// which doubles its states.
+import bitset { BitSet }
+import ./reordering { Fence, Table }
+import ./sharing { Member, Sharing }
+
+// Once this many threads are tracked, a cycle that repeats another is accepted. That can only add
+// fences, and it keeps the time polynomial.
+const max_tracked = 8
+
+// For each class of one thread, the classes that have to be ordered before it by each fence.
+pub data Critical { light: List<BitSet>, full: List<BitSet> }
+
+pub fn Critical.needing(self, fence: Fence) -> [BitSet] {
+  match fence {
+    :light => @light
+    :full => @full
+  }
+}
+
+// The part of a cycle that's in one thread, from the class that it enters by to the one it leaves
+// by.
+pub data Leg { thread: u32, entry: u32, exit: u32 }
+
+// `visited` has a bit for each tracked thread on the way here. `previous` is an earlier step.
+type Step { leg: Leg, visited: u8, previous: u32 }
+
+// What one round has covered, among the steps that have visited the same tracked threads.
+type Layer {
+  exits: List<u64>,  // a bit for each class of each thread
+
+  // A group's first visitor enters every thread but its own, and the first from any other thread
+  // enters the one that's left. Nothing is gained by a third.
+  opened: BitSet = BitSet.new(),
+  opened_by: List<u32>,
+  exhausted: BitSet = BitSet.new(),
+}
+
+// The search for the cycles of one thread's pairs. Its buffers are kept from one use to the next.
+pub type Search {
+  sharing: read Sharing,
+  reorderings: Table,
+  home: Size,
+  first_words: List<Size>,  // where each thread begins in `exits`, and then where the last ends
+  tracking_limit: Size,
+  tracked: List<u32> = [],
+  layers: List<Layer> = [],
+  steps: List<Step> = [],
+  threads_seen: BitSet = BitSet.new(),
+}
+
+pub fn Search.new(
+  sharing: Sharing,
+  reorderings: Table,
+  home: Size,
+  tracking_limit: Size = max_tracked,
+) -> Search {
+  require tracking_limit <= max_tracked
+
+  var first_words: List<Size> = [0]
+  for thread, classes in sharing.threads {
+    first_words.push(first_words[thread] + classes.accesses.size.ceil_div(64))
+  }
+
+  Search { sharing, reorderings, home, first_words, tracking_limit }
+}
+
+pub fn Search.critical_pairs(edit self) -> Critical {
+  accesses = @sharing.threads[@home].accesses
+  var critical = Critical { light: [], full: [] }
+  reorderings = @reorderings
+  for second, access in accesses {
+    var light = BitSet.new(), full = BitSet.new()
+    @close_cycles(second, (first, _, _) => {
+      needs_full = reorderings.fence_for(accesses[first].kind, access.kind) == :full
+      if needs_full { full.add(first) } else { light.add(first) }
+    })
+
+    critical.light.push(light)
+    critical.full.push(full)
+  }
+
+  critical
+}
+
+// For each of `firsts` that's critical with `second`, the legs that lead from `second` back to it.
+pub fn Search.ways_back(edit self, second: Size, firsts: BitSet) -> Map<Size, List<Leg>> {
+  var ways = Map<Size, List<Leg>>()
+  @close_cycles(second, (first, steps, last) => {
+    if firsts.has(first) { ways[first] = legs_to(steps, last) }
+  })
+
+  ways
+}
+
+fn legs_to(steps: [Step], last: Size) -> List<Leg> {
+  var legs = List<Leg>(), at = last
+  while at != 0 {
+    legs.push(steps[at].leg)
+    at = steps[at].previous
+  }
+
+  legs.reverse()
+  legs
+}
+
+// Calls `found` once for each class that's critical before `second`, with the cycle's last step.
+fn Search.close_cycles(edit self, second: Size, found: fn(Size, [Step], Size)) {
+  classes = @sharing.threads[@home]
+  var wanted = BitSet.new()
+  for first in classes.earlier[second].iter() {
+    fence = @reorderings.fence_for(classes.accesses[first].kind, classes.accesses[second].kind)
+    if fence is not none { wanted.add(first) }
+  }
+
+  @tracked.clear()
+  while not wanted.is_empty() {
+    var doubtful = BitSet.new(), next_to_track: u32? = none
+    may_track = @tracked.size < @tracking_limit
+    @search_once(second, wanted, (first, steps, last, repeated) => {
+      if may_track and repeated is not none {
+        doubtful.add(first)
+        if next_to_track is none { next_to_track = repeated }
+      } else {
+        found(first, steps, last)
+      }
+    })
+
+    if next_to_track is some(thread) { @tracked.push(thread) }
+    wanted = doubtful
+  }
+}
+
+// Calls `arrive` for each wanted class that can be reached from `second`, with the last step of the
+// shortest way there, and a thread that this way visits twice, if there is one.
+fn Search.search_once(
+  edit self,
+  second: Size,
+  take wanted: BitSet,
+  arrive: fn(Size, [Step], Size, u32?),
+) {
+  @start_round(second)
+  sharing = @sharing
+  var remaining = wanted.count(), at = 0
+  while at < @steps.size and remaining > 0 {
+    Step { leg, visited, .. } = @steps[at]
+    for group in sharing.conflicts.successors(sharing.group_of[leg.thread][leg.exit]) {
+      if not @layers[visited].open(group, leg.thread) { continue }
+      for member in sharing.members[group] {
+        if member.thread == leg.thread { continue }
+        if member.thread != @home {
+          @enter(member, visited, at)
+        } else if wanted.remove(member.class) {
+          remaining -= 1
+          repeated = @repeated_thread(at)
+          arrive(member.class, @steps, at, repeated)
+        }
+      }
+    }
+
+    at += 1
+  }
+}
+
+fn Search.start_round(edit self, second: Size) {
+  layer_count = 1 << @tracked.size
+  while @layers.size < layer_count {
+    @layers.push(Layer {
+      exits: List.filled(@first_words[@sharing.threads.size], u64(0)),
+      opened_by: List.filled(@sharing.members.size, u32(0)),
+    })
+  }
+
+  for edit layer in @layers[..layer_count] {
+    layer.exits.fill(0)
+    layer.opened.clear()
+    layer.exhausted.clear()
+  }
+
+  @steps.clear()
+  leg = Leg { thread: u32(@home), entry: u32(second), exit: u32(second) }
+  @steps.push(Step { leg, visited: 0, previous: 0 })
+}
+
+// Notes a visit to a group from a thread, and returns whether it can lead anywhere new.
+fn Layer.open(edit self, group: u32, visitor: u32) -> Bool {
+  if @opened.add(group) {
+    @opened_by[group] = visitor
+    return true
+  }
+
+  @opened_by[group] != visitor and @exhausted.add(group)
+}
+
+// Adds a step for each new way to leave a thread that's entered at `member`.
+fn Search.enter(edit self, member: Member, visited_before: u8, previous: Size) {
+  Member { thread, class: entry } = member
+  bit: u8 = if @tracked.find(thread) is some(rank) { u8(1) << rank } else { 0 }
+  if visited_before & bit != 0 { return }
+  visited = visited_before | bit
+
+  classes = @sharing.threads[thread]
+  edit exits = @layers[visited].exits[@first_words[thread]..@first_words[thread + 1]]
+  entry_bit = u64(1) << (entry % 64)
+  if classes.accesses[entry].kind == :store and exits[entry / 64] & entry_bit == 0 {
+    exits[entry / 64] |= entry_bit
+    @steps.push(Step { leg: Leg { thread, entry, exit: entry }, visited, previous: u32(previous) })
+  }
+
+  for at, word in classes.later[entry].key() {
+    var fresh = word & ~exits[at]
+    exits[at] |= word
+    while fresh != 0 {
+      exit = u32(at * 64 + fresh.trailing_zeros())
+      @steps.push(Step { leg: Leg { thread, entry, exit }, visited, previous: u32(previous) })
+      fresh &= fresh - 1
+    }
+  }
+}
+
+fn Search.repeated_thread(edit self, last: Size) -> u32? {
+  @threads_seen.clear()
+  var at = last
+  while at != 0 {
+    if not @threads_seen.add(@steps[at].leg.thread) { return @steps[at].leg.thread }
+    at = @steps[at].previous
+  }
+
+  none
+}

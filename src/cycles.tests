@@ -1,0 +1,90 @@
+import random
+import ./flow { Flow }
+import ./listing
+import ./model
+import ./samples { buffered, listing_of, weak }
+
+// The critical pairs of a thread, as "first second fence" with the classes' numbers.
+fn pairs_in(text: Str, reorderings: Table, home: Size, limit: Size = max_tracked) -> Set<Text> {
+  sharing = Sharing(listing.parse(text).map(thread => Flow(thread.code)))
+  var search = Search(sharing, reorderings, home, limit)
+  critical = search.critical_pairs()
+  var pairs = Set<Text>()
+  for fence in Fence.all {
+    for second, firsts in critical.needing(fence) {
+      for first in firsts.iter() { pairs.add("{first} {second} {fence.name}") }
+    }
+  }
+
+  pairs
+}
+
+fn pairs_of_first(threads: [Str], reorderings: Table = weak) -> List<Text> {
+  pairs_in(listing_of(threads), reorderings, 0).keys()
+}
+
+test "passing a message" {
+  threads = ["store x, 1; store y, 1", "load r0, y; load r1, x"]
+  expect pairs_of_first(threads) == ["0 1 light"]
+  expect pairs_of_first(threads, buffered).is_empty()
+}
+
+test "reading in the order of writing makes no cycle" {
+  expect pairs_of_first(["store x, 1; store y, 1", "load r0, x; load r1, y"]).is_empty()
+}
+
+test "Dekker's flags" {
+  expect pairs_of_first(["store x, 1; load r0, y", "store y, 1; load r0, x"], each(weak, buffered))
+    == ["0 1 full"]
+}
+
+test "two readers have to agree on the order of two writers" {
+  threads = ["load r0, x; load r1, y", "load r0, y; load r1, x", "store x, 1", "store y, 1"]
+  expect pairs_of_first(threads) == ["0 1 light"]
+  expect pairs_of_first(threads[..3]).is_empty()
+}
+
+test "a cycle can't visit a thread twice, unless too many are tracked" {
+  text = listing_of([
+    "store x, 1; store y, 1",
+    "load r0, w; load r0, x; load r0, y; store z, 1",
+    "load r0, z; store w, 1",
+  ])
+
+  expect pairs_in(text, weak, 0).is_empty()
+  expect pairs_in(text, weak, 0, limit: 0).keys() == ["0 1 light"]
+}
+
+test "a longer cycle is found when the shortest visits a thread twice" {
+  text = listing_of([
+    "store x, 1; store y, 1",
+    "load r0, w; load r0, x; load r0, y; store z, 1",
+    "load r0, z; store w, 1; store v, 1",
+    "load r0, v; store u, 1",
+    "load r0, u; load r0, x",
+  ])
+
+  sharing = Sharing(listing.parse(text).map(thread => Flow(thread.code)))
+  var search = Search(sharing, weak, 0)
+  expect search.ways_back(1, BitSet.of([0]))[0].map(leg => leg.thread) == [1, 2, 3, 4]
+}
+
+test "agrees with trying every cycle" (seed: u64) {
+  var rng = random.new(seed)
+  for _ in 0..5 {
+    text = samples.random_listing(edit rng, 5, 6)
+    reorderings = samples.random_table(edit rng)
+    threads = listing.parse(text)
+    sharing = Sharing(threads.map(thread => Flow(thread.code)))
+    for home, classes in sharing.threads {
+      expected = Set.of(model.critical_pairs(threads, reorderings, home).map(pair => {
+        first = classes.of_node[pair.first] else panic("a critical access is shared")
+        second = classes.of_node[pair.second] else panic("a critical access is shared")
+        "{first} {second} {pair.needs.name}"
+      }))
+
+      expect pairs_in(text, reorderings, home) == expected
+      expect pairs_in(text, reorderings, home, limit: rng.below(2)).has_all(expected)
+    }
+  }
+}

@@ -1,0 +1,97 @@
+// A slow and obvious version of the definitions, which works on single instructions and tries every
+// cycle. It shares only its types with the real code.
+import ./bytecode { Access, Instruction, Thread }
+import ./reordering { Fence, Table }
+
+// Two instructions of a thread, by position, and the fence that they need.
+pub data Pair { first: Int, second: Int, needs: Fence }
+
+pub fn successors(code: [Instruction], at: Int) -> List<Int> {
+  targets: List<Int> = match code[at].op {
+    :halt => []
+    :jump(target) => [target]
+    :branch(target) => [at + 1, target]
+    else => [at + 1]
+  }
+
+  targets.filter(target => target < code.size)
+}
+
+// The instructions that can run after this one, without going past any that `stops`.
+pub fn reached_from(code: [Instruction], start: Int, stops: fn(Int) -> Bool) -> Set<Int> {
+  var reached = Set<Int>(), todo = successors(code, start)
+  while todo.pop() is some(at) {
+    if reached.add(at) and not stops(at) { todo.extend(successors(code, at)) }
+  }
+
+  reached
+}
+
+// An access that can run, and the accesses that can run after it, to what may be another cell.
+type Event { position: Int, access: Access, followers: List<(Int, Access)> }
+
+fn events_of(code: [Instruction]) -> List<Event> {
+  var events = List<Event>()
+  for position, instruction in code {
+    :access(access) = instruction.op else continue
+    if position != 0 and not reached_from(code, 0, _ => false).has(position) { continue }
+
+    var followers = List<(Int, Access)>()
+    for at in reached_from(code, position, _ => false) {
+      :access(other) = code[at].op else continue
+      if access.variable != other.variable or access.index != other.index or access.index is none {
+        followers.push((at, other))
+      }
+    }
+
+    events.push(Event { position, access, followers })
+  }
+
+  events
+}
+
+pub fn conflict(a: Access, b: Access) -> Bool {
+  if a.variable != b.variable or (a.kind == :load and b.kind == :load) { return false }
+  if a.index is some(one) and b.index is some(other) { one == other } else { true }
+}
+
+// Whether a cycle can go on from one access to another, through one or more of the unused threads.
+fn leads_back(threads: [List<Event>], unused: [Int], from: Access, to: Access) -> Bool {
+  for thread in unused {
+    others = unused.filter(other => other != thread)
+    var exits = Set<Access>()
+    for event in threads[thread] {
+      if not conflict(from, event.access) { continue }
+      if event.access.kind == :store { exits.add(event.access) }
+      for (_, access) in event.followers { exits.add(access) }
+    }
+
+    if exits.any(exit => conflict(exit, to) or leads_back(threads, others, exit, to)) {
+      return true
+    }
+  }
+
+  false
+}
+
+pub fn critical_pairs(program: [Thread], reorderings: Table, home: Int) -> List<Pair> {
+  threads = program.map(thread => events_of(thread.code))
+  others = List.filled_by(threads.size, thread => thread).filter(thread => thread != home)
+  var pairs = List<Pair>()
+  for event in threads[home] {
+    for (second, access) in event.followers {
+      row = match (event.access.kind, access.kind) {
+        (:load, :load) => reorderings.load_load
+        (:load, :store) => reorderings.load_store
+        (:store, :load) => reorderings.store_load
+        (:store, :store) => reorderings.store_store
+      }
+
+      if row is some(needs) and leads_back(threads, others, access, event.access) {
+        pairs.push(Pair { first: event.position, second, needs })
+      }
+    }
+  }
+
+  pairs
+}
