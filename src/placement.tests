@@ -1,0 +1,64 @@
+import ./cycles { Search }
+import ./listing
+import ./samples { listing_of, weak }
+import ./sharing { Sharing }
+
+// The fences for some code, given a thread that it shares memory with.
+fn fences_for(code: Str, other: Str) -> List<Text> {
+  flows = listing.parse(listing_of([code, other])).map(thread => Flow(thread.code))
+  sharing = Sharing(flows)
+  var search = Search(sharing, weak, 0)
+  plan = Plan(flows[0], sharing.threads[0], search.critical_pairs())
+  var fences = List<Text>()
+  for node in flows[0].order {
+    if plan.added[node] is some(fence) { fences.push("{fence.name} {flows[0].sites[node]}") }
+  }
+
+  fences
+}
+
+// With this beside it, any two accesses to x, y or z are on a cycle.
+const any_order = "top: store x, 1; store y, 1; store z, 1; jump top"
+
+// With this, only y before x is.
+const writer = "store x, 1; store y, 1"
+
+test "one fence serves pairs that overlap" {
+  expect fences_for("store x, 1; store y, 1; load r0, z", "store z, 1; load r0, x; load r0, y")
+    == ["full before(2)"]
+}
+
+test "a full fence stands in for a light one, but not the other way round" {
+  expect fences_for("load r0, x; store y, 1; load r0, z", any_order)
+    == ["light before(1)", "full before(2)"]
+  expect fences_for("load r0, y; fence.full; load r0, x", writer).is_empty()
+  expect fences_for("load r0, y; fence.light; load r0, x", writer).is_empty()
+  expect fences_for("store x, 1; fence.light; load r0, y", any_order) == ["full before(2)"]
+}
+
+test "a fence on one path isn't enough" {
+  expect fences_for("load r0, y; jz r0, on; fence.full; on: load r0, x", writer)
+    == ["light before(3)"]
+}
+
+test "a fence goes after a wait, and not in it" {
+  expect fences_for("wait: load r0, y; jz r0, wait; load r1, x", writer) == ["light before(2)"]
+}
+
+test "a fence goes before a loop, and not in it" {
+  expect fences_for("load r0, y; sum: load r1, x; jnz r1, sum", writer) == ["light after(0)"]
+}
+
+test "a branch from one loop straight into another gets the fence" {
+  code = "wait: load r0, y; jnz r0, sum; jump wait; sum: load r1, x; jnz r1, sum"
+  expect fences_for(code, writer) == ["light taken(1)"]
+}
+
+test "a wait that shares its label with the main loop stays free of fences" {
+  expect fences_for("top: load r0, y; jz r0, top; store x, 1; jump top", any_order)
+    == ["light before(2)", "full before(3)"]
+}
+
+test "a pair that's only ordered round a loop is fenced there" {
+  expect fences_for("top: load r0, x; load r0, y; jnz r0, top", writer) == ["light before(2)"]
+}
