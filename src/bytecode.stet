@@ -19,3 +19,18 @@ pub type Site =
   | before(Size)  // after the instruction's labels, and so on every way into it
   | after(Size)   // only on the way from this instruction to the one below it
   | taken(Size)   // only on the way from this branch to its label
+
+pub fn Site.position(self) -> Size {
+  match self {
+    :before(position) | :after(position) | :taken(position) => position
+  }
+}
+
+// A key that sorts sites as their fences appear in a listing.
+pub fn Site.listing_order(self) -> Int {
+  3 * @position() + match self {
+    :before(_) => 0
+    :taken(_) => 1
+    :after(_) => 2
+  }
+}

@@ -1,9 +1,11 @@
-// The command: reads the input files, and reports any mistake in them.
+// The command: reads the input files, runs the pass, and prints its report.
 import cli
 import io
 import system
 import ./listing
+import ./pass
 import ./reordering { Mistake }
+import ./report
 
 // Inserts the fences that keep a processor's reorderings from breaking threads that cooperate.
 data Options {
@@ -29,9 +31,14 @@ fn mistake_in(file: cli.File, mistake: Mistake) -> Failure {
 
 fn run(options: Options) {
   table_text = read_text(options.reorderings)
-  _ = reordering.parse(table_text) catch e { fail mistake_in(options.reorderings, e) }
+  reorderings = reordering.parse(table_text) catch e { fail mistake_in(options.reorderings, e) }
   source = read_text(options.code)
-  _ = listing.parse(source) catch e { fail mistake_in(options.code, e) }
+  threads = listing.parse(source) catch e { fail mistake_in(options.code, e) }
+
+  fences = pass.place_fences(threads, reorderings)
+  io.with_stdout(add => add(report.text(threads, fences))) catch e {
+    fail Failure { exit_code: 3, message: "the report is incomplete: {e.unquoted()}" }
+  }
 }
 
 fn main() -> u8 {

@@ -13,7 +13,7 @@ fn refusal(message: Str) -> CommandResult {
 
 test "a mistake in the table is reported with its file and line" with scenarios {
   with_tool(() => {
-    expect run_command("empty -t weak") == CommandResult {}
+    expect run_command("empty -t weak") == CommandResult { stdout: "No fences to add.\n" }
     expect run_command("empty -t lost") == refusal("lost: no such file or folder")
 
     write_file("short", "load load light\n")
@@ -29,5 +29,67 @@ test "a mistake in the code is reported with its file and line" with scenarios {
   with_tool(() => {
     write_file("wrong", "thread a\n  leap\n")
     expect run_command("wrong -t weak") == refusal("wrong:2: there's no instruction 'leap'")
+  })
+}
+
+const hand_over = """
+  memory data, ready
+  thread sender
+    store data, 42
+    store ready, 1
+  thread receiver
+  wait: load r0, ready  # spin
+    jz r0, wait
+    load r1, data
+  """
+
+const hand_over_report = """
+  sender: fence.light before line 4
+    sender    line 3  store data, 42  has to stay before
+    sender    line 4  store ready, 1  may be seen by
+    receiver  line 6  load r0, ready  comes before
+    receiver  line 8  load r1, data   may miss line 3
+
+  receiver: fence.light before line 8
+    receiver  line 6  load r0, ready  has to stay before
+    receiver  line 8  load r1, data   may miss
+    sender    line 3  store data, 42  comes before
+    sender    line 4  store ready, 1  may be seen by line 6
+
+  2 fences to add: 2 light and 0 full, with 0 in loops.
+
+  """
+
+test "the report has a cycle for each fence" with scenarios {
+  with_tool(() => {
+    write_file("code", hand_over)
+    expect run_command("code -t weak") == CommandResult { stdout: hand_over_report }
+  })
+}
+
+test "the report says which fences are in loops" with scenarios {
+  with_tool(() => {
+    write_file(
+      "code",
+      """
+        memory x, y
+        thread a
+        top: store x, 1
+          store y, 1
+          jump top
+        thread b
+        top: load r0, y
+          load r1, x
+          jnz r1, top
+        """,
+    )
+
+    expect run_command("code -t weak").stdout.lines().filter(line => line.contains("fence")) == [
+      "a: fence.light before line 4, in a loop",
+      "a: fence.light before line 5, in a loop",
+      "b: fence.light before line 8, in a loop that may spin",
+      "b: fence.light before line 9, in a loop that may spin",
+      "4 fences to add: 4 light and 0 full, with 4 in loops.",
+    ]
   })
 }

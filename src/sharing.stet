@@ -14,11 +14,16 @@ import ./reordering { Kind }
 pub data Classes {
   accesses: List<Access>,
   of_node: List<u32?>,
+  nodes: List<List<u32>>,  // by class
 
   // For each class, those that can run after it, and those that can run before it. Classes of the
   // very same cell are left out, since the processor keeps them in order.
   later: List<BitSet>,
   earlier: List<BitSet>,
+}
+
+pub fn Classes.class_at(self, node: Size) -> Size {
+  @of_node[node] else panic("the node is a shared access")
 }
 
 pub data Member { thread: u32, class: u32 }
@@ -105,9 +110,14 @@ fn Classes.new(flow: Flow, is_shared: fn(Access) -> Bool) -> Classes {
     of_node[node] = numbers.get(access)
   }
 
+  var nodes = List.filled(numbers.size, List<u32>())
+  for node, mark in of_node {
+    if mark is some(class) { nodes[class].push(u32(node)) }
+  }
+
   later = classes_ahead(flow.forward, of_node, numbers)
   earlier = classes_ahead(flow.backward, of_node, numbers)
-  Classes { accesses: numbers.keys(), of_node, later, earlier }
+  Classes { accesses: numbers.keys(), of_node, nodes, later, earlier }
 }
 
 // For each class, the classes that its nodes lead to, apart from those of the very same cell.

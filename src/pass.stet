@@ -1,0 +1,90 @@
+// The whole pass: from the threads' code to its fences, each with the cycle that justifies it.
+import bitset { BitSet }
+import parallel
+import ./bytecode { Site, Thread }
+import ./cycles { Critical, Leg, Search }
+import ./flow { Flow }
+import ./loops { Heat }
+import ./placement { Plan }
+import ./reordering { Fence, Table }
+import ./sharing { Classes, Sharing }
+import ./tracing { Pair, Tracer, Walk }
+
+// The part of a cycle that's in one thread: two accesses in program order, or a single store.
+pub data Stretch { thread: Size, first: Size, second: Size? }
+
+// A fence orders `pair`. From the pair's second access, `way_back` leads round to its first.
+pub data Placed { site: Site, fence: Fence, heat: Heat, pair: Pair, way_back: List<Stretch> }
+
+// Returns the fences for each thread, in the order of the listing.
+pub fn place_fences(threads: [Thread], reorderings: Table) -> List<List<Placed>> {
+  flows = parallel.map(threads, thread => Flow(thread.code))
+  sharing = Sharing(flows)
+  parallel.map(List.filled_by(threads.size, home => home), home => {
+    var search = Search(sharing, reorderings, home)
+    var fences = choose_fences(flows[home], sharing.threads[home], search.critical_pairs())
+    add_ways_back(edit fences, edit search, flows, sharing, home)
+    fences
+  })
+}
+
+fn choose_fences(flow: Flow, classes: Classes, critical: Critical) -> List<Placed> {
+  plan = Plan(flow, classes, critical)
+  var tracer = Tracer(flow, classes.of_node, critical), fences = List<Placed>()
+  for node, added in plan.added {
+    fence = added else continue
+    pair = tracer.pair_through(plan, u32(node), fence) else panic("every fence is needed")
+    fences.push(Placed {
+      site: flow.sites[node],
+      fence,
+      heat: plan.heats[node],
+      pair,
+      way_back: [],
+    })
+  }
+
+  fences.sort_by_int(placed => placed.site.listing_order())
+  fences
+}
+
+// The first search keeps no cycles, since there's one for every critical pair. This runs it again
+// for the pairs that got a fence.
+fn add_ways_back(
+  edit fences: [Placed],
+  edit search: Search,
+  flows: [Flow],
+  sharing: Sharing,
+  home: Size,
+) {
+  classes = sharing.threads[home]
+  var by_second = Map<Size, List<Size>>(), walk = Walk()
+  for at, placed in fences {
+    by_second.get_or_insert(classes.class_at(placed.pair.second), []).push(at)
+  }
+
+  for second, its_fences in by_second {
+    firsts = its_fences.map(at => classes.class_at(fences[at].pair.first))
+    ways = search.ways_back(second, BitSet.of(firsts))
+    for index, at in its_fences {
+      fences[at].way_back = ways[firsts[index]].map(leg => {
+        locate(leg, flows[leg.thread], sharing.threads[leg.thread], edit walk)
+      })
+    }
+  }
+}
+
+// Picks instructions for a leg's two classes, such that the second can run after the first.
+fn locate(leg: Leg, flow: Flow, classes: Classes, edit walk: Walk) -> Stretch {
+  entries = classes.nodes[leg.entry]
+  if leg.entry == leg.exit and classes.accesses[leg.entry].kind == :store {
+    return Stretch { thread: leg.thread, first: entries[0], second: none }
+  }
+
+  starts = entries.flat_map(node => flow.forward.successors(node))
+  second = walk.find(flow.forward, starts, _ => true, node => classes.of_node[node] == leg.exit)
+    else panic("a leg is in program order")
+  behind = flow.backward.successors(second)
+  first = walk.find(flow.backward, behind, _ => true, node => classes.of_node[node] == leg.entry)
+    else panic("the second was reached from one")
+  Stretch { thread: leg.thread, first, second }
+}

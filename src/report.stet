@@ -1,0 +1,91 @@
+// Words each fence, and the cycle that justifies it.
+import ./bytecode { Instruction, Thread }
+import ./loops { Heat }
+import ./pass { Placed, Stretch }
+import ./reordering { Kind }
+
+pub fn text(threads: [Thread], fences: [List<Placed>]) -> Text {
+  var report = "", light = 0, full = 0, in_loops = 0
+  for home, its_fences in fences {
+    for placed in its_fences {
+      add_heading(edit report, threads[home], placed)
+      add_cycle(edit report, threads, home, placed)
+      report.push('\n')
+      if placed.fence == :full { full += 1 } else { light += 1 }
+      if placed.heat.depth > 0 { in_loops += 1 }
+    }
+  }
+
+  if light + full == 0 { return "No fences to add.\n" }
+  total = (light + full).with_noun("fence", "fences")
+  report.add("{total} to add: {light} light and {full} full, with {in_loops} in loops.\n")
+  report
+}
+
+fn add_heading(edit report: Text, thread: Thread, placed: Placed) {
+  line = thread.code[placed.site.position()].line
+  site = match placed.site {
+    :before(_) => "before line {line}"
+    :after(_) => "after line {line}"
+    :taken(_) => "when the branch on line {line} is taken"
+  }
+
+  report.add("{thread.name}: fence.{placed.fence.name} {site}{loop_note(placed.heat)}\n")
+}
+
+fn loop_note(heat: Heat) -> Text {
+  if heat.is_waiting { return ", in a loop that may spin" }
+  match heat.depth {
+    0 => ""
+    1 => ", in a loop"
+    else => ", {heat.depth} loops deep"
+  }
+}
+
+// Each row is an access, and what ties it to the next. The last leads back to the first.
+fn add_cycle(edit report: Text, threads: [Thread], home: Size, placed: Placed) {
+  var stops: List<(Size, Size)> = [(home, placed.pair.first), (home, placed.pair.second)]
+  for Stretch { thread, first, second } in placed.way_back {
+    stops.push((thread, first))
+    if second is some(position) { stops.push((thread, position)) }
+  }
+
+  var name_width = 0, line_width = 0, text_width = 0
+  for (thread, position) in stops {
+    instruction = threads[thread].code[position]
+    name_width = max(name_width, threads[thread].name.size)
+    line_width = max(line_width, "{instruction.line}".size)
+    text_width = max(text_width, instruction.text.size)
+  }
+
+  for at, (thread, position) in stops {
+    instruction = threads[thread].code[position]
+    (next_thread, next_position) = stops[(at + 1) % stops.size]
+    next = threads[next_thread].code[next_position]
+    link = if at == 0 {
+      "has to stay before"
+    } else if next_thread == thread {
+      "comes before"
+    } else {
+      conflict_words(kind_of(instruction), kind_of(next))
+    }
+
+    report.add("  {threads[thread].name.pad_end(name_width)}")
+    report.add("  line {"{instruction.line}".pad_end(line_width)}")
+    report.add("  {instruction.text.pad_end(text_width)}  {link}")
+    if at == stops.size - 1 { report.add(" line {next.line}") }
+    report.push('\n')
+  }
+}
+
+// What would have to happen between two threads for the cycle to close.
+table conflict_words(earlier: Kind, later: Kind) -> Str {
+  :store | :load  => "may be seen by"
+  :store | :store => "may be overwritten by"
+  :load  | _      => "may miss"
+}
+
+fn kind_of(instruction: Instruction) -> Kind {
+  :access(access) = instruction.op else panic("a cycle has only accesses")
+  access.kind
+}
