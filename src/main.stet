@@ -1,4 +1,4 @@
-// The command: reads the input files, runs the pass, and prints its report.
+// The command: reads the input files, runs the pass, saves the fenced code and prints a report.
 import cli
 import io
 import system
@@ -6,19 +6,25 @@ import ./listing
 import ./pass
 import ./reordering { Mistake }
 import ./report
+import ./rewrite
 
 // Inserts the fences that keep a processor's reorderings from breaking threads that cooperate.
 data Options {
   code: cli.File,         // the listing of every thread's bytecode
   reorderings: cli.File,  // the table of reorderings that the processor allows
+  out: cli.File?,         // where to save the fenced code; without this, only the report is printed
 }
 
-Options is cli.Cli { code as "CODE", reorderings as "-t --table FILE" }
+Options is cli.Cli {
+  code as "CODE", reorderings as "-t --table FILE", out as "-o --out FILE"
+}
 
 // Why a run stopped, and the message for the user.
 data Failure { exit_code: u8, message: Text }
 
 fn bad_input(message: Str) -> Failure { Failure { exit_code: 2, message } }
+
+fn lost_output(e: io.Error) -> Failure { Failure { exit_code: 3, message: e.unquoted() } }
 
 fn read_text(file: cli.File) -> Text {
   io.read_text(file.path()) catch e { fail bad_input(e.unquoted()) }
@@ -29,6 +35,13 @@ fn mistake_in(file: cli.File, mistake: Mistake) -> Failure {
   bad_input("{place}: {mistake.message}")
 }
 
+// The output may replace the code, which it includes, but not the table.
+fn save(out: cli.File, fenced: Str, table_file: cli.File) {
+  is_table = io.is_same_file(out.path(), table_file.path()) catch e { fail lost_output(e) }
+  if is_table { fail bad_input("{out}: the output would replace the table") }
+  io.save_or_print(out.path(), add => add(fenced)) catch e { fail lost_output(e) }
+}
+
 fn run(options: Options) {
   table_text = read_text(options.reorderings)
   reorderings = reordering.parse(table_text) catch e { fail mistake_in(options.reorderings, e) }
@@ -36,9 +49,11 @@ fn run(options: Options) {
   threads = listing.parse(source) catch e { fail mistake_in(options.code, e) }
 
   fences = pass.place_fences(threads, reorderings)
-  io.with_stdout(add => add(report.text(threads, fences))) catch e {
-    fail Failure { exit_code: 3, message: "the report is incomplete: {e.unquoted()}" }
+  if options.out is some(out) {
+    save(out, rewrite.with_fences(source, threads, fences), options.reorderings)
   }
+
+  io.with_stdout(add => add(report.text(threads, fences))) catch e { fail lost_output(e) }
 }
 
 fn main() -> u8 {

@@ -1,5 +1,5 @@
 // These tests run the real main on a simulated machine.
-import server/scenarios { CommandResult, run_command, write_file }
+import server/scenarios { CommandResult, check_all_or_nothing, read_file, run_command, write_file }
 
 const weak = "load load light\nload store light\nstore load full\nstore store light\n"
 
@@ -91,5 +91,45 @@ test "the report says which fences are in loops" with scenarios {
       "b: fence.light before line 9, in a loop that may spin",
       "4 fences to add: 4 light and 0 full, with 4 in loops.",
     ]
+  })
+}
+
+const hand_over_fenced = """
+  memory data, ready
+  thread sender
+    store data, 42
+    fence.light  # keeps 'store data, 42' before 'store ready, 1'
+    store ready, 1
+  thread receiver
+  wait: load r0, ready  # spin
+    jz r0, wait
+    fence.light  # keeps 'load r0, ready' before 'load r1, data'
+    load r1, data
+  """
+
+test "the fenced code is saved, and a second run leaves it alone" with scenarios {
+  with_tool(() => {
+    write_file("code", hand_over)
+    expect run_command("code -t weak -o out") == CommandResult { stdout: hand_over_report }
+    expect read_file("out") == hand_over_fenced and read_file("code") == hand_over
+    expect run_command("out -t weak -o out") == CommandResult { stdout: "No fences to add.\n" }
+    expect read_file("out") == hand_over_fenced
+  })
+}
+
+test "output that can't be saved" with scenarios {
+  with_tool(() => {
+    expect run_command("empty -t weak -o ./weak")
+      == refusal("./weak: the output would replace the table")
+    expect read_file("weak") == weak
+    expect run_command("empty -t weak -o lost/out")
+      == CommandResult { exit_code: 3, stderr: "fences: lost/out: no such file or folder\n" }
+  })
+}
+
+test "whatever fails, code that's fenced in place is the old or the new" with scenarios {
+  with_tool(() => {
+    write_file("code", hand_over)
+    check_all_or_nothing("code -t weak -o code")
   })
 }
