@@ -1,0 +1,122 @@
+// Tests the rules in NOTES.md on the fenced listing, using only the model and the simulated
+// machine.
+import random
+import ./bytecode { Instruction, Thread }
+import ./listing
+import ./machine
+import ./model
+import ./pass
+import ./reordering { Table }
+import ./rewrite
+import ./samples { buffered, listing_of, weak }
+
+fn fenced_listing(source: Str, reorderings: Table) -> Text {
+  threads = listing.parse(source)
+  rewrite.with_fences(source, threads, pass.place_fences(threads, reorderings))
+}
+
+fn fenced(source: Str, reorderings: Table) -> List<Thread> {
+  listing.parse(fenced_listing(source, reorderings))
+}
+
+fn all_are_ordered(code: [Instruction], pairs: [model.Pair]) -> Bool {
+  pairs.all(pair => {
+    unfenced = model.reached_from(code, pair.first, at => {
+      code[at].op is :fence(fence) and (fence == :full or fence == pair.needs)
+    })
+
+    not unfenced.has(pair.second)
+  })
+}
+
+fn is_in_one_loop(code: [Instruction], a: Int, b: Int) -> Bool {
+  model.reached_from(code, a, _ => false).has(b) and model.reached_from(code, b, _ => false).has(a)
+}
+
+test "the fences are enough, and none could be weaker, left out or moved out of its loop" (
+  seed: u64,
+) {
+  var rng = random.new(seed)
+  source = samples.random_listing(edit rng, 4, 12)
+  reorderings = samples.random_table(edit rng)
+  output = fenced_listing(source, reorderings)
+  lines = output.lines()
+  threads = listing.parse(output)
+  for home, thread in threads {
+    pairs = model.critical_pairs(threads, reorderings, home)
+    expect all_are_ordered(thread.code, pairs)
+
+    for at, instruction in thread.code {
+      // An added fence is told from a given one by its comment.
+      if not lines[instruction.line - 1].contains("# keeps") { continue }
+      var weaker = copy thread.code
+      weaker[at].op = if instruction.op == :fence(:full) { :fence(:light) } else { :compute }
+      expect not all_are_ordered(weaker, pairs)
+
+      if is_in_one_loop(thread.code, at, at) {
+        expect pairs.any(pair => {
+          is_in_one_loop(thread.code, at, pair.first)
+            and is_in_one_loop(thread.code, at, pair.second)
+        })
+      }
+    }
+  }
+}
+
+const in_order = Table { load_load: none, load_store: none, store_load: none, store_store: none }
+
+// Whether a random path of each thread gives only results that an in-order processor could.
+fn acts_in_order(threads: [Thread], reorderings: Table, edit rng: random.Rng) -> Bool {
+  var traces = List<List<machine.Event>>()
+  for thread in threads {
+    traces.push(machine.random_trace(thread, edit rng, 9 / threads.size))
+  }
+
+  machine.outcomes(traces, reorderings) == machine.outcomes(traces, in_order)
+}
+
+test "fenced code does nothing that an in-order processor couldn't" (seed: u64) {
+  var rng = random.new(seed)
+  for _ in 0..10 {
+    reorderings = samples.random_table(edit rng)
+    threads = fenced(samples.random_listing(edit rng, 3, 7), reorderings)
+    expect acts_in_order(threads, reorderings, edit rng)
+  }
+}
+
+// The test above would show little if random programs seldom needed their fences.
+test "random programs often go wrong without fences" {
+  var rng = random.new(1), wrong = 0
+  for _ in 0..300 {
+    reorderings = samples.random_table(edit rng)
+    threads = listing.parse(samples.random_listing(edit rng, 3, 7))
+    if not acts_in_order(threads, reorderings, edit rng) { wrong += 1 }
+  }
+
+  expect wrong >= 30
+}
+
+test "the classic litmus tests go wrong without their fences, and not with them" {
+  programs: List<List<Str>> = [
+    ["store x, 1; store y, 1", "load r0, y; load r1, x"],
+    ["store x, 1; load r0, y", "store y, 1; load r0, x"],
+    ["load r0, x; store y, 1", "load r0, y; store x, 1"],
+    ["store x, 1; store y, 1", "store y, 2; store x, 2"],
+    ["store x, 1; store y, 1", "store y, 2; load r0, x"],
+    ["store x, 1", "load r0, x; store y, 1", "load r0, y; load r1, x"],
+    ["store x, 1", "store y, 1", "load r0, x; load r1, y", "load r0, y; load r1, x"],
+  ]
+
+  var rng = random.new(1)
+  for program in programs {
+    expect not acts_in_order(listing.parse(listing_of(program)), weak, edit rng)
+    expect acts_in_order(fenced(listing_of(program), weak), weak, edit rng)
+  }
+}
+
+test "reading your own store early doesn't keep a later load behind it" {
+  source = listing_of(["store x, 1; load r0, x; load r1, y", "store y, 1; load r0, y; load r1, x"])
+  var rng = random.new(1)
+  expect not acts_in_order(listing.parse(source), buffered, edit rng)
+  expect acts_in_order(fenced(source, buffered), buffered, edit rng)
+}
