@@ -4,6 +4,7 @@ import parallel
 import ./bytecode { Site, Thread }
 import ./cycles { Critical, Leg, Search }
 import ./flow { Flow }
+import ./hoisting
 import ./loops { Heat }
 import ./placement { Plan }
 import ./reordering { Fence, Table }
@@ -29,8 +30,10 @@ pub fn place_fences(threads: [Thread], reorderings: Table) -> List<List<Placed>>
 }
 
 fn choose_fences(flow: Flow, classes: Classes, critical: Critical) -> List<Placed> {
-  plan = Plan(flow, classes, critical)
-  var tracer = Tracer(flow, classes.of_node, critical), fences = List<Placed>()
+  var plan = Plan(flow, classes, critical), tracer = Tracer(flow, classes.of_node, critical)
+  hoisting.improve(edit plan, flow, edit tracer)
+
+  var fences = List<Placed>()
   for node, added in plan.added {
     fence = added else continue
     pair = tracer.pair_through(plan, u32(node), fence) else panic("every fence is needed")

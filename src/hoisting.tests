@@ -1,0 +1,32 @@
+import ./listing
+import ./pass
+import ./samples { listing_of, weak }
+
+fn fences_for(code: Str, other: Str) -> List<Text> {
+  fences = pass.place_fences(listing.parse(listing_of([code, other])), weak)[0]
+  fences.map(placed => "{placed.fence.name} {placed.site}")
+}
+
+const reader = "load r0, y; load r1, x"
+
+test "a fence that only one arm needs goes in that arm" {
+  expect fences_for("jz r0, on; store x, 1; on: nop; store y, 1", reader) == ["light after(1)"]
+  expect fences_for("jz r0, b; jz r1, a; store x, 1; a: nop; b: store y, 1", reader)
+    == ["light after(2)"]
+}
+
+test "a fence that both arms need stays after they join" {
+  expect fences_for("store x, 1; jz r0, on; nop; on: store y, 1", reader) == ["light before(3)"]
+}
+
+// This makes x before y critical, and x before z, but not y before z.
+const two_cycles = "jz r0, b; load r0, y; load r0, x; halt; b: store z, 1; load r0, x"
+
+test "a full fence takes over from a light one just before it" {
+  expect fences_for("store x, 1; store y, 1; load r0, z", two_cycles) == ["full before(1)"]
+}
+
+test "but not if it would then run on more paths" {
+  expect fences_for("store x, 1; store y, 1; jz r0, end; load r0, z; end:", two_cycles)
+    == ["light before(1)", "full before(3)"]
+}
