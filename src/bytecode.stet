@@ -9,6 +9,11 @@ pub data Access { kind: Kind, variable: Size, index: Int? }
 // A target is a position in the thread's code. The position just past the end stops the thread.
 pub type Op = access(Access) | fence(Fence) | jump(Size) | branch(Size) | halt | compute
 
+// Whether this is a fence that's enough for a pair that needs the given one.
+pub fn Op.orders(self, needed: Fence) -> Bool {
+  self is :fence(fence) and fence.is_enough_for(needed)
+}
+
 // `text` has no label or comment, and begins `column` bytes into its line. Lines count from 1.
 pub data Instruction { op: Op, line: Size, column: Size, text: Text }
 

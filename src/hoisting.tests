@@ -3,7 +3,7 @@ import ./pass
 import ./samples { listing_of, weak }
 
 fn fences_for(code: Str, other: Str) -> List<Text> {
-  fences = pass.place_fences(listing.parse(listing_of([code, other])), weak)[0]
+  fences = pass.place_fences(listing.parse(listing_of([code, other])), weak).fences[0]
   fences.map(placed => "{placed.fence.name} {placed.site}")
 }
 

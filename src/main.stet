@@ -2,11 +2,9 @@
 import cli
 import io
 import system
-import ./listing
-import ./pass
+import ./fencing
 import ./reordering { Mistake }
 import ./report
-import ./rewrite
 
 // Inserts the fences that keep a processor's reorderings from breaking threads that cooperate.
 data Options {
@@ -17,6 +15,11 @@ data Options {
 
 Options is cli.Cli {
   code as "CODE", reorderings as "-t --table FILE", out as "-o --out FILE"
+}
+
+// Nothing is saved but a listing that has passed its checks.
+claim before save(_, text, _) {
+  any fencing.fence_listing(_, _) returned fenced { text == fenced.listing }
 }
 
 // Why a run stopped, and the message for the user.
@@ -46,14 +49,12 @@ fn run(options: Options) {
   table_text = read_text(options.reorderings)
   reorderings = reordering.parse(table_text) catch e { fail mistake_in(options.reorderings, e) }
   source = read_text(options.code)
-  threads = listing.parse(source) catch e { fail mistake_in(options.code, e) }
+  fenced = fencing.fence_listing(source, reorderings) catch e { fail mistake_in(options.code, e) }
+  if options.out is some(out) { save(out, fenced.listing, options.reorderings) }
 
-  fences = pass.place_fences(threads, reorderings)
-  if options.out is some(out) {
-    save(out, rewrite.with_fences(source, threads, fences), options.reorderings)
+  io.with_stdout(add => add(report.text(fenced.threads, fenced.outcome.fences))) catch e {
+    fail lost_output(e)
   }
-
-  io.with_stdout(add => add(report.text(threads, fences))) catch e { fail lost_output(e) }
 }
 
 fn main() -> u8 {

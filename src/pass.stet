@@ -2,6 +2,7 @@
 import bitset { BitSet }
 import parallel
 import ./bytecode { Site, Thread }
+import ./coverage { Judgment }
 import ./cycles { Critical, Leg, Search }
 import ./flow { Flow }
 import ./hoisting
@@ -17,16 +18,37 @@ pub data Stretch { thread: Size, first: Size, second: Size? }
 // A fence orders `pair`. From the pair's second access, `way_back` leads round to its first.
 pub data Placed { site: Site, fence: Fence, heat: Heat, pair: Pair, way_back: List<Stretch> }
 
-// Returns the fences for each thread, in the order of the listing.
-pub fn place_fences(threads: [Thread], reorderings: Table) -> List<List<Placed>> {
+// For each thread, its fences in the order of the listing, and the pairs that were judged critical.
+pub data Outcome { fences: List<List<Placed>>, judgments: List<Judgment> }
+
+pub fn place_fences(threads: [Thread], reorderings: Table) -> Outcome {
   flows = parallel.map(threads, thread => Flow(thread.code))
   sharing = Sharing(flows)
-  parallel.map(List.filled_by(threads.size, home => home), home => {
-    var search = Search(sharing, reorderings, home)
-    var fences = choose_fences(flows[home], sharing.threads[home], search.critical_pairs())
-    add_ways_back(edit fences, edit search, flows, sharing, home)
-    fences
+  results = parallel.map(List.filled_by(threads.size, home => home), home => {
+    place_in_thread(flows, sharing, reorderings, home)
   })
+
+  var outcome = Outcome { fences: [], judgments: [] }
+  for (fences, judgment) in take results {
+    outcome.fences.push(fences)
+    outcome.judgments.push(judgment)
+  }
+
+  outcome
+}
+
+fn place_in_thread(
+  flows: [Flow],
+  sharing: Sharing,
+  reorderings: Table,
+  home: Size,
+) -> (List<Placed>, Judgment) {
+  classes = sharing.threads[home]
+  var search = Search(sharing, reorderings, home)
+  critical = search.critical_pairs()
+  var fences = choose_fences(flows[home], classes, critical)
+  add_ways_back(edit fences, edit search, flows, sharing, home)
+  (fences, Judgment { classes: classes.numbers, critical })
 }
 
 fn choose_fences(flow: Flow, classes: Classes, critical: Critical) -> List<Placed> {

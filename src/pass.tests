@@ -17,7 +17,7 @@ test "each fence comes with a critical pair and a real cycle" (seed: u64) {
   var rng = random.new(seed)
   threads = listing.parse(samples.random_listing(edit rng, 5, 8))
   reorderings = samples.random_table(edit rng)
-  for home, fences in place_fences(threads, reorderings) {
+  for home, fences in place_fences(threads, reorderings).fences {
     critical = model.critical_pairs(threads, reorderings, home)
     for Placed { fence, pair, way_back, .. } in fences {
       expect critical.has(model.Pair { first: pair.first, second: pair.second, needs: fence })
@@ -55,6 +55,6 @@ test "private memory changes nothing" (seed: u64) {
     busy.add(if rng.chance(0.5) { "load r2, {cell}\n" } else { "store {cell}, 1\n" })
   }
 
-  expect place_fences(listing.parse(busy), reorderings)
-    == place_fences(listing.parse(plain), reorderings)
+  expect place_fences(listing.parse(busy), reorderings).fences
+    == place_fences(listing.parse(plain), reorderings).fences
 }

@@ -36,7 +36,7 @@ pub fn Plan.new(flow: Flow, classes: Classes, critical: Critical) -> Plan {
 // Whether a node has a fence that's at least this strong, either added or in the given code.
 pub fn Plan.has_fence(self, flow: Flow, node: Size, needed: Fence) -> Bool {
   if @added[node] is some(fence) and fence.is_enough_for(needed) { return true }
-  flow.ops[node] is :fence(given) and given.is_enough_for(needed)
+  flow.ops[node].orders(needed)
 }
 
 // Among equally busy sites, those on a taken branch go first, since they cost a jump too. The rest

@@ -5,7 +5,7 @@ import ./samples { weak }
 
 fn fenced(source: Str, reorderings: Table = weak) -> Text {
   threads = listing.parse(source)
-  with_fences(source, threads, pass.place_fences(threads, reorderings))
+  with_fences(source, threads, pass.place_fences(threads, reorderings).fences)
 }
 
 const writer = "memory x, y\nthread writer\nstore x, 1\nfence.light\nstore y, 1\nthread reader\n"

@@ -2,31 +2,15 @@
 // machine.
 import random
 import ./bytecode { Instruction, Thread }
+import ./fencing
 import ./listing
 import ./machine
 import ./model
-import ./pass
 import ./reordering { Table }
-import ./rewrite
 import ./samples { buffered, listing_of, weak }
 
-fn fenced_listing(source: Str, reorderings: Table) -> Text {
-  threads = listing.parse(source)
-  rewrite.with_fences(source, threads, pass.place_fences(threads, reorderings))
-}
-
 fn fenced(source: Str, reorderings: Table) -> List<Thread> {
-  listing.parse(fenced_listing(source, reorderings))
-}
-
-fn all_are_ordered(code: [Instruction], pairs: [model.Pair]) -> Bool {
-  pairs.all(pair => {
-    unfenced = model.reached_from(code, pair.first, at => {
-      code[at].op is :fence(fence) and (fence == :full or fence == pair.needs)
-    })
-
-    not unfenced.has(pair.second)
-  })
+  listing.parse(fencing.fence_listing(source, reorderings).listing)
 }
 
 fn is_in_one_loop(code: [Instruction], a: Int, b: Int) -> Bool {
@@ -39,19 +23,19 @@ test "the fences are enough, and none could be weaker, left out or moved out of 
   var rng = random.new(seed)
   source = samples.random_listing(edit rng, 4, 12)
   reorderings = samples.random_table(edit rng)
-  output = fenced_listing(source, reorderings)
+  output = fencing.fence_listing(source, reorderings).listing
   lines = output.lines()
   threads = listing.parse(output)
   for home, thread in threads {
     pairs = model.critical_pairs(threads, reorderings, home)
-    expect all_are_ordered(thread.code, pairs)
+    expect model.all_are_ordered(thread.code, pairs)
 
     for at, instruction in thread.code {
       // An added fence is told from a given one by its comment.
       if not lines[instruction.line - 1].contains("# keeps") { continue }
       var weaker = copy thread.code
       weaker[at].op = if instruction.op == :fence(:full) { :fence(:light) } else { :compute }
-      expect not all_are_ordered(weaker, pairs)
+      expect not model.all_are_ordered(weaker, pairs)
 
       if is_in_one_loop(thread.code, at, at) {
         expect pairs.any(pair => {

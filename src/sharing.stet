@@ -13,6 +13,7 @@ import ./reordering { Kind }
 // One thread's classes, which are numbered in the order that they first appear.
 pub data Classes {
   accesses: List<Access>,
+  numbers: Map<Access, u32>,
   of_node: List<u32?>,
   nodes: List<List<u32>>,  // by class
 
@@ -117,7 +118,7 @@ fn Classes.new(flow: Flow, is_shared: fn(Access) -> Bool) -> Classes {
 
   later = classes_ahead(flow.forward, of_node, numbers)
   earlier = classes_ahead(flow.backward, of_node, numbers)
-  Classes { accesses: numbers.keys(), of_node, nodes, later, earlier }
+  Classes { accesses: numbers.keys(), numbers, of_node, nodes, later, earlier }
 }
 
 // For each class, the classes that its nodes lead to, apart from those of the very same cell.

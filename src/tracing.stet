@@ -54,7 +54,7 @@ pub fn Tracer.pair_through(edit self, plan: Plan, site: u32, fence: Fence) -> Pa
   flow = @flow
   class_of = @class_of
   must_follow = @critical.needing(fence)
-  if flow.ops[site] is :fence(given) and given.is_enough_for(fence) { return none }
+  if flow.ops[site].orders(fence) { return none }
 
   var held = BitSet.new()
   behind = flow.backward.successors(site)

@@ -1,0 +1,34 @@
+import random
+import ./listing
+import ./model
+import ./pass
+import ./samples { listing_of, weak }
+
+// Whether code is fenced well enough to run beside Dekker's other half.
+fn passes(code: Str) -> Bool {
+  threads = listing.parse(listing_of([code, "store y, 1; load r0, x"]))
+  has_every_fence(threads[0].code, pass.place_fences(threads, weak).judgments[0])
+}
+
+test "a fence that's missing, too weak or on the wrong side is refused" {
+  expect passes("store x, 1; fence.full; load r0, y")
+  expect not passes("store x, 1; load r0, y")
+  expect not passes("store x, 1; fence.light; load r0, y")
+  expect not passes("fence.full; store x, 1; load r0, y; fence.full")
+}
+
+test "a way round the fence is refused, unless it can't be reached" {
+  expect not passes("store x, 1; jz r0, on; fence.full; on: load r0, y")
+  expect not passes("top: load r0, y; fence.full; store x, 1; jump top")
+  expect passes("store x, 1; fence.full; on: load r0, y; halt; store x, 1; jump on")
+}
+
+test "agrees with the model on code that's fenced at random" (seed: u64) {
+  var rng = random.new(seed)
+  reorderings = samples.random_table(edit rng)
+  threads = listing.parse(samples.random_listing(edit rng, 4, 8))
+  for home, judgment in pass.place_fences(threads, reorderings).judgments {
+    expect has_every_fence(threads[home].code, judgment)
+      == model.all_are_ordered(threads[home].code, model.critical_pairs(threads, reorderings, home))
+  }
+}
