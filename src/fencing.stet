@@ -2,6 +2,7 @@
 import parallel
 import ./bytecode { Thread }
 import ./coverage
+import ./justification
 import ./listing
 import ./pass { Outcome }
 import ./reordering { Table }
@@ -20,8 +21,23 @@ pub fn fence_listing(source: Str, reorderings: Table) -> Fenced {
       }
   }
 
+  // No fence is for private memory, or is stronger than the table asks for its pair.
+  claim if succeeds {
+    every home, fences in result.outcome.fences {
+      every placed in fences {
+        justification.has_cause(result.threads, reorderings, home, placed)
+      }
+    }
+  }
+
   threads = listing.parse(source)
   outcome = pass.place_fences(threads, reorderings)
+  for home, fences in outcome.fences {
+    if not fences.all(placed => justification.is_justified(threads, reorderings, home, placed)) {
+      panic("a fence has no cycle to justify it")
+    }
+  }
+
   fenced = rewrite.with_fences(source, threads, outcome.fences)
   check_listing(fenced, outcome.judgments)
   Fenced { threads, outcome, listing: fenced }

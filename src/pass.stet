@@ -15,6 +15,8 @@ import ./tracing { Pair, Tracer, Walk }
 // The part of a cycle that's in one thread: two accesses in program order, or a single store.
 pub data Stretch { thread: Size, first: Size, second: Size? }
 
+pub fn Stretch.exit(self) -> Size { @second else @first }
+
 // A fence orders `pair`. From the pair's second access, `way_back` leads round to its first.
 pub data Placed { site: Site, fence: Fence, heat: Heat, pair: Pair, way_back: List<Stretch> }
 
