@@ -9,6 +9,7 @@
 // one. If a cycle that it finds visits a thread twice, it's run again with that thread *tracked*,
 // which doubles its states.
 import bitset { BitSet }
+import graph { Graph }
 import ./reordering { Fence, Table }
 import ./sharing { Member, Sharing }
 
@@ -35,7 +36,8 @@ type Step { leg: Leg, visited: u8, previous: u32 }
 
 // What one round has covered, among the steps that have visited the same tracked threads.
 type Layer {
-  exits: List<u64>,  // a bit for each class of each thread
+  exits: List<u64>,         // a bit for each class of each thread
+  exit_counts: List<Size>,  // how many of those are set, by thread
 
   // A group's first visitor enters every thread but its own, and the first from any other thread
   // enters the one that's left. Nothing is gained by a third.
@@ -50,6 +52,7 @@ pub type Search {
   reorderings: Table,
   home: Size,
   first_words: List<Size>,  // where each thread begins in `exits`, and then where the last ends
+  ways_home: Graph,         // from each group to the classes of this thread that it conflicts with
   tracking_limit: Size,
   tracked: List<u32> = [],
   layers: List<Layer> = [],
@@ -63,14 +66,22 @@ pub fn Search.new(
   home: Size,
   tracking_limit: Size = max_tracked,
 ) -> Search {
-  require tracking_limit <= max_tracked
+  require home < sharing.threads.size, tracking_limit <= max_tracked
 
   var first_words: List<Size> = [0]
   for thread, classes in sharing.threads {
     first_words.push(first_words[thread] + classes.accesses.size.ceil_div(64))
   }
 
-  Search { sharing, reorderings, home, first_words, tracking_limit }
+  var home_classes = List<u32?>.filled(sharing.members.size, none)
+  for class, group in sharing.group_of[home] { home_classes[group] = u32(class) }
+  ways_home = Graph.filled_by(sharing.members.size, (edit edges, group) => {
+    for rival in sharing.conflicts.successors(group) {
+      if home_classes[rival] is some(class) { edges.add(class) }
+    }
+  })
+
+  Search { sharing, reorderings, home, first_words, ways_home, tracking_limit }
 }
 
 pub fn Search.critical_pairs(edit self) -> Critical {
@@ -79,7 +90,7 @@ pub fn Search.critical_pairs(edit self) -> Critical {
   reorderings = @reorderings
   for second, access in accesses {
     var light = BitSet.new(), full = BitSet.new()
-    @close_cycles(second, (first, _, _) => {
+    @close_cycles(second, @reorderable_with(second), (first, _, _) => {
       needs_full = reorderings.fence_for(accesses[first].kind, access.kind) == :full
       if needs_full { full.add(first) } else { light.add(first) }
     })
@@ -91,12 +102,18 @@ pub fn Search.critical_pairs(edit self) -> Critical {
   critical
 }
 
-// For each of `firsts` that's critical with `second`, the legs that lead from `second` back to it.
+// For each of `firsts`, which are critical before `second`, the legs that lead back to it.
 pub fn Search.ways_back(edit self, second: Size, firsts: BitSet) -> Map<Size, List<Leg>> {
   var ways = Map<Size, List<Leg>>()
-  @close_cycles(second, (first, steps, last) => {
-    if firsts.has(first) { ways[first] = legs_to(steps, last) }
-  })
+  @close_cycles(second, firsts, (first, steps, last) => ways[first] = legs_to(steps, last))
+
+  // A narrower search tracks other threads, so it may rule out a pair that was accepted when no
+  // more could be tracked. Repeating the original search finds that cycle again.
+  if ways.size < firsts.count() {
+    @close_cycles(second, @reorderable_with(second), (first, steps, last) => {
+      if firsts.has(first) and not ways.has(first) { ways[first] = legs_to(steps, last) }
+    })
+  }
 
   ways
 }
@@ -112,15 +129,25 @@ fn legs_to(steps: [Step], last: Size) -> List<Leg> {
   legs
 }
 
-// Calls `found` once for each class that's critical before `second`, with the cycle's last step.
-fn Search.close_cycles(edit self, second: Size, found: fn(Size, [Step], Size)) {
+// The classes that can run before `second`, and that the table lets it pass.
+fn Search.reorderable_with(self, second: Size) -> BitSet {
   classes = @sharing.threads[@home]
-  var wanted = BitSet.new()
+  var firsts = BitSet.new()
   for first in classes.earlier[second].iter() {
     fence = @reorderings.fence_for(classes.accesses[first].kind, classes.accesses[second].kind)
-    if fence is not none { wanted.add(first) }
+    if fence is not none { firsts.add(first) }
   }
 
+  firsts
+}
+
+// Calls `found` once for each wanted class that's on a cycle with `second`, with its last step.
+fn Search.close_cycles(
+  edit self,
+  second: Size,
+  take wanted: BitSet,
+  found: fn(Size, [Step], Size),
+) {
   @tracked.clear()
   while not wanted.is_empty() {
     var doubtful = BitSet.new(), next_to_track: u32? = none
@@ -149,24 +176,31 @@ fn Search.search_once(
 ) {
   @start_round(second)
   sharing = @sharing
-  var remaining = wanted.count(), at = 0
-  while at < @steps.size and remaining > 0 {
-    Step { leg, visited, .. } = @steps[at]
+  var remaining = wanted.count(), expanded = 0, checked = 1
+  while expanded < @steps.size {
+    Step { leg, visited, .. } = @steps[expanded]
     for group in sharing.conflicts.successors(sharing.group_of[leg.thread][leg.exit]) {
       if not @layers[visited].open(group, leg.thread) { continue }
       for member in sharing.members[group] {
-        if member.thread == leg.thread { continue }
-        if member.thread != @home {
-          @enter(member, visited, at)
-        } else if wanted.remove(member.class) {
-          remaining -= 1
-          repeated = @repeated_thread(at)
-          arrive(member.class, @steps, at, repeated)
+        if member.thread == leg.thread or member.thread == @home { continue }
+        @enter(member, visited, expanded)
+
+        // Checking steps as they're made lets most searches end after a thread or two.
+        while checked < @steps.size {
+          last = @steps[checked].leg
+          for first in @ways_home.successors(sharing.group_of[last.thread][last.exit]) {
+            if not wanted.remove(first) { continue }
+            arrive(first, @steps, checked, repeated_thread(@steps, checked, edit @threads_seen))
+            remaining -= 1
+            if remaining == 0 { return }
+          }
+
+          checked += 1
         }
       }
     }
 
-    at += 1
+    expanded += 1
   }
 }
 
@@ -175,12 +209,14 @@ fn Search.start_round(edit self, second: Size) {
   while @layers.size < layer_count {
     @layers.push(Layer {
       exits: List.filled(@first_words[@sharing.threads.size], u64(0)),
+      exit_counts: List.filled(@sharing.threads.size, Size(0)),
       opened_by: List.filled(@sharing.members.size, u32(0)),
     })
   }
 
   for edit layer in @layers[..layer_count] {
     layer.exits.fill(0)
+    layer.exit_counts.fill(0)
     layer.opened.clear()
     layer.exhausted.clear()
   }
@@ -208,6 +244,9 @@ fn Search.enter(edit self, member: Member, visited_before: u8, previous: Size) {
   visited = visited_before | bit
 
   classes = @sharing.threads[thread]
+  if @layers[visited].exit_counts[thread] == classes.accesses.size { return }
+
+  steps_before = @steps.size
   edit exits = @layers[visited].exits[@first_words[thread]..@first_words[thread + 1]]
   entry_bit = u64(1) << (entry % 64)
   if classes.accesses[entry].kind == :store and exits[entry / 64] & entry_bit == 0 {
@@ -224,14 +263,17 @@ fn Search.enter(edit self, member: Member, visited_before: u8, previous: Size) {
       fresh &= fresh - 1
     }
   }
+
+  @layers[visited].exit_counts[thread] += @steps.size - steps_before
 }
 
-fn Search.repeated_thread(edit self, last: Size) -> u32? {
-  @threads_seen.clear()
+// `seen` is only scratch space.
+fn repeated_thread(steps: [Step], last: Size, edit seen: BitSet) -> u32? {
+  seen.clear()
   var at = last
   while at != 0 {
-    if not @threads_seen.add(@steps[at].leg.thread) { return @steps[at].leg.thread }
-    at = @steps[at].previous
+    if not seen.add(steps[at].leg.thread) { return steps[at].leg.thread }
+    at = steps[at].previous
   }
 
   none

@@ -88,3 +88,30 @@ test "agrees with trying every cycle" (seed: u64) {
     }
   }
 }
+
+test "a pair that's judged critical has a way back, however few threads are tracked" (seed: u64) {
+  var rng = random.new(seed)
+  threads = listing.parse(samples.random_listing(edit rng, 8, 10))
+  sharing = Sharing(threads.map(thread => Flow(thread.code)))
+  for home in 0..threads.size {
+    var search = Search(sharing, weak, home, rng.below(3))
+    for second, firsts in search.critical_pairs().light {
+      for first in firsts.iter() {
+        expect search.ways_back(second, BitSet.of([first])).has(first)
+      }
+    }
+  }
+}
+
+// Random programs above have too few classes to fill one word of a bit set.
+test "threads with hundreds of classes" {
+  names = List.filled_by(200, n => "m{n}")
+  stores = names.map(name => "store {name}, 1").join("\n")
+
+  // Only these two loads are in the opposite order to their stores.
+  var loaded = copy names
+  loaded.swap(127, 128)
+  loads = loaded.map(name => "load r0, {name}").join("\n")
+  text = "memory {names.join(", ")}\nthread a\n{stores}\nthread b\n{loads}"
+  expect pairs_in(text, weak, each(0, 1)).keys() == ["127 128 light"]
+}

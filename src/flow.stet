@@ -11,7 +11,8 @@ pub data Flow {
   ops: List<Op>,  // Code that can't be reached does nothing here, and has no edges.
   forward: Graph,
   backward: Graph,
-  order: List<u32>,  // The nodes that can be reached, in reverse postorder.
+  order: List<u32>,       // The nodes that can be reached, in reverse postorder.
+  components: List<u32>,  // Two nodes have the same number if each leads to the other.
 }
 
 pub fn Flow.new(code: [Instruction]) -> Flow {
@@ -20,6 +21,8 @@ pub fn Flow.new(code: [Instruction]) -> Flow {
   var sites = List.filled_by(ops.size, at => Site.before(at))
 
   plain = instruction_graph(ops)
+
+  // allow(slow-guard): there's only one start to check.
   is_live = plain.reached([0])
   var ways_in = List.filled(ops.size, 0)
   ways_in[0] = 1
@@ -59,7 +62,12 @@ pub fn Flow.new(code: [Instruction]) -> Flow {
 
   backward = forward.reversed()
   order = forward.postorder([0]).reversed()
-  Flow { sites, ops, forward, backward, order }
+  components = forward.strongly_connected_components().labels
+  Flow { sites, ops, forward, backward, order, components }
+}
+
+pub fn Flow.is_in_one_loop(self, a: Size, b: Size) -> Bool {
+  a != b and @components[a] == @components[b]
 }
 
 // A branch's first edge is to the instruction below it.

@@ -107,6 +107,13 @@ fn locate(leg: Leg, flow: Flow, classes: Classes, edit walk: Walk) -> Stretch {
     return Stretch { thread: leg.thread, first: entries[0], second: none }
   }
 
+  // Most code is in one main loop, where any two instructions will do, and no search is needed.
+  last = classes.nodes[leg.exit].last() else panic("a class has a node")
+  if entries.last_where(node => flow.is_in_one_loop(node, last)) is some(first) {
+    above = entries.last_where(node => node < last and flow.is_in_one_loop(node, last))
+    return Stretch { thread: leg.thread, first: above else first, second: last }
+  }
+
   starts = entries.flat_map(node => flow.forward.successors(node))
   second = walk.find(flow.forward, starts, _ => true, node => classes.of_node[node] == leg.exit)
     else panic("a leg is in program order")
