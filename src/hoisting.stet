@@ -1,7 +1,8 @@
-// Moves fences earlier where that makes them run less often.
+// Moves fences earlier where that makes them fewer, or run less often.
 //
 // A plan has each fence as late as it can be. That may be past a join, where it also slows paths
-// that don't need it. Or a full fence may be just after a light one, whose job it could do too.
+// that don't need it, or past a branch, so that each arm has its own. Or a full fence may be just
+// after a light one, whose job it could do too.
 import ./flow { Flow }
 import ./placement { Plan }
 import ./reordering { Fence }
@@ -22,37 +23,84 @@ pub fn improve(edit plan: Plan, flow: Flow, edit tracer: Tracer) {
   if has_moved { drop_spare(edit plan, edit tracer) }
 }
 
-// Moves the fence at a node, if it has one and there's a better site, and returns where to.
+// Moves the fence at a node, if it has one and there's a better site, and returns where to. No site
+// that it tries runs more often than the fences that it would replace.
 fn hoist(edit plan: Plan, flow: Flow, edit tracer: Tracer, node: u32, ranks: [u32]) -> u32? {
   fence = try plan.added[node]
-  for site in better_sites(plan, flow, node) {
-    // Moving round a loop might never end, and a taken branch would cost a jump.
-    if ranks[site] >= ranks[node] or flow.sites[site] is :taken(_) { continue }
-
-    was_there = plan.added[site]
-    if was_there != :full { plan.added[site] = fence }
-    plan.added[node] = none
-    if Fence.all.all(needed => tracer.pair_through(plan, node, needed) is none) { return site }
-    plan.added[site] = was_there
-    plan.added[node] = fence
+  ways_in = ways_into_run(plan, flow, node)
+  var sources: List<u32> = [node]
+  if ways_in is [branch] and flow.forward.successors(branch) is [one_arm, other_arm] {
+    sources = [try first_fence(plan, flow, one_arm), try first_fence(plan, flow, other_arm)]
+    if sources.any(source => plan.added[source] != fence) { return none }
   }
 
-  none
+  // Moving round a loop might never end, and a taken branch would cost a jump.
+  var sites =
+    ways_in.filter(site => ranks[site] < ranks[node] and flow.sites[site] is not :taken(_))
+
+  // At most one way into a join can do the job alone, so halving finds it.
+  while sites.size > 1 {
+    rest = sites.split_off(sites.size / 2)
+    if not can_move(edit plan, edit tracer, fence, sources, sites) { sites = rest }
+  }
+
+  if sites.is_empty() or not can_move(edit plan, edit tracer, fence, sources, sites) { return none }
+  move(edit plan, fence, sources, sites)
+  sites[0]
 }
 
-// Goes back through straight-line code to the last added fence, or to the ways into the last join.
-// None of those runs more often than this node does.
-fn better_sites(plan: Plan, flow: Flow, node: u32) -> List<u32> {
+fn move(edit plan: Plan, fence: Fence, sources: [u32], sites: [u32]) {
+  for source in sources { plan.added[source] = none }
+  for site in sites {
+    if plan.added[site] != :full { plan.added[site] = fence }
+  }
+}
+
+// Tries a move, and undoes it. Any path that it leaves unfenced has to pass through a source.
+fn can_move(
+  edit plan: Plan,
+  edit tracer: Tracer,
+  fence: Fence,
+  sources: [u32],
+  sites: [u32],
+) -> Bool {
+  were_there = sites.map(site => plan.added[site])
+  move(edit plan, fence, sources, sites)
+  is_safe = sources.all(source => {
+    Fence.all.all(needed => tracer.pair_through(plan, source, needed) is none)
+  })
+
+  for at, site in sites { plan.added[site] = were_there[at] }
+  for source in sources { plan.added[source] = fence }
+  is_safe
+}
+
+// Goes back through straight-line code to an added fence, a branch, or the ways into a join.
+fn ways_into_run(plan: Plan, flow: Flow, node: u32) -> List<u32> {
   var at = node
   while at != 0 {
     ways_in = flow.backward.successors(at)
     [previous] = ways_in else return copy ways_in
-    if flow.forward.successors(previous).size > 1 { break }
-    if plan.added[previous] is not none { return [previous] }
+    if plan.added[previous] is not none or flow.forward.successors(previous).size > 1 {
+      return [previous]
+    }
+
     at = previous
   }
 
   []
+}
+
+// The first added fence in the straight-line code that begins a branch's arm.
+fn first_fence(plan: Plan, flow: Flow, arm: u32) -> u32? {
+  var at = arm
+  while at != 0 and flow.backward.successors(at).size == 1 {
+    if plan.added[at] is not none { return at }
+    [next] = flow.forward.successors(at) else break
+    at = next
+  }
+
+  none
 }
 
 // A fence that has moved may do another's job as well. Full fences are weakened first, since that

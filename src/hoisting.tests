@@ -30,3 +30,24 @@ test "but not if it would then run on more paths" {
   expect fences_for("store x, 1; store y, 1; jz r0, end; load r0, z; end:", two_cycles)
     == ["light before(1)", "full before(3)"]
 }
+
+test "a fence that every arm needs goes before the branches" {
+  arms = "jz r0, a; jz r1, b; store y, 1; halt; a: store y, 2; halt; b: nop; store y, 3"
+  expect fences_for("store x, 1; {arms}", reader) == ["light before(1)"]
+}
+
+test "arms that need different fences keep their own" {
+  expect fences_for("store x, 1; jz r0, a; store y, 1; halt; a: load r0, z", two_cycles)
+    == ["light before(2)", "full before(4)"]
+}
+
+test "the one way in that needs a fence is found among many" {
+  for needy in 0..5 {
+    var code = "jz r0, a1; jz r0, a2; jz r0, a3; jz r0, a4"
+    for arm in 0..5 {
+      code.add("; a{arm}: {if arm == needy { "store x, 1" } else { "nop" }}; jump end")
+    }
+
+    expect fences_for("{code}; end: store y, 1", reader) == ["light before({5 + 2 * needy})"]
+  }
+}
