@@ -18,3 +18,13 @@ SPEC.md invents a processor but doesn't describe it. These are the answers that 
 5. A second run adds nothing.
 6. A fence isn't put in a loop if its pair can be ordered outside it.
 7. Apart from its fences, my code does what it did before.
+
+## Other rules
+- Values aren't tracked. Either way of a branch may be taken, and a computed index may name any cell of its own array, but nothing outside it. So an array that two threads index by register counts as shared, even if they keep to different cells.
+- The goal is in-order behavior for all shared memory, so some fences may guard an order that the algorithm doesn't rely on.
+- A cycle visits each thread at most once. With ten or more threads, a search that has already had to rule out repeats of eight accepts a cycle that repeats another. That can add a fence, but never lose one.
+- A site is busier the more loops are around it, and busier again if the thread can go round through it without a store that another thread can see.
+- Fences in the given code are counted, and never removed or changed. A light one where a full one is needed stays, and a full one is added.
+- A fence that's needed only when a branch is taken turns that branch round, to skip over the fence and a jump. The new label begins with `past_fence_`.
+- Code that can't be reached gets no fences and causes none.
+- `--out` may name the input listing, which is then replaced all at once. It may not name the table.

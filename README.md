@@ -1,3 +1,75 @@
 # fences
 
-Inserts the memory fences that keep a processor's reorderings from breaking threads that cooperate.
+Finds where a multicore processor's reordering of loads and stores could break threads that cooperate, and inserts fences there. It keeps them out of busy loops where it can, uses a light fence wherever one is enough, and prints the cycle of accesses that justifies each.
+
+    stet build -o tmp/fences
+    tmp/fences examples/message.code --table examples/weak.table --out tmp/fenced.code
+
+That prints:
+
+    control: fence.light before line 5
+      control    line 4   store route, 42  has to stay before
+      control    line 5   store ready, 1   may be seen by
+      forwarder  line 8   load r0, ready   comes before
+      forwarder  line 10  load r1, route   may miss line 4
+
+    forwarder: fence.light before line 10
+      forwarder  line 8   load r0, ready   has to stay before
+      forwarder  line 10  load r1, route   may miss
+      control    line 4   store route, 42  comes before
+      control    line 5   store ready, 1   may be seen by line 8
+
+    2 fences to add: 2 light and 0 full, with 0 in loops.
+
+Read each cycle downward. Its links can't all hold on a processor that keeps order, but they can if the first two accesses are swapped. Line numbers are the input's. In tmp/fenced.code, the forwarder's fence comes after its wait:
+
+    thread forwarder
+    wait: load r0, ready
+          jz r0, wait
+          fence.light  # keeps 'load r0, ready' before 'load r1, route'
+          load r1, route
+
+Without `--out`, only the report is printed. The exit code is 0 on success, 2 for a bad command line or input, and 3 if output couldn't be written. examples/ also has a packet ring and a lock.
+
+## The table
+There's one row for each kind of pair: the earlier access, the later one, and the weakest fence that orders them, or `kept` if the processor never reorders them. In both files, `#` starts a comment.
+
+    load   load   kept
+    load   store  light
+    store  store  light
+    store  load   full
+
+## The bytecode
+One listing holds all the threads.
+
+| Line | Meaning |
+|-|-|
+| `memory ready, ring[256]` | Declares variables and arrays, before they're used |
+| `thread NAME` | Begins a thread, which runs from its first line until `halt` or its end |
+| `LABEL:` | Names the next instruction, on this line or a later one. Each thread has its own labels |
+| `load REGISTER, CELL` and `store CELL, VALUE` | A cell is `ready`, `ring[3]` or `ring[r1]` |
+| `move REGISTER, VALUE` | A register is `r` and a number. A value is a register, `-7` or `0xff` |
+| `add REGISTER, VALUE, VALUE` | Likewise `sub`, `mul`, `and`, `or`, `xor`, `shl`, `shr`, `eq` and `lt` |
+| `jump LABEL`, `jz REGISTER, LABEL`, `jnz REGISTER, LABEL` | Jumps always, if the register is zero, or if it isn't |
+| `fence.light`, `fence.full`, `nop`, `halt` | |
+
+NOTES.md lists what's assumed about the processor. Check that against yours.
+
+## How it works
+1. **Sharing** (src/sharing.stet). Two accesses conflict if they're in different threads, may be to one cell, and aren't both loads. The rest are ignored.
+2. **Cycles** (src/cycles.stet). Two accesses of a thread are *critical* if the table lets them be reordered, and conflicts and the other threads' program order lead from the second back to the first.
+3. **Placement** (src/placement.stet, src/hoisting.stet). Starting from a fence everywhere, it removes each that isn't needed, busiest first, and then moves the rest to where they run less often. No fence in the result can be dropped or weakened, but another placement might have fewer.
+
+On four cores, 8 threads of 2,000 instructions take under 0.1 s, and 16 threads of 20,000 that all share 1,000 variables take about 4 s and 160 MB. Time and memory grow with the square of the number of shared cells.
+
+## What's proved, and what's tested
+**Checked on every run,** by checkers that are proved never to pass a wrong result. If one fails, the program panics and saves nothing.
+- In the fenced listing, read back from its text, every pair that was judged critical has a strong enough fence on every path between its two accesses, however often the path loops.
+- Each fence names two accesses that both conflict with another thread's, and it's the very fence that the table asks for that kind of pair.
+
+**Only tested,** on examples and generated programs:
+- The pairs judged critical are those that a search of every cycle finds, and each printed cycle is real.
+- On a simulated processor that reorders all that its table allows, fenced code gives only results that an in-order one could.
+- No added fence could be lighter or left out, and one is in a loop only when a critical pair is too.
+- Accesses to private memory change nothing, and a second run adds nothing.
+- The two files are read correctly, the fenced code otherwise does what it did, and the checks above never fail.
