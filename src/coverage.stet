@@ -93,8 +93,6 @@ fn is_shown(code: [Instruction], judgment: Judgment, needed: Fence, evidence: [B
 
   if code.size > 0 and evidence[0] is none { return false }
   for at in 0..code.size {
-    invariant every done in 0..at { holds_at(code, judgment, needed, evidence, done) }
-
     if not check_at(code, judgment, needed, evidence, at) { return false }
   }
 
@@ -198,12 +196,8 @@ proof fn evidence_follows_run(
       or any between in first + 1..=now { is_strong_enough(code[run[between]].op, needed) }
   }
 
-  prove holds_at(code, judgment, needed, evidence, run[now])
-
   if now > 0 {
     evidence_follows_run(code, judgment, needed, evidence, run, now - 1)
-    prove holds_at(code, judgment, needed, evidence, run[now - 1])
-    prove can_step(code[run[now - 1]].op, run[now - 1], run[now])
   }
 }
 
@@ -236,7 +230,6 @@ proof fn evidence_suffices(
     } by {
       evidence_follows_run(code, judgment, needed, evidence, run, second - 1)
       prove holds_at(code, judgment, needed, evidence, run[second - 1])
-      prove can_step(code[run[second - 1]].op, run[second - 1], run[second])
     }
   }
 }
