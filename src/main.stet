@@ -6,6 +6,8 @@ import ./fencing
 import ./reordering { Mistake }
 import ./report
 
+const byte_order_mark = "\u{feff}"
+
 // Inserts the fences that keep a processor's reorderings from breaking threads that cooperate.
 data Options {
   code: cli.File,         // the listing of every thread's bytecode
@@ -30,7 +32,8 @@ fn bad_input(message: Str) -> Failure { Failure { exit_code: 2, message } }
 fn lost_output(e: io.Error) -> Failure { Failure { exit_code: 3, message: e.unquoted() } }
 
 fn read_text(file: cli.File) -> Text {
-  io.read_text(file.path()) catch e { fail bad_input(e.unquoted()) }
+  text = io.read_text(file.path()) catch e { fail bad_input(e.unquoted()) }
+  text.trim_prefix(byte_order_mark)
 }
 
 fn mistake_in(file: cli.File, mistake: Mistake) -> Failure {

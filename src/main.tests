@@ -133,3 +133,11 @@ test "whatever fails, code that's fenced in place is the old or the new" with sc
     check_all_or_nothing("code -t weak -o code")
   })
 }
+
+test "a byte-order mark is ignored" with scenarios {
+  with_tool(() => {
+    write_file("code", "\u{feff}{hand_over}")
+    write_file("marked", "\u{feff}{weak}")
+    expect run_command("code -t marked") == CommandResult { stdout: hand_over_report }
+  })
+}
