@@ -63,7 +63,7 @@ NOTES.md lists what's assumed about the processor. Check that against yours.
 On four cores, 8 threads of 2,000 instructions take under 0.1 s, and 16 threads of 20,000 that all share 1,000 variables take about 4 s and 160 MB. Time and memory grow with the square of the number of shared cells.
 
 ## What's proved, and what's tested
-**Checked on every run,** by checkers that are proved never to pass a wrong result. If one fails, the program panics and saves nothing.
+**Checked on every run,** by checkers that are proved never to pass a result that breaks these two rules. If one fails, the program panics and saves nothing.
 - In the fenced listing, read back from its text, every pair that was judged critical has a strong enough fence on every path between its two accesses, however often the path loops.
 - Each fence names two accesses that both conflict with another thread's, and it's the very fence that the table asks for that kind of pair.
 
