@@ -10,8 +10,18 @@ pub data Access { kind: Kind, variable: Size, index: Int? }
 pub type Op = access(Access) | fence(Fence) | jump(Size) | branch(Size) | halt | compute
 
 // Whether this is a fence that's enough for a pair that needs the given one.
-pub fn Op.orders(self, needed: Fence) -> Bool {
-  self is :fence(fence) and fence.is_enough_for(needed)
+pub fn Op.orders(self, needed: Fence?) -> Bool {
+  self is :fence(fence) and needed is some(weakest) and fence.is_enough_for(weakest)
+}
+
+// The two positions that can follow this op when it's at `at`. They differ only for a branch.
+pub fn Op.ways_out(self, at: Size) -> (Size, Size)? {
+  match self {
+    :halt => none
+    :jump(target) => (target, target)
+    :branch(target) => (target, at + 1)
+    :access(_) | :fence(_) | :compute => (at + 1, at + 1)
+  }
 }
 
 // `text` has no label or comment, and begins `column` bytes into its line. Lines count from 1.

@@ -16,8 +16,7 @@ pub fn fence_listing(source: Str, reorderings: Table) -> Fenced {
   claim if succeeds and listing.parse(result.listing) returns written {
     written.size == result.outcome.judgments.size
       and every home, judgment in result.outcome.judgments {
-        coverage.is_fenced(written[home].code, judgment, :light)
-          and coverage.is_fenced(written[home].code, judgment, :full)
+        coverage.is_fenced(written[home].code, judgment)
       }
   }
 
