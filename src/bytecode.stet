@@ -29,6 +29,11 @@ pub data Instruction { op: Op, line: Size, column: Size, text: Text }
 
 pub data Thread { name: Text, code: List<Instruction> }
 
+// The part of a cycle that's in one thread: two accesses in program order, or a single store.
+pub data Stretch { thread: Size, first: Size, second: Size? }
+
+pub fn Stretch.exit(self) -> Size { @second else @first }
+
 // A place where a fence can go, named by an instruction's position.
 pub type Site =
   | before(Size)  // after the instruction's labels, and so on every way into it

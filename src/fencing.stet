@@ -20,21 +20,21 @@ pub fn fence_listing(source: Str, reorderings: Table) -> Fenced {
       }
   }
 
-  // No fence is for private memory, or is stronger than the table asks for its pair.
+  // No fence is for private memory, or is stronger than the table asks for its pair, and each has
+  // a real cycle.
   claim if succeeds {
     every home, fences in result.outcome.fences {
       every placed in fences {
         justification.has_cause(result.threads, reorderings, home, placed)
+          and justification.has_cycle(result.threads, home, placed)
       }
     }
   }
 
   threads = listing.parse(source)
   outcome = pass.place_fences(threads, reorderings)
-  for home, fences in outcome.fences {
-    if not fences.all(placed => justification.is_justified(threads, reorderings, home, placed)) {
-      panic("a fence has no cycle to justify it")
-    }
+  if not justification.are_justified(threads, reorderings, outcome.fences) {
+    panic("a fence has no cycle to justify it")
   }
 
   fenced = rewrite.with_fences(source, threads, outcome.fences)

@@ -1,54 +1,168 @@
-// The check that a fence has a reason: a pair that needs just that fence, on a cycle of conflicts.
-import ./bytecode { Access, Thread }
+// The check that a fence has a reason: a pair that needs just that fence, on a real cycle.
+import parallel
+import ./bytecode { Access, Stretch, Thread }
+import ./criticality { access_at, is_cycle, is_link, is_stretch, repeats_no_thread }
 import ./pass { Placed }
+import ./reach { Explorer, Landmarks }
 import ./reordering { Table }
 import ./sharing
 
-// Whether another thread has an access that may be to the same cell, and one of the two is a store.
+// With more threads than this, NOTES.md lets a cycle visit one of them twice.
+const max_exact_threads = 9
+
+// Whether another thread can make an access that conflicts with this one.
 pub spec fn is_contended(threads: [Thread], home: Int, access: Access) -> Bool {
   any other, thread in threads {
-    other != home and any instruction in thread.code {
-      instruction.op is :access(rival)
-        and rival.variable == access.variable
-        and not (rival.index is some(one) and access.index is some(another) and one != another)
-        and not (rival.kind == :load and access.kind == :load)
+    other != home and any at in 0..thread.code.size {
+      access_at(thread.code, at) is some(rival) and criticality.conflict(access, rival)
     }
   }
 }
 
 // The fence's pair is two accesses to contended memory, and the table asks for exactly this fence.
-pub spec fn has_cause(threads: [Thread], reorderings: Table, home: Int, placed: Placed) -> Bool {
-  if not 0 <= home < threads.size { return false }
-  code = threads[home].code
-  placed.pair.first < code.size
-    and code[placed.pair.first].op is :access(first)
-    and placed.pair.second < code.size
-    and code[placed.pair.second].op is :access(second)
+pub spec fn has_cause(threads: [Thread], reorderings: Table, home: Size, placed: Placed) -> Bool {
+  home < threads.size
+    and access_at(threads[home].code, placed.pair.first) is some(first)
+    and access_at(threads[home].code, placed.pair.second) is some(second)
     and is_contended(threads, home, first)
     and is_contended(threads, home, second)
-    and reorderings.fence_for(first.kind, second.kind) == placed.fence
+    and criticality.fence_between(reorderings, first, second) == placed.fence
 }
 
-pub fn is_justified(threads: [Thread], reorderings: Table, home: Size, placed: Placed) -> Bool {
+// The cycle that's printed for the fence is a real one.
+pub spec fn has_cycle(threads: [Thread], home: Size, placed: Placed) -> Bool {
+  pair = Stretch { thread: home, first: placed.pair.first, second: placed.pair.second }
+  is_cycle(threads, pair, placed.way_back)
+    and (threads.size > max_exact_threads or repeats_no_thread(placed.way_back))
+}
+
+pub fn are_justified(threads: [Thread], reorderings: Table, fences: [List<Placed>]) -> Bool {
+  claim if result {
+    every home, its_fences in fences {
+      every placed in its_fences {
+        has_cause(threads, reorderings, home, placed) and has_cycle(threads, home, placed)
+      }
+    }
+  }
+
+  landmarks = parallel.map(threads, thread => Landmarks(thread.code))
+  verdicts = parallel.filled_by(fences.size, home => {
+    are_justified_in(threads, landmarks, reorderings, home, fences[home])
+  })
+
+  not verdicts.has(false)
+}
+
+spec fn are_true(landmarks: [Landmarks], threads: [Thread]) -> Bool {
+  landmarks.size == threads.size
+    and every at, thread in threads { landmarks[at].are_true_of(thread.code) }
+}
+
+fn are_justified_in(
+  threads: [Thread],
+  landmarks: [Landmarks],
+  reorderings: Table,
+  home: Size,
+  fences: [Placed],
+) -> Bool {
+  proved require are_true(landmarks, threads)
+  claim if result {
+    every placed in fences {
+      has_cause(threads, reorderings, home, placed) and has_cycle(threads, home, placed)
+    }
+  }
+
+  var explorer = Explorer()
+  for placed in fences {
+    if not is_justified(threads, landmarks, reorderings, home, placed, edit explorer) {
+      return false
+    }
+  }
+
+  true
+}
+
+fn is_justified(
+  threads: [Thread],
+  landmarks: [Landmarks],
+  reorderings: Table,
+  home: Size,
+  placed: Placed,
+  edit explorer: Explorer,
+) -> Bool {
+  proved require are_true(landmarks, threads)
   claim if result { has_cause(threads, reorderings, home, placed) }
+  claim if result { has_cycle(threads, home, placed) }
 
   :access(first) = threads[home].code[placed.pair.first].op else return false
   :access(second) = threads[home].code[placed.pair.second].op else return false
   if reorderings.fence_for(first.kind, second.kind) != placed.fence { return false }
 
-  way = placed.way_back
-  if way.is_empty() or way.any(stretch => stretch.thread == home) { return false }
-  for at in 1..way.size {
-    :access(exit) = threads[way[at - 1].thread].code[way[at - 1].exit()].op else return false
-    if way[at].thread == way[at - 1].thread { return false }
-    if not conflicts_with(exit, threads[way[at].thread], way[at].first) { return false }
-  }
-
-  last = way[way.size - 1]
-  conflicts_with(second, threads[way[0].thread], way[0].first)
-    and conflicts_with(first, threads[last.thread], last.exit())
+  pair = Stretch { thread: home, first: placed.pair.first, second: placed.pair.second }
+  check_cycle(threads, landmarks, pair, placed.way_back, edit explorer)
+    and (threads.size > max_exact_threads or has_distinct_threads(placed.way_back))
 }
 
-fn conflicts_with(access: Access, thread: Thread, position: Size) -> Bool {
-  thread.code[position].op is :access(rival) and sharing.may_conflict(access, rival)
+fn check_cycle(
+  threads: [Thread],
+  landmarks: [Landmarks],
+  pair: Stretch,
+  way: [Stretch],
+  edit explorer: Explorer,
+) -> Bool {
+  proved require are_true(landmarks, threads)
+  claim if result { is_cycle(threads, pair, way) }
+
+  for at, stretch in way {
+    invariant every done in 0..at {
+      is_stretch(threads, way[done]) and way[done].thread != pair.thread
+    }
+
+    if stretch.thread == pair.thread { return false }
+    if not check_stretch(threads, landmarks, stretch, edit explorer) { return false }
+  }
+
+  check_stretch(threads, landmarks, pair, edit explorer)
+    and not way.is_empty()
+    and check_link(threads, pair, way[0])
+    and (every at in 1..way.size { check_link(threads, way[at - 1], way[at]) })
+    and check_link(threads, way[way.size - 1], pair)
+}
+
+fn check_stretch(
+  threads: [Thread],
+  landmarks: [Landmarks],
+  stretch: Stretch,
+  edit explorer: Explorer,
+) -> Bool {
+  proved require are_true(landmarks, threads)
+  claim if result { is_stretch(threads, stretch) }
+
+  code = threads[stretch.thread].code
+  marks = landmarks[stretch.thread]
+  :access(entry) = code[stretch.first].op else return false
+  if not marks.show_live(code, stretch.first) { return false }
+
+  second = stretch.second else return entry.kind == :store
+  :access(exit) = code[second].op else return false
+  (entry.variable != exit.variable or entry.index != exit.index or entry.index is none)
+    and marks.show_live(code, second)
+    and marks.show_order(code, stretch.first, second, edit explorer)
+}
+
+fn check_link(threads: [Thread], from: Stretch, to: Stretch) -> Bool {
+  claim if result and is_stretch(threads, from) and is_stretch(threads, to) {
+    is_link(threads, from, to)
+  }
+
+  from.thread != to.thread
+    and threads[from.thread].code[from.exit()].op is :access(exit)
+    and threads[to.thread].code[to.first].op is :access(entry)
+    and sharing.may_conflict(exit, entry)
+}
+
+fn has_distinct_threads(way: [Stretch]) -> Bool {
+  claim if result { repeats_no_thread(way) }
+
+  every at, stretch in way { way[..at].all(earlier => earlier.thread != stretch.thread) }
 }

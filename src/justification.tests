@@ -1,6 +1,7 @@
 import ./listing
-import ./pass { Stretch }
+import ./loops { Heat }
 import ./samples { buffered, listing_of, weak }
+import ./tracing { Pair }
 
 test "a fence with the wrong strength or a broken cycle is refused" {
   threads = listing.parse(listing_of([
@@ -10,9 +11,9 @@ test "a fence with the wrong strength or a broken cycle is refused" {
   ]))
 
   placed = pass.place_fences(threads, weak).fences[0][0]
-  expect is_justified(threads, weak, 0, placed)
-  expect not is_justified(threads, buffered, 0, placed)
-  expect not is_justified(threads, weak, 0, Placed { ..placed, fence: :full })
+  expect are_justified(threads, weak, [[placed]])
+  expect not are_justified(threads, buffered, [[placed]])
+  expect not are_justified(threads, weak, [[Placed { ..placed, fence: :full }]])
 
   ways: List<List<Stretch>> = [
     [],
@@ -23,6 +24,52 @@ test "a fence with the wrong strength or a broken cycle is refused" {
   ]
 
   for way_back in ways {
-    expect not is_justified(threads, weak, 0, Placed { ..placed, way_back })
+    expect not are_justified(threads, weak, [[Placed { ..placed, way_back }]])
   }
+}
+
+// Whether a light fence for the first thread's second and third instructions would pass, with this
+// way back. Each stretch is a thread and its positions.
+fn accepts(threads: [Str], way_back: [(Size, Size, Size?)]) -> Bool {
+  placed = Placed {
+    site: :before(2),
+    fence: :light,
+    heat: Heat { depth: 0, is_waiting: false },
+    pair: Pair { first: 1, second: 2 },
+    way_back: way_back.map(((thread, first, second)) => Stretch { thread, first, second }),
+  }
+
+  are_justified(listing.parse(listing_of(threads)), weak, [[placed]])
+}
+
+const writer = "nop; store x, 1; store y, 1"
+
+test "a cycle that goes against program order is refused" {
+  expect accepts([writer, "top: load r0, x; load r0, y; jump top"], [(1, 1, 0)])
+  expect not accepts([writer, "load r0, x; load r0, y"], [(1, 1, 0)])
+  expect not accepts([writer, "jz r0, b; load r0, y; halt; b: load r0, x"], [(1, 1, 3)])
+}
+
+test "a cycle through code that can't be reached is refused" {
+  expect accepts([writer, "nop; load r0, y; load r0, x"], [(1, 1, 2)])
+  expect not accepts([writer, "halt; load r0, y; load r0, x"], [(1, 1, 2)])
+  expect not accepts(["halt; store x, 1; store y, 1", "load r0, y; load r0, x"], [(1, 0, 1)])
+}
+
+test "a cycle can't pass through a lone load, or two accesses to one cell" {
+  closer = "store y, 2; load r0, x"
+  expect accepts([writer, "store y, 3", closer], [(1, 0, none), (2, 0, 1)])
+  expect not accepts([writer, "load r0, y", closer], [(1, 0, none), (2, 0, 1)])
+  expect not accepts([writer, "load r0, y; store y, 3", closer], [(1, 0, 1), (2, 0, 1)])
+}
+
+test "a cycle may visit a thread twice only if there are ten threads or more" {
+  var threads: List<Str> = [
+    writer,
+    "load r0, w; load r0, x; load r0, y; store z, 1",
+    "load r0, z; store w, 1",
+  ]
+  count = each(3, 9, 10)
+  threads.grow_to(count, "nop")
+  expect accepts(threads, [(1, 2, 3), (2, 0, 1), (1, 0, 1)]) == (count == 10)
 }

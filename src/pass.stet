@@ -1,7 +1,7 @@
 // The whole pass: from the threads' code to its fences, each with the cycle that justifies it.
 import bitset { BitSet }
 import parallel
-import ./bytecode { Site, Thread }
+import ./bytecode { Site, Stretch, Thread }
 import ./coverage { Judgment }
 import ./cycles { Critical, Leg, Search }
 import ./flow { Flow }
@@ -11,11 +11,6 @@ import ./placement { Plan }
 import ./reordering { Fence, Table }
 import ./sharing { Classes, Sharing }
 import ./tracing { Pair, Tracer, Walk }
-
-// The part of a cycle that's in one thread: two accesses in program order, or a single store.
-pub data Stretch { thread: Size, first: Size, second: Size? }
-
-pub fn Stretch.exit(self) -> Size { @second else @first }
 
 // A fence orders `pair`. From the pair's second access, `way_back` leads round to its first.
 pub data Placed { site: Site, fence: Fence, heat: Heat, pair: Pair, way_back: List<Stretch> }

@@ -1,7 +1,7 @@
 // Words each fence, and the cycle that justifies it.
-import ./bytecode { Instruction, Thread }
+import ./bytecode { Instruction, Stretch, Thread }
 import ./loops { Heat }
-import ./pass { Placed, Stretch }
+import ./pass { Placed }
 import ./reordering { Kind }
 
 pub fn text(threads: [Thread], fences: [List<Placed>]) -> Text {

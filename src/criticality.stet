@@ -1,0 +1,74 @@
+// What the claims mean by a critical pair. It's stated on the instructions themselves, and calls
+// nothing that the pass does, so that a slip there can't change it.
+import ./bytecode { Access, Instruction, Stretch, Thread }
+import ./paths { can_run, leads_to }
+import ./reordering { Fence, Table }
+
+pub spec fn fence_between(reorderings: Table, first: Access, second: Access) -> Fence? {
+  if first.kind == :load {
+    if second.kind == :load { reorderings.load_load } else { reorderings.load_store }
+  } else {
+    if second.kind == :load { reorderings.store_load } else { reorderings.store_store }
+  }
+}
+
+// They may be to the same cell, and they aren't both loads.
+pub spec fn conflict(a: Access, b: Access) -> Bool {
+  a.variable == b.variable
+    and not (a.index is some(one) and b.index is some(another) and one != another)
+    and not (a.kind == :load and b.kind == :load)
+}
+
+// The processor keeps such accesses in order by itself.
+pub spec fn is_one_cell(a: Access, b: Access) -> Bool {
+  a.variable == b.variable and a.index is some(one) and b.index is some(another) and one == another
+}
+
+// The access at a position, if there is one and it can run.
+pub spec fn access_at(code: [Instruction], at: Int) -> Access? {
+  if can_run(code, at) and code[at].op is :access(access) { access } else { none }
+}
+
+// Both are accesses, the second can run after the first, and they may be to different cells.
+pub spec fn is_in_order(code: [Instruction], first: Int, second: Int) -> Bool {
+  access_at(code, first) is some(a)
+    and access_at(code, second) is some(b)
+    and leads_to(code, first, second, none)
+    and not is_one_cell(a, b)
+}
+
+// Two accesses of one thread in program order, or a single store.
+pub spec fn is_stretch(threads: [Thread], stretch: Stretch) -> Bool {
+  if stretch.thread >= threads.size { return false }
+  code = threads[stretch.thread].code
+  if stretch.second is some(second) { return is_in_order(code, stretch.first, second) }
+  access_at(code, stretch.first) is some(access) and access.kind == :store
+}
+
+// One stretch ends with an access that conflicts with the start of the next, in another thread.
+pub spec fn is_link(threads: [Thread], from: Stretch, to: Stretch) -> Bool {
+  from.thread < threads.size
+    and to.thread < threads.size
+    and from.thread != to.thread
+    and access_at(threads[from.thread].code, from.second else from.first) is some(exit)
+    and access_at(threads[to.thread].code, to.first) is some(entry)
+    and conflict(exit, entry)
+}
+
+// Stretches of other threads lead from the end of `pair` round to its start.
+pub spec fn is_cycle(threads: [Thread], pair: Stretch, way_back: [Stretch]) -> Bool {
+  is_stretch(threads, pair)
+    and way_back.size > 0
+    and (every stretch in way_back {
+      is_stretch(threads, stretch) and stretch.thread != pair.thread
+    })
+    and is_link(threads, pair, way_back[0])
+    and (every at in 1..way_back.size { is_link(threads, way_back[at - 1], way_back[at]) })
+    and is_link(threads, way_back[way_back.size - 1], pair)
+}
+
+pub spec fn repeats_no_thread(way_back: [Stretch]) -> Bool {
+  every later in 0..way_back.size {
+    every earlier in 0..later { way_back[earlier].thread != way_back[later].thread }
+  }
+}
