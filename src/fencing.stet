@@ -1,23 +1,48 @@
 // Runs the pass on a listing, and checks the result before anyone sees it.
 import parallel
 import ./bytecode { Thread }
-import ./coverage
+import ./coverage { Judgment }
+import ./insertion { Layout }
 import ./justification
 import ./listing
-import ./pass { Outcome }
+import ./pass { Outcome, Placed }
 import ./reordering { Table }
 import ./rewrite
 
-// `threads` is the code as it was given, which the outcome's positions refer to.
-pub data Fenced { threads: List<Thread>, outcome: Outcome, listing: Text }
+// `threads` is the code as it was given, which the outcome's positions refer to. `written` is the
+// code that's in `listing`, and `layouts` say where each instruction went.
+pub data Fenced {
+  threads: List<Thread>,
+  outcome: Outcome,
+  listing: Text,
+  written: List<Thread>,
+  layouts: List<Layout>,
+}
 
 pub fn fence_listing(source: Str, reorderings: Table) -> Fenced {
-  // In the very text that's returned, every pair judged critical is fenced on every path.
-  claim if succeeds and listing.parse(result.listing) returns written {
-    written.size == result.outcome.judgments.size
-      and every home, judgment in result.outcome.judgments {
-        coverage.is_fenced(written[home].code, judgment)
-      }
+  // It refuses only a listing that can't be read. The claims below are about the very text that was
+  // given, and the very text that's returned.
+  claim if listing.parse(source) returns threads {
+    succeeds and result.threads == threads
+  } else {
+    fails
+  }
+
+  claim if succeeds { listing.parse(result.listing) == result.written }
+  claim if succeeds { result.has_every_thread() }
+
+  // The written code is the given code with the reported fences, and nothing else.
+  claim if succeeds {
+    every home, thread in result.threads {
+      is_faithful(thread, result.outcome.fences[home], result.layouts[home], result.written[home])
+    }
+  }
+
+  // Every pair judged critical is fenced on every path.
+  claim if succeeds {
+    every home, thread in result.written {
+      coverage.is_fenced(thread.code, result.outcome.judgments[home])
+    }
   }
 
   // No fence is for private memory, or is stronger than the table asks for its pair, and each has
@@ -37,16 +62,61 @@ pub fn fence_listing(source: Str, reorderings: Table) -> Fenced {
     panic("a fence has no cycle to justify it")
   }
 
+  // The output is read back, so that a slip in writing it is caught as well as one in the
+  // placement.
   fenced = rewrite.with_fences(source, threads, outcome.fences)
-  check_listing(fenced, outcome.judgments)
-  Fenced { threads, outcome, listing: fenced }
+  written = listing.parse(fenced) catch _ { panic("the fenced listing can't be read back") }
+  layouts = check_copies(threads, outcome.fences, written)
+  check_coverage(written, outcome.judgments)
+  Fenced { threads, outcome, listing: fenced, written, layouts }
 }
 
-// Reads the output back, so that a slip in writing it is caught as well as one in the placement.
-fn check_listing(fenced: Str, judgments: [coverage.Judgment]) {
-  written = listing.parse(fenced) catch _ { panic("the fenced listing can't be read back") }
-  if written.size != judgments.size { panic("the fenced listing has the wrong threads") }
-  verdicts = parallel.map(List.filled_by(written.size, home => home), home => {
+spec fn Fenced.has_every_thread(self) -> Bool {
+  count = @threads.size
+  @written.size == count
+    and @layouts.size == count
+    and @outcome.fences.size == count
+    and @outcome.judgments.size == count
+}
+
+spec fn is_faithful(given: Thread, fences: [Placed], layout: Layout, written: Thread) -> Bool {
+  written.name == given.name
+    and layout.has_just(fences)
+    and insertion.is_copy(given.code, layout, written.code)
+}
+
+fn check_copies(threads: [Thread], fences: [List<Placed>], written: [Thread]) -> List<Layout> {
+  claim written.size == threads.size and fences.size == threads.size and result.size == threads.size
+  claim every home, thread in threads {
+    is_faithful(thread, fences[home], result[home], written[home])
+  }
+
+  if written.size != threads.size or fences.size != threads.size {
+    panic("the fenced listing has the wrong threads")
+  }
+
+  parallel.filled_by(
+    threads.size,
+    home => checked_layout(threads[home], fences[home], written[home]),
+  )
+}
+
+fn checked_layout(given: Thread, fences: [Placed], written: Thread) -> Layout {
+  claim is_faithful(given, fences, result, written)
+
+  layout = Layout(given.code.size, fences)
+  if written.name != given.name or not insertion.check_copy(given.code, layout, written.code) {
+    panic("the fenced listing isn't the given one with its fences")
+  }
+
+  layout
+}
+
+fn check_coverage(written: [Thread], judgments: [Judgment]) {
+  require written.size == judgments.size
+  claim every home, thread in written { coverage.is_fenced(thread.code, judgments[home]) }
+
+  verdicts = parallel.filled_by(written.size, home => {
     coverage.has_every_fence(written[home].code, judgments[home])
   })
 
