@@ -5,6 +5,7 @@ import ./coverage { Judgment }
 import ./insertion { Layout }
 import ./justification
 import ./listing
+import ./necessity
 import ./pass { Outcome, Placed }
 import ./reordering { Table }
 import ./rewrite
@@ -56,6 +57,15 @@ pub fn fence_listing(source: Str, reorderings: Table) -> Fenced {
     }
   }
 
+  // Each fence is on a path between its pair that would be unordered if it were any weaker.
+  claim if succeeds {
+    every home, fences in result.outcome.fences {
+      every placed in fences {
+        necessity.is_needed(result.written[home].code, result.layouts[home], placed)
+      }
+    }
+  }
+
   threads = listing.parse(source)
   outcome = pass.place_fences(threads, reorderings)
   if not justification.are_justified(threads, reorderings, outcome.fences) {
@@ -68,6 +78,7 @@ pub fn fence_listing(source: Str, reorderings: Table) -> Fenced {
   written = listing.parse(fenced) catch _ { panic("the fenced listing can't be read back") }
   layouts = check_copies(threads, outcome.fences, written)
   check_coverage(written, outcome.judgments)
+  check_necessity(written, layouts, outcome.fences)
   Fenced { threads, outcome, listing: fenced, written, layouts }
 }
 
@@ -121,4 +132,19 @@ fn check_coverage(written: [Thread], judgments: [Judgment]) {
   })
 
   if verdicts.has(false) { panic("a critical pair was left without its fence") }
+}
+
+fn check_necessity(written: [Thread], layouts: [Layout], fences: [List<Placed>]) {
+  require written.size == fences.size, layouts.size == fences.size
+  claim every home, its_fences in fences {
+    every placed in its_fences {
+      necessity.is_needed(written[home].code, layouts[home], placed)
+    }
+  }
+
+  verdicts = parallel.filled_by(fences.size, home => {
+    necessity.are_needed(written[home].code, layouts[home], fences[home])
+  })
+
+  if verdicts.has(false) { panic("a fence could be lighter, or left out") }
 }

@@ -47,6 +47,14 @@ pub fn Layout.new(code_size: Size, fences: [Placed]) -> Layout {
 // Where a given instruction is in the written code.
 pub fn Layout.position_of(self, at: Size) -> Int { @starts[at] + Int(@added.has(:before(at))) }
 
+pub fn Layout.fence_position(self, site: Site) -> Int {
+  match site {
+    :before(at) => @starts[at]
+    :taken(at) => @position_of(at) + 1
+    :after(at) => @starts[at + 1] - 1
+  }
+}
+
 pub spec fn is_copy(given: [Instruction], layout: Layout, written: [Instruction]) -> Bool {
   layout.starts.size == given.size + 1
     and layout.starts[0] == 0

@@ -1,18 +1,9 @@
 import ./listing
-import ./loops { Heat }
 import ./samples { listing_of }
-import ./tracing { Pair }
 
 fn passes(given: Str, added: [(Site, Fence)], written: Str) -> Bool {
   threads = listing.parse(listing_of([given, written]))
-  fences = added.map(((site, fence)) => Placed {
-    site,
-    fence,
-    heat: Heat { depth: 0, is_waiting: false },
-    pair: Pair { first: 0, second: 0 },
-    way_back: [],
-  })
-
+  fences = added.map(((site, fence)) => samples.placed_at(site, fence, 0, 0))
   check_copy(threads[0].code, Layout(threads[0].code.size, fences), threads[1].code)
 }
 

@@ -1,7 +1,5 @@
 import ./listing
-import ./loops { Heat }
 import ./samples { buffered, listing_of, weak }
-import ./tracing { Pair }
 
 test "a fence with the wrong strength or a broken cycle is refused" {
   threads = listing.parse(listing_of([
@@ -32,10 +30,7 @@ test "a fence with the wrong strength or a broken cycle is refused" {
 // way back. Each stretch is a thread and its positions.
 fn accepts(threads: [Str], way_back: [(Size, Size, Size?)]) -> Bool {
   placed = Placed {
-    site: :before(2),
-    fence: :light,
-    heat: Heat { depth: 0, is_waiting: false },
-    pair: Pair { first: 1, second: 2 },
+    ..samples.placed_at(:before(2), :light, 1, 2),
     way_back: way_back.map(((thread, first, second)) => Stretch { thread, first, second }),
   }
 

@@ -1,6 +1,10 @@
 // Makes programs and tables for the other tests.
 import random
+import ./bytecode { Site }
+import ./loops { Heat }
+import ./pass { Placed }
 import ./reordering { Fence, Table }
+import ./tracing { Pair }
 
 // Everything may be reordered, and only a store before a load needs a full fence.
 pub const weak = Table {
@@ -25,6 +29,12 @@ pub fn listing_of(threads: [Str]) -> Text {
   var text = copy declarations
   for number, code in threads { text.add("thread t{number}\n{code.replace("; ", "\n")}\n") }
   text
+}
+
+// A fence that's made up, to try a checker on.
+pub fn placed_at(site: Site, fence: Fence, first: Size, second: Size) -> Placed {
+  heat = Heat { depth: 0, is_waiting: false }
+  Placed { site, fence, heat, pair: Pair { first, second }, way_back: [] }
 }
 
 pub fn random_table(edit rng: random.Rng) -> Table {
