@@ -2,14 +2,11 @@
 // It's proved, and it trusts nothing from the steps that placed the fences.
 import bitset { BitSet }
 import ./bytecode { Access, Instruction, Op }
-import ./cycles { Critical }
+import ./cycles { Judgment }
 import ./flow { Flow, Gathered }
 import ./paths { can_run, can_step, is_open, leads_to }
 import ./reordering { Fence }
-
-// The pairs of one thread that were judged critical. They're named by what their accesses do, so
-// they still apply once fences have moved the instructions down.
-pub data Judgment { classes: Map<Access, u32>, critical: Critical }
+import ./sharing { class_of }
 
 // `rows` has, for each class, the classes that are listed before it.
 pub spec fn is_listed(classes: Map<Access, u32>, rows: [BitSet], first: Op, second: Op) -> Bool {
@@ -63,10 +60,6 @@ pub fn keeps_apart(
 
   evidence = gather_evidence(flow, code.size, classes, needed)
   is_shown(code, classes, rows, needed, evidence)
-}
-
-fn class_of(classes: Map<Access, u32>, op: Op) -> u32? {
-  if op is :access(access) { classes.get(access) } else { none }
 }
 
 // For each instruction that can run, the classes that may have run since the last strong enough

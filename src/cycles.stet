@@ -10,6 +10,8 @@
 // which doubles its states.
 import bitset { BitSet }
 import graph { Graph }
+import parallel
+import ./bytecode { Access }
 import ./reordering { Fence, Table }
 import ./sharing { Member, Sharing }
 
@@ -25,6 +27,19 @@ pub fn Critical.needing(self, fence: Fence) -> [BitSet] {
     :light => @light
     :full => @full
   }
+}
+
+// The pairs of one thread that were judged critical. They're named by what their accesses do, so
+// they still apply once fences have moved the instructions down.
+pub data Judgment { classes: Map<Access, u32>, critical: Critical }
+
+pub fn judge(sharing: Sharing, reorderings: Table) -> List<Judgment> {
+  parallel.filled_by(sharing.threads.size, home => judge_thread(sharing, reorderings, home))
+}
+
+fn judge_thread(sharing: Sharing, reorderings: Table, home: Size) -> Judgment {
+  var search = Search(sharing, reorderings, home)
+  Judgment { classes: sharing.threads[home].numbers(), critical: search.critical_pairs() }
 }
 
 // The part of a cycle that's in one thread, from the class that it enters by to the one it leaves
@@ -76,7 +91,7 @@ pub fn Search.new(
   var home_classes = List<u32?>.filled(sharing.members.size, none)
   for class, group in sharing.group_of[home] { home_classes[group] = u32(class) }
   ways_home = Graph.filled_by(sharing.members.size, (edit edges, group) => {
-    for rival in sharing.conflicts.successors(group) {
+    for rival in sharing.conflicts[group] {
       if home_classes[rival] is some(class) { edges.add(class) }
     }
   })
@@ -179,7 +194,7 @@ fn Search.search_once(
   var remaining = wanted.count(), expanded = 0, checked = 1
   while expanded < @steps.size {
     Step { leg, visited, .. } = @steps[expanded]
-    for group in sharing.conflicts.successors(sharing.group_of[leg.thread][leg.exit]) {
+    for group in sharing.conflicts[sharing.group_of[leg.thread][leg.exit]] {
       if not @layers[visited].open(group, leg.thread) { continue }
       for member in sharing.members[group] {
         if member.thread == leg.thread or member.thread == @home { continue }

@@ -3,6 +3,7 @@ import ./flow { Flow }
 import ./listing
 import ./model
 import ./samples { buffered, listing_of, weak }
+import ./sharing { Occurrences }
 
 // The critical pairs of a thread, as "first second fence" with the classes' numbers.
 fn pairs_in(text: Str, reorderings: Table, home: Size, limit: Size = max_tracked) -> Set<Text> {
@@ -77,9 +78,10 @@ test "agrees with trying every cycle" (seed: u64) {
     threads = listing.parse(text)
     sharing = Sharing(threads.map(thread => Flow(thread.code)))
     for home, classes in sharing.threads {
+      occurrences = Occurrences(Flow(threads[home].code), classes.numbers())
       expected = Set.of(model.critical_pairs(threads, reorderings, home).map(pair => {
-        first = classes.of_node[pair.first] else panic("a critical access is shared")
-        second = classes.of_node[pair.second] else panic("a critical access is shared")
+        first = occurrences.of_node[pair.first] else panic("a critical access is shared")
+        second = occurrences.of_node[pair.second] else panic("a critical access is shared")
         "{first} {second} {pair.needs.name}"
       }))
 

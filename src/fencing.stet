@@ -1,7 +1,8 @@
 // Runs the pass on a listing, and checks the result before anyone sees it.
 import parallel
 import ./bytecode { Thread }
-import ./coverage { Judgment }
+import ./coverage
+import ./cycles { Judgment }
 import ./insertion { Layout }
 import ./justification
 import ./listing

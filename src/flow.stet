@@ -1,7 +1,8 @@
 // A thread's control flow graph, with a node for each place where a fence can go.
 import bitset { BitSet }
 import graph { Graph }
-import ./bytecode { Instruction, Op, Site }
+import parallel
+import ./bytecode { Instruction, Op, Site, Thread }
 
 // Passing through a node means passing its site, and then doing its op. Node i is instruction i,
 // and the next node is the thread's end. The rest are the ways into a join, which do nothing. So no
@@ -64,6 +65,10 @@ pub fn Flow.new(code: [Instruction]) -> Flow {
   order = forward.postorder([0]).reversed()
   components = forward.strongly_connected_components().labels
   Flow { sites, ops, forward, backward, order, components }
+}
+
+pub fn flows_of(threads: [Thread]) -> List<Flow> {
+  parallel.map(threads, thread => Flow(thread.code))
 }
 
 pub fn Flow.is_in_one_loop(self, a: Size, b: Size) -> Bool {

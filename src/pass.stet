@@ -2,14 +2,13 @@
 import bitset { BitSet }
 import parallel
 import ./bytecode { Site, Stretch, Thread }
-import ./coverage { Judgment }
-import ./cycles { Critical, Leg, Search }
-import ./flow { Flow }
+import ./cycles { Critical, Judgment, Leg, Search }
+import ./flow { Flow, flows_of }
 import ./hoisting
 import ./loops { Heat }
 import ./placement { Plan }
 import ./reordering { Fence, Table }
-import ./sharing { Classes, Sharing }
+import ./sharing { Occurrences, Sharing }
 import ./tracing { Pair, Tracer, Walk }
 
 // A fence orders `pair`. From the pair's second access, `way_back` leads round to its first.
@@ -19,37 +18,31 @@ pub data Placed { site: Site, fence: Fence, heat: Heat, pair: Pair, way_back: Li
 pub data Outcome { fences: List<List<Placed>>, judgments: List<Judgment> }
 
 pub fn place_fences(threads: [Thread], reorderings: Table) -> Outcome {
-  flows = parallel.map(threads, thread => Flow(thread.code))
+  flows = flows_of(threads)
   sharing = Sharing(flows)
-  results = parallel.map(List.filled_by(threads.size, home => home), home => {
-    place_in_thread(flows, sharing, reorderings, home)
-  })
-
-  var outcome = Outcome { fences: [], judgments: [] }
-  for (fences, judgment) in take results {
-    outcome.fences.push(fences)
-    outcome.judgments.push(judgment)
-  }
-
-  outcome
+  judgments = cycles.judge(sharing, reorderings)
+  fences = fences_for(flows, sharing, reorderings, judgments)
+  Outcome { fences, judgments }
 }
 
-fn place_in_thread(
+fn fences_for(
   flows: [Flow],
   sharing: Sharing,
   reorderings: Table,
-  home: Size,
-) -> (List<Placed>, Judgment) {
-  classes = sharing.threads[home]
-  var search = Search(sharing, reorderings, home)
-  critical = search.critical_pairs()
-  var fences = choose_fences(flows[home], classes, critical)
-  add_ways_back(edit fences, edit search, flows, sharing, home)
-  (fences, Judgment { classes: classes.numbers, critical })
+  judgments: [Judgment],
+) -> List<List<Placed>> {
+  occurrences =
+    parallel.filled_by(flows.size, home => Occurrences(flows[home], judgments[home].classes))
+  parallel.filled_by(flows.size, home => {
+    var fences = choose_fences(flows[home], occurrences[home].of_node, judgments[home].critical)
+    var search = Search(sharing, reorderings, home)
+    add_ways_back(edit fences, edit search, flows, occurrences, home)
+    fences
+  })
 }
 
-fn choose_fences(flow: Flow, classes: Classes, critical: Critical) -> List<Placed> {
-  var plan = Plan(flow, classes, critical), tracer = Tracer(flow, classes.of_node, critical)
+fn choose_fences(flow: Flow, class_of: [u32?], critical: Critical) -> List<Placed> {
+  var plan = Plan(flow, class_of, critical), tracer = Tracer(flow, class_of, critical)
   hoisting.improve(edit plan, flow, edit tracer)
 
   var fences = List<Placed>()
@@ -75,10 +68,10 @@ fn add_ways_back(
   edit fences: [Placed],
   edit search: Search,
   flows: [Flow],
-  sharing: Sharing,
+  occurrences: [Occurrences],
   home: Size,
 ) {
-  classes = sharing.threads[home]
+  classes = occurrences[home]
   var by_second = Map<Size, List<Size>>(), walk = Walk()
   for at, placed in fences {
     by_second.get_or_insert(classes.class_at(placed.pair.second), []).push(at)
@@ -89,16 +82,16 @@ fn add_ways_back(
     ways = search.ways_back(second, BitSet.of(firsts))
     for index, at in its_fences {
       fences[at].way_back = ways[firsts[index]].map(leg => {
-        locate(leg, flows[leg.thread], sharing.threads[leg.thread], edit walk)
+        locate(leg, flows[leg.thread], occurrences[leg.thread], edit walk)
       })
     }
   }
 }
 
 // Picks instructions for a leg's two classes, such that the second can run after the first.
-fn locate(leg: Leg, flow: Flow, classes: Classes, edit walk: Walk) -> Stretch {
+fn locate(leg: Leg, flow: Flow, classes: Occurrences, edit walk: Walk) -> Stretch {
   entries = classes.nodes[leg.entry]
-  if leg.entry == leg.exit and classes.accesses[leg.entry].kind == :store {
+  if leg.entry == leg.exit and flow.ops[entries[0]] is :access(access) and access.kind == :store {
     return Stretch { thread: leg.thread, first: entries[0], second: none }
   }
 

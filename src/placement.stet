@@ -9,20 +9,19 @@ import ./cycles { Critical }
 import ./flow { Flow }
 import ./loops { Heat }
 import ./reordering { Fence }
-import ./sharing { Classes }
 
 // The fences to add, by node.
 pub data Plan { heats: List<Heat>, added: List<Fence?> }
 
-pub fn Plan.new(flow: Flow, classes: Classes, critical: Critical) -> Plan {
+pub fn Plan.new(flow: Flow, class_of: [u32?], critical: Critical) -> Plan {
   heats = loops.measure(flow, node => {
-    classes.of_node[node] is some(class) and classes.accesses[class].kind == :store
+    class_of[node] is not none and flow.ops[node] is :access(access) and access.kind == :store
   })
 
   var plan = Plan { heats, added: List.filled(flow.ops.size, none) }
   order = removal_order(flow, heats)
   for fence in [Fence.full, Fence.light] {
-    var sweep = Sweep(flow, classes.of_node, critical.needing(fence))
+    var sweep = Sweep(flow, class_of, critical.needing(fence))
     for node in order {
       if not plan.has_fence(flow, node, fence) and not sweep.try_remove(node) {
         plan.added[node] = fence

@@ -1,14 +1,12 @@
-import ./cycles { Search }
 import ./listing
 import ./samples { listing_of, weak }
-import ./sharing { Sharing }
+import ./sharing { Occurrences, Sharing }
 
 // The fences for some code, given a thread that it shares memory with.
 fn fences_for(code: Str, other: Str) -> List<Text> {
   flows = listing.parse(listing_of([code, other])).map(thread => Flow(thread.code))
-  sharing = Sharing(flows)
-  var search = Search(sharing, weak, 0)
-  plan = Plan(flows[0], sharing.threads[0], search.critical_pairs())
+  judgment = cycles.judge(Sharing(flows), weak)[0]
+  plan = Plan(flows[0], Occurrences(flows[0], judgment.classes).of_node, judgment.critical)
   var fences = List<Text>()
   for node in flows[0].order {
     if plan.added[node] is some(fence) { fences.push("{fence.name} {flows[0].sites[node]}") }

@@ -133,6 +133,8 @@ fn step_graph(code: [Instruction]) -> Graph {
 // The edges that can be reached from the starts, nearest first.
 fn edges_from(edges: Graph, starts: [Int]) -> List<(u32, u32)> {
   var found = List<(u32, u32)>()
+
+  // allow(slow-guard): the starts are checked once for the whole search.
   for from in edges.reachable(starts) {
     for to in edges.successors(from) { found.push((from, to)) }
   }

@@ -6,16 +6,13 @@
 import bitset { BitSet }
 import graph { Graph }
 import parallel
-import ./bytecode { Access }
+import ./bytecode { Access, Op }
 import ./flow { Flow, Gathered }
 import ./reordering { Kind }
 
 // One thread's classes, which are numbered in the order that they first appear.
 pub data Classes {
   accesses: List<Access>,
-  numbers: Map<Access, u32>,
-  of_node: List<u32?>,
-  nodes: List<List<u32>>,  // by class
 
   // For each class, those that can run after it, and those that can run before it. Classes of the
   // very same cell are left out, since the processor keeps them in order.
@@ -23,18 +20,45 @@ pub data Classes {
   earlier: List<BitSet>,
 }
 
-pub fn Classes.class_at(self, node: Size) -> Size {
+pub fn Classes.numbers(self) -> Map<Access, u32> {
+  var numbers = Map<Access, u32>()
+  for class, access in @accesses { numbers[access] = u32(class) }
+  numbers
+}
+
+// Where a thread's classes are in its flow graph.
+pub data Occurrences {
+  of_node: List<u32?>,
+  nodes: List<List<u32>>,  // by class
+}
+
+pub fn Occurrences.new(flow: Flow, numbers: Map<Access, u32>) -> Occurrences {
+  of_node = flow.ops.map(op => class_of(numbers, op))
+  var nodes = List.filled(numbers.size, List<u32>())
+  for node, mark in of_node {
+    if mark is some(class) { nodes[class].push(u32(node)) }
+  }
+
+  Occurrences { of_node, nodes }
+}
+
+pub fn Occurrences.class_at(self, node: Size) -> Size {
   @of_node[node] else panic("the node is a shared access")
+}
+
+pub fn class_of(numbers: Map<Access, u32>, op: Op) -> u32? {
+  if op is :access(access) { numbers.get(access) } else { none }
 }
 
 pub data Member { thread: u32, class: u32 }
 
-// A *group* is the classes that have the same access, in whichever threads.
+// A *group* is the classes that have the same access, in whichever threads. Nothing here says where
+// an access is, so adding fences to the code doesn't change it.
 pub data Sharing {
   threads: List<Classes>,
   group_of: List<List<u32>>,    // by thread and class
   members: List<List<Member>>,  // by group
-  conflicts: Graph,             // between groups
+  conflicts: List<List<u32>>,   // by group, the groups that it conflicts with
 }
 
 // Whether two accesses may be to the same cell, and at least one of them is a store.
@@ -58,11 +82,12 @@ pub fn Sharing.new(flows: [Flow]) -> Sharing {
     }
   }
 
-  conflicts = conflict_graph(groups, numbers)
+  conflicts = find_conflicts(groups, numbers)
   threads = parallel.map(List.filled_by(flows.size, thread => thread), thread => {
     Classes(flows[thread], access => {
-      conflicts.successors(numbers[access])
-        .any(rival => { groups[rival].threads.any(other => other != thread) })
+      conflicts[numbers[access]].any(rival => {
+        groups[rival].threads.any(other => other != thread)
+      })
     })
   })
 
@@ -77,17 +102,18 @@ pub fn Sharing.new(flows: [Flow]) -> Sharing {
   Sharing { threads, group_of, members, conflicts }
 }
 
-fn conflict_graph(groups: [Group], numbers: Map<Access, Size>) -> Graph {
+fn find_conflicts(groups: [Group], numbers: Map<Access, Size>) -> List<List<u32>> {
   var by_variable = Map<Size, List<Size>>()
   for number, group in groups {
     by_variable.get_or_insert(group.access.variable, []).push(number)
   }
 
-  Graph.of(groups, (edit edges, group) => {
+  groups.map(group => {
+    var rivals = List<u32>()
     access = group.access
     if access.index is none {
       for rival in by_variable[access.variable] {
-        if may_conflict(access, groups[rival].access) { edges.add(rival) }
+        if may_conflict(access, groups[rival].access) { rivals.push(u32(rival)) }
       }
     } else {
       // A fixed cell has only four possible rivals, so there's no need to scan a large array.
@@ -95,11 +121,13 @@ fn conflict_graph(groups: [Group], numbers: Map<Access, Size>) -> Graph {
         for kind in Kind.all {
           rival = Access { ..access, kind, index }
           if may_conflict(access, rival) and numbers.get(rival) is some(number) {
-            edges.add(number)
+            rivals.push(u32(number))
           }
         }
       }
     }
+
+    rivals
   })
 }
 
@@ -111,14 +139,9 @@ fn Classes.new(flow: Flow, is_shared: fn(Access) -> Bool) -> Classes {
     of_node[node] = numbers.get(access)
   }
 
-  var nodes = List.filled(numbers.size, List<u32>())
-  for node, mark in of_node {
-    if mark is some(class) { nodes[class].push(u32(node)) }
-  }
-
   later = classes_ahead(flow.forward, of_node, numbers)
   earlier = classes_ahead(flow.backward, of_node, numbers)
-  Classes { accesses: numbers.keys(), numbers, of_node, nodes, later, earlier }
+  Classes { accesses: numbers.keys(), later, earlier }
 }
 
 // For each class, the classes that its nodes lead to, apart from those of the very same cell.

@@ -1,4 +1,5 @@
 import ./listing
+import ./samples
 
 fn classes_of(first: Str, second: Str) -> Classes {
   threads = listing.parse("memory x, y, ring[4]\nthread a\n{first}\nthread b\n{second}")
@@ -42,4 +43,11 @@ test "order follows the branches and loops" {
 test "one cell is never out of order with itself, but a computed one may be" {
   expect later_classes("top: store x, 1\nload r0, x\njump top") == [[], []]
   expect later_classes("top: store ring[r0], 1\njump top") == [[0]]
+}
+
+test "where the accesses are makes no difference" {
+  plain = samples.listing_of(["l: store x, 1; load r0, y; jz r0, l", "store y, 1; load r0, x"])
+  padded = plain.replace("load", "fence.full\nload")
+  expect Sharing(flow.flows_of(listing.parse(padded)))
+    == Sharing(flow.flows_of(listing.parse(plain)))
 }
