@@ -12,8 +12,10 @@ import bitset { BitSet }
 import graph { Graph }
 import parallel
 import ./bytecode { Access }
+import ./criticality { fence_between }
+import ./exhaustion { Covered, Round, has_no_cycle }
 import ./reordering { Fence, Table }
-import ./sharing { Member, Sharing }
+import ./sharing { Leg, Member, Sharing }
 
 // Once this many threads are tracked, a cycle that repeats another is accepted. That can only add
 // fences, and it keeps the time polynomial.
@@ -33,18 +35,57 @@ pub fn Critical.needing(self, fence: Fence) -> [BitSet] {
 // they still apply once fences have moved the instructions down.
 pub data Judgment { classes: Map<Access, u32>, critical: Critical }
 
+// Each class that can run before `second`, may be reordered with it and is on a cycle with it, is
+// listed for the fence that the table asks for.
+pub spec fn lists_every_first(
+  sharing: Sharing,
+  reorderings: Table,
+  home: Int,
+  second: Int,
+  light: BitSet,
+  full: BitSet,
+) -> Bool {
+  if not 0 <= home < sharing.threads.size { return false }
+  classes = sharing.threads[home]
+  0 <= second < min(classes.accesses.size, classes.earlier.size)
+    and every first, access in classes.accesses {
+      if classes.earlier[second].has(first)
+          and fence_between(reorderings, access, classes.accesses[second]) is some(needed) {
+        (if needed == :full { full.has(first) } else { light.has(first) })
+          or has_no_cycle(sharing, home, first, second)
+      }
+    }
+}
+
+pub spec fn misses_no_pair(
+  sharing: Sharing,
+  reorderings: Table,
+  home: Int,
+  critical: Critical,
+) -> Bool {
+  0 <= home < sharing.threads.size
+    and critical.light.size == sharing.threads[home].accesses.size
+    and critical.full.size == critical.light.size
+    and every second, light in critical.light {
+      lists_every_first(sharing, reorderings, home, second, light, critical.full[second])
+    }
+}
+
 pub fn judge(sharing: Sharing, reorderings: Table) -> List<Judgment> {
+  claim result.size == sharing.threads.size
+  claim every home, judgment in result {
+    misses_no_pair(sharing, reorderings, home, judgment.critical)
+  }
+
   parallel.filled_by(sharing.threads.size, home => judge_thread(sharing, reorderings, home))
 }
 
 fn judge_thread(sharing: Sharing, reorderings: Table, home: Size) -> Judgment {
+  claim misses_no_pair(sharing, reorderings, home, result.critical)
+
   var search = Search(sharing, reorderings, home)
   Judgment { classes: sharing.threads[home].numbers(), critical: search.critical_pairs() }
 }
-
-// The part of a cycle that's in one thread, from the class that it enters by to the one it leaves
-// by.
-pub data Leg { thread: u32, entry: u32, exit: u32 }
 
 // `visited` has a bit for each tracked thread on the way here. `previous` is an earlier step.
 type Step { leg: Leg, visited: u8, previous: u32 }
@@ -74,6 +115,9 @@ pub type Search {
   steps: List<Step> = [],
   threads_seen: BitSet = BitSet.new(),
 }
+  claim every method {
+    identical(@sharing, old @sharing) and @reorderings == old @reorderings and @home == old @home
+  }
 
 pub fn Search.new(
   sharing: Sharing,
@@ -100,16 +144,23 @@ pub fn Search.new(
 }
 
 pub fn Search.critical_pairs(edit self) -> Critical {
-  accesses = @sharing.threads[@home].accesses
-  var critical = Critical { light: [], full: [] }
-  reorderings = @reorderings
-  for second, access in accesses {
-    var light = BitSet.new(), full = BitSet.new()
-    @close_cycles(second, @reorderable_with(second), (first, _, _) => {
-      needs_full = reorderings.fence_for(accesses[first].kind, access.kind) == :full
-      if needs_full { full.add(first) } else { light.add(first) }
-    })
+  claim misses_no_pair(@sharing, @reorderings, @home, result)
 
+  var critical = Critical { light: [], full: [] }
+  for second in 0..@sharing.threads[@home].accesses.size {
+    invariant critical.light.size == second and critical.full.size == second
+    invariant every done in 0..second {
+      lists_every_first(
+        @sharing,
+        @reorderings,
+        @home,
+        done,
+        critical.light[done],
+        critical.full[done],
+      )
+    }
+
+    (light, full) = @critical_before(second)
     critical.light.push(light)
     critical.full.push(full)
   }
@@ -117,15 +168,32 @@ pub fn Search.critical_pairs(edit self) -> Critical {
   critical
 }
 
+// The classes that need a light fence before `second`, and those that need a full one.
+fn Search.critical_before(edit self, second: Size) -> (BitSet, BitSet) {
+  claim lists_every_first(@sharing, @reorderings, @home, second, result.0, result.1)
+
+  var light = @reorderable_with(second, :light), full = @reorderable_with(second, :full)
+  ruled_out = @close_cycles(second, union(light, full), (_, _, _) => {})
+  light.remove_all(ruled_out)
+  full.remove_all(ruled_out)
+  (light, full)
+}
+
+fn union(take one: BitSet, other: BitSet) -> BitSet {
+  one.add_all(other)
+  one
+}
+
 // For each of `firsts`, which are critical before `second`, the legs that lead back to it.
 pub fn Search.ways_back(edit self, second: Size, firsts: BitSet) -> Map<Size, List<Leg>> {
   var ways = Map<Size, List<Leg>>()
-  @close_cycles(second, firsts, (first, steps, last) => ways[first] = legs_to(steps, last))
+  _ = @close_cycles(second, firsts, (first, steps, last) => ways[first] = legs_to(steps, last))
 
   // A narrower search tracks other threads, so it may rule out a pair that was accepted when no
   // more could be tracked. Repeating the original search finds that cycle again.
   if ways.size < firsts.count() {
-    @close_cycles(second, @reorderable_with(second), (first, steps, last) => {
+    wanted = union(@reorderable_with(second, :light), @reorderable_with(second, :full))
+    _ = @close_cycles(second, wanted, (first, steps, last) => {
       if firsts.has(first) and not ways.has(first) { ways[first] = legs_to(steps, last) }
     })
   }
@@ -144,30 +212,58 @@ fn legs_to(steps: [Step], last: Size) -> List<Leg> {
   legs
 }
 
-// The classes that can run before `second`, and that the table lets it pass.
-fn Search.reorderable_with(self, second: Size) -> BitSet {
+// The classes that can run before `second`, and that it may pass unless it has this fence.
+fn Search.reorderable_with(self, second: Size, fence: Fence) -> BitSet {
+  require @home < @sharing.threads.size
+  spec home = @sharing.threads[@home]
+  claim second < min(home.accesses.size, home.earlier.size)
+    and every first, access in home.accesses {
+      if home.earlier[second].has(first)
+          and fence_between(@reorderings, access, home.accesses[second]) == fence {
+        result.has(first)
+      }
+    }
+
   classes = @sharing.threads[@home]
+  kind = classes.accesses[second].kind
   var firsts = BitSet.new()
-  for first in classes.earlier[second].iter() {
-    fence = @reorderings.fence_for(classes.accesses[first].kind, classes.accesses[second].kind)
-    if fence is not none { firsts.add(first) }
+  earlier = classes.earlier[second].list()
+  for at, first in earlier {
+    invariant every done in earlier[..at] {
+      if home.accesses.get(done) is some(access)
+          and @reorderings.fence_for(access.kind, kind) == fence {
+        firsts.has(done)
+      }
+    }
+
+    if @reorderings.fence_for(classes.accesses[first].kind, kind) == fence { firsts.add(first) }
   }
 
   firsts
 }
 
 // Calls `found` once for each wanted class that's on a cycle with `second`, with its last step.
+// Returns the rest.
 fn Search.close_cycles(
   edit self,
   second: Size,
   take wanted: BitSet,
   found: fn(Size, [Step], Size),
-) {
+) -> BitSet {
+  claim every first: Int {
+    if result.has(first) { has_no_cycle(@sharing, @home, first, second) }
+  }
+
+  var ruled_out = BitSet.new()
   @tracked.clear()
   while not wanted.is_empty() {
+    invariant every first: Int {
+      if ruled_out.has(first) { has_no_cycle(@sharing, @home, first, second) }
+    }
+
     var doubtful = BitSet.new(), next_to_track: u32? = none
     may_track = @tracked.size < @tracking_limit
-    @search_once(second, wanted, (first, steps, last, repeated) => {
+    missed = @search_once(second, wanted, (first, steps, last, repeated) => {
       if may_track and repeated is not none {
         doubtful.add(first)
         if next_to_track is none { next_to_track = repeated }
@@ -176,19 +272,49 @@ fn Search.close_cycles(
       }
     })
 
+    if not missed.is_empty() {
+      if not exhaustion.rules_out(@sharing, @last_round(second), missed) {
+        panic("a search for cycles gave up too soon")
+      }
+
+      ruled_out.add_all(missed)
+    }
+
     if next_to_track is some(thread) { @tracked.push(thread) }
     wanted = doubtful
   }
+
+  ruled_out
+}
+
+fn Search.last_round(self, second: Size) -> Round {
+  var layers = List<Covered>()
+  for layer in @layers[..1 << @tracked.size] {
+    var exits = List.filled(layer.exit_counts.size, BitSet.new())
+    for thread, count in layer.exit_counts {
+      if count == 0 { continue }
+      exits[thread] = BitSet.of_words(layer.exits[@first_words[thread]..@first_words[thread + 1]])
+    }
+
+    layers.push(Covered {
+      exits,
+      opened: layer.opened,
+      opened_by: layer.opened_by,
+      exhausted: layer.exhausted,
+    })
+  }
+
+  Round { home: @home, second, tracked: @tracked, layers }
 }
 
 // Calls `arrive` for each wanted class that can be reached from `second`, with the last step of the
-// shortest way there, and a thread that this way visits twice, if there is one.
+// shortest way there, and a thread that this way visits twice, if there is one. Returns the rest.
 fn Search.search_once(
   edit self,
   second: Size,
   take wanted: BitSet,
   arrive: fn(Size, [Step], Size, u32?),
-) {
+) -> BitSet {
   @start_round(second)
   sharing = @sharing
   var remaining = wanted.count(), expanded = 0, checked = 1
@@ -207,7 +333,7 @@ fn Search.search_once(
             if not wanted.remove(first) { continue }
             arrive(first, @steps, checked, repeated_thread(@steps, checked, edit @threads_seen))
             remaining -= 1
-            if remaining == 0 { return }
+            if remaining == 0 { return wanted }
           }
 
           checked += 1
@@ -217,6 +343,8 @@ fn Search.search_once(
 
     expanded += 1
   }
+
+  wanted
 }
 
 fn Search.start_round(edit self, second: Size) {

@@ -2,13 +2,13 @@
 import bitset { BitSet }
 import parallel
 import ./bytecode { Site, Stretch, Thread }
-import ./cycles { Critical, Judgment, Leg, Search }
+import ./cycles { Critical, Judgment, Search }
 import ./flow { Flow, flows_of }
 import ./hoisting
 import ./loops { Heat }
 import ./placement { Plan }
 import ./reordering { Fence, Table }
-import ./sharing { Occurrences, Sharing }
+import ./sharing { Leg, Occurrences, Sharing }
 import ./tracing { Pair, Tracer, Walk }
 
 // A fence orders `pair`. From the pair's second access, `way_back` leads round to its first.

@@ -52,6 +52,10 @@ pub fn class_of(numbers: Map<Access, u32>, op: Op) -> u32? {
 
 pub data Member { thread: u32, class: u32 }
 
+// The part of a cycle that's in one thread, from the class that it enters by to the one it leaves
+// by.
+pub data Leg { thread: u32, entry: u32, exit: u32 }
+
 // A *group* is the classes that have the same access, in whichever threads. Nothing here says where
 // an access is, so adding fences to the code doesn't change it.
 pub data Sharing {
