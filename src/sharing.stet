@@ -60,6 +60,7 @@ pub data Leg { thread: u32, entry: u32, exit: u32 }
 // an access is, so adding fences to the code doesn't change it.
 pub data Sharing {
   threads: List<Classes>,
+  groups: List<Group>,
   group_of: List<List<u32>>,    // by thread and class
   members: List<List<Member>>,  // by group
   conflicts: List<List<u32>>,   // by group, the groups that it conflicts with
@@ -73,7 +74,7 @@ pub fn may_conflict(a: Access, b: Access) -> Bool {
 }
 
 // An access, and the threads that make it.
-type Group { access: Access, threads: List<Size> }
+pub data Group { access: Access, threads: List<Size> }
 
 pub fn Sharing.new(flows: [Flow]) -> Sharing {
   var numbers = Map<Access, Size>(), groups = List<Group>()
@@ -103,7 +104,7 @@ pub fn Sharing.new(flows: [Flow]) -> Sharing {
     }
   }
 
-  Sharing { threads, group_of, members, conflicts }
+  Sharing { threads, groups, group_of, members, conflicts }
 }
 
 fn find_conflicts(groups: [Group], numbers: Map<Access, Size>) -> List<List<u32>> {
