@@ -40,10 +40,9 @@ pub spec fn is_fenced(code: [Instruction], judgment: Judgment) -> Bool {
     and are_apart(code, judgment.classes, judgment.critical.full, :full)
 }
 
-pub fn has_every_fence(code: [Instruction], judgment: Judgment) -> Bool {
+pub fn has_every_fence(code: [Instruction], flow: Flow, judgment: Judgment) -> Bool {
   claim if result { is_fenced(code, judgment) }
 
-  flow = Flow(code)
   keeps_apart(code, flow, judgment.classes, judgment.critical.light, :light)
     and keeps_apart(code, flow, judgment.classes, judgment.critical.full, :full)
 }

@@ -7,7 +7,11 @@ import ./samples { listing_of, weak }
 // Whether code is fenced well enough to run beside Dekker's other half.
 fn passes(code: Str) -> Bool {
   threads = listing.parse(listing_of([code, "store y, 1; load r0, x"]))
-  has_every_fence(threads[0].code, pass.place_fences(threads, weak).judgments[0])
+  has_every_fence(
+    threads[0].code,
+    Flow(threads[0].code),
+    pass.place_fences(threads, weak).judgments[0],
+  )
 }
 
 test "a fence that's missing, too weak or on the wrong side is refused" {
@@ -28,7 +32,7 @@ test "agrees with the model on code that's fenced at random" (seed: u64) {
   reorderings = samples.random_table(edit rng)
   threads = listing.parse(samples.random_listing(edit rng, 4, 8))
   for home, judgment in pass.place_fences(threads, reorderings).judgments {
-    expect has_every_fence(threads[home].code, judgment)
+    expect has_every_fence(threads[home].code, Flow(threads[home].code), judgment)
       == model.all_are_ordered(threads[home].code, model.critical_pairs(threads, reorderings, home))
   }
 }

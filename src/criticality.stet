@@ -72,3 +72,55 @@ pub spec fn repeats_no_thread(way_back: [Stretch]) -> Bool {
     every earlier in 0..later { way_back[earlier].thread != way_back[later].thread }
   }
 }
+
+// If the table asks for a fence between these two, one that's strong enough is on every path.
+pub spec fn is_ordered(code: [Instruction], reorderings: Table, first: Int, second: Int) -> Bool {
+  a = access_at(code, first) else return true
+  b = access_at(code, second) else return true
+  needed = fence_between(reorderings, a, b) else return true
+  not leads_to(code, first, second, needed)
+}
+
+// Every pair that's on a cycle is ordered, whatever the pass may have judged.
+pub spec fn is_safe(threads: [Thread], reorderings: Table) -> Bool {
+  opaque
+  every pair: Stretch {
+    every way_back: List<Stretch> {
+      if is_cycle(threads, pair, way_back)
+          and repeats_no_thread(way_back)
+          and pair.second is some(second) {
+        is_ordered(threads[pair.thread].code, reorderings, pair.first, second)
+      }
+    }
+  }
+}
+
+// `is_safe` would say nothing if the definitions above allowed no cycle. So here's the harm in its
+// plainest form: with no fence, one thread stores data and then a flag, and another loads the flag
+// and then the data.
+pub proof fn crossed_accesses_are_unsafe(
+  threads: [Thread],
+  reorderings: Table,
+  a: Access,
+  b: Access,
+  c: Access,
+  d: Access,
+) {
+  require threads.size >= 2, threads[0].code.size >= 2, threads[1].code.size >= 2
+  require threads[0].code[0].op == :access(a), threads[0].code[1].op == :access(b)
+  require threads[1].code[0].op == :access(c), threads[1].code[1].op == :access(d)
+  require a.variable != b.variable, a.kind == :store, b.kind == :store
+  require c == Access { ..b, kind: :load }, d == Access { ..a, kind: :load }
+  claim if reorderings.store_store is not none or reorderings.load_load is not none {
+    not is_safe(threads, reorderings)
+  }
+
+  paths.one_step(threads[0].code, 0, 1, none)
+  paths.one_step(threads[1].code, 0, 1, none)
+  paths.one_step(threads[0].code, 0, 1, reorderings.store_store)
+  paths.one_step(threads[1].code, 0, 1, reorderings.load_load)
+  writer = Stretch { thread: 0, first: 0, second: 1 }
+  reader = Stretch { thread: 1, first: 0, second: 1 }
+  prove is_cycle(threads, writer, [reader]) and repeats_no_thread([reader])
+  prove is_cycle(threads, reader, [writer]) and repeats_no_thread([writer])
+}

@@ -1,8 +1,11 @@
 // Runs the pass on a listing, and checks the result before anyone sees it.
 import parallel
 import ./bytecode { Thread }
+import ./census
 import ./coverage
+import ./criticality
 import ./cycles { Judgment }
+import ./flow { Flow, flows_of }
 import ./insertion { Layout }
 import ./justification
 import ./listing
@@ -10,6 +13,7 @@ import ./necessity
 import ./pass { Outcome, Placed }
 import ./reordering { Table }
 import ./rewrite
+import ./safety
 
 // `threads` is the code as it was given, which the outcome's positions refer to. `written` is the
 // code that's in `listing`, and `layouts` say where each instruction went.
@@ -39,6 +43,9 @@ pub fn fence_listing(source: Str, reorderings: Table) -> Fenced {
       is_faithful(thread, result.outcome.fences[home], result.layouts[home], result.written[home])
     }
   }
+
+  // No pair that's on a cycle is left without its fence.
+  claim if succeeds { criticality.is_safe(result.written, reorderings) }
 
   // Every pair judged critical is fenced on every path.
   claim if succeeds {
@@ -78,8 +85,15 @@ pub fn fence_listing(source: Str, reorderings: Table) -> Fenced {
   fenced = rewrite.with_fences(source, threads, outcome.fences)
   written = listing.parse(fenced) catch _ { panic("the fenced listing can't be read back") }
   layouts = check_copies(threads, outcome.fences, written)
-  check_coverage(written, outcome.judgments)
   check_necessity(written, layouts, outcome.fences)
+
+  flows = flows_of(written)
+  check_coverage(written, flows, outcome.judgments)
+  if not census.is_complete(outcome.sharing, outcome.judgments, written, flows) {
+    panic("a conflict or an order in the code was overlooked")
+  }
+
+  proof safety.checks_suffice(written, reorderings, outcome.sharing, outcome.judgments)
   Fenced { threads, outcome, listing: fenced, written, layouts }
 }
 
@@ -124,12 +138,12 @@ fn checked_layout(given: Thread, fences: [Placed], written: Thread) -> Layout {
   layout
 }
 
-fn check_coverage(written: [Thread], judgments: [Judgment]) {
+fn check_coverage(written: [Thread], flows: [Flow], judgments: [Judgment]) {
   require written.size == judgments.size
   claim every home, thread in written { coverage.is_fenced(thread.code, judgments[home]) }
 
   verdicts = parallel.filled_by(written.size, home => {
-    coverage.has_every_fence(written[home].code, judgments[home])
+    coverage.has_every_fence(written[home].code, flows[home], judgments[home])
   })
 
   if verdicts.has(false) { panic("a critical pair was left without its fence") }

@@ -15,14 +15,19 @@ import ./tracing { Pair, Tracer, Walk }
 pub data Placed { site: Site, fence: Fence, heat: Heat, pair: Pair, way_back: List<Stretch> }
 
 // For each thread, its fences in the order of the listing, and the pairs that were judged critical.
-pub data Outcome { fences: List<List<Placed>>, judgments: List<Judgment> }
+// `sharing` is what they were judged from.
+pub data Outcome { fences: List<List<Placed>>, judgments: List<Judgment>, sharing: Sharing }
 
 pub fn place_fences(threads: [Thread], reorderings: Table) -> Outcome {
+  claim every home, judgment in result.judgments {
+    cycles.misses_no_pair(result.sharing, reorderings, home, judgment.critical)
+  }
+
   flows = flows_of(threads)
   sharing = Sharing(flows)
   judgments = cycles.judge(sharing, reorderings)
   fences = fences_for(flows, sharing, reorderings, judgments)
-  Outcome { fences, judgments }
+  Outcome { fences, judgments, sharing }
 }
 
 fn fences_for(
