@@ -14,6 +14,7 @@ import ./pass { Outcome, Placed }
 import ./reordering { Table }
 import ./rewrite
 import ./safety
+import ./sharing { key_of }
 
 // `threads` is the code as it was given, which the outcome's positions refer to. `written` is the
 // code that's in `listing`, and `layouts` say where each instruction went.
@@ -74,6 +75,27 @@ pub fn fence_listing(source: Str, reorderings: Table) -> Fenced {
     }
   }
 
+  // `second_run_adds_nothing` rests on these. The written code would be judged just as the given
+  // code was, and a fence is only added for a judged pair that lacks one.
+  claim if succeeds {
+    result.outcome.key == key_of(flows_of(result.threads))
+      and result.outcome.key == key_of(flows_of(result.written))
+      and identical(
+        result.outcome.judgments,
+        cycles.judge(result.outcome.key.sharing(), reorderings),
+      )
+  }
+
+  claim if succeeds {
+    every home, fences in result.outcome.fences {
+      every placed in fences {
+        necessity.was_missing(result.threads[home].code, result.outcome.judgments[home], placed)
+      }
+    }
+  }
+
+  claim if succeeds and result.has_no_fences() { result.listing == source }
+
   threads = listing.parse(source)
   outcome = pass.place_fences(threads, reorderings)
   if not justification.are_justified(threads, reorderings, outcome.fences) {
@@ -85,16 +107,46 @@ pub fn fence_listing(source: Str, reorderings: Table) -> Fenced {
   fenced = rewrite.with_fences(source, threads, outcome.fences)
   written = listing.parse(fenced) catch _ { panic("the fenced listing can't be read back") }
   layouts = check_copies(threads, outcome.fences, written)
-  check_necessity(written, layouts, outcome.fences)
+  check_necessity(threads, outcome, written, layouts)
 
   flows = flows_of(written)
   check_coverage(written, flows, outcome.judgments)
-  if not census.is_complete(outcome.sharing, outcome.judgments, written, flows) {
+  if key_of(flows) != outcome.key { panic("the fences changed what the threads share") }
+  if not census.is_complete(outcome.key.sharing(), outcome.judgments, written, flows) {
     panic("a conflict or an order in the code was overlooked")
   }
 
-  proof safety.checks_suffice(written, reorderings, outcome.sharing, outcome.judgments)
+  proof safety.checks_suffice(written, reorderings, outcome.key.sharing(), outcome.judgments)
   Fenced { threads, outcome, listing: fenced, written, layouts }
+}
+
+// Run on its own output, the pass adds no fence and changes no byte.
+pub proof fn second_run_adds_nothing(source: Str, reorderings: Table) {
+  claim if fence_listing(source, reorderings) returns once
+      and fence_listing(once.listing, reorderings) returns twice {
+    twice.has_no_fences() and twice.listing == once.listing
+  }
+
+  if fence_listing(source, reorderings) returns once
+      and fence_listing(once.listing, reorderings) returns twice {
+    prove twice.threads == once.written
+    prove twice.outcome.key == once.outcome.key
+    prove identical(twice.outcome.judgments, once.outcome.judgments)
+    prove every home, fences in twice.outcome.fences { fences.size == 0 } by {
+      if fences.first() is some(placed) {
+        prove justification.has_cause(twice.threads, reorderings, home, placed)
+        necessity.fenced_code_lacks_nothing(
+          twice.threads[home].code,
+          once.outcome.judgments[home],
+          placed,
+        )
+      }
+    }
+  }
+}
+
+pub spec fn Fenced.has_no_fences(self) -> Bool {
+  every fences in @outcome.fences { fences.size == 0 }
 }
 
 spec fn Fenced.has_every_thread(self) -> Bool {
@@ -149,16 +201,19 @@ fn check_coverage(written: [Thread], flows: [Flow], judgments: [Judgment]) {
   if verdicts.has(false) { panic("a critical pair was left without its fence") }
 }
 
-fn check_necessity(written: [Thread], layouts: [Layout], fences: [List<Placed>]) {
-  require written.size == fences.size, layouts.size == fences.size
-  claim every home, its_fences in fences {
-    every placed in its_fences {
-      necessity.is_needed(written[home].code, layouts[home], placed)
+fn check_necessity(threads: [Thread], outcome: Outcome, written: [Thread], layouts: [Layout]) {
+  require written.size == threads.size, layouts.size == threads.size
+  require outcome.fences.size == threads.size, outcome.judgments.size == threads.size
+  claim every home, fences in outcome.fences {
+    every placed in fences {
+      necessity.was_missing(threads[home].code, outcome.judgments[home], placed)
+        and necessity.is_needed(written[home].code, layouts[home], placed)
     }
   }
 
-  verdicts = parallel.filled_by(fences.size, home => {
-    necessity.are_needed(written[home].code, layouts[home], fences[home])
+  verdicts = parallel.filled_by(threads.size, home => {
+    necessity.were_missing(threads[home].code, outcome.judgments[home], outcome.fences[home])
+      and necessity.are_needed(written[home].code, layouts[home], outcome.fences[home])
   })
 
   if verdicts.has(false) { panic("a fence could be lighter, or left out") }

@@ -37,3 +37,15 @@ test "each arm may have its own" {
     (:after(1), :light),
   ])
 }
+
+test "a fence is refused for a pair that's harmless, or that the given code orders" {
+  threads = listing.parse(listing_of([
+    "store x, 1; store y, 1; fence.light; store y, 2; store x, 2; store z, 1",
+    "load r0, y; load r1, x",
+  ]))
+
+  judgment = pass.place_fences(threads, samples.weak).judgments[0]
+  (first, second, fence) = (each(0..5), each(0..5), each(Fence.all))
+  expect were_missing(threads[0].code, judgment, [placed_at(:before(second), fence, first, second)])
+    == (first == 0 and second == 1 and fence == :light)
+}

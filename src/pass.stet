@@ -8,26 +8,29 @@ import ./hoisting
 import ./loops { Heat }
 import ./placement { Plan }
 import ./reordering { Fence, Table }
-import ./sharing { Leg, Occurrences, Sharing }
+import ./sharing { SharingKey, Leg, Occurrences, Sharing, key_of }
 import ./tracing { Pair, Tracer, Walk }
 
 // A fence orders `pair`. From the pair's second access, `way_back` leads round to its first.
 pub data Placed { site: Site, fence: Fence, heat: Heat, pair: Pair, way_back: List<Stretch> }
 
 // For each thread, its fences in the order of the listing, and the pairs that were judged critical.
-// `sharing` is what they were judged from.
-pub data Outcome { fences: List<List<Placed>>, judgments: List<Judgment>, sharing: Sharing }
+// `key` is what they were judged from.
+pub data Outcome { fences: List<List<Placed>>, judgments: List<Judgment>, key: SharingKey }
 
 pub fn place_fences(threads: [Thread], reorderings: Table) -> Outcome {
+  claim result.key == key_of(flows_of(threads))
+  claim identical(result.judgments, cycles.judge(result.key.sharing(), reorderings))
   claim every home, judgment in result.judgments {
-    cycles.misses_no_pair(result.sharing, reorderings, home, judgment.critical)
+    cycles.misses_no_pair(result.key.sharing(), reorderings, home, judgment.critical)
   }
 
   flows = flows_of(threads)
-  sharing = Sharing(flows)
+  key = key_of(flows)
+  sharing = key.sharing()
   judgments = cycles.judge(sharing, reorderings)
   fences = fences_for(flows, sharing, reorderings, judgments)
-  Outcome { fences, judgments, sharing }
+  Outcome { fences, judgments, key }
 }
 
 fn fences_for(

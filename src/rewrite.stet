@@ -4,6 +4,10 @@ import ./pass { Placed }
 
 // `threads` has to be what `source` was read as.
 pub fn with_fences(source: Str, threads: [Thread], fences: [List<Placed>]) -> Text {
+  claim if (every its_fences in fences { its_fences.size == 0 }) { result == source }
+
+  if fences.all(its_fences => its_fences.is_empty()) { return source }
+
   var writer = Writer {
     source,
     lines: source.split('\n').list(),

@@ -167,3 +167,45 @@ fn classes_ahead(edges: Graph, of_node: [u32?], numbers: Map<Access, u32>) -> Li
 
   ahead
 }
+
+// A Sharing with plain words in place of its sets. Equal BitSets may differ in the room they hold,
+// so a proof can't swap one Sharing for an equal one. It can swap equal keys.
+pub data SharingKey {
+  threads: List<ClassesKey>,
+  groups: List<Group>,
+  group_of: List<List<u32>>,
+  members: List<List<Member>>,
+  conflicts: List<List<u32>>,
+}
+
+pub data ClassesKey { accesses: List<Access>, later: List<List<u64>>, earlier: List<List<u64>> }
+
+pub fn key_of(flows: [Flow]) -> SharingKey {
+  Sharing { threads, groups, group_of, members, conflicts } = Sharing(flows)
+  var keys = List<ClassesKey>()
+  for Classes { accesses, later, earlier } in take threads {
+    keys.push(ClassesKey { accesses, later: words_of(later), earlier: words_of(earlier) })
+  }
+
+  SharingKey { threads: keys, groups, group_of, members, conflicts }
+}
+
+pub fn SharingKey.sharing(self) -> Sharing {
+  threads = @threads.map(key => Classes {
+    accesses: key.accesses,
+    later: sets_of(key.later),
+    earlier: sets_of(key.earlier),
+  })
+
+  Sharing {
+    threads,
+    groups: @groups,
+    group_of: @group_of,
+    members: @members,
+    conflicts: @conflicts,
+  }
+}
+
+fn words_of(sets: [BitSet]) -> List<List<u64>> { sets.map(set => copy set.key()) }
+
+fn sets_of(keys: [List<u64>]) -> List<BitSet> { keys.map(words => BitSet.of_words(words)) }
