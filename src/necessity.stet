@@ -5,7 +5,7 @@ import ./cycles { Judgment }
 import ./insertion { Layout }
 import ./pass { Placed }
 import ./paths { leads_to }
-import ./reach { Explorer }
+import ./reach { Route }
 import ./sharing { class_of }
 
 // In the written code, a path from the pair's first access to its second goes through this fence,
@@ -28,20 +28,25 @@ pub fn are_needed(written: [Instruction], layout: Layout, fences: [Placed]) -> B
     every placed in fences { is_needed(written, layout, placed) }
   }
 
-  var explorer = Explorer()
+  var ways_in = List<Route>(), ways_out = List<Route>()
   for done, placed in fences {
-    invariant every each in 0..done { is_needed(written, layout, fences[each]) }
+    invariant ways_in.size == done and ways_out.size == done
+    invariant every each in 0..done {
+      if ways_in[each].exists_in(written) and ways_out[each].exists_in(written) {
+        is_needed(written, layout, fences[each])
+      }
+    }
 
     if placed.site.position() + 1 >= layout.starts.size { return false }
     at = layout.fence_position(placed.site)
-    (first, second) =
-      (layout.position_of(placed.pair.first), layout.position_of(placed.pair.second))
     if written[at].op != :fence(placed.fence) { return false }
-    if not explorer.finds_path(written, first, at, placed.fence) { return false }
-    if not explorer.finds_path(written, at, second, placed.fence) { return false }
+
+    avoided = placed.fence
+    ways_in.push(Route { from: layout.position_of(placed.pair.first), to: at, avoided })
+    ways_out.push(Route { from: at, to: layout.position_of(placed.pair.second), avoided })
   }
 
-  true
+  reach.all_exist(written, ways_in) and reach.all_exist(written, ways_out)
 }
 
 // The fence's pair was judged critical, and the given code has a path that doesn't order it.
@@ -58,18 +63,19 @@ pub fn were_missing(given: [Instruction], judgment: Judgment, fences: [Placed]) 
     every placed in fences { was_missing(given, judgment, placed) }
   }
 
-  var explorer = Explorer()
-  for done, placed in fences {
-    invariant every each in 0..done { was_missing(given, judgment, fences[each]) }
+  routes = fences.map(placed => Route {
+    from: placed.pair.first,
+    to: placed.pair.second,
+    avoided: placed.fence,
+  })
 
-    (first, second) = (placed.pair.first, placed.pair.second)
-    earlier = class_of(judgment.classes, given[first].op) else return false
-    later = class_of(judgment.classes, given[second].op) else return false
-    if not judgment.critical.needing(placed.fence)[later].has(earlier) { return false }
-    if not explorer.finds_path(given, first, second, placed.fence) { return false }
-  }
+  fences.all(placed => is_judged(given, judgment, placed)) and reach.all_exist(given, routes)
+}
 
-  true
+fn is_judged(given: [Instruction], judgment: Judgment, placed: Placed) -> Bool {
+  class_of(judgment.classes, given[placed.pair.first].op) is some(earlier)
+    and class_of(judgment.classes, given[placed.pair.second].op) is some(later)
+    and judgment.critical.needing(placed.fence)[later].has(earlier)
 }
 
 pub proof fn fenced_code_lacks_nothing(code: [Instruction], judgment: Judgment, placed: Placed) {

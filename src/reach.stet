@@ -1,52 +1,98 @@
 // Confirms that one instruction leads to another. It's proved never to confirm a path that isn't
 // there.
-import bitset { BitSet }
 import graph { Graph }
 import ./bytecode { Instruction }
 import ./paths { can_run, can_step, is_open, leads_to }
 import ./reordering { Fence }
 
-// A breadth-first search whose buffers are kept, so that a short search costs little.
-pub type Explorer { reached: List<Size> = [], seen: BitSet = BitSet.new() }
+// A path that should exist, with no fence between its ends that's as strong as `avoided`.
+pub data Route { from: Size, to: Size, avoided: Fence }
+
+pub spec fn Route.exists_in(self, code: [Instruction]) -> Bool {
+  leads_to(code, @from, @to, @avoided)
+}
+
+// Routes with the same start share one search, or the arms of a large dispatch would each walk the
+// whole of it.
+pub fn all_exist(code: [Instruction], routes: [Route]) -> Bool {
+  claim if result {
+    every route in routes { route.exists_in(code) }
+  }
+
+  sorted = routes.sorted_by(route => (route.from, route.avoided == :full))
+  var explorer = Explorer()
+  for at, route in sorted {
+    invariant every done in sorted[..at] { done.exists_in(code) }
+    invariant at == 0 or explorer.is_true_of(code, sorted[at - 1].from, sorted[at - 1].avoided)
+
+    if at == 0 or sorted[at - 1].from != route.from or sorted[at - 1].avoided != route.avoided {
+      explorer.start(code, route.from, route.avoided)
+    }
+
+    if not explorer.go_on_to(code, route.from, route.to, route.avoided) { return false }
+  }
+
+  true
+}
+
+// A breadth-first search whose buffers are kept, so that a short search costs little. `ranks` has
+// each position's place in `reached`. A stale one does no harm, so it's never cleared.
+pub type Explorer { reached: List<Size> = [], ranks: List<Size> = [], done: Size = 0 }
 
 pub fn Explorer.new() -> Explorer { Explorer {} }
 
-pub fn Explorer.finds_path(
+spec fn Explorer.is_true_of(self, code: [Instruction], from: Int, avoided: Fence?) -> Bool {
+  every at in @reached { leads_to(code, from, at, avoided) }
+}
+
+fn Explorer.has_reached(self, at: Size) -> Bool { @reached.get(@ranks[at]) == at }
+
+fn Explorer.start(edit self, code: [Instruction], from: Size, avoided: Fence?) {
+  claim @is_true_of(code, from, avoided)
+
+  @reached.clear()
+  @done = 0
+  if @ranks.size < code.size { @ranks.grow_to(code.size, 0) }
+  @step_from(code, from, from, avoided)
+}
+
+fn Explorer.go_on_to(
   edit self,
   code: [Instruction],
   from: Size,
   to: Size,
   avoided: Fence?,
 ) -> Bool {
+  proved require @is_true_of(code, from, avoided)
+  claim @is_true_of(code, from, avoided)
   claim if result { leads_to(code, from, to, avoided) }
 
-  for at in @reached { @seen.remove(at) }
-  @reached.clear()
-  @reached.push(from)
+  while not @has_reached(to) {
+    invariant @is_true_of(code, from, avoided)
 
-  var done = 0
-  while done < @reached.size {
-    invariant every each in @reached { can_go_on_from(code, from, each, avoided) }
-
-    at = @reached[done]
-    done += 1
-    (one_way, other_way) = code[at].op.ways_out(at) else continue
-    for next in [one_way, other_way] {
-      invariant every each in @reached { can_go_on_from(code, from, each, avoided) }
-
-      if next >= code.size { continue }
-      proof paths.one_step(code, at, next, avoided)
-      proof paths.join(code, from, at, next, avoided)
-      if next == to { return true }
-      if not code[next].op.orders(avoided) and @seen.add(next) { @reached.push(next) }
-    }
+    at = @reached.get(@done) else return false
+    @done += 1
+    if not code[at].op.orders(avoided) { @step_from(code, from, at, avoided) }
   }
 
-  false
+  true
 }
 
-spec fn can_go_on_from(code: [Instruction], from: Int, at: Int, avoided: Fence?) -> Bool {
-  at == from or (leads_to(code, from, at, avoided) and is_open(code, at, avoided))
+fn Explorer.step_from(edit self, code: [Instruction], from: Size, at: Size, avoided: Fence?) {
+  proved require @is_true_of(code, from, avoided)
+  proved require at == from or (leads_to(code, from, at, avoided) and is_open(code, at, avoided))
+  claim @is_true_of(code, from, avoided)
+
+  (one_way, other_way) = code[at].op.ways_out(at) else return
+  for next in [one_way, other_way] {
+    invariant @is_true_of(code, from, avoided)
+
+    if next >= code.size or @has_reached(next) { continue }
+    proof paths.one_step(code, at, next, avoided)
+    proof paths.join(code, from, at, next, avoided)
+    @ranks[next] = @reached.size
+    @reached.push(next)
+  }
 }
 
 spec fn reaches(code: [Instruction], from: Int, to: Int) -> Bool {
@@ -117,7 +163,8 @@ pub fn Landmarks.show_order(
     return true
   }
 
-  explorer.finds_path(code, first, second, none)
+  explorer.start(code, first, none)
+  explorer.go_on_to(code, first, second, none)
 }
 
 // It has a last node for the thread's end.
