@@ -70,25 +70,87 @@ test "a longer cycle is found when the shortest visits a thread twice" {
   expect search.ways_back(1, BitSet.of([0]))[0].map(leg => leg.thread) == [1, 2, 3, 4]
 }
 
+// What `pairs_in` should give for each thread, found by trying every cycle.
+fn model_pairs(text: Str, reorderings: Table) -> List<Set<Text>> {
+  threads = listing.parse(text)
+  flows = threads.map(thread => Flow(thread.code))
+  sharing = Sharing(flows)
+  List.filled_by(threads.size, home => {
+    occurrences = Occurrences(flows[home], sharing.threads[home].numbers())
+    Set.of(model.critical_pairs(threads, reorderings, home).map(pair => {
+      "{occurrences.class_at(pair.first)} {occurrences.class_at(pair.second)} {pair.needs.name}"
+    }))
+  })
+}
+
 test "agrees with trying every cycle" (seed: u64) {
   var rng = random.new(seed)
   for _ in 0..5 {
     text = samples.random_listing(edit rng, 5, 6)
     reorderings = samples.random_table(edit rng)
-    threads = listing.parse(text)
-    sharing = Sharing(threads.map(thread => Flow(thread.code)))
-    for home, classes in sharing.threads {
-      occurrences = Occurrences(Flow(threads[home].code), classes.numbers())
-      expected = Set.of(model.critical_pairs(threads, reorderings, home).map(pair => {
-        first = occurrences.of_node[pair.first] else panic("a critical access is shared")
-        second = occurrences.of_node[pair.second] else panic("a critical access is shared")
-        "{first} {second} {pair.needs.name}"
-      }))
-
+    for home, expected in model_pairs(text, reorderings) {
       expect pairs_in(text, reorderings, home) == expected
       expect pairs_in(text, reorderings, home, limit: rng.below(2)).has_all(expected)
     }
   }
+}
+
+// With the program's own limit, no pair is lost, and up to nine threads none is gained.
+fn agrees_with_model(text: Str, reorderings: Table) -> Bool {
+  expected = model_pairs(text, reorderings)
+  every home, pairs in expected {
+    found = pairs_in(text, reorderings, home)
+    found.has_all(pairs) and (expected.size > 9 or found == pairs)
+  }
+}
+
+test "agrees with trying every cycle, in circles of up to twelve threads" (seed: u64) {
+  var rng = random.new(seed)
+  count = rng.between(6, 12)
+  expect agrees_with_model(
+    samples.random_circle(edit rng, count, 4),
+    samples.random_table(edit rng),
+  )
+}
+
+test "eight decoys are ruled out, and a ninth is accepted" {
+  expect model_pairs(samples.decoys(each(8, 9)), weak)[0].is_empty()
+  expect pairs_in(samples.decoys(8), weak, 0).is_empty()
+  expect pairs_in(samples.decoys(9), weak, 0).keys() == ["0 1 light"]
+}
+
+test "a real cycle is found behind the decoys, through whichever of them it goes" {
+  exit = each(0..7)
+  text = samples.decoys(7) + """
+    memory far[3]
+    thread a
+    load r0, y
+    store far[0], 1
+    thread b
+    load r0, far[0]
+    store far[1], 1
+    thread c
+    load r0, far[1]
+    store back[{exit}], 1
+    """
+
+  sharing = Sharing(listing.parse(text).map(thread => Flow(thread.code)))
+  var search = Search(sharing, weak, 0)
+  expect search.ways_back(1, BitSet.of([0]))[0].map(leg => Int(leg.thread)) == [8, 9, 10, exit + 1]
+}
+
+test "agrees with trying every cycle, on both sides of the limit" (seed: u64) {
+  var rng = random.new(seed)
+  count = rng.between(7, 10)
+
+  // Crossed wires may turn a decoy's way back into a real one.
+  var text = samples.decoys(count)
+  for _ in 0..rng.below(3) {
+    store = if rng.chance(0.5) { "store back" } else { "store out" }
+    text = text.replace("{store}[{rng.below(count)}]", "{store}[{rng.below(count)}]")
+  }
+
+  expect agrees_with_model(text, weak)
 }
 
 test "a pair that's judged critical has a way back, however few threads are tracked" (seed: u64) {

@@ -104,3 +104,24 @@ test "reading your own store early doesn't keep a later load behind it" {
   expect not acts_in_order(listing.parse(source), buffered, edit rng)
   expect acts_in_order(fenced(source, buffered), buffered, edit rng)
 }
+
+test "a fence whose cycle repeats a thread passes the checks, and isn't added again" {
+  count = each(8, 9, 12)
+  once = fencing.fence_listing(samples.decoys(count), weak)
+  expect once.outcome.fences[0].size == Int(count > 8)
+  expect fencing.fence_listing(once.listing, weak).listing == once.listing
+}
+
+// The claims say nothing about a run that panics, as it does if a check fails.
+test "the checks pass on larger programs, and on their output" (seed: u64) {
+  var rng = random.new(seed)
+  reorderings = samples.random_table(edit rng)
+  count = rng.between(2, 16)
+  for source in [
+    samples.random_listing(edit rng, 12, 30),
+    samples.random_circle(edit rng, count, 12),
+  ] {
+    once = fencing.fence_listing(source, reorderings).listing
+    expect fencing.fence_listing(once, reorderings).listing == once
+  }
+}

@@ -56,26 +56,62 @@ pub fn random_listing(edit rng: random.Rng, max_threads: Int, max_size: Int) -> 
 
   var text = copy declarations
   for thread in 0..rng.between(2, max_threads) {
-    text.add("thread t{thread}\n")
-    size = rng.between(1, max_size)
-    for at in 0..size {
-      cell = cells[first_cell + rng.below(cell_count)]
-      target = rng.below(size + 1)
-      instruction = match rng.below(choices) {
-        0..=4 => "load r0, {cell}"
-        5..=9 => "store {cell}, {at}"
-        10 | 11 => "jz r0, at{target}"
-        12 | 13 => "jnz r0, at{target}"
-        14 => "jump at{target}"
-        15 => if rng.chance(0.5) { "fence.light" } else { "fence.full" }
-        else => if rng.chance(0.3) { "halt" } else { "nop" }
-      }
-
-      text.add("at{at}:{if rng.chance(0.5) { "\n" } else { "" }}  {instruction}\n")
-    }
-
-    text.add("at{size}:\n")
+    code = random_code(edit rng, cells[first_cell..first_cell + cell_count], max_size, choices)
+    text.add("thread t{thread}\n{code}")
   }
 
   text
+}
+
+// Each thread shares a cell with each neighbor, and a few reach across. So cycles are scarce, and
+// may go through every thread.
+pub fn random_circle(edit rng: random.Rng, thread_count: Int, max_size: Int) -> Text {
+  choices = if rng.chance(0.5) { 10 } else { 17 }
+  var text = "memory link[{thread_count}]\n"
+  for thread in 0..thread_count {
+    (left, right) = ("link[{thread}]", "link[{(thread + 1) % thread_count}]")
+    across = if rng.chance(0.1) { "link[r1]" } else { "link[{rng.below(thread_count)}]" }
+    cells: List<Str> = if rng.chance(0.2) { [left, right, across] } else { [left, right] }
+    code = random_code(edit rng, cells, max_size, choices)
+    text.add("thread t{thread}\nload r0, {left}\n{code}store {right}, 1\n")
+  }
+
+  text
+}
+
+// The first thread stores x and then y. Each of the others is a *decoy*: it offers a way back from
+// y to x, but only by visiting it twice, so the search has to track it.
+pub fn decoys(count: Int) -> Text {
+  var text = "memory x, y, out[{count}], back[{count}]\nthread home\nstore x, 1\nstore y, 1\n"
+  for own in 0..count {
+    next = (own + 1) % count
+    text.add("thread decoy{own}\njz r0, relay\n")
+    text.add("load r0, back[{own}]\nload r0, x\nload r0, y\nstore out[{own}], 1\nhalt\n")
+    text.add("relay: load r0, out[{next}]\nstore back[{next}], 1\n")
+  }
+
+  text
+}
+
+// With ten choices, there are only loads and stores.
+fn random_code(edit rng: random.Rng, cells: [Str], max_size: Int, choices: Int) -> Text {
+  var text = ""
+  size = rng.between(1, max_size)
+  for at in 0..size {
+    cell = cells[rng.below(cells.size)]
+    target = rng.below(size + 1)
+    instruction = match rng.below(choices) {
+      0..=4 => "load r0, {cell}"
+      5..=9 => "store {cell}, {at}"
+      10 | 11 => "jz r0, at{target}"
+      12 | 13 => "jnz r0, at{target}"
+      14 => "jump at{target}"
+      15 => if rng.chance(0.5) { "fence.light" } else { "fence.full" }
+      else => if rng.chance(0.3) { "halt" } else { "nop" }
+    }
+
+    text.add("at{at}:{if rng.chance(0.5) { "\n" } else { "" }}  {instruction}\n")
+  }
+
+  "{text}at{size}:\n"
 }
