@@ -105,6 +105,84 @@ test "reading your own store early doesn't keep a later load behind it" {
   expect acts_in_order(fenced(source, buffered), buffered, edit rng)
 }
 
+// Whether some runs of a random path of each thread, each with one access held back, look in order.
+fn survives_hostile_runs(
+  threads: [Thread],
+  reorderings: Table,
+  runs: Int,
+  edit rng: random.Rng,
+) -> Bool {
+  traces = threads.map(thread => machine.random_trace(thread, edit rng, 12))
+  for _ in 0..runs {
+    thread = rng.below(traces.size)
+    if traces[thread].size < 2 { continue }
+    held = machine.Turn { thread, at: rng.below(traces[thread].size - 1) }
+    run = machine.hostile_run(traces, reorderings, held, edit rng)
+    if not machine.looks_in_order(traces, run) { return false }
+  }
+
+  true
+}
+
+fn larger_listing(edit rng: random.Rng) -> Text {
+  count = rng.between(4, 12)
+  if rng.chance(0.7) {
+    samples.random_circle(edit rng, count, 5)
+  } else {
+    samples.random_listing(edit rng, count, 16)
+  }
+}
+
+test "fenced code of up to twelve threads looks in order on hostile schedules" (seed: u64) {
+  var rng = random.new(seed)
+  reorderings = samples.random_table(edit rng)
+  threads = fenced(larger_listing(edit rng), reorderings)
+  expect survives_hostile_runs(threads, reorderings, 20, edit rng)
+}
+
+test "hostile schedules often break such code without its fences" {
+  var rng = random.new(1), wrong = 0
+  for _ in 0..100 {
+    reorderings = samples.random_table(edit rng)
+    threads = listing.parse(larger_listing(edit rng))
+    if not survives_hostile_runs(threads, reorderings, 20, edit rng) { wrong += 1 }
+  }
+
+  expect wrong >= 50
+}
+
+test "a message that's relayed by twelve threads goes wrong without any one of its fences" {
+  var source = "memory data, flag[11]\nthread first\nstore data, 1\nstore flag[0], 1\n"
+  for relay in 0..10 {
+    source.add("thread relay{relay}\nload r0, flag[{relay}]\nstore flag[{relay + 1}], 1\n")
+  }
+
+  source.add("thread last\nload r0, flag[10]\nload r1, data\n")
+  threads = fenced(source, weak)
+  var rng = random.new(1)
+  expect survives_hostile_runs(threads, weak, 300, edit rng)
+  for home in 0..12 {
+    var weaker = copy threads
+    weaker[home].code[1].op = :compute
+    expect not survives_hostile_runs(weaker, weak, 300, edit rng)
+  }
+}
+
+test "a hostile run that looks in order ends as an in-order one can" (seed: u64) {
+  var rng = random.new(seed)
+  threads = listing.parse(samples.random_listing(edit rng, 3, 7))
+  traces = threads.map(thread => machine.random_trace(thread, edit rng, 3))
+  ends = machine.outcomes(traces, in_order)
+  for thread, events in traces {
+    for at in 0..events.size {
+      held = machine.Turn { thread, at }
+      run = machine.hostile_run(traces, weak, held, edit rng)
+      expect ends.has(run.end) or not machine.looks_in_order(traces, run)
+      expect machine.looks_in_order(traces, machine.hostile_run(traces, in_order, held, edit rng))
+    }
+  }
+}
+
 test "a fence whose cycle repeats a thread passes the checks, and isn't added again" {
   count = each(8, 9, 12)
   once = fencing.fence_listing(samples.decoys(count), weak)
