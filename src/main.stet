@@ -24,6 +24,20 @@ claim before save(_, text, _) {
   any fencing.fence_listing(_, _) returned fenced { text == fenced.listing }
 }
 
+claim never uses files except [files.read, save]
+
+// The pass is run once, with a table that was read, and the report is made from that run.
+claim before fencing.fence_listing(_, reorderings) {
+  not fencing.fence_listing called
+    and any reordering.parse(_) returned parsed { reorderings == parsed }
+}
+
+claim before report.text(threads, fences) {
+  any fencing.fence_listing(_, _) returned fenced {
+    threads == fenced.threads and fences == fenced.outcome.fences
+  }
+}
+
 // Why a run stopped, and the message for the user.
 data Failure { exit_code: u8, message: Text }
 

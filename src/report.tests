@@ -1,0 +1,72 @@
+import random
+import ./bytecode { Site }
+import ./fencing
+import ./reordering { Fence }
+import ./samples
+
+// What a report says of one fence. Each stop of its cycle is a thread and a position.
+data Entry { home: Size, fence: Fence, site: Site, stops: List<(Size, Size)> }
+
+fn read_entry(threads: [Thread], paragraph: Str) -> Entry {
+  lines = paragraph.lines()
+  heading = lines[0]
+  (home, at) = place_in(threads, heading)
+  stops = lines[1..].map(row => place_in(threads, row))
+  for row, (thread, position) in stops {
+    expect lines[row + 1].contains("  {threads[thread].code[position].text}  ")
+  }
+
+  site: Site = match heading.words().list()[2] {
+    "before" => :before(at)
+    "after" => :after(at)
+    "when" => :taken(at)
+    else => panic("a heading names a site")
+  }
+
+  fence = Fence.from_name(heading.words().list()[1].trim_prefix("fence."))
+    else panic("a heading names a fence")
+  Entry { home, fence, site, stops }
+}
+
+// The thread that a line of the report begins with, and the instruction on the line that it names.
+fn place_in(threads: [Thread], line: Str) -> (Size, Size) {
+  words = line.words().map(word => word.trim_suffix(":").trim_suffix(","))
+  thread = threads.find_where(each => each.name == words[0]) else panic("it names a thread")
+  number = words.filter_map(word => word.to_int())[0]
+  (
+    thread,
+    threads[thread].code.find_where(each => each.line == number) else panic("it names a line"),
+  )
+}
+
+// The claims stop at the outcome, so this carries them over to what's printed.
+test "the report reads back as the fences and cycles that were checked" (seed: u64) {
+  var rng = random.new(seed)
+  reorderings = samples.random_table(edit rng)
+  fenced = fencing.fence_listing(samples.random_listing(edit rng, 6, 16), reorderings)
+
+  var expected = List<Entry>()
+  for home, fences in fenced.outcome.fences {
+    for Placed { site, fence, pair, way_back, .. } in fences {
+      var stops: List<(Size, Size)> = [(home, pair.first), (home, pair.second)]
+      for stretch in way_back {
+        stops.push((stretch.thread, stretch.first))
+        if stretch.second is some(second) { stops.push((stretch.thread, second)) }
+      }
+
+      expected.push(Entry { home, fence, site, stops })
+    }
+  }
+
+  var paragraphs =
+    text(fenced.threads, fenced.outcome.fences).split_text("\n\n").map(part => "{part}")
+  summary = paragraphs.pop() else panic("there's a summary")
+  expect paragraphs.map(paragraph => read_entry(fenced.threads, paragraph)) == expected
+
+  light = expected.count(entry => entry.fence == :light)
+  if expected.is_empty() {
+    expect summary == "No fences to add.\n"
+  } else {
+    expect summary.contains(": {light} light and {expected.size - light} full,")
+  }
+}
