@@ -1,6 +1,8 @@
+import random
 import ./listing
 import ./pass
 import ./samples { listing_of, weak }
+import ./sharing { Occurrences }
 
 fn fences_for(code: Str, other: Str) -> List<Text> {
   fences = pass.place_fences(listing.parse(listing_of([code, other])), weak).fences[0]
@@ -50,4 +52,43 @@ test "the one way in that needs a fence is found among many" {
 
     expect fences_for("{code}; end: store y, 1", reader) == ["light before({5 + 2 * needy})"]
   }
+}
+
+// The nodes of a random run, if it comes to an end soon enough.
+fn random_run(flow: Flow, edit rng: random.Rng) -> List<u32>? {
+  var nodes: List<u32> = [0]
+  while nodes.size < 200 {
+    next = rng.choice(flow.forward.successors(nodes[nodes.size - 1])) else return nodes
+    nodes.push(next)
+  }
+
+  none
+}
+
+fn expect_no_slower_run(seed: u64) {
+  var rng = random.new(seed)
+  threads = listing.parse(samples.random_listing(edit rng, 4, 20))
+  for home, judgment in pass.place_fences(threads, samples.random_table(edit rng)).judgments {
+    flow = Flow(threads[home].code)
+    class_of = Occurrences(flow, judgment.classes).of_node
+    plain = Plan(flow, class_of, judgment.critical)
+    var moved = copy plain, tracer = Tracer(flow, class_of, judgment.critical)
+    improve(edit moved, flow, edit tracer)
+
+    for _ in 0..20 {
+      run = random_run(flow, edit rng) else continue
+      for fence in Fence.all {
+        expect run.count(node => moved.added[node]?.is_enough_for(fence) == true)
+          <= run.count(node => plain.added[node]?.is_enough_for(fence) == true)
+      }
+    }
+  }
+}
+
+test "moving fences never has a run pass more of them, or more full ones" (seed: u64) {
+  expect_no_slower_run(seed)
+}
+
+test "nor does merging two arms' fences at a branch that looks busier than either" {
+  expect_no_slower_run(13636677397772341730)
 }

@@ -1,6 +1,8 @@
+import random
 import ./listing
 import ./samples { listing_of, weak }
 import ./sharing { Occurrences, Sharing }
+import ./tracing { Tracer }
 
 // The fences for some code, given a thread that it shares memory with.
 fn fences_for(code: Str, other: Str) -> List<Text> {
@@ -59,4 +61,22 @@ test "a wait that shares its label with the main loop stays free of fences" {
 
 test "a pair that's only ordered round a loop is fenced there" {
   expect fences_for("top: load r0, x; load r0, y; jnz r0, top", writer) == ["light before(2)"]
+}
+
+// This covers nested loops and waits, which the test of the same rule in rules.tests can't tell
+// from the loop around them.
+test "each fence would still be needed with a full one at every quieter site" (seed: u64) {
+  var rng = random.new(seed)
+  flows = listing.parse(samples.random_listing(edit rng, 4, 20)).map(thread => Flow(thread.code))
+  for home, judgment in cycles.judge(Sharing(flows), samples.random_table(edit rng)) {
+    class_of = Occurrences(flows[home], judgment.classes).of_node
+    Plan { heats, added } = Plan(flows[home], class_of, judgment.critical)
+    var tracer = Tracer(flows[home], class_of, judgment.critical)
+    for node, chosen in added {
+      fence = chosen else continue
+      quieter: List<Fence?> =
+        heats.map(heat => if heat.level() < heats[node].level() { :full } else { none })
+      expect tracer.pair_through(Plan { heats, added: quieter }, u32(node), fence) is not none
+    }
+  }
 }
