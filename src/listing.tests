@@ -97,3 +97,41 @@ test "damaged text is read or refused, and never crashes" (position: u16, new_by
   if new_byte is some(byte) { input[at] = byte } else { input.truncate(at) }
   _ = mistake_in(input.utf8_lossy())
 }
+
+// Every claim takes the reader's word for what a listing says, so this tries it on any code.
+test "any code reads back from its text" (programs: List<List<Op>>, padding: Bool) {
+  gap = if padding { " \t" } else { "" }
+  var text = "memory v0[4],{gap}v1[4]\nmemory v2[4]\n", expected = List<List<Op>>()
+  for thread, program in programs {
+    code = program.map(op => within_range(op, program.size))
+    text.add("thread t{thread}\n")
+    for at, op in code { text.add("{gap}l{at}:{gap}{spelled(op, gap)}{gap}# halt\n") }
+    text.add("l{code.size}:\n")
+    expected.push(code)
+  }
+
+  expect parse(text).map(thread => thread.code.map(instruction => instruction.op)) == expected
+}
+
+fn within_range(op: Op, code_size: Size) -> Op {
+  match op {
+    :access(its) => access(its.kind, its.variable % 3, its.index.map(index => index.floor_mod(4)))
+    :jump(target) => :jump(target % (code_size + 1))
+    :branch(target) => :branch(target % (code_size + 1))
+    :fence(_) | :halt | :compute => op
+  }
+}
+
+fn spelled(op: Op, gap: Str) -> Text {
+  match op {
+    :access(Access { kind, variable, index }) => {
+      cell = "v{variable}[{gap}{if index is some(fixed) { "{fixed}" } else { "r1" }}]"
+      if kind == :load { "load r0{gap},{gap}{cell}" } else { "store {cell}{gap},{gap}r0" }
+    }
+    :fence(fence) => "fence.{fence.name}"
+    :jump(target) => "jump {gap}l{target}"
+    :branch(target) => "jnz r0,{gap}l{target}"
+    :halt => "halt"
+    :compute => "add r0,{gap}r0,{gap}1"
+  }
+}
