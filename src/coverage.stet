@@ -207,6 +207,8 @@ proof fn evidence_suffices(
     })
 
     prove paths.encloses(code, is_clear, first, needed)
+
+    // So that's true wherever such a path ends.
     prove every second in 0..code.size {
       if leads_to(code, first, second, needed) { is_clear[second] }
     } by {

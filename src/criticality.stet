@@ -116,9 +116,6 @@ pub proof fn crossed_accesses_are_unsafe(
   }
 
   paths.one_step(threads[0].code, 0, 1, none)
-  paths.one_step(threads[1].code, 0, 1, none)
-  paths.one_step(threads[0].code, 0, 1, reorderings.store_store)
-  paths.one_step(threads[1].code, 0, 1, reorderings.load_load)
   writer = Stretch { thread: 0, first: 0, second: 1 }
   reader = Stretch { thread: 1, first: 0, second: 1 }
   prove is_cycle(threads, writer, [reader]) and repeats_no_thread([reader])

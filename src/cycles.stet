@@ -148,18 +148,6 @@ pub fn Search.critical_pairs(edit self) -> Critical {
 
   var critical = Critical { light: [], full: [] }
   for second in 0..@sharing.threads[@home].accesses.size {
-    invariant critical.light.size == second and critical.full.size == second
-    invariant every done in 0..second {
-      lists_every_first(
-        @sharing,
-        @reorderings,
-        @home,
-        done,
-        critical.light[done],
-        critical.full[done],
-      )
-    }
-
     (light, full) = @critical_before(second)
     critical.light.push(light)
     critical.full.push(full)
@@ -257,10 +245,6 @@ fn Search.close_cycles(
   var ruled_out = BitSet.new()
   @tracked.clear()
   while not wanted.is_empty() {
-    invariant every first: Int {
-      if ruled_out.has(first) { has_no_cycle(@sharing, @home, first, second) }
-    }
-
     var doubtful = BitSet.new(), next_to_track: u32? = none
     may_track = @tracked.size < @tracking_limit
     missed = @search_once(second, wanted, (first, steps, last, repeated) => {

@@ -86,12 +86,7 @@ pub fn rules_out(sharing: Sharing, round: Round, firsts: BitSet) -> Bool {
   }
 
   if not check_closed(sharing, round) { return false }
-  listed = firsts.list()
-  for at, first in listed {
-    invariant every done in 0..at {
-      has_no_cycle(sharing, round.home, listed[done], round.second)
-    }
-
+  for first in firsts.list() {
     group = sharing.group_of[round.home][first]
     if round.layers.any(layer => layer.admits(group, round.home)) { return false }
     proof no_way_home(sharing, round, first, group)
@@ -228,7 +223,6 @@ proof fn way_is_covered(sharing: Sharing, round: Round, pair: Leg, legs: [Leg], 
     before = visited_by(round.tracked, legs, at - 1)
     prove can_cross(sharing, if at == 1 { pair } else { legs[at - 2] }, last)
     prove enters_groups(sharing, round, before)
-    prove is_entered(sharing, round, before, Member { thread: last.thread, class: last.entry })
     prove has_exit(round, visited, last.thread, last.exit)
   }
 }

@@ -129,6 +129,7 @@ pub proof fn second_run_adds_nothing(source: Str, reorderings: Table) {
 
   if fence_listing(source, reorderings) returns once
       and fence_listing(once.listing, reorderings) returns twice {
+    // The second run reads what the first wrote, and so makes the same judgments.
     prove twice.threads == once.written
     prove twice.outcome.key == once.outcome.key
     prove identical(twice.outcome.judgments, once.outcome.judgments)

@@ -26,11 +26,6 @@ pub fn Layout.new(code_size: Size, fences: [Placed]) -> Layout {
   for at, placed in fences {
     invariant added.size == at
       and every done in 0..at { added.get(fences[done].site) == fences[done].fence }
-    invariant every site: Site {
-      if added.has(site) {
-        any done in 0..at { fences[done].site == site }
-      }
-    }
 
     if added.put(placed.site, placed.fence) is not none { panic("a site has two fences") }
   }
@@ -141,9 +136,11 @@ pub proof fn copy_loses_nothing(
     leads_to(written, layout.position_of(first), layout.position_of(second), none)
   }
 
+  // The path between the two is kept.
   path_is_kept(given, layout, written, first, second)
+
+  // So is the one from the thread's start, which may now begin with a fence.
   path_is_kept(given, layout, written, 0, first)
-  prove is_copied(given, layout, written, 0) and is_copied(given, layout, written, first)
   if layout.position_of(0) == 1 {
     paths.one_step(written, 0, 1, none)
     paths.join(written, 0, 1, layout.position_of(first), none)
@@ -196,18 +193,21 @@ proof fn step_is_kept(
   require is_copy(given, layout, written), can_step(given, from, to)
   claim layout.position_of(from) < written.size and is_joined(layout, written, from, to)
 
-  prove is_copied(given, layout, written, from) and is_copied(given, layout, written, to)
-
   here = layout.position_of(from)
   start = layout.starts[to]
+
+  // The step is direct, or goes through a fence after the instruction.
   extend(written, here, here, start)
   extend(written, here, here, here + 1)
   extend(written, here, here + 1, start)
+
+  // A branch that's turned round goes through its fence and its jump, or else skips them.
   extend(written, here, here + 1, here + 2)
   extend(written, here, here + 2, start)
   extend(written, here, here, here + 3)
   extend(written, here, here + 3, start)
-  prove leads_to(written, here, start, none)
+
+  // Last, there may be a fence before the next instruction.
   extend(written, here, start, layout.position_of(to))
 }
 

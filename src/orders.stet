@@ -64,11 +64,7 @@ fn every_class(count: Size) -> BitSet {
   claim every class in 0..count { result.has(class) }
 
   var all = BitSet.new()
-  for class in 0..count {
-    invariant every done in 0..class { all.has(done) }
-
-    all.add(class)
-  }
+  for class in 0..count { all.add(class) }
 
   all
 }

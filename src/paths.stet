@@ -131,6 +131,4 @@ proof fn path_stays_enclosed(
   if now > 1 {
     path_stays_enclosed(code, is_marked, path, from, to, avoided, now - 1)
   }
-
-  prove can_step(code, path[now - 1], path[now])
 }

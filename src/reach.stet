@@ -68,8 +68,6 @@ fn Explorer.go_on_to(
   claim if result { leads_to(code, from, to, avoided) }
 
   while not @has_reached(to) {
-    invariant @is_true_of(code, from, avoided)
-
     at = @reached.get(@done) else return false
     @done += 1
     if not code[at].op.orders(avoided) { @step_from(code, from, at, avoided) }
@@ -85,8 +83,6 @@ fn Explorer.step_from(edit self, code: [Instruction], from: Size, at: Size, avoi
 
   (one_way, other_way) = code[at].op.ways_out(at) else return
   for next in [one_way, other_way] {
-    invariant @is_true_of(code, from, avoided)
-
     if next >= code.size or @has_reached(next) { continue }
     proof paths.one_step(code, at, next, avoided)
     proof paths.join(code, from, at, next, avoided)
@@ -205,8 +201,6 @@ fn spread_forward(code: [Instruction], steps: [(u32, u32)]) -> List<Size> {
 
   var starts = List.filled_by(code.size, at => Size(at))
   for (from, to) in steps {
-    invariant every at, start in starts { reaches(code, start, at) }
-
     if not is_step(code, from, to) { continue }
     proof paths.one_step(code, from, to, none)
     proof paths.join(code, starts[from], from, to, none)
@@ -222,8 +216,6 @@ fn spread_backward(code: [Instruction], steps: [(u32, u32)]) -> List<Size> {
 
   var ends = List.filled_by(code.size, at => Size(at))
   for (to, from) in steps {
-    invariant every at, end in ends { reaches(code, at, end) }
-
     if not is_step(code, from, to) { continue }
     proof paths.one_step(code, from, to, none)
     proof paths.join(code, from, to, ends[to], none)
@@ -238,8 +230,6 @@ fn find_run_ends(code: [Instruction]) -> List<Size> {
 
   var ends = List.filled_by(code.size, at => Size(at))
   for next in reverse 1..code.size {
-    invariant every at, end in ends { falls_through(code, at, end) }
-
     if is_step(code, next - 1, next) { ends[next - 1] = ends[next] }
   }
 
