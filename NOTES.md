@@ -24,6 +24,7 @@ SPEC.md invents a processor but doesn't describe it. These are the answers that 
 - The goal is in-order behavior for all shared memory, so some fences may guard an order that the algorithm doesn't rely on.
 - A cycle visits each thread at most once. With ten or more threads, a search that has already had to rule out repeats of eight accepts a cycle that repeats another. That can add a fence, but never lose one.
 - A site is busier the more loops are around it, and busier again if the thread can go round through it without a store that another thread can see.
+- If both arms of a branch need the same fence, one goes before the branch. It runs just as often as the two would, though the report may then put it in a busier loop.
 - Fences in the given code are counted, and never removed or changed. A light one where a full one is needed stays, and a full one is added.
 - A fence that's needed only when a branch is taken turns that branch round, to skip over the fence and a jump. The new label begins with `past_fence_`.
 - Code that can't be reached gets no fences and causes none.
