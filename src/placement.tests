@@ -59,6 +59,11 @@ test "a wait that shares its label with the main loop stays free of fences" {
     == ["light before(2)", "full before(3)"]
 }
 
+test "a fence goes before an inner loop, even if the main loop can skip its stores" {
+  code = "top: load r0, y; jz r0, top; send: jz r0, done; store x, 1; jump send; done: jump top"
+  expect fences_for(code, "load r0, x; store y, 1") == ["light after(1)"]
+}
+
 test "a pair that's only ordered round a loop is fenced there" {
   expect fences_for("top: load r0, x; load r0, y; jnz r0, top", writer) == ["light before(2)"]
 }
