@@ -27,6 +27,21 @@ pub fn reached_from(code: [Instruction], start: Int, stops: fn(Int) -> Bool) -> 
   reached
 }
 
+// The loop that begins at this instruction, which may be empty: all that can be reached only
+// through it, and can then come back to it without leaving such code.
+pub fn loop_at(code: [Instruction], head: Int) -> Set<Int> {
+  var outside = Set<Int>()
+  if head != 0 {
+    outside = reached_from(code, 0, at => at == head)
+    outside.add(0)
+    _ = outside.swap_remove(head)
+  }
+
+  reached_from(code, head, _ => false).filter(at => {
+    not outside.has(at) and reached_from(code, at, next => outside.has(next)).has(head)
+  })
+}
+
 // An access that can run, and the accesses that can run after it, to what may be another cell.
 type Event { position: Int, access: Access, followers: List<(Int, Access)> }
 

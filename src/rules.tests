@@ -24,24 +24,55 @@ test "the fences are enough, and none could be weaker, left out or moved out of 
   source = samples.random_listing(edit rng, 4, 12)
   reorderings = samples.random_table(edit rng)
   output = fencing.fence_listing(source, reorderings).listing
-  lines = output.lines()
   threads = listing.parse(output)
   for home, thread in threads {
     pairs = model.critical_pairs(threads, reorderings, home)
     expect model.all_are_ordered(thread.code, pairs)
 
-    for at, instruction in thread.code {
-      // An added fence is told from a given one by its comment.
-      if not lines[instruction.line - 1].contains("# keeps") { continue }
-      var weaker = copy thread.code
-      weaker[at].op = if instruction.op == :fence(:full) { :fence(:light) } else { :compute }
-      expect not model.all_are_ordered(weaker, pairs)
+    for at in added_fences(output, thread.code) {
+      expect not model.all_are_ordered(with_weaker_fence(thread.code, at), pairs)
 
       if is_in_one_loop(thread.code, at, at) {
         expect pairs.any(pair => {
           is_in_one_loop(thread.code, at, pair.first)
             and is_in_one_loop(thread.code, at, pair.second)
         })
+      }
+    }
+  }
+}
+
+// The positions of a thread's added fences, which are told from given ones by their comments.
+fn added_fences(output: Str, code: [Instruction]) -> List<Int> {
+  lines = output.lines()
+  List.filled_by(code.size, at => at).filter(at => lines[code[at].line - 1].contains("# keeps"))
+}
+
+fn with_weaker_fence(code: [Instruction], at: Int) -> List<Instruction> {
+  var weaker = copy code
+  weaker[at].op = if code[at].op == :fence(:full) { :fence(:light) } else { :compute }
+  weaker
+}
+
+// The model finds the loops, so this doesn't depend on how the pass rates them.
+test "no fence outside a loop, however deep, could stand in for one that's inside" (seed: u64) {
+  var rng = random.new(seed)
+  reorderings = samples.random_table(edit rng)
+  output = fencing.fence_listing(samples.random_nested_listing(edit rng), reorderings).listing
+  threads = listing.parse(output)
+  for home, Thread { code, .. } in threads {
+    pairs = model.critical_pairs(threads, reorderings, home)
+    fences = added_fences(output, code)
+    for head in 0..code.size {
+      inside = model.loop_at(code, head)
+      for at in fences.filter(at => inside.has(at)) {
+        var walled = with_weaker_fence(code, at)
+        for position, edit instruction in walled {
+          if not inside.has(position) { instruction.op = :halt }
+        }
+
+        own = pairs.filter(pair => inside.has(pair.first) and inside.has(pair.second))
+        expect not model.all_are_ordered(walled, own)
       }
     }
   }

@@ -79,6 +79,43 @@ pub fn random_circle(edit rng: random.Rng, thread_count: Int, max_size: Int) -> 
   text
 }
 
+// Each thread is a main loop around nested loops and branches, as people write them.
+pub fn random_nested_listing(edit rng: random.Rng) -> Text {
+  var text = copy declarations, label_count = 0
+  for thread in 0..rng.between(2, 3) {
+    text.add("thread t{thread}\ntop:\n{random_block(edit rng, 3, edit label_count)}jump top\n")
+  }
+
+  text
+}
+
+// Code that's entered at its top and left at its bottom, and nests no deeper than `depth`.
+pub fn random_block(edit rng: random.Rng, depth: Int, edit label_count: Int) -> Text {
+  var text = ""
+  for _ in 0..rng.between(1, 3) {
+    if depth == 0 or rng.chance(0.5) {
+      cell = ["x", "y", "z", "w"][rng.below(4)]
+      text.add(if rng.chance(0.6) { "load r0, {cell}\n" } else { "store {cell}, 1\n" })
+      continue
+    }
+
+    label_count += 1
+    (start, end) = ("start{label_count}", "end{label_count}")
+    body = random_block(edit rng, depth - 1, edit label_count)
+    text.add(match rng.below(4) {
+      0 => "jz r0, {end}\n{body}{end}:\n"
+      1 => {
+        other = random_block(edit rng, depth - 1, edit label_count)
+        "jz r0, {start}\n{body}jump {end}\n{start}:\n{other}{end}:\n"
+      }
+      2 => "{start}: jz r0, {end}\n{body}jump {start}\n{end}:\n"
+      else => "{start}:\n{body}jnz r0, {start}\n"
+    })
+  }
+
+  text
+}
+
 // The first thread stores x and then y. Each of the others is a *decoy*: it offers a way back from
 // y to x, but only by visiting it twice, so the search has to track it.
 pub fn decoys(count: Int) -> Text {
