@@ -7,8 +7,9 @@ pub data Heat {
 }
 
 // A wait often shares its first instruction with the main loop, and so adds nothing to the depth.
-// It's still the busier of the two, so it counts as one more level.
-pub fn Heat.level(self) -> Int { @depth + Int(@is_waiting) }
+// It's still the busier of the two. But it's never as busy as a loop inside it: if the main loop
+// can skip its stores, then all of it counts as a wait, and so does the way into an inner loop.
+pub fn Heat.level(self) -> Int { 2 * @depth + Int(@is_waiting) }
 
 // Returns each node's heat. `publishes` says whether a node is a store that another thread can see.
 pub fn measure(flow: Flow, publishes: fn(Int) -> Bool) -> List<Heat> {

@@ -14,15 +14,15 @@ test "a jump backward isn't always a loop" {
 
 test "nested loops" {
   expect levels("nop\nouter: nop\ninner: store x, 1\njz r0, inner\njz r1, outer\nnop")
-    == [0, 1, 2, 2, 1, 0]
+    == [0, 2, 4, 4, 2, 0]
 }
 
 test "a wait is busier than the loop whose label it shares" {
-  expect levels("top: load r0, x\njz r0, top\nstore x, 0\njump top") == [2, 2, 1, 1]
+  expect levels("top: load r0, x\njz r0, top\nstore x, 0\njump top") == [3, 3, 2, 2]
 }
 
 test "a loop with two entrances" {
-  expect levels("jz r0, b\na: store x, 1\nb: store x, 2\njz r0, a\nnop") == [0, 1, 1, 1, 0]
+  expect levels("jz r0, b\na: store x, 1\nb: store x, 2\njz r0, a\nnop") == [0, 2, 2, 2, 0]
 }
 
-expect levels("self: jump self") == [2]
+expect levels("self: jump self") == [3]
