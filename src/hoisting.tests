@@ -1,11 +1,12 @@
 import random
 import ./listing
 import ./pass
+import ./reordering { Table }
 import ./samples { listing_of, weak }
 import ./sharing { Occurrences }
 
-fn fences_for(code: Str, other: Str) -> List<Text> {
-  fences = pass.place_fences(listing.parse(listing_of([code, other])), weak).fences[0]
+fn fences_for(code: Str, other: Str, reorderings: Table = weak) -> List<Text> {
+  fences = pass.place_fences(listing.parse(listing_of([code, other])), reorderings).fences[0]
   fences.map(placed => "{placed.fence.name} {placed.site}")
 }
 
@@ -52,6 +53,23 @@ test "the one way in that needs a fence is found among many" {
 
     expect fences_for("{code}; end: store y, 1", reader) == ["light before({5 + 2 * needy})"]
   }
+}
+
+test "a fence leaves its loop once one that has moved does its job there" {
+  inner = "inner: jz r0, on; store w, 1; load r0, y; store y, 1; jump inner"
+  code = "top: jz r0, out; {inner}; on: load r0, z; jump top; out: load r0, x"
+
+  // This makes w before y critical, and z before y, and z before x.
+  other = "jz r0, a; store y, 2; store w, 2; halt; a: jz r0, b; store y, 2; store z, 2; halt; "
+    + "b: store x, 2; store z, 2"
+  reorderings = Table {
+    load_load: :full,
+    load_store: :full,
+    store_load: :light,
+    store_store: :full,
+  }
+
+  expect fences_for(code, other, reorderings) == ["full before(3)", "full before(8)"]
 }
 
 // The nodes of a random run, if it comes to an end soon enough.
