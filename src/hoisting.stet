@@ -8,7 +8,8 @@ import ./placement { Plan }
 import ./reordering { Fence }
 import ./tracing { Tracer }
 
-pub fn improve(edit plan: Plan, flow: Flow, edit tracer: Tracer) {
+// Returns whether any fence moved.
+pub fn improve(edit plan: Plan, flow: Flow, edit tracer: Tracer) -> Bool {
   var ranks = List.filled(flow.ops.size, u32(0)), has_moved = false
   for rank, node in flow.order { ranks[node] = u32(rank) }
 
@@ -20,7 +21,7 @@ pub fn improve(edit plan: Plan, flow: Flow, edit tracer: Tracer) {
     }
   }
 
-  if has_moved { drop_spare(edit plan, edit tracer) }
+  has_moved
 }
 
 // Moves the fence at a node, if it has one and there's a better site, and returns where to. No site
@@ -101,16 +102,4 @@ fn first_fence(plan: Plan, flow: Flow, arm: u32) -> u32? {
   }
 
   none
-}
-
-// A fence that has moved may do another's job as well. Full fences are weakened first, since that
-// can only make the light ones more necessary.
-fn drop_spare(edit plan: Plan, edit tracer: Tracer) {
-  for fence in [Fence.full, Fence.light] {
-    for node in 0..plan.added.size {
-      if plan.added[node] == fence and tracer.pair_through(plan, u32(node), fence) is none {
-        plan.added[node] = if fence == :full { :light } else { none }
-      }
-    }
-  }
 }

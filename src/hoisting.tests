@@ -91,7 +91,7 @@ fn expect_no_slower_run(seed: u64) {
     class_of = Occurrences(flow, judgment.classes).of_node
     plain = Plan(flow, class_of, judgment.critical)
     var moved = copy plain, tracer = Tracer(flow, class_of, judgment.critical)
-    improve(edit moved, flow, edit tracer)
+    _ = improve(edit moved, flow, edit tracer)
 
     for _ in 0..20 {
       run = random_run(flow, edit rng) else continue
@@ -109,4 +109,27 @@ test "moving fences never has a run pass more of them, or more full ones" (seed:
 
 test "nor does merging two arms' fences at a branch that looks busier than either" {
   expect_no_slower_run(13636677397772341730)
+}
+
+// Whether a plan has a fence at this node that the other lacks, or has only a weaker one for.
+fn exceeds(plan: Plan, other: Plan, node: Size) -> Bool {
+  plan.added[node] is some(fence) and other.added[node]?.is_enough_for(fence) != true
+}
+
+test "settling again adds a fence only to take one out of a deeper loop" (seed: u64) {
+  var rng = random.new(seed)
+  threads = listing.parse(samples.random_nested_listing(edit rng))
+  for home, judgment in pass.place_fences(threads, samples.random_table(edit rng)).judgments {
+    flow = Flow(threads[home].code)
+    class_of = Occurrences(flow, judgment.classes).of_node
+    var moved = Plan(flow, class_of, judgment.critical)
+    var tracer = Tracer(flow, class_of, judgment.critical)
+    _ = improve(edit moved, flow, edit tracer)
+    var settled = copy moved
+    settled.settle(flow, class_of, judgment.critical)
+
+    gained = flow.order.filter(node => exceeds(settled, moved, node))
+    lost = flow.order.filter(node => exceeds(moved, settled, node))
+    expect gained.all(node => lost.any(other => moved.heats[other].depth > moved.heats[node].depth))
+  }
 }

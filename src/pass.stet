@@ -51,7 +51,9 @@ fn fences_for(
 
 fn choose_fences(flow: Flow, class_of: [u32?], critical: Critical) -> List<Placed> {
   var plan = Plan(flow, class_of, critical), tracer = Tracer(flow, class_of, critical)
-  hoisting.improve(edit plan, flow, edit tracer)
+
+  // A fence that has moved may do another's job as well, or the part of it that was in a loop.
+  if hoisting.improve(edit plan, flow, edit tracer) { plan.settle(flow, class_of, critical) }
 
   var fences = List<Placed>()
   for node, added in plan.added {

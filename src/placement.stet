@@ -19,17 +19,25 @@ pub fn Plan.new(flow: Flow, class_of: [u32?], critical: Critical) -> Plan {
   })
 
   var plan = Plan { heats, added: List.filled(flow.ops.size, none) }
-  order = removal_order(flow, heats)
+  plan.settle(flow, class_of, critical)
+  plan
+}
+
+// Chooses the fences afresh. Those that it has already are the last to go at their depth, so each
+// stays unless it's spare, or fences in fewer loops can do its job.
+pub fn Plan.settle(edit self, flow: Flow, class_of: [u32?], critical: Critical) {
+  earlier = replace(edit @added, List.filled(flow.ops.size, none))
   for fence in [Fence.full, Fence.light] {
+    var order = removal_order(flow, @heats)
+    order.sort_by_int(node => {
+      -2 * @heats[node].depth + Int(earlier[node]?.is_enough_for(fence) == true)
+    })
+
     var sweep = Sweep(flow, class_of, critical.needing(fence))
     for node in order {
-      if not plan.has_fence(flow, node, fence) and not sweep.try_remove(node) {
-        plan.added[node] = fence
-      }
+      if not @has_fence(flow, node, fence) and not sweep.try_remove(node) { @added[node] = fence }
     }
   }
-
-  plan
 }
 
 // Whether a node has a fence that's at least this strong, either added or in the given code.
