@@ -72,6 +72,17 @@ test "a fence leaves its loop once one that has moved does its job there" {
   expect fences_for(code, other, reorderings) == ["full before(3)", "full before(8)"]
 }
 
+test "an idle poll passes no fence where it rejoins the paths that did some work" {
+  code = "top: load r0, y; jz r0, next; load r1, x; jz r1, next; store z, 1; next: jump top"
+  expect fences_for(code, "top: store x, 1; store y, 1; load r0, z; jump top")
+    == ["light before(2)", "light before(3)", "full after(4)"]
+}
+
+test "nor before its branch into a loop that only reads" {
+  code = "top: load r0, y; jnz r0, sum; jump top; sum: load r1, x; jnz r1, sum; jump top"
+  expect fences_for(code, "store x, 1; store y, 1") == ["light taken(1)"]
+}
+
 // The nodes of a random run, if it comes to an end soon enough.
 fn random_run(flow: Flow, edit rng: random.Rng) -> List<u32>? {
   var nodes: List<u32> = [0]
