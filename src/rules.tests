@@ -78,6 +78,43 @@ test "no fence outside a loop, however deep, could stand in for one that's insid
   }
 }
 
+// The ways that people write a main loop. It has nothing to do while r5 is zero.
+const main_loops: List<Text> = [
+  "top: POLL; jz r5, top; WORK; next: jump top",
+  "top: POLL; jz r5, next; WORK; next: jump top",
+  "top: POLL; jz r5, next; WORK; next: jz r5, top",
+  "top: POLL; jnz r5, work; jump top; work: WORK; next: jump top",
+  "top: POLL; jnz r5, work; next: nop; jump top; work: WORK; jump next",
+]
+
+test "a poll that finds nothing to do passes no fence, whatever the work would be" (seed: u64) {
+  var rng = random.new(seed), label_count = 0
+  var work = samples.random_block(edit rng, 2, edit label_count)
+  for _ in 0..rng.below(3) {
+    work.add("jz r0, next\n{samples.random_block(edit rng, 2, edit label_count)}")
+  }
+
+  // No cycle goes through v, so the poll has no critical pair of its own.
+  poll = if rng.chance(0.5) { "load r5, u" } else { "load r6, v; load r5, u" }
+  shape = main_loops[rng.below(main_loops.size)]
+  source = listing_of([
+    shape.replace("POLL", poll).replace("WORK", work),
+    "top: store u, 1; {samples.random_block(edit rng, 2, edit label_count)}jump top",
+    "store v, 1",
+  ])
+
+  code = fenced(source, samples.random_table(edit rng))[0].code
+  var at = 0
+  for _ in 0..code.size {
+    expect code[at].op is not :fence(_)
+    at = match code[at].op {
+      :jump(target) => target
+      :branch(target) if code[at].text.starts_with("jz") => target
+      else => at + 1
+    }
+  }
+}
+
 const in_order = Table { load_load: none, load_store: none, store_load: none, store_store: none }
 
 // Whether a random path of each thread gives only results that an in-order processor could.
