@@ -23,7 +23,7 @@ SPEC.md invents a processor but doesn't describe it. These are the answers that 
 - Values aren't tracked. Either way of a branch may be taken, and a computed index may name any cell of its own array, but nothing outside it. So an array that two threads index by register counts as shared, even if they keep to different cells.
 - The goal is in-order behavior for all shared memory, so some fences may guard an order that the algorithm doesn't rely on.
 - A cycle visits each thread at most once. With ten or more threads, a search that has already had to rule out repeats of eight accepts a cycle that repeats another. That can add a fence, but never lose one.
-- A site is busier the more loops are around it, and busier again if the thread can go round through it without a store that another thread can see.
+- A site is busier the more loops are around it. At one depth, it's busier if it's in a wait, where the thread can go round through it without a store that another thread can see. In a wait, it's busiest on the trip that does the least, counting shared accesses and steps in inner loops. The report says "may spin" of any wait, even off that trip.
 - If both arms of a branch need the same fence, one goes before the branch. It runs just as often as the two would, though the report may then put it in a busier loop.
 - Fences in the given code are counted, and never removed or changed. A light one where a full one is needed stays, and a full one is added.
 - A fence that's needed only when a branch is taken turns that branch round, to skip over the fence and a jump. The new label begins with `past_fence_`.

@@ -1,9 +1,12 @@
 // Estimates how busy each place in a thread is, from the loops around it.
+import graph { Graph, Search, Step }
 import ./flow { Flow }
+import ./reordering { Kind }
 
 pub data Heat {
   depth: Size,       // how many loops are around it
   is_waiting: Bool,  // whether the thread can go round through it without a store that others see
+  work: Size,        // in a wait, the least work on a trip through it; the idle trip has the least
 }
 
 // A wait often shares its first instruction with the main loop, and so adds nothing to the depth.
@@ -11,34 +14,84 @@ pub data Heat {
 // can skip its stores, then all of it counts as a wait, and so does the way into an inner loop.
 pub fn Heat.level(self) -> Int { 2 * @depth + Int(@is_waiting) }
 
-// Returns each node's heat. `publishes` says whether a node is a store that another thread can see.
-pub fn measure(flow: Flow, publishes: fn(Int) -> Bool) -> List<Heat> {
-  quiet = flow.forward.filter_edges((from, _) => not publishes(from))
+// Returns each node's heat. `shared` has the kind of each node's access, if it's to shared memory.
+pub fn measure(flow: Flow, shared: [Kind?]) -> List<Heat> {
+  quiet = flow.forward.filter_edges((from, _) => shared[from] != :store)
   components = quiet.strongly_connected_components()
-  depths = nesting_depths(flow)
-  List.filled_by(depths.size, node => {
-    Heat { depth: depths[node], is_waiting: quiet.is_on_cycle(components, node) }
+  Nesting { depths, headers } = Nesting(flow)
+  var heats = List.filled_by(depths.size, node => {
+    Heat { depth: depths[node], is_waiting: quiet.is_on_cycle(components, node), work: 0 }
   })
+
+  var outward = Search(flow.forward.node_count), homeward = Search(flow.forward.node_count)
+  for header in headers {
+    if not heats[header].is_waiting { continue }
+    trip = Trip { depths, shared, depth: depths[header] }
+    nodes = trip.explore(edit outward, flow.forward, [header])
+    _ = trip.explore(edit homeward, flow.backward, flow.backward.successors(header))
+    for node in nodes {
+      if depths[node] > trip.depth or not heats[node].is_waiting { continue }
+      there = outward.paths.cost(node) else panic("the search reached it")
+      back = homeward.paths.cost(node) else panic("all of a loop leads to its header")
+      heats[node].work = there + back - trip.work_at(node)
+    }
+  }
+
+  heats
 }
+
+// A trip once round a loop of this depth. Its *work* is its shared accesses, and its steps in inner
+// loops.
+type Trip { depths: [Size], shared: [Kind?], depth: Size }
+
+fn Trip.work_at(self, node: Size) -> u32 {
+  if @shared[node] is not none or @depths[node] > @depth { 1 } else { 0 }
+}
+
+// Returns the loop's nodes, and leaves the least work from the starts to each in `search`. The way
+// from one loop to the next is in neither, so keeping to this depth keeps to this loop.
+fn Trip.explore(self, edit search: Search, edges: Graph, starts: [u32]) -> List<Size> {
+  var nodes = List<Size>()
+  search.start(starts.filter_map(node => @step_to(node)))
+  while search.next() is some((node, _)) {
+    nodes.push(node)
+    for next in edges.successors(node) {
+      if @step_to(next) is some(step) { _ = search.relax(step) }
+    }
+  }
+
+  nodes
+}
+
+fn Trip.step_to(self, node: u32) -> Step? {
+  if @depths[node] >= @depth { Step { to: node, cost: @work_at(node) } } else { none }
+}
+
+// How many loops are around each node, and each loop's first node.
+type Nesting { depths: List<Size>, headers: List<u32> }
 
 // Peels off the outermost loops, a level at a time, by cutting the edges into their first nodes.
 // That works for a loop with several entrances too.
-fn nesting_depths(flow: Flow) -> List<Size> {
-  var depths = List.filled(flow.ops.size, Size(0))
+fn Nesting.new(flow: Flow) -> Nesting {
+  var depths = List.filled(flow.ops.size, Size(0)), headers = List<u32>()
   var edges = copy flow.forward
   while not edges.targets.is_empty() {
     components = edges.strongly_connected_components()
     labels = components.labels
-    var headers = List.filled(components.count, u32(0))
-    for node in reverse flow.order {
-      headers[labels[node]] = node
-      if edges.is_on_cycle(components, node) { depths[node] += 1 }
+    var firsts = List<u32?>.filled(components.count, none)
+    for node in flow.order {
+      if not edges.is_on_cycle(components, node) { continue }
+      depths[node] += 1
+      if firsts[labels[node]] is none {
+        firsts[labels[node]] = node
+        headers.push(node)
+      }
     }
 
     edges = edges.filter_edges((from, edge) => {
-      labels[from] == labels[edge.target] and edge.target != headers[labels[from]]
+      labels[from] == labels[edge.target] and firsts[labels[from]] != u32(edge.target)
     })
   }
 
-  depths
+  Nesting { depths, headers }
 }

@@ -1,12 +1,14 @@
 import ./listing
 
-// The level of each instruction, supposing that every store is seen by another thread.
-fn levels(code: Str) -> List<Int> {
+// The heat of each instruction, supposing that all memory is shared.
+fn heats(code: Str) -> List<Heat> {
   thread = listing.parse("memory x\nthread a\n{code}")[0]
   flow = Flow(thread.code)
-  heats = measure(flow, node => flow.ops[node] is :access(access) and access.kind == :store)
-  heats[..thread.code.size].map(heat => heat.level())
+  shared: List<Kind?> = flow.ops.map(op => if op is :access(access) { access.kind } else { none })
+  copy measure(flow, shared)[..thread.code.size]
 }
+
+fn levels(code: Str) -> List<Int> { heats(code).map(heat => heat.level()) }
 
 test "a jump backward isn't always a loop" {
   expect levels("jump b\na: halt\nb: jump a") == [0, 0, 0]
@@ -26,3 +28,8 @@ test "a loop with two entrances" {
 }
 
 expect levels("self: jump self") == [3]
+
+test "in a wait, work is counted on the idlest trip through each instruction" {
+  code = "top: load r0, x\njz r0, next\nload r1, x\njz r1, next\nstore x, 1\nnext: jump top"
+  expect heats(code).map(heat => heat.work) == [1, 1, 2, 2, 0, 1]
+}

@@ -8,17 +8,21 @@ import bitset { BitSet }
 import ./cycles { Critical }
 import ./flow { Flow }
 import ./loops { Heat }
-import ./reordering { Fence }
+import ./reordering { Fence, Kind }
 
 // The fences to add, by node.
 pub data Plan { heats: List<Heat>, added: List<Fence?> }
 
 pub fn Plan.new(flow: Flow, class_of: [u32?], critical: Critical) -> Plan {
-  heats = loops.measure(flow, node => {
-    class_of[node] is not none and flow.ops[node] is :access(access) and access.kind == :store
+  shared: List<Kind?> = List.filled_by(flow.ops.size, node => {
+    if class_of[node] is not none and flow.ops[node] is :access(access) {
+      access.kind
+    } else {
+      none
+    }
   })
 
-  var plan = Plan { heats, added: List.filled(flow.ops.size, none) }
+  var plan = Plan { heats: loops.measure(flow, shared), added: List.filled(flow.ops.size, none) }
   plan.settle(flow, class_of, critical)
   plan
 }
@@ -46,12 +50,13 @@ pub fn Plan.has_fence(self, flow: Flow, node: Size, needed: Fence) -> Bool {
   flow.ops[node].orders(needed)
 }
 
-// Among equally busy sites, those on a taken branch go first, since they cost a jump too. The rest
-// go in program order, which leaves each fence as late as it can be. There it's shared by the most
-// pairs, and skipped by the paths that branch away before the second access.
+// In a wait, the sites on the idlest trip go first. Among equally busy sites, those on a taken
+// branch go first, since they cost a jump too. The rest go in program order, which leaves each
+// fence as late as it can be. There it's shared by the most pairs, and skipped by the paths that
+// branch away before the second access.
 fn removal_order(flow: Flow, heats: [Heat]) -> List<u32> {
   var order = copy flow.order
-  order.sort_by_int(node => -2 * heats[node].level() - Int(flow.sites[node] is :taken(_)))
+  order.sort_by(node => (-heats[node].level(), heats[node].work, flow.sites[node] is not :taken(_)))
   order
 }
 

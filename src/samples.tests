@@ -33,7 +33,7 @@ pub fn listing_of(threads: [Str]) -> Text {
 
 // A fence that's made up, to try a checker on.
 pub fn placed_at(site: Site, fence: Fence, first: Size, second: Size) -> Placed {
-  heat = Heat { depth: 0, is_waiting: false }
+  heat = Heat { depth: 0, is_waiting: false, work: 0 }
   Placed { site, fence, heat, pair: Pair { first, second }, way_back: [] }
 }
 
