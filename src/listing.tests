@@ -91,6 +91,12 @@ test "mistakes in code" {
   expect mistake_in_code("jump b\nthread b\nb: nop") == "3: this thread has no label 'b'"
 }
 
+test "a carriage return can't hide code in a comment" {
+  message = "a line has to end with LF or CR LF, and not with CR alone"
+  expect mistake_in("# two threads\rthread a\rnop\rthread b\rnop\r") == "1: {message}"
+  expect mistake_in_code("load r0, x  # poll\rstore x, 1\nnop") == "3: {message}"
+}
+
 test "damaged text is read or refused, and never crashes" (position: u16, new_byte: u8?) {
   var input = copy "memory x, q[4]\nthread a\nl: load r0, q[r1] # c\nstore x, 0x1\njz r0, l".bytes
   at = Int(position) % input.size
