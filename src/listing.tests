@@ -119,6 +119,28 @@ test "any code reads back from its text" (programs: List<List<Op>>, padding: Boo
   expect parse(text).map(thread => thread.code.map(instruction => instruction.op)) == expected
 }
 
+type Ending = lf | cr_lf | cr
+
+// Each pair is how a line ends, and whether it has a comment.
+test "however its lines end, a listing is read whole or refused" (lines: List<(Ending, Bool)>) {
+  var text = "thread a\n"
+  for (ending, has_comment) in lines {
+    text.add(if has_comment { "nop # why" } else { "nop" })
+    text.add(match ending {
+      :lf => "\n"
+      :cr_lf => "\r\n"
+      :cr => "\r"
+    })
+  }
+
+  code = ops(text) catch _ {
+    expect lines.any(line => line.0 == :cr)
+    return
+  }
+
+  expect code.size == lines.size
+}
+
 fn within_range(op: Op, code_size: Size) -> Op {
   match op {
     :access(its) => access(its.kind, its.variable % 3, its.index.map(index => index.floor_mod(4)))
