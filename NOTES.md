@@ -28,4 +28,5 @@ SPEC.md invents a processor but doesn't describe it. These are the answers that 
 - Fences in the given code are counted, and never removed or changed. A light one where a full one is needed stays, and a full one is added.
 - A fence that's needed only when a branch is taken turns that branch round, to skip over the fence and a jump. The new label begins with `past_fence_`.
 - Code that can't be reached gets no fences and causes none.
+- A listing's lines end with LF or CR LF. One with a CR in the middle of a line is refused.
 - `--out` may name the input listing, which is then replaced all at once. It may not name the table.

@@ -24,6 +24,12 @@ pub fn parse(text: Str) -> List<Thread> {
   var reader = Reader {}
   for line in text.split('\n') {
     reader.line += 1
+
+    // An editor may show what follows as a line of code, when here it would be part of a comment.
+    if line.trim().has('\r') {
+      fail reader.mistake("a line has to end with LF or CR LF, and not with CR alone")
+    }
+
     reader.read_line(line.cut('#').0.trim_end())
   }
 
