@@ -38,6 +38,26 @@ test "each fence comes with a critical pair and a real cycle" (seed: u64) {
   }
 }
 
+fn first_fences(threads: [Str]) -> List<Placed> {
+  place_fences(listing.parse(samples.listing_of(threads)), samples.weak).fences[0]
+}
+
+const lookups = "top: load r0, ring[r1]; jump top"
+
+test "lookups in a table need no fence if only one of its cells can change" {
+  expect first_fences([lookups, "top: store ring[0], 1; jump top"]).is_empty()
+  expect first_fences([lookups, "store ring[r2], 1"]).is_empty()
+  expect first_fences(["load r0, ring[0]; load r1, ring[1]", "store ring[r2], 1"]).is_empty()
+}
+
+test "if two can change, the cycle has both stores" {
+  expect first_fences([lookups, "store ring[0], 1; store ring[1], 1"])
+      .map(placed => placed.way_back)
+    == [[Stretch { thread: 1, first: 0, second: 1 }]]
+  expect first_fences([lookups, "top: store ring[r2], 1; jump top"]).map(placed => placed.way_back)
+    == [[Stretch { thread: 1, first: 0, second: 0 }]]
+}
+
 test "private memory changes nothing" (seed: u64) {
   var rng = random.new(seed)
   text = samples.random_listing(edit rng, 4, 8)
