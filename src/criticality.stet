@@ -55,10 +55,11 @@ pub spec fn is_link(threads: [Thread], from: Stretch, to: Stretch) -> Bool {
     and conflict(exit, entry)
 }
 
-// Stretches of other threads lead from the end of `pair` round to its start.
+// Stretches of other threads lead from the end of `pair` round to its start. They aren't all single
+// stores, or the whole cycle would be on one cell, whatever its indexes might be.
 pub spec fn is_cycle(threads: [Thread], pair: Stretch, way_back: [Stretch]) -> Bool {
   is_stretch(threads, pair)
-    and way_back.size > 0
+    and (any stretch in way_back { stretch.second is not none })
     and (every stretch in way_back {
       is_stretch(threads, stretch) and stretch.thread != pair.thread
     })

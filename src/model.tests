@@ -71,18 +71,26 @@ pub fn conflict(a: Access, b: Access) -> Bool {
 }
 
 // Whether a cycle can go on from one access to another, through one or more of the unused threads.
-fn leads_back(threads: [List<Event>], unused: [Int], from: Access, to: Access) -> Bool {
+// It can't end while it's still on the cell that it began with.
+fn leads_back(
+  threads: [List<Event>],
+  unused: [Int],
+  from: Access,
+  to: Access,
+  is_on_first_cell: Bool = true,
+) -> Bool {
   for thread in unused {
     others = unused.filter(other => other != thread)
-    var exits = Set<Access>()
+    var exits = Set<(Access, Bool)>()
     for event in threads[thread] {
       if not conflict(from, event.access) { continue }
-      if event.access.kind == :store { exits.add(event.access) }
-      for (_, access) in event.followers { exits.add(access) }
+      if event.access.kind == :store { exits.add((event.access, is_on_first_cell)) }
+      for (_, access) in event.followers { exits.add((access, false)) }
     }
 
-    if exits.any(exit => conflict(exit, to) or leads_back(threads, others, exit, to)) {
-      return true
+    for (exit, has_stayed) in exits {
+      if conflict(exit, to) and not has_stayed { return true }
+      if leads_back(threads, others, exit, to, has_stayed) { return true }
     }
   }
 
