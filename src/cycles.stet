@@ -3,7 +3,8 @@
 // Two accesses of a thread are *critical* if the table lets the processor reorder them, and a cycle
 // leads from the second back to the first through other threads, visiting each at most once. It
 // crosses between threads by conflicting accesses. Within one, it goes forward in program order to
-// another cell, or enters and leaves by the same store.
+// another cell, or enters and leaves by the same store. It has to do the first at least once, or it
+// would all be on one cell.
 //
 // "At most once" makes this NP-hard, but it seldom matters. So the search is a plain breadth-first
 // one. If a cycle that it finds visits a thread twice, it's run again with that thread *tracked*,
@@ -13,7 +14,7 @@ import graph { Graph }
 import parallel
 import ./bytecode { Access }
 import ./criticality { fence_between }
-import ./exhaustion { Covered, Round, has_no_cycle }
+import ./exhaustion { Covered, Round, changed_cell, has_no_cycle }
 import ./reordering { Fence, Table }
 import ./sharing { Leg, Member, Sharing }
 
@@ -87,10 +88,10 @@ fn judge_thread(sharing: Sharing, reorderings: Table, home: Size) -> Judgment {
   Judgment { classes: sharing.threads[home].numbers(), critical: search.critical_pairs() }
 }
 
-// `visited` has a bit for each tracked thread on the way here. `previous` is an earlier step.
-type Step { leg: Leg, visited: u8, previous: u32 }
+// `visited` is the number of its layer, as in `exhaustion.Round`. `previous` is an earlier step.
+type Step { leg: Leg, visited: u16, previous: u32 }
 
-// What one round has covered, among the steps that have visited the same tracked threads.
+// What one round has covered, among the steps that have the same `visited`.
 type Layer {
   exits: List<u64>,         // a bit for each class of each thread
   exit_counts: List<Size>,  // how many of those are set, by thread
@@ -273,7 +274,7 @@ fn Search.close_cycles(
 
 fn Search.last_round(self, second: Size) -> Round {
   var layers = List<Covered>()
-  for layer in @layers[..1 << @tracked.size] {
+  for layer in @layers[..2 << @tracked.size] {
     var exits = List.filled(layer.exit_counts.size, BitSet.new())
     for thread, count in layer.exit_counts {
       if count == 0 { continue }
@@ -311,17 +312,18 @@ fn Search.search_once(
         @enter(member, visited, expanded)
 
         // Checking steps as they're made lets most searches end after a thread or two.
-        while checked < @steps.size {
-          last = @steps[checked].leg
-          for first in @ways_home.successors(sharing.group_of[last.thread][last.exit]) {
+        for at in checked..@steps.size {
+          last = @steps[at]
+          if last.visited & changed_cell == 0 { continue }
+          for first in @ways_home.successors(sharing.group_of[last.leg.thread][last.leg.exit]) {
             if not wanted.remove(first) { continue }
-            arrive(first, @steps, checked, repeated_thread(@steps, checked, edit @threads_seen))
+            arrive(first, @steps, at, repeated_thread(@steps, at, edit @threads_seen))
             remaining -= 1
             if remaining == 0 { return wanted }
           }
-
-          checked += 1
         }
+
+        checked = @steps.size
       }
     }
 
@@ -332,7 +334,7 @@ fn Search.search_once(
 }
 
 fn Search.start_round(edit self, second: Size) {
-  layer_count = 1 << @tracked.size
+  layer_count = 2 << @tracked.size
   while @layers.size < layer_count {
     @layers.push(Layer {
       exits: List.filled(@first_words[@sharing.threads.size], u64(0)),
@@ -364,34 +366,37 @@ fn Layer.open(edit self, group: u32, visitor: u32) -> Bool {
 }
 
 // Adds a step for each new way to leave a thread that's entered at `member`.
-fn Search.enter(edit self, member: Member, visited_before: u8, previous: Size) {
+fn Search.enter(edit self, member: Member, visited_before: u16, previous: Size) {
   Member { thread, class: entry } = member
-  bit: u8 = if @tracked.find(thread) is some(rank) { u8(1) << rank } else { 0 }
+  bit: u16 = if @tracked.find(thread) is some(rank) { u16(2) << rank } else { 0 }
   if visited_before & bit != 0 { return }
   visited = visited_before | bit
 
   classes = @sharing.threads[thread]
   if @layers[visited].exit_counts[thread] == classes.accesses.size { return }
 
-  steps_before = @steps.size
-  edit exits = @layers[visited].exits[@first_words[thread]..@first_words[thread + 1]]
-  entry_bit = u64(1) << (entry % 64)
-  if classes.accesses[entry].kind == :store and exits[entry / 64] & entry_bit == 0 {
-    exits[entry / 64] |= entry_bit
-    @steps.push(Step { leg: Leg { thread, entry, exit: entry }, visited, previous: u32(previous) })
+  if classes.accesses[entry].kind == :store {
+    @leave(member, visited, previous, entry / 64, u64(1) << (entry % 64))
   }
 
   for at, word in classes.later[entry].key() {
-    var fresh = word & ~exits[at]
-    exits[at] |= word
-    while fresh != 0 {
-      exit = u32(at * 64 + fresh.trailing_zeros())
-      @steps.push(Step { leg: Leg { thread, entry, exit }, visited, previous: u32(previous) })
-      fresh &= fresh - 1
-    }
+    @leave(member, visited | changed_cell, previous, at, word)
+  }
+}
+
+// Adds a step for each new exit in `word`, which is word number `at` of a set of classes.
+fn Search.leave(edit self, member: Member, visited: u16, previous: Size, at: Size, word: u64) {
+  Member { thread, class: entry } = member
+  edit layer = @layers[visited]
+  var fresh = word & ~layer.exits[@first_words[thread] + at]
+  while fresh != 0 {
+    exit = u32(at * 64 + fresh.trailing_zeros())
+    @steps.push(Step { leg: Leg { thread, entry, exit }, visited, previous: u32(previous) })
+    layer.exit_counts[thread] += 1
+    fresh &= fresh - 1
   }
 
-  @layers[visited].exit_counts[thread] += @steps.size - steps_before
+  layer.exits[@first_words[thread] + at] |= word
 }
 
 // `seen` is only scratch space.

@@ -21,7 +21,7 @@ pub spec fn can_cross(sharing: Sharing, from: Leg, to: Leg) -> Bool {
 pub spec fn is_leg(sharing: Sharing, leg: Leg) -> Bool {
   if leg.thread >= sharing.threads.size { return false }
   classes = sharing.threads[leg.thread]
-  (leg.entry < classes.later.size and classes.later[leg.entry].has(leg.exit))
+  sharing.can_change_cell(leg)
     or (leg.entry == leg.exit
       and leg.entry < classes.accesses.size
       and classes.accesses[leg.entry].kind == :store)
@@ -29,7 +29,7 @@ pub spec fn is_leg(sharing: Sharing, leg: Leg) -> Bool {
 
 // This is `criticality.is_cycle`, for classes in place of instructions, with no thread repeated.
 pub spec fn is_way_back(sharing: Sharing, pair: Leg, legs: [Leg]) -> Bool {
-  legs.size > 0
+  (any leg in legs { sharing.can_change_cell(leg) })
     and (every leg in legs { is_leg(sharing, leg) and leg.thread != pair.thread })
     and can_cross(sharing, pair, legs[0])
     and (every at in 1..legs.size { can_cross(sharing, legs[at - 1], legs[at]) })
@@ -50,7 +50,7 @@ pub spec fn has_no_cycle(sharing: Sharing, home: Int, first: Int, second: Int) -
   }
 }
 
-// Where a search has been, by the ways that visit one set of tracked threads.
+// Where a search has been, by the ways that belong to one layer.
 pub data Covered {
   exits: List<BitSet>,     // by thread, the classes that it has left by
   opened: read BitSet,     // the groups that it has come to
@@ -70,11 +70,15 @@ fn Covered.has_visit(self, group: Size, visitor: Size) -> Bool {
     and (@exhausted.has(group) or (group < @opened_by.size and @opened_by[group] == visitor))
 }
 
-// A finished round of a search from one class. A layer's number has a bit for each tracked thread.
+// A finished round of a search from one class. A layer's number has `changed_cell` if its ways
+// have left the cell that they began on, and then a bit for each tracked thread that they've
+// visited.
 pub data Round { home: Size, second: Size, tracked: [u32], layers: List<Covered> }
 
-fn bit_of(tracked: [u32], thread: u32) -> u8 {
-  if tracked.find(thread) is some(rank) and rank < 8 { u8(1) << rank } else { 0 }
+pub const changed_cell: u16 = 1
+
+fn bit_of(tracked: [u32], thread: u32) -> u16 {
+  if tracked.find(thread) is some(rank) and rank < 8 { u16(2) << rank } else { 0 }
 }
 
 // Whether the round shows that no cycle leads from its class back to any of `firsts`.
@@ -88,11 +92,18 @@ pub fn rules_out(sharing: Sharing, round: Round, firsts: BitSet) -> Bool {
   if not check_closed(sharing, round) { return false }
   for first in firsts.list() {
     group = sharing.group_of[round.home][first]
-    if round.layers.any(layer => layer.admits(group, round.home)) { return false }
+    if can_close(round, group) { return false }
     proof no_way_home(sharing, round, first, group)
   }
 
   true
+}
+
+// Whether a way that has changed cell can go on into the home thread's class of this group.
+fn can_close(round: Round, group: u32) -> Bool {
+  any visited, layer in round.layers {
+    visited & changed_cell != 0 and layer.admits(group, round.home)
+  }
 }
 
 // The round has its start, and whatever comes next after anything that it has.
@@ -101,17 +112,17 @@ spec fn is_closed(sharing: Sharing, round: Round) -> Bool {
     and is_followed(sharing, round.layers[0], round.home, round.second)
     and (every layer in round.layers { follows_exits(sharing, layer) })
     and every visited in 0..round.layers.size {
-      visited < 256 and enters_groups(sharing, round, u8(visited))
+      visited < 512 and enters_groups(sharing, round, u16(visited))
     }
 }
 
 fn check_closed(sharing: Sharing, round: Round) -> Bool {
   claim if result { is_closed(sharing, round) }
 
-  round.layers.size <= 256
+  round.layers.size <= 512
     and check_followed(sharing, round.layers[0], round.home, round.second)
     and (round.layers.all(layer => check_exits(sharing, layer)))
-    and every visited in 0..round.layers.size { check_groups(sharing, round, u8(visited)) }
+    and every visited in 0..round.layers.size { check_groups(sharing, round, u16(visited)) }
 }
 
 spec fn is_followed(sharing: Sharing, layer: Covered, thread: Size, exit: Int) -> Bool {
@@ -142,7 +153,7 @@ fn check_exits(sharing: Sharing, layer: Covered) -> Bool {
   }
 }
 
-spec fn enters_groups(sharing: Sharing, round: Round, visited: u8) -> Bool {
+spec fn enters_groups(sharing: Sharing, round: Round, visited: u16) -> Bool {
   visited < round.layers.size and every group, members in sharing.members {
     every member in members {
       if round.layers[visited].admits(group, member.thread) {
@@ -152,7 +163,7 @@ spec fn enters_groups(sharing: Sharing, round: Round, visited: u8) -> Bool {
   }
 }
 
-fn check_groups(sharing: Sharing, round: Round, visited: u8) -> Bool {
+fn check_groups(sharing: Sharing, round: Round, visited: u16) -> Bool {
   claim if result { enters_groups(sharing, round, visited) }
 
   layer = round.layers[visited]
@@ -164,47 +175,64 @@ fn check_groups(sharing: Sharing, round: Round, visited: u8) -> Bool {
 }
 
 // Unless the member's thread is barred, the round has the end of each leg that begins there.
-spec fn is_entered(sharing: Sharing, round: Round, visited: u8, member: Member) -> Bool {
+spec fn is_entered(sharing: Sharing, round: Round, visited: u16, member: Member) -> Bool {
   bit = bit_of(round.tracked, member.thread)
   member.thread == round.home or visited & bit != 0 or every exit: u32 {
-    if is_leg(sharing, Leg { thread: member.thread, entry: member.class, exit }) {
-      has_exit(round, visited | bit, member.thread, exit)
+    leg = Leg { thread: member.thread, entry: member.class, exit }
+    if is_leg(sharing, leg) {
+      has_exit(round, visited | bits_of(sharing, round, leg), member.thread, exit)
     }
   }
 }
 
-spec fn has_exit(round: Round, visited: u8, thread: u32, exit: u32) -> Bool {
+// What a leg adds to the number of a way's layer.
+spec fn bits_of(sharing: Sharing, round: Round, leg: Leg) -> u16 {
+  bit = bit_of(round.tracked, leg.thread)
+  if sharing.can_change_cell(leg) { bit | changed_cell } else { bit }
+}
+
+spec fn has_exit(round: Round, visited: u16, thread: u32, exit: u32) -> Bool {
   visited < round.layers.size
     and thread < round.layers[visited].exits.size
     and round.layers[visited].exits[thread].has(exit)
 }
 
-fn check_entered(sharing: Sharing, round: Round, visited: u8, member: Member) -> Bool {
+fn check_entered(sharing: Sharing, round: Round, visited: u16, member: Member) -> Bool {
   claim if result { is_entered(sharing, round, visited, member) }
 
   bit = bit_of(round.tracked, member.thread)
   if member.thread == round.home or visited & bit != 0 { return true }
 
   classes = sharing.threads[member.thread]
-  exits = round.layers[visited | bit].exits[member.thread]
-  exits.has_all(classes.later[member.class])
-    and (exits.has(member.class) or classes.accesses[member.class].kind == :load)
+  staying = round.layers[visited | bit].exits[member.thread]
+  changing = round.layers[visited | (bit | changed_cell)].exits[member.thread]
+  changing.has_all(classes.later[member.class])
+    and (staying.has(member.class) or classes.accesses[member.class].kind == :load)
 }
 
-// The bits of the tracked threads among a way's first legs.
-spec fn visited_by(tracked: [u32], legs: [Leg], count: Int) -> u8 {
+// The layer of a way's first legs.
+spec fn visited_by(sharing: Sharing, round: Round, legs: [Leg], count: Int) -> u16 {
   if not 0 < count <= legs.size { return 0 }
-  visited_by(tracked, legs, count - 1) | bit_of(tracked, legs[count - 1].thread)
+  visited_by(sharing, round, legs, count - 1) | bits_of(sharing, round, legs[count - 1])
 }
 
-proof fn bit_is_clear(round: Round, legs: [Leg], count: Int, thread: u32) {
+proof fn bit_is_clear(sharing: Sharing, round: Round, legs: [Leg], count: Int, thread: u32) {
   require 0 <= count <= legs.size, every at in 0..count { legs[at].thread != thread }
-  claim visited_by(round.tracked, legs, count) & bit_of(round.tracked, thread) == 0
+  claim visited_by(sharing, round, legs, count) & bit_of(round.tracked, thread) == 0
 
   if count > 0 {
-    bit_is_clear(round, legs, count - 1, thread)
-    prove bit_of(round.tracked, legs[count - 1].thread) & bit_of(round.tracked, thread) == 0
+    bit_is_clear(sharing, round, legs, count - 1, thread)
+    prove bits_of(sharing, round, legs[count - 1]) & bit_of(round.tracked, thread) == 0
   }
+}
+
+proof fn change_is_kept(sharing: Sharing, round: Round, legs: [Leg], count: Int) {
+  require 0 <= count <= legs.size
+  claim if (any at in 0..count { sharing.can_change_cell(legs[at]) }) {
+    visited_by(sharing, round, legs, count) & changed_cell != 0
+  }
+
+  if count > 0 { change_is_kept(sharing, round, legs, count - 1) }
 }
 
 // A way back never leaves a closed round.
@@ -213,14 +241,14 @@ proof fn way_is_covered(sharing: Sharing, round: Round, pair: Leg, legs: [Leg], 
   require pair.thread == round.home, pair.exit == round.second
 
   spec last = if at == 0 { pair } else { legs[at - 1] }
-  spec visited = visited_by(round.tracked, legs, at)
+  spec visited = visited_by(sharing, round, legs, at)
   claim visited < round.layers.size
     and is_followed(sharing, round.layers[visited], last.thread, last.exit)
 
   if at > 0 {
     way_is_covered(sharing, round, pair, legs, at - 1)
-    bit_is_clear(round, legs, at - 1, last.thread)
-    before = visited_by(round.tracked, legs, at - 1)
+    bit_is_clear(sharing, round, legs, at - 1, last.thread)
+    before = visited_by(sharing, round, legs, at - 1)
     prove can_cross(sharing, if at == 1 { pair } else { legs[at - 2] }, last)
     prove enters_groups(sharing, round, before)
     prove has_exit(round, visited, last.thread, last.exit)
@@ -229,7 +257,7 @@ proof fn way_is_covered(sharing: Sharing, round: Round, pair: Leg, legs: [Leg], 
 
 proof fn no_way_home(sharing: Sharing, round: Round, first: Int, group: u32) {
   require is_closed(sharing, round), group_of(sharing, round.home, first) == group
-  require every layer in round.layers { not layer.admits(group, round.home) }
+  require not can_close(round, group)
   claim has_no_cycle(sharing, round.home, first, round.second)
 
   prove every pair: Leg {
@@ -239,6 +267,9 @@ proof fn no_way_home(sharing: Sharing, round: Round, first: Int, group: u32) {
       }
     }
   } by {
-    if is_way_back(sharing, pair, legs) { way_is_covered(sharing, round, pair, legs, legs.size) }
+    if is_way_back(sharing, pair, legs) {
+      way_is_covered(sharing, round, pair, legs, legs.size)
+      change_is_kept(sharing, round, legs, legs.size)
+    }
   }
 }

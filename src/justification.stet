@@ -123,7 +123,7 @@ fn check_cycle(
   }
 
   check_stretch(threads, landmarks, pair, edit explorer)
-    and not way.is_empty()
+    and way.any(stretch => stretch.second is not none)
     and check_link(threads, pair, way[0])
     and (every at in 1..way.size { check_link(threads, way[at - 1], way[at]) })
     and check_link(threads, way[way.size - 1], pair)

@@ -58,6 +58,12 @@ test "a cycle can't pass through a lone load, or two accesses to one cell" {
   expect not accepts([writer, "load r0, y; store y, 3", closer], [(1, 0, 1), (2, 0, 1)])
 }
 
+test "a cycle that stays on one cell is refused" {
+  threads = ["nop; store ring[0], 1; store ring[1], 1", "top: store ring[r1], 2; jump top"]
+  expect accepts(threads, [(1, 0, 0)])
+  expect not accepts(threads, [(1, 0, none)])
+}
+
 test "a cycle may visit a thread twice only if there are ten threads or more" {
   var threads: List<Str> = [
     writer,

@@ -44,7 +44,7 @@ fn fences_for(
   parallel.filled_by(flows.size, home => {
     var fences = choose_fences(flows[home], occurrences[home].of_node, judgments[home].critical)
     var search = Search(sharing, reorderings, home)
-    add_ways_back(edit fences, edit search, flows, occurrences, home)
+    add_ways_back(edit fences, edit search, sharing, flows, occurrences, home)
     fences
   })
 }
@@ -77,6 +77,7 @@ fn choose_fences(flow: Flow, class_of: [u32?], critical: Critical) -> List<Place
 fn add_ways_back(
   edit fences: [Placed],
   edit search: Search,
+  sharing: Sharing,
   flows: [Flow],
   occurrences: [Occurrences],
   home: Size,
@@ -92,16 +93,22 @@ fn add_ways_back(
     ways = search.ways_back(second, BitSet.of(firsts))
     for index, at in its_fences {
       fences[at].way_back = ways[firsts[index]].map(leg => {
-        locate(leg, flows[leg.thread], occurrences[leg.thread], edit walk)
+        locate(leg, sharing, flows[leg.thread], occurrences[leg.thread], edit walk)
       })
     }
   }
 }
 
 // Picks instructions for a leg's two classes, such that the second can run after the first.
-fn locate(leg: Leg, flow: Flow, classes: Occurrences, edit walk: Walk) -> Stretch {
+fn locate(
+  leg: Leg,
+  sharing: Sharing,
+  flow: Flow,
+  classes: Occurrences,
+  edit walk: Walk,
+) -> Stretch {
   entries = classes.nodes[leg.entry]
-  if leg.entry == leg.exit and flow.ops[entries[0]] is :access(access) and access.kind == :store {
+  if not sharing.can_change_cell(leg) {
     return Stretch { thread: leg.thread, first: entries[0], second: none }
   }
 

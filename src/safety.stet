@@ -81,6 +81,9 @@ proof fn stretch_is_leg(
   require census.describes(sharing, judgments, threads)
   require is_stretch(threads, stretch), has_classes(threads, judgments, stretch)
   claim is_leg(sharing, leg_of(threads, judgments, stretch))
+  claim if stretch.second is not none {
+    sharing.can_change_cell(leg_of(threads, judgments, stretch))
+  }
 }
 
 // A cycle of instructions gives one of classes, which the search can't have ruled out.
@@ -104,6 +107,7 @@ proof fn cycle_has_legs(
   prove every at in 0..legs.size {
     is_leg(sharing, legs[at])
       and legs[at].thread == way_back[at].thread
+      and (way_back[at].second is none or sharing.can_change_cell(legs[at]))
       and (at == 0 or can_cross(sharing, legs[at - 1], legs[at]))
   } by {
     if at > 0 {

@@ -56,6 +56,13 @@ pub data Member { thread: u32, class: u32 }
 // by.
 pub data Leg { thread: u32, entry: u32, exit: u32 }
 
+// Whether a leg can be two accesses to different cells. If not, it's a single store.
+pub fn Sharing.can_change_cell(self, leg: Leg) -> Bool {
+  leg.thread < @threads.size
+    and leg.entry < @threads[leg.thread].later.size
+    and @threads[leg.thread].later[leg.entry].has(leg.exit)
+}
+
 // A *group* is the classes that have the same access, in whichever threads. Nothing here says where
 // an access is, so adding fences to the code doesn't change it.
 pub data Sharing {
