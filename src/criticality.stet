@@ -98,7 +98,7 @@ pub spec fn is_safe(threads: [Thread], reorderings: Table) -> Bool {
 
 // `is_safe` would say nothing if the definitions above allowed no cycle. So here's the harm in its
 // plainest form: with no fence, one thread stores data and then a flag, and another loads the flag
-// and then the data.
+// and then the data. The two may be in one array.
 pub proof fn crossed_accesses_are_unsafe(
   threads: [Thread],
   reorderings: Table,
@@ -110,7 +110,8 @@ pub proof fn crossed_accesses_are_unsafe(
   require threads.size >= 2, threads[0].code.size >= 2, threads[1].code.size >= 2
   require threads[0].code[0].op == :access(a), threads[0].code[1].op == :access(b)
   require threads[1].code[0].op == :access(c), threads[1].code[1].op == :access(d)
-  require a.variable != b.variable, a.kind == :store, b.kind == :store
+  require a.variable != b.variable or a.index != b.index or a.index is none
+  require a.kind == :store, b.kind == :store
   require c == Access { ..b, kind: :load }, d == Access { ..a, kind: :load }
   claim if reorderings.store_store is not none or reorderings.load_load is not none {
     not is_safe(threads, reorderings)

@@ -136,7 +136,16 @@ test "fenced code does nothing that an in-order processor couldn't" (seed: u64) 
   }
 }
 
-// The test above would show little if random programs seldom needed their fences.
+test "nor does code that shares just one array" (seed: u64) {
+  var rng = random.new(seed)
+  for _ in 0..10 {
+    reorderings = samples.random_table(edit rng)
+    threads = fenced(samples.random_array_listing(edit rng), reorderings)
+    expect acts_in_order(threads, reorderings, edit rng)
+  }
+}
+
+// The tests above would show little if random programs seldom needed their fences.
 test "random programs often go wrong without fences" {
   var rng = random.new(1), wrong = 0
   for _ in 0..300 {
@@ -146,6 +155,17 @@ test "random programs often go wrong without fences" {
   }
 
   expect wrong >= 30
+}
+
+test "so do some that share just one array" {
+  var rng = random.new(1), wrong = 0
+  for _ in 0..1000 {
+    reorderings = samples.random_table(edit rng)
+    threads = listing.parse(samples.random_array_listing(edit rng))
+    if not acts_in_order(threads, reorderings, edit rng) { wrong += 1 }
+  }
+
+  expect wrong >= 50
 }
 
 test "the classic litmus tests go wrong without their fences, and not with them" {

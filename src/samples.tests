@@ -63,6 +63,17 @@ pub fn random_listing(edit rng: random.Rng, max_threads: Int, max_size: Int) -> 
   text
 }
 
+// Every access is to one array, so its indexes alone decide which cycles there are.
+pub fn random_array_listing(edit rng: random.Rng) -> Text {
+  cells: List<Str> = ["ring[0]", "ring[1]", "ring[r1]", "ring[r2]"]
+  var text = copy declarations
+  for thread in 0..rng.between(2, 4) {
+    text.add("thread t{thread}\n{random_code(edit rng, cells, 3, 13)}")
+  }
+
+  text
+}
+
 // Each thread shares a cell with each neighbor, and a few reach across. So cycles are scarce, and
 // may go through every thread.
 pub fn random_circle(edit rng: random.Rng, thread_count: Int, max_size: Int) -> Text {
