@@ -10,6 +10,12 @@ SPEC.md invents a processor but doesn't describe it. These are the answers that 
 - **What does a light fence order?** The table says, for each of the four kinds of pair. A full fence orders them all.
 - **Can one thread's code run on several cores at once?** Assumed not. Code that does has to be listed once for each core, or the memory that only its copies share will look private.
 
+**Is a needless fence acceptable in these three cases?** It's assumed so. Each falls short of rule 3, and the first two of rule 4, but none can lose a fence.
+
+- **Ten or more threads.** A cycle visits each thread at most once, but a search that has already had to rule out repeats of eight threads accepts a cycle that repeats another. `samples.decoys(9)` shows it. An exact search could take twice as long for each further thread.
+- **An array with both fixed and computed indexes.** Each link of a cycle is judged alone. So one `store a[r1]` may link `load a[0]` to a third thread's `load a[1]`, and a pair of `load a[r1]` and `load a[r2]` may be fenced though its cycle meets both at `a[0]`. The alternative is to search each cell separately, which is slower on large arrays.
+- **Order through a third access.** Only a fence counts as ordering a pair that the table lets be reordered. So `load x`, `load y`, `store y` may be fenced for its first and last accesses even if loads are `kept`, which already orders them. The alternative is to rely on the processor to chain such orders.
+
 ## Rules that must always hold
 1. Every critical pair has a strong enough fence on every path between its two accesses.
 2. The fenced code can't do anything that it couldn't do on a processor that never reorders.
@@ -22,11 +28,11 @@ SPEC.md invents a processor but doesn't describe it. These are the answers that 
 ## Other rules
 - Values aren't tracked. Either way of a branch may be taken, and a computed index may name any cell of its own array, but nothing outside it. So an array that two threads index by register counts as shared, even if they keep to different cells.
 - The goal is in-order behavior for all shared memory, so some fences may guard an order that the algorithm doesn't rely on.
-- A cycle visits each thread at most once. With ten or more threads, a search that has already had to rule out repeats of eight accepts a cycle that repeats another. That can add a fence, but never lose one.
+- A cycle that stays on one cell causes no fence, even if its indexes are computed. So two lookups in an array need none between them if the only store to it is to a fixed cell, or runs just once.
 - A site is busier the more loops are around it. At one depth, it's busier if it's in a wait, where the thread can go round through it without a store that another thread can see. In a wait, it's busiest on the trip that does the least, counting shared accesses and steps in inner loops. The report says "may spin" of any wait, even off that trip.
 - If both arms of a branch need the same fence, one goes before the branch. It runs just as often as the two would, though the report may then put it in a busier loop.
 - Fences in the given code are counted, and never removed or changed. A light one where a full one is needed stays, and a full one is added.
 - A fence that's needed only when a branch is taken turns that branch round, to skip over the fence and a jump. The new label begins with `past_fence_`.
 - Code that can't be reached gets no fences and causes none.
-- A listing's lines end with LF or CR LF. One with a CR in the middle of a line is refused.
+- A listing's lines end with LF or CR LF. One with a CR in the middle of a line is refused. A byte-order mark is ignored, and isn't saved.
 - `--out` may name the input listing, which is then replaced all at once. It may not name the table.

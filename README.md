@@ -57,11 +57,11 @@ NOTES.md lists what's assumed about the processor. Check that against yours.
 
 ## How it works
 1. **Sharing** (src/sharing.stet). Two accesses conflict if they're in different threads, may be to one cell, and aren't both loads. The rest are ignored.
-2. **Cycles** (src/cycles.stet). Two accesses of a thread are *critical* if the table lets them be reordered, and conflicts and the other threads' program order lead from the second back to the first.
-3. **Placement** (src/placement.stet, src/hoisting.stet). Starting from a fence everywhere, it removes each that isn't needed, busiest first, and then moves the rest to where they run less often. No fence in the result can be dropped or weakened, but another placement might have fewer.
+2. **Cycles** (src/cycles.stet). Two accesses of a thread are *critical* if the table lets them be reordered, and conflicts and the other threads' program order lead from the second back to the first, by way of more than one cell.
+3. **Placement** (src/placement.stet, src/hoisting.stet). Starting from a fence everywhere, it removes each that isn't needed, busiest first, and then moves the rest to where they run less often. If any moved, it sweeps once more. No fence in the result can be dropped or weakened, but another placement might have fewer.
 4. **Checks** (src/fencing.stet). The fenced listing is read back from its text, and checked as described below.
 
-On four cores, 8 threads of 2,000 instructions take under 0.1 s, and 16 threads of 20,000 that all share 1,000 variables take about 4 s and 230 MB. Time and memory grow with the square of the number of shared cells.
+On four cores, 8 threads of 2,000 instructions take under 0.1 s, and 16 threads of 20,000 that all share 1,000 variables take about 4 s and 230 MB. Time and memory grow with the square of the number of shared cells. Time also grows with the square of a thread's branches, if a path can skip them all without passing a fence, or of the depth of its loops: 5,000 conditional stores in a row take about 5 s.
 
 ## What's proved, and what's tested
 The claims are on `fence_listing` in src/fencing.stet. src/paths.stet and src/criticality.stet say what they mean by a path and a cycle.
@@ -70,21 +70,21 @@ The claims are on `fence_listing` in src/fencing.stet. src/paths.stet and src/cr
 
 | Rule | Checker, in src/ |
 |-|-|
-| In the fenced listing, every pair that's on a cycle and may be reordered has a strong enough fence on every path between its two accesses, however often the path loops. That covers all cycles that visit each thread at most once, and not just those that the search found | exhaustion, census, orders and coverage, joined in safety |
+| In the fenced listing, every pair that's on a cycle and may be reordered has a strong enough fence on every path between its two accesses, however often the path loops. That covers all cycles that visit each thread at most once and don't stay on one cell, and not just those that the search found | exhaustion, census, orders and coverage, joined in safety |
 | So does any other pair that was judged critical | coverage |
 | Each thread of the fenced listing is the given one with just the reported fences, at their sites and strengths. No instruction is lost, moved or changed, except that a branch may be turned round for its fence, and each jump leads where it did | insertion |
-| Each fence has a real cycle: its accesses can all be reached, are in program order within each thread, and conflict between threads. So no fence is for private memory. With up to nine threads, the cycle visits none twice. With more it may, and then that fence may be needless | justification |
-| No added fence could be lighter or left out, with the others as they are. It's the very fence that the table asks for its pair, and the only one that's strong enough on some path between them | justification and necessity |
+| Each fence has a cycle: its accesses can all be reached, are in program order within each thread, and may conflict between threads, and the way back isn't all single stores. So no fence is for private memory. With up to nine threads, the cycle visits none twice. With more it may, and then that fence may be needless | justification |
+| Each added fence is the very one that the table asks for its pair, and the only one that's strong enough on some path between them. So that pair would lack its fence if this one were lighter or left out | justification and necessity |
 
 **Proved,** for runs that get past those checks:
 - A second run, on the fenced listing with the same table, adds no fence and gives back the same text. That holds for any number of threads.
 - The command hands only a checked listing to the one function that writes files, and makes its report from the fences of that same run.
 
-**Where the proofs stop.** They take the two readers' word for what a listing and a table say, so they don't cover comments, layout or the sizes in `memory` lines. They don't show that a run ends, or that its checks pass. A path may take either way of any branch, so it may be one that no real values would follow. And they don't show that fencing every cycle is enough for the processor, which rests on Shasha and Snir's argument and the assumptions in NOTES.md.
+**Where the proofs stop.** They take the two readers' word for what a listing and a table say, so they don't cover comments, layout or the sizes in `memory` lines. They don't show that a run ends, or that its checks pass. A path may take either way of any branch, so it may be one that no real values would follow. Likewise, no one choice of computed indexes need fit a whole cycle, and a pair may already be in order through a third access. So a fence may be needless, as NOTES.md describes. They don't show that the command reads the listing that you named, or that it saves at all. And they don't show that fencing every cycle is enough for the processor, which rests on Shasha and Snir's argument and the assumptions in NOTES.md.
 
 **Only tested,** on examples and generated programs:
-- On a simulated processor that reorders all that its table allows, fenced code gives only results that an in-order one could. Every schedule is tried for up to three threads with nine accesses in all. For up to twelve threads with twelve accesses each, some hostile schedules are.
+- On a simulated processor that reorders all that its table allows, fenced code gives only results that an in-order one could. Every schedule is tried for up to four threads with nine accesses in all. For up to twelve threads with twelve accesses each, some hostile schedules are.
 - The checks pass, and the search judges no more pairs critical than trying every cycle does, with up to nine threads. The two are also compared on up to twelve, and on both sides of the search's limit.
-- A fence is in a loop only when a critical pair is too. As first placed, it's in an inner loop or a wait only if no quieter sites would do, and moving fences never makes a run pass more of them.
+- A fence is in a loop, at any depth, only if no fences outside that loop could replace it. A poll that finds nothing to do passes no fence, unless its own loads are critical. As first placed, a fence is in a wait only if no quieter sites would do, and moving fences never makes a run pass more of them, except to take one out of a loop.
 - The two files are read correctly, comments and layout are kept, and the printed report reads back as the fences and cycles that were checked.
 - The listing is saved whole or not at all.
