@@ -30,6 +30,7 @@ SPEC.md invents a processor but doesn't describe it. These are the answers that 
 - The goal is in-order behavior for all shared memory, so some fences may guard an order that the algorithm doesn't rely on.
 - A cycle that stays on one cell causes no fence, even if its indexes are computed. So two lookups in an array need none between them if the only store to it is to a fixed cell, or runs just once.
 - A site is busier the more loops are around it. At one depth, it's busier if it's in a wait, where the thread can go round through it without a store that another thread can see. In a wait, it's busiest on the trip that does the least, counting shared accesses and steps in inner loops. The report says "may spin" of any wait, even off that trip.
+- Leaving an inner loop comes before leaving a wait. So if a poll's only test for work is the test at the top of its inner loop, the fence goes before that loop, and an idle poll passes it.
 - If both arms of a branch need the same fence, one goes before the branch. It runs just as often as the two would, though the report may then put it in a busier loop.
 - Fences in the given code are counted, and never removed or changed. A light one where a full one is needed stays, and a full one is added.
 - A fence that's needed only when a branch is taken turns that branch round, to skip over the fence and a jump. The new label begins with `past_fence_`.

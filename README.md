@@ -85,6 +85,6 @@ The claims are on `fence_listing` in src/fencing.stet. src/paths.stet and src/cr
 **Only tested,** on examples and generated programs:
 - On a simulated processor that reorders all that its table allows, fenced code gives only results that an in-order one could. Every schedule is tried for up to four threads with nine accesses in all. For up to twelve threads with twelve accesses each, some hostile schedules are.
 - The checks pass, and the search judges no more pairs critical than trying every cycle does, with up to nine threads. The two are also compared on up to twelve, and on both sides of the search's limit.
-- A fence is in a loop, at any depth, only if no fences outside that loop could replace it. A poll that finds nothing to do passes no fence, unless its own loads are critical. As first placed, a fence is in a wait only if no quieter sites would do, and moving fences never makes a run pass more of them, except to take one out of a loop.
+- A fence is in a loop, at any depth, only if no fences outside that loop could replace it. A poll that branches round its work passes no fence when there's nothing to do, unless its own loads are critical. As first placed, a fence is in a wait only if no quieter sites would do, and moving fences never makes a run pass more of them, except to take one out of a loop.
 - The two files are read correctly, comments and layout are kept, and the printed report reads back as the fences and cycles that were checked.
 - The listing is saved whole or not at all.

@@ -64,6 +64,11 @@ test "a fence goes before an inner loop, even if the main loop can skip its stor
   expect fences_for(code, "load r0, x; store y, 1") == ["light after(1)"]
 }
 
+test "even if that puts it in the poll, which has no test of its own" {
+  code = "top: load r0, y; send: jz r0, top; store x, 1; jump send"
+  expect fences_for(code, "load r0, x; store y, 1") == ["light after(0)"]
+}
+
 test "a pair that's only ordered round a loop is fenced there" {
   expect fences_for("top: load r0, x; load r0, y; jnz r0, top", writer) == ["light before(2)"]
 }
