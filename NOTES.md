@@ -1,35 +1,43 @@
 # Notes
 
 ## Open questions
-SPEC.md invents a processor but doesn't describe it. These are the answers that the program assumes.
+- **A light fence in a loop, or a full one outside it?** Rules 3 and 6 pull apart when an atomic in a loop stands in for an access before the loop. It's assumed that the quieter site wins, so the full fence goes ahead of the loop or the wait, where a light one wouldn't do. Between equally busy sites, the light fence wins.
+- **Which loops with an atomic are waits?** Every atomic stores, yet a spin on a lock is a wait. It's assumed that an atomic may be a failed try, which doesn't end a wait, if the straight code after it ends in `jz` or `jnz`. Any other counts as a store.
 
-- **What does the bytecode look like?** It's read and written as a text listing, with one instruction on a line. There's no binary encoding, and there are no calls or atomic read-modify-write instructions.
-- **Do all cores see a store at the same moment?** Assumed so, apart from its own core, which may see it early. If that's wrong, as on POWER, these fences aren't enough.
-- **Can two accesses to the same cell be reordered?** Assumed not.
-- **Does a dependency keep two accesses in order?** Assumed not, which can only add fences.
+## Settled
+SPEC.md invents a processor but doesn't describe it. The owner has accepted these answers.
+
+- **What does the bytecode look like?** It's read and written as a text listing, with one instruction on a line. There's no binary encoding, and there are no calls.
+- **Do all cores see a store at the same moment?** Yes, apart from its own core, which may see it early. An atomic loads and stores at one moment for all cores, its own included, and a failed `cas` stores the old value back. On a processor such as POWER, these fences aren't enough.
+- **Can two accesses to the same cell be reordered?** No.
+- **Does a dependency keep two accesses in order?** No, which can only add fences.
 - **What does a light fence order?** The table says, for each of the four kinds of pair. A full fence orders them all.
-- **Can one thread's code run on several cores at once?** Assumed not. Code that does has to be listed once for each core, or the memory that only its copies share will look private.
+- **Can one thread's code run on several cores at once?** Only if it's listed as a pool. Each copy counts as a thread, everywhere in these notes.
 
-**Is a needless fence acceptable in these three cases?** It's assumed so. Each falls short of rule 3, and the first two of rule 4, but none can lose a fence.
+**A needless fence is acceptable in these three cases.** Each falls short of rule 3, and the first two of rule 4, but none can lose a fence.
 
 - **Ten or more threads.** A cycle visits each thread at most once, but a search that has already had to rule out repeats of eight threads accepts a cycle that repeats another. `samples.decoys(9)` shows it. An exact search could take twice as long for each further thread.
 - **An array with both fixed and computed indexes.** Each link of a cycle is judged alone. So one `store a[r1]` may link `load a[0]` to a third thread's `load a[1]`, and a pair of `load a[r1]` and `load a[r2]` may be fenced though its cycle meets both at `a[0]`. The alternative is to search each cell separately, which is slower on large arrays.
-- **Order through a third access.** Only a fence counts as ordering a pair that the table lets be reordered. So `load x`, `load y`, `store y` may be fenced for its first and last accesses even if loads are `kept`, which already orders them. The alternative is to rely on the processor to chain such orders.
+- **Order through a third access.** Only a fence, or an atomic that stands in for the first access, counts as ordering a pair that the table lets be reordered. So `load x`, `load y`, `store y` may be fenced for its first and last accesses even if loads are `kept`, which already orders them. The alternative is to rely on the processor to chain such orders.
 
 ## Rules that must always hold
 1. Every critical pair has a strong enough fence on every path between its two accesses.
-2. The fenced code can't do anything that it couldn't do on a processor that never reorders.
+2. The fenced code, atomics included, can't do anything that it couldn't do on a processor that never reorders.
 3. I never pay for a full fence where a light one would do, or for a fence that could be left out.
-4. Memory that only one thread touches never causes a fence, and every fence comes with a real cycle.
+4. Memory that only one thread or copy touches never causes a fence, and every fence comes with a real cycle.
 5. A second run adds nothing.
 6. A fence isn't put in a loop if its pair can be ordered outside it.
 7. Apart from its fences, my code does what it did before.
+8. The one saved copy of a pool's code is safe on all its cores: pasted out for each, it needs no further fence.
 
 ## Other rules
 - Values aren't tracked. Either way of a branch may be taken, and a computed index may name any cell of its own array, but nothing outside it. So an array that two threads index by register counts as shared, even if they keep to different cells.
 - The goal is in-order behavior for all shared memory, so some fences may guard an order that the algorithm doesn't rely on.
 - A cycle that stays on one cell causes no fence, even if its indexes are computed. So two lookups in an array need none between them if the only store to it is to a fixed cell, or runs just once.
 - A site is busier the more loops are around it. At one depth, it's busier if it's in a wait, where the thread can go round through it without a store that another thread can see. In a wait, it's busiest on the trip that does the least, counting shared accesses and steps in inner loops. The report says "may spin" of any wait, even off that trip.
+- A site in a pool is as busy as it is in the copy where it's busiest.
+- A pool's fence is reported with a cycle of the lowest copy that needs it.
+- An atomic that stands in on the very cell of a pair's second access leaves that path needing no fence, whatever atomics follow.
 - Leaving an inner loop comes before leaving a wait. So if a poll's only test for work is the test at the top of its inner loop, the fence goes before that loop, and an idle poll passes it.
 - If both arms of a branch need the same fence, one goes before the branch. It runs just as often as the two would, though the report may then put it in a busier loop.
 - Fences in the given code are counted, and never removed or changed. A light one where a full one is needed stays, and a full one is added.
