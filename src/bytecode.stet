@@ -27,7 +27,11 @@ pub fn Op.ways_out(self, at: Size) -> (Size, Size)? {
 // `text` has no label or comment, and begins `column` bytes into its line. Lines count from 1.
 pub data Instruction { op: Op, line: Size, column: Size, text: Text }
 
-pub data Thread { name: Text, code: List<Instruction> }
+pub type PoolSize = Int where 1 <= it <= 64
+
+// Each copy of a pool is a thread, with its own `number` in place of `self`. They have one name,
+// and come one after another. A plain thread is a pool of one.
+pub data Thread { name: Text, number: Size, pool_size: PoolSize, code: List<Instruction> }
 
 // The part of a cycle that's in one thread: two accesses in program order, or a single store.
 pub data Stretch { thread: Size, first: Size, second: Size? }

@@ -10,7 +10,7 @@ import ./insertion { Layout }
 import ./justification
 import ./listing
 import ./necessity
-import ./pass { Outcome, Placed }
+import ./pass { Outcome, Placed, fences_in }
 import ./reordering { Table }
 import ./rewrite
 import ./safety
@@ -38,10 +38,12 @@ pub fn fence_listing(source: Str, reorderings: Table) -> Fenced {
   claim if succeeds { listing.parse(result.listing) == result.written }
   claim if succeeds { result.has_every_thread() }
 
-  // The written code is the given code with the reported fences, and nothing else.
+  // The written code is the given code with the reported fences, and nothing else. Each copy of a
+  // pool is a thread here, and below.
   claim if succeeds {
     every home, thread in result.threads {
-      is_faithful(thread, result.outcome.fences[home], result.layouts[home], result.written[home])
+      fences = fences_in(result.threads, result.outcome.fences, home)
+      is_faithful(thread, fences, result.layouts[home], result.written[home])
     }
   }
 
@@ -160,6 +162,8 @@ spec fn Fenced.has_every_thread(self) -> Bool {
 
 spec fn is_faithful(given: Thread, fences: [Placed], layout: Layout, written: Thread) -> Bool {
   written.name == given.name
+    and written.number == given.number
+    and written.pool_size == given.pool_size
     and layout.has_just(fences)
     and insertion.is_copy(given.code, layout, written.code)
 }
@@ -167,7 +171,7 @@ spec fn is_faithful(given: Thread, fences: [Placed], layout: Layout, written: Th
 fn check_copies(threads: [Thread], fences: [List<Placed>], written: [Thread]) -> List<Layout> {
   claim written.size == threads.size and fences.size == threads.size and result.size == threads.size
   claim every home, thread in threads {
-    is_faithful(thread, fences[home], result[home], written[home])
+    is_faithful(thread, fences_in(threads, fences, home), result[home], written[home])
   }
 
   if written.size != threads.size or fences.size != threads.size {
@@ -176,7 +180,7 @@ fn check_copies(threads: [Thread], fences: [List<Placed>], written: [Thread]) ->
 
   parallel.filled_by(
     threads.size,
-    home => checked_layout(threads[home], fences[home], written[home]),
+    home => checked_layout(threads[home], fences_in(threads, fences, home), written[home]),
   )
 }
 
@@ -184,7 +188,10 @@ fn checked_layout(given: Thread, fences: [Placed], written: Thread) -> Layout {
   claim is_faithful(given, fences, result, written)
 
   layout = Layout(given.code.size, fences)
-  if written.name != given.name or not insertion.check_copy(given.code, layout, written.code) {
+  if written.name != given.name
+      or written.number != given.number
+      or written.pool_size != given.pool_size
+      or not insertion.check_copy(given.code, layout, written.code) {
     panic("the fenced listing isn't the given one with its fences")
   }
 

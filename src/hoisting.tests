@@ -3,7 +3,6 @@ import ./listing
 import ./pass
 import ./reordering { Table }
 import ./samples { listing_of, weak }
-import ./sharing { Occurrences }
 
 fn fences_for(code: Str, other: Str, reorderings: Table = weak) -> List<Text> {
   fences = pass.place_fences(listing.parse(listing_of([code, other])), reorderings).fences[0]
@@ -99,9 +98,9 @@ fn expect_no_slower_run(seed: u64) {
   threads = listing.parse(samples.random_listing(edit rng, 4, 20))
   for home, judgment in pass.place_fences(threads, samples.random_table(edit rng)).judgments {
     flow = Flow(threads[home].code)
-    class_of = Occurrences(flow, judgment.classes).of_node
-    plain = Plan(flow, class_of, judgment.critical)
-    var moved = copy plain, tracer = Tracer(flow, class_of, judgment.critical)
+    (heats, demands) = samples.placement_inputs(flow, judgment)
+    plain = Plan(flow, heats, demands)
+    var moved = copy plain, tracer = Tracer(flow, demands.class_of, demands.critical)
     _ = improve(edit moved, flow, edit tracer)
 
     for _ in 0..20 {
@@ -132,12 +131,12 @@ test "settling again adds a fence only to take one out of a deeper loop" (seed: 
   threads = listing.parse(samples.random_nested_listing(edit rng))
   for home, judgment in pass.place_fences(threads, samples.random_table(edit rng)).judgments {
     flow = Flow(threads[home].code)
-    class_of = Occurrences(flow, judgment.classes).of_node
-    var moved = Plan(flow, class_of, judgment.critical)
-    var tracer = Tracer(flow, class_of, judgment.critical)
+    (heats, demands) = samples.placement_inputs(flow, judgment)
+    var moved = Plan(flow, heats, demands)
+    var tracer = Tracer(flow, demands.class_of, demands.critical)
     _ = improve(edit moved, flow, edit tracer)
     var settled = copy moved
-    settled.settle(flow, class_of, judgment.critical)
+    settled.settle(flow, demands)
 
     gained = flow.order.filter(node => exceeds(settled, moved, node))
     lost = flow.order.filter(node => exceeds(moved, settled, node))

@@ -1,5 +1,5 @@
 // Reads a listing of the threads' bytecode. README.md describes the format.
-import ./bytecode { Access, Instruction, Op, Thread }
+import ./bytecode { Access, Instruction, Op, PoolSize, Thread }
 import ./reordering { Kind, Mistake }
 
 const name_bytes = ascii_set_where(c => c is 'a'..='z' | 'A'..='Z' | '0'..='9' | '_')
@@ -18,6 +18,7 @@ type Reader {
   // These belong to the last thread.
   labels: Map<Text, Size> = Map(),
   label_uses: List<LabelUse> = [],
+  self_indexes: List<Size> = [],  // the positions of the accesses whose index is `self`
 }
 
 pub fn parse(text: Str) -> List<Thread> {
@@ -33,7 +34,7 @@ pub fn parse(text: Str) -> List<Thread> {
     reader.read_line(line.cut('#').0.trim_end())
   }
 
-  reader.resolve_labels()
+  reader.finish_thread()
   take reader.threads
 }
 
@@ -53,7 +54,7 @@ fn Reader.read_line(edit self, line: Str) {
   match (word, operands[..]) {
     ("memory", [_, ..]) => for declaration in operands { @declare(declaration) }
     ("memory", _) => fail @mistake("expected 'memory NAME, NAME[SIZE], ...'")
-    ("thread", [name]) => @start_thread(name)
+    ("thread", [heading]) => @start_thread(heading)
     ("thread", _) => fail @mistake("expected 'thread NAME'")
     else => {
       op = @read_op(word, operands)
@@ -81,11 +82,37 @@ fn Reader.declare(edit self, declaration: Str) {
   @variables[name] = Variable { number: @variables.size, cell_count }
 }
 
-fn Reader.start_thread(edit self, name: Str) {
-  @resolve_labels()
+fn Reader.start_thread(edit self, heading: Str) {
+  @finish_thread()
+  (padded_name, count) = heading.cut('*')
+  name = padded_name.trim_end()
   @check_name(name)
   if not @thread_names.add(name) { fail @mistake("there's already a thread '{name}'") }
-  @threads.push(Thread { name, code: [] })
+  pool_size: PoolSize = if count is some(digits) { @read_pool_size(digits.trim()) } else { 1 }
+  @threads.push(Thread { name, number: 0, pool_size, code: [] })
+}
+
+fn Reader.read_pool_size(self, digits: Str) -> PoolSize {
+  if digits.parse_digits(10) is some(count) and PoolSize.of(count) is some(size) { return size }
+  fail @mistake("expected a count from 1 to 64, not '{digits}'")
+}
+
+// A pool's code is read as its first copy's, and the others are made from that.
+fn Reader.finish_thread(edit self) {
+  if @threads.is_empty() { return }
+  @resolve_labels()
+  first = @threads.size - 1
+  for own_number in 1..@threads[first].pool_size {
+    var thread = Thread { ..@threads[first], number: own_number }
+    for position in @self_indexes {
+      :access(access) = thread.code[position].op else panic("only an access has an index")
+      thread.code[position].op = :access(Access { ..access, index: own_number })
+    }
+
+    @threads.push(thread)
+  }
+
+  @self_indexes.clear()
 }
 
 fn Reader.add_label(edit self, label: Str) {
@@ -173,11 +200,21 @@ fn Reader.use_label(edit self, label: Str) {
   @label_uses.push(LabelUse { position, label })
 }
 
-fn Reader.read_access(self, kind: Kind, cell: Str) -> Access {
+fn Reader.read_access(edit self, kind: Kind, cell: Str) -> Access {
   (name, subscript) = @split_subscript(cell)
   variable = @variables.get(name) else fail @mistake("no earlier memory line declares '{name}'")
   written = subscript else {
     if variable.cell_count > 1 { fail @mistake("'{name}' is an array, so it needs an index") }
+    return Access { kind, variable: variable.number, index: 0 }
+  }
+
+  if written == "self" {
+    if @current_thread().pool_size > variable.cell_count {
+      fail @mistake("'{cell}' is outside its array in copy {variable.cell_count}")
+    }
+
+    position = @current_thread().code.size
+    @self_indexes.push(position)
     return Access { kind, variable: variable.number, index: 0 }
   }
 
@@ -211,7 +248,7 @@ fn Reader.check_register(self, text: Str) {
 }
 
 fn Reader.check_value(self, text: Str) {
-  if not is_register(text) and number(text) is none and not is_mask(text) {
+  if not is_register(text) and number(text) is none and not is_mask(text) and text != "self" {
     fail @mistake("expected a register or a 64-bit number, not '{text}'")
   }
 }

@@ -91,6 +91,36 @@ test "mistakes in code" {
   expect mistake_in_code("jump b\nthread b\nb: nop") == "3: this thread has no label 'b'"
 }
 
+test "a pool is a thread for each copy, with its number for self" {
+  heading = each("w * 3", "w*3", "w\t*  03")
+  threads =
+    parse("memory a[3]\nthread {heading}\nstore a[ self ], self\nthread b\nload r0, a[self]")
+  expect threads.map(thread => "{thread.name} {thread.number} {thread.pool_size}")
+    == ["w 0 3", "w 1 3", "w 2 3", "b 0 1"]
+  expect threads.map(thread => thread.code[0].op)
+    == [access(:store, 0, 0), access(:store, 0, 1), access(:store, 0, 2), access(:load, 0, 0)]
+}
+
+expect parse("thread a * 1\nnop") == parse("thread a\nnop")
+expect parse("thread a * 64").size == 64
+
+test "mistakes in pools" {
+  count =
+    each("", "0", "65", "-1", "+2", "0x2", "2.0", "1_0", "2 * 2", "self", "99999999999999999999")
+  expect mistake_in("thread a * {count}") == "1: expected a count from 1 to 64, not '{count}'"
+  expect mistake_in("thread * 2") == "1: expected a name, not ''"
+  expect mistake_in("thread a * 2\nthread a") == "2: there's already a thread 'a'"
+  expect mistake_in("memory sent[4]\nthread a * 5\nhalt\nload r0, sent[self]")
+    == "4: 'sent[self]' is outside its array in copy 4"
+  expect mistake_in_code("move self, 1") == "3: expected a register, not 'self'"
+}
+
+test "self is still a good name" {
+  expect parse("memory self\nthread self * 2\nself: store self, self\njump self")[1].code
+      .map(instruction => instruction.op)
+    == [access(:store, 0, 0), :jump(0)]
+}
+
 test "a carriage return can't hide code in a comment" {
   message = "a line has to end with LF or CR LF, and not with CR alone"
   expect mistake_in("# two threads\rthread a\rnop\rthread b\rnop\r") == "1: {message}"

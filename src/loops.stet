@@ -1,5 +1,7 @@
 // Estimates how busy each place in a thread is, from the loops around it.
 import graph { Graph, Search, Step }
+import parallel
+import ./demands { Runner }
 import ./flow { Flow }
 import ./reordering { Kind }
 
@@ -14,8 +16,38 @@ pub data Heat {
 // can skip its stores, then all of it counts as a wait, and so does the way into an inner loop.
 pub fn Heat.level(self) -> Int { 2 * @depth + Int(@is_waiting) }
 
+// A key that sorts the busiest first.
+pub fn Heat.rank(self) -> (Int, Int) { (-@level(), @work) }
+
+// Returns each node's heat, in the copy where it's busiest. Copies differ if a cell that's indexed
+// by `self` is shared in only some of them.
+pub fn busiest(runners: [Runner]) -> List<Heat> {
+  var views = List<List<Kind?>>()
+  for runner in runners { views.push_unique(shared_kinds(runner)) }
+
+  var others = parallel.map(views, shared => measure(runners[0].flow, shared))
+  var heats = others.pop() else panic("some thread runs the code")
+  for other in others {
+    for node, edit heat in heats {
+      if other[node].rank() < heat.rank() { heat = other[node] }
+    }
+  }
+
+  heats
+}
+
+fn shared_kinds(runner: Runner) -> List<Kind?> {
+  List.filled_by(runner.class_of.size, node => {
+    if runner.class_of[node] is not none and runner.flow.ops[node] is :access(access) {
+      access.kind
+    } else {
+      none
+    }
+  })
+}
+
 // Returns each node's heat. `shared` has the kind of each node's access, if it's to shared memory.
-pub fn measure(flow: Flow, shared: [Kind?]) -> List<Heat> {
+fn measure(flow: Flow, shared: [Kind?]) -> List<Heat> {
   quiet = flow.forward.filter_edges((from, _) => shared[from] != :store)
   components = quiet.strongly_connected_components()
   Nesting { depths, headers } = Nesting(flow)

@@ -141,3 +141,100 @@ test "a byte-order mark is ignored" with scenarios {
     expect run_command("code -t marked") == CommandResult { stdout: hand_over_report }
   })
 }
+
+const buffered = "load load kept\nload store kept\nstore store kept\nstore load full\n"
+
+fn expect_report(code: Str, rows: Str, expected: Str) {
+  with_tool(() => {
+    write_file("code", code)
+    write_file("table", rows)
+    expect run_command("code --table table") == CommandResult { stdout: "{expected}\n" }
+  })
+}
+
+test "a cycle through three copies needs a pool of three" with scenarios {
+  code = """
+    memory a, b, c
+    thread worker * 3
+           jz r0, two
+           store a, 1
+           load r1, b
+           halt
+    two:   jz r2, three
+           store b, 1
+           load r1, c
+           halt
+    three: store c, 1
+           load r1, a
+    """
+
+  expected = """
+    worker: fence.full before line 5
+      worker.0  line 4   store a, 1  has to stay before
+      worker.0  line 5   load r1, b  may miss
+      worker.1  line 8   store b, 1  comes before
+      worker.1  line 9   load r1, c  may miss
+      worker.2  line 11  store c, 1  comes before
+      worker.2  line 12  load r1, a  may miss line 4
+
+    worker: fence.full before line 9
+      worker.0  line 8   store b, 1  has to stay before
+      worker.0  line 9   load r1, c  may miss
+      worker.1  line 11  store c, 1  comes before
+      worker.1  line 12  load r1, a  may miss
+      worker.2  line 4   store a, 1  comes before
+      worker.2  line 5   load r1, b  may miss line 8
+
+    worker: fence.full before line 12
+      worker.0  line 11  store c, 1  has to stay before
+      worker.0  line 12  load r1, a  may miss
+      worker.1  line 4   store a, 1  comes before
+      worker.1  line 5   load r1, b  may miss
+      worker.2  line 8   store b, 1  comes before
+      worker.2  line 9   load r1, c  may miss line 11
+
+    3 fences to add: 0 light and 3 full, with 0 in loops.
+    """
+
+  expect_report(code, buffered, expected)
+  expect_report(code.replace("* 3", "* 2"), buffered, "No fences to add.")
+}
+
+test "a cycle names the one copy that it goes through" with scenarios {
+  code = """
+    memory job[4], go[4]
+    thread control
+          store job[2], 42
+          store go[2], 1
+    thread worker * 4
+    wait: load r0, go[self]
+          jz r0, wait
+          load r1, job[self]
+    """
+
+  expected = """
+    control: fence.light before line 4
+      control   line 3  store job[2], 42    has to stay before
+      control   line 4  store go[2], 1      may be seen by
+      worker.2  line 6  load r0, go[self]   comes before
+      worker.2  line 8  load r1, job[self]  may miss line 3
+
+    worker: fence.light before line 8
+      worker.2  line 6  load r0, go[self]   has to stay before
+      worker.2  line 8  load r1, job[self]  may miss
+      control   line 3  store job[2], 42    comes before
+      control   line 4  store go[2], 1      may be seen by line 6
+
+    2 fences to add: 2 light and 0 full, with 0 in loops.
+    """
+
+  expect_report(code, weak, expected)
+}
+
+test "self has to be inside its array in every copy" with scenarios {
+  with_tool(() => {
+    write_file("code", "memory sent[4]\nthread worker * 5\n      store sent[self], 1\n")
+    expect run_command("code -t weak")
+      == refusal("code:3: 'sent[self]' is outside its array in copy 4")
+  })
+}

@@ -2,7 +2,8 @@
 import bitset { BitSet }
 import parallel
 import ./bytecode { Site, Stretch, Thread }
-import ./cycles { Critical, Judgment, Search }
+import ./cycles { Judgment, Search }
+import ./demands { Demands, Runner }
 import ./flow { Flow, flows_of }
 import ./hoisting
 import ./loops { Heat }
@@ -15,8 +16,28 @@ import ./tracing { Pair, Tracer, Walk }
 pub data Placed { site: Site, fence: Fence, heat: Heat, pair: Pair, way_back: List<Stretch> }
 
 // For each thread, its fences in the order of the listing, and the pairs that were judged critical.
-// `key` is what they were judged from.
+// `key` is what they were judged from. A pool's fence is listed just once, under the copy whose
+// cycle justifies it.
 pub data Outcome { fences: List<List<Placed>>, judgments: List<Judgment>, key: SharingKey }
+
+// The fences that go in a thread's code, which are those of all the copies in its pool.
+pub fn fences_in(threads: [Thread], fences: [List<Placed>], home: Size) -> List<Placed> {
+  first = home - threads[home].number
+  fences[first..first + threads[home].pool_size].flat_map(its_fences => its_fences)
+}
+
+// A fence, and the thread that it's listed under.
+pub data Listed { home: Size, placed: read Placed }
+
+pub fn in_listing_order(threads: [Thread], fences: [List<Placed>]) -> List<Listed> {
+  var all = List<Listed>()
+  for home, its_fences in fences {
+    for placed in its_fences { all.push(Listed { home, placed }) }
+  }
+
+  all.sort_by(each => (each.home - threads[each.home].number, each.placed.site.listing_order()))
+  all
+}
 
 pub fn place_fences(threads: [Thread], reorderings: Table) -> Outcome {
   claim result.key == key_of(flows_of(threads))
@@ -29,11 +50,12 @@ pub fn place_fences(threads: [Thread], reorderings: Table) -> Outcome {
   key = key_of(flows)
   sharing = key.sharing()
   judgments = cycles.judge(sharing, reorderings)
-  fences = fences_for(flows, sharing, reorderings, judgments)
+  fences = fences_for(threads, flows, sharing, reorderings, judgments)
   Outcome { fences, judgments, key }
 }
 
 fn fences_for(
+  threads: [Thread],
   flows: [Flow],
   sharing: Sharing,
   reorderings: Table,
@@ -41,25 +63,46 @@ fn fences_for(
 ) -> List<List<Placed>> {
   occurrences =
     parallel.filled_by(flows.size, home => Occurrences(flows[home], judgments[home].classes))
-  parallel.filled_by(flows.size, home => {
-    var fences = choose_fences(flows[home], occurrences[home].of_node, judgments[home].critical)
-    var search = Search(sharing, reorderings, home)
-    add_ways_back(edit fences, edit search, sharing, flows, occurrences, home)
-    fences
+  runners = List.filled_by(flows.size, thread => Runner {
+    thread,
+    flow: flows[thread],
+    class_of: occurrences[thread].of_node,
+    critical: judgments[thread].critical,
   })
+
+  first_copies = runners.map(runner => runner.thread).filter(home => threads[home].number == 0)
+  pools = parallel.map(first_copies, first => {
+    var by_copy = choose_fences(runners[first..first + threads[first].pool_size])
+    by_copy.parallel_each((number, edit fences) => {
+      var search = Search(sharing, reorderings, first + number)
+      add_ways_back(edit fences, edit search, sharing, flows, occurrences, first + number)
+    })
+
+    by_copy
+  })
+
+  var fences = List<List<Placed>>()
+  for by_copy in take pools { fences.append(by_copy) }
+  fences
 }
 
-fn choose_fences(flow: Flow, class_of: [u32?], critical: Critical) -> List<Placed> {
-  var plan = Plan(flow, class_of, critical), tracer = Tracer(flow, class_of, critical)
+// Chooses a pool's fences, and lists each under the lowest copy in which its pair is critical.
+fn choose_fences(runners: [Runner]) -> List<List<Placed>> {
+  flow = runners[0].flow
+  demands = Demands(runners)
+  var plan = Plan(flow, loops.busiest(runners), demands)
+  var tracer = Tracer(flow, demands.class_of, demands.critical)
 
   // A fence that has moved may do another's job as well, or the part of it that was in a loop.
-  if hoisting.improve(edit plan, flow, edit tracer) { plan.settle(flow, class_of, critical) }
+  if hoisting.improve(edit plan, flow, edit tracer) { plan.settle(flow, demands) }
 
-  var fences = List<Placed>()
+  var by_copy = List.filled(runners.size, List<Placed>())
   for node, added in plan.added {
     fence = added else continue
     pair = tracer.pair_through(plan, u32(node), fence) else panic("every fence is needed")
-    fences.push(Placed {
+    number = runners.find_where(runner => runner.has_pair(pair.first, pair.second))
+      else panic("the pair is critical in some copy")
+    by_copy[number].push(Placed {
       site: flow.sites[node],
       fence,
       heat: plan.heats[node],
@@ -68,8 +111,8 @@ fn choose_fences(flow: Flow, class_of: [u32?], critical: Critical) -> List<Place
     })
   }
 
-  fences.sort_by_int(placed => placed.site.listing_order())
-  fences
+  for edit fences in by_copy { fences.sort_by_int(placed => placed.site.listing_order()) }
+  by_copy
 }
 
 // The first search keeps no cycles, since there's one for every critical pair. This runs it again

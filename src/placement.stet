@@ -1,35 +1,27 @@
-// Chooses where one thread's fences go.
+// Chooses where the fences of one thread or pool go.
 //
 // It imagines a fence at every site, and takes them away one at a time, busiest first, unless that
 // would leave a critical pair with an unfenced path. So a fence stays in a loop only for a path
 // that has no quieter site. Full fences are settled first, for just the pairs that need them, and
 // light ones then cover what's left.
 import bitset { BitSet }
-import ./cycles { Critical }
+import ./demands { Demands }
 import ./flow { Flow }
 import ./loops { Heat }
-import ./reordering { Fence, Kind }
+import ./reordering { Fence }
 
 // The fences to add, by node.
 pub data Plan { heats: List<Heat>, added: List<Fence?> }
 
-pub fn Plan.new(flow: Flow, class_of: [u32?], critical: Critical) -> Plan {
-  shared: List<Kind?> = List.filled_by(flow.ops.size, node => {
-    if class_of[node] is not none and flow.ops[node] is :access(access) {
-      access.kind
-    } else {
-      none
-    }
-  })
-
-  var plan = Plan { heats: loops.measure(flow, shared), added: List.filled(flow.ops.size, none) }
-  plan.settle(flow, class_of, critical)
+pub fn Plan.new(flow: Flow, take heats: List<Heat>, demands: Demands) -> Plan {
+  var plan = Plan { heats, added: List.filled(flow.ops.size, none) }
+  plan.settle(flow, demands)
   plan
 }
 
 // Chooses the fences afresh. Those that it has already are the last to go at their depth, so each
 // stays unless it's spare, or fences in fewer loops can do its job.
-pub fn Plan.settle(edit self, flow: Flow, class_of: [u32?], critical: Critical) {
+pub fn Plan.settle(edit self, flow: Flow, demands: Demands) {
   earlier = replace(edit @added, List.filled(flow.ops.size, none))
   for fence in [Fence.full, Fence.light] {
     var order = removal_order(flow, @heats)
@@ -37,7 +29,7 @@ pub fn Plan.settle(edit self, flow: Flow, class_of: [u32?], critical: Critical) 
       -2 * @heats[node].depth + Int(earlier[node]?.is_enough_for(fence) == true)
     })
 
-    var sweep = Sweep(flow, class_of, critical.needing(fence))
+    var sweep = Sweep(flow, demands.class_of, demands.critical.needing(fence))
     for node in order {
       if not @has_fence(flow, node, fence) and not sweep.try_remove(node) { @added[node] = fence }
     }
@@ -56,7 +48,7 @@ pub fn Plan.has_fence(self, flow: Flow, node: Size, needed: Fence) -> Bool {
 // branch away before the second access.
 fn removal_order(flow: Flow, heats: [Heat]) -> List<u32> {
   var order = copy flow.order
-  order.sort_by(node => (-heats[node].level(), heats[node].work, flow.sites[node] is not :taken(_)))
+  order.sort_by(node => (heats[node].rank(), flow.sites[node] is not :taken(_)))
   order
 }
 

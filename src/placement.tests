@@ -1,14 +1,16 @@
 import random
 import ./listing
 import ./samples { listing_of, weak }
-import ./sharing { Occurrences, Sharing }
+import ./sharing { Sharing }
 import ./tracing { Tracer }
+import ./cycles
 
 // The fences for some code, given a thread that it shares memory with.
 fn fences_for(code: Str, other: Str) -> List<Text> {
   flows = listing.parse(listing_of([code, other])).map(thread => Flow(thread.code))
   judgment = cycles.judge(Sharing(flows), weak)[0]
-  plan = Plan(flows[0], Occurrences(flows[0], judgment.classes).of_node, judgment.critical)
+  (heats, demands) = samples.placement_inputs(flows[0], judgment)
+  plan = Plan(flows[0], heats, demands)
   var fences = List<Text>()
   for node in flows[0].order {
     if plan.added[node] is some(fence) { fences.push("{fence.name} {flows[0].sites[node]}") }
@@ -79,9 +81,9 @@ test "each fence would still be needed with a full one at every quieter site" (s
   var rng = random.new(seed)
   flows = listing.parse(samples.random_listing(edit rng, 4, 20)).map(thread => Flow(thread.code))
   for home, judgment in cycles.judge(Sharing(flows), samples.random_table(edit rng)) {
-    class_of = Occurrences(flows[home], judgment.classes).of_node
-    Plan { heats, added } = Plan(flows[home], class_of, judgment.critical)
-    var tracer = Tracer(flows[home], class_of, judgment.critical)
+    (heats, demands) = samples.placement_inputs(flows[home], judgment)
+    added = Plan(flows[home], heats, demands).added
+    var tracer = Tracer(flows[home], demands.class_of, demands.critical)
     for node, chosen in added {
       fence = chosen else continue
       quieter: List<Fence?> =

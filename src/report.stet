@@ -1,25 +1,28 @@
 // Words each fence, and the cycle that justifies it.
 import ./bytecode { Instruction, Stretch, Thread }
 import ./loops { Heat }
-import ./pass { Placed }
+import ./pass { Listed, Placed }
 import ./reordering { Kind }
 
 pub fn text(threads: [Thread], fences: [List<Placed>]) -> Text {
+  names = threads.map(thread => row_name(thread))
   var report = "", light = 0, full = 0, in_loops = 0
-  for home, its_fences in fences {
-    for placed in its_fences {
-      add_heading(edit report, threads[home], placed)
-      add_cycle(edit report, threads, home, placed)
-      report.push('\n')
-      if placed.fence == :full { full += 1 } else { light += 1 }
-      if placed.heat.depth > 0 { in_loops += 1 }
-    }
+  for Listed { home, placed } in pass.in_listing_order(threads, fences) {
+    add_heading(edit report, threads[home], placed)
+    add_cycle(edit report, threads, names, home, placed)
+    report.push('\n')
+    if placed.fence == :full { full += 1 } else { light += 1 }
+    if placed.heat.depth > 0 { in_loops += 1 }
   }
 
   if light + full == 0 { return "No fences to add.\n" }
   total = (light + full).with_noun("fence", "fences")
   report.add("{total} to add: {light} light and {full} full, with {in_loops} in loops.\n")
   report
+}
+
+fn row_name(thread: Thread) -> Text {
+  if thread.pool_size == 1 { thread.name } else { "{thread.name}.{thread.number}" }
 }
 
 fn add_heading(edit report: Text, thread: Thread, placed: Placed) {
@@ -43,7 +46,7 @@ fn loop_note(heat: Heat) -> Text {
 }
 
 // Each row is an access, and what ties it to the next. The last leads back to the first.
-fn add_cycle(edit report: Text, threads: [Thread], home: Size, placed: Placed) {
+fn add_cycle(edit report: Text, threads: [Thread], names: [Text], home: Size, placed: Placed) {
   var stops: List<(Size, Size)> = [(home, placed.pair.first), (home, placed.pair.second)]
   for Stretch { thread, first, second } in placed.way_back {
     stops.push((thread, first))
@@ -53,7 +56,7 @@ fn add_cycle(edit report: Text, threads: [Thread], home: Size, placed: Placed) {
   var name_width = 0, line_width = 0, text_width = 0
   for (thread, position) in stops {
     instruction = threads[thread].code[position]
-    name_width = max(name_width, threads[thread].name.size)
+    name_width = max(name_width, names[thread].size)
     line_width = max(line_width, "{instruction.line}".size)
     text_width = max(text_width, instruction.text.size)
   }
@@ -70,7 +73,7 @@ fn add_cycle(edit report: Text, threads: [Thread], home: Size, placed: Placed) {
       conflict_words(kind_of(instruction), kind_of(next))
     }
 
-    report.add("  {threads[thread].name.pad_end(name_width)}")
+    report.add("  {names[thread].pad_end(name_width)}")
     report.add("  line {"{instruction.line}".pad_end(line_width)}")
     report.add("  {instruction.text.pad_end(text_width)}  {link}")
     if at == stops.size - 1 { report.add(" line {next.line}") }

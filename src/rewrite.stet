@@ -1,6 +1,6 @@
 // Writes fences into a listing, keeping its comments and layout.
 import ./bytecode { Instruction, Thread }
-import ./pass { Placed }
+import ./pass { Listed, Placed }
 
 // `threads` has to be what `source` was read as.
 pub fn with_fences(source: Str, threads: [Thread], fences: [List<Placed>]) -> Text {
@@ -15,8 +15,8 @@ pub fn with_fences(source: Str, threads: [Thread], fences: [List<Placed>]) -> Te
     label_prefix: unused_prefix(source),
   }
 
-  for home, its_fences in fences {
-    for placed in its_fences { writer.add_fence(threads[home], placed) }
+  for Listed { home, placed } in pass.in_listing_order(threads, fences) {
+    writer.add_fence(threads[home], placed)
   }
 
   writer.copy_to(source.size)

@@ -42,6 +42,30 @@ test "the fences are enough, and none could be weaker, left out or moved out of 
   }
 }
 
+test "a pool's fences are enough for every copy, and each is needed by one" (seed: u64) {
+  var rng = random.new(seed)
+  reorderings = samples.random_table(edit rng)
+  count = rng.between(2, 5)
+  expect_just_enough(samples.random_pools(edit rng, count, 10), reorderings)
+}
+
+fn expect_just_enough(source: Str, reorderings: Table) {
+  output = fencing.fence_listing(source, reorderings).listing
+  threads = listing.parse(output)
+  var needed_lines = Set<Int>()
+  for home, Thread { code, .. } in threads {
+    pairs = model.critical_pairs(threads, reorderings, home)
+    expect model.all_are_ordered(code, pairs)
+    for at in added_fences(output, code) {
+      if not model.all_are_ordered(with_weaker_fence(code, at), pairs) {
+        needed_lines.add(code[at].line)
+      }
+    }
+  }
+
+  expect needed_lines.size == output.count("# keeps")
+}
+
 // The positions of a thread's added fences, which are told from given ones by their comments.
 fn added_fences(output: Str, code: [Instruction]) -> List<Int> {
   lines = output.lines()
@@ -141,6 +165,16 @@ test "nor does code that shares just one array" (seed: u64) {
   for _ in 0..10 {
     reorderings = samples.random_table(edit rng)
     threads = fenced(samples.random_array_listing(edit rng), reorderings)
+    expect acts_in_order(threads, reorderings, edit rng)
+  }
+}
+
+test "nor do pools" (seed: u64) {
+  var rng = random.new(seed)
+  for _ in 0..10 {
+    reorderings = samples.random_table(edit rng)
+    count = rng.between(2, 3)
+    threads = fenced(samples.random_pools(edit rng, count, 7), reorderings)
     expect acts_in_order(threads, reorderings, edit rng)
   }
 }

@@ -1,9 +1,13 @@
 // Makes programs and tables for the other tests.
 import random
 import ./bytecode { Site }
+import ./cycles { Judgment }
+import ./demands { Demands, Runner }
+import ./flow { Flow }
 import ./loops { Heat }
 import ./pass { Placed }
 import ./reordering { Fence, Table }
+import ./sharing { Occurrences }
 import ./tracing { Pair }
 
 // Everything may be reordered, and only a store before a load needs a full fence.
@@ -37,6 +41,13 @@ pub fn placed_at(site: Site, fence: Fence, first: Size, second: Size) -> Placed 
   Placed { site, fence, heat, pair: Pair { first, second }, way_back: [] }
 }
 
+// What placement is given for a plain thread.
+pub fn placement_inputs(flow: Flow, judgment: Judgment) -> (List<Heat>, Demands) {
+  class_of = Occurrences(flow, judgment.classes).of_node
+  runners = [Runner { thread: 0, flow, class_of, critical: judgment.critical }]
+  (loops.busiest(runners), Demands(runners))
+}
+
 pub fn random_table(edit rng: random.Rng) -> Table {
   orders: List<Fence?> = [none, :light, :light, :full]
   Table {
@@ -58,6 +69,40 @@ pub fn random_listing(edit rng: random.Rng, max_threads: Int, max_size: Int) -> 
   for thread in 0..rng.between(2, max_threads) {
     code = random_code(edit rng, cells[first_cell..first_cell + cell_count], max_size, choices)
     text.add("thread t{thread}\n{code}")
+  }
+
+  text
+}
+
+// Pools and plain threads, with this many copies in all. A cell that's indexed by `self` may also
+// be named by its number, so the copies often differ.
+pub fn random_pools(edit rng: random.Rng, copy_count: Int, max_size: Int) -> Text {
+  var cells: List<Str> = ["x", "y", "z", "a[self]", "b[self]", "a[0]", "a[1]", "b[2]", "a[r1]"]
+  rng.shuffle(edit cells)
+  cells.truncate(rng.between(2, cells.size))
+  choices = if rng.chance(0.3) { 10 } else { 17 }
+
+  size = max(copy_count, 3)
+  var text = "memory x, y, z, a[{size}], b[{size}]\n", left = copy_count
+  while left > 0 {
+    count = rng.between(1, left)
+    text.add("thread t{left} * {count}\n{random_code(edit rng, cells, max_size, choices)}")
+    left -= count
+  }
+
+  text
+}
+
+// Writes each pool out by hand, as a plain thread for each copy.
+pub fn pasted(source: Str) -> Text {
+  parts = source.split_text("thread ").list()
+  var text = "{parts[0]}"
+  for part in parts[1..] {
+    (heading, code) = part.cut('\n')
+    (name, count) = heading.cut_text(" * ")
+    for number in 0..(count?.to_int() else 1) {
+      text.add("thread {name}_{number}\n{(code else "").replace("self", "{number}")}")
+    }
   }
 
   text
