@@ -6,6 +6,11 @@ import ./reordering { Fence, Kind }
 // cell. There's no index if it's computed at run time.
 pub data Access { kind: Kind, variable: Size, index: Int? }
 
+// Whether the two are surely to one cell.
+pub fn Access.has_cell_of(self, other: Access) -> Bool {
+  @variable == other.variable and @index is not none and @index == other.index
+}
+
 // A target is a position in the thread's code. The position just past the end stops the thread.
 pub type Op = access(Access) | fence(Fence) | jump(Size) | branch(Size) | halt | compute
 
@@ -32,6 +37,11 @@ pub type PoolSize = Int where 1 <= it <= 64
 // Each copy of a pool is a thread, with its own `number` in place of `self`. They have one name,
 // and come one after another. A plain thread is a pool of one.
 pub data Thread { name: Text, number: Size, pool_size: PoolSize, code: List<Instruction> }
+
+pub fn Thread.access_at(self, position: Size) -> Access {
+  :access(access) = @code[position].op else panic("the instruction is an access")
+  access
+}
 
 // The part of a cycle that's in one thread: two accesses in program order, or a single store.
 pub data Stretch { thread: Size, first: Size, second: Size? }

@@ -7,6 +7,7 @@ import ./demands { Demands, Runner }
 import ./flow { Flow, flows_of }
 import ./hoisting
 import ./loops { Heat }
+import ./numbering
 import ./placement { Plan }
 import ./reordering { Fence, Table }
 import ./sharing { SharingKey, Leg, Occurrences, Sharing, key_of }
@@ -75,7 +76,7 @@ fn fences_for(
     var by_copy = choose_fences(runners[first..first + threads[first].pool_size])
     by_copy.parallel_each((number, edit fences) => {
       var search = Search(sharing, reorderings, first + number)
-      add_ways_back(edit fences, edit search, sharing, flows, occurrences, first + number)
+      add_ways_back(edit fences, edit search, threads, sharing, flows, occurrences, first + number)
     })
 
     by_copy
@@ -120,6 +121,7 @@ fn choose_fences(runners: [Runner]) -> List<List<Placed>> {
 fn add_ways_back(
   edit fences: [Placed],
   edit search: Search,
+  threads: [Thread],
   sharing: Sharing,
   flows: [Flow],
   occurrences: [Occurrences],
@@ -135,9 +137,13 @@ fn add_ways_back(
     firsts = its_fences.map(at => classes.class_at(fences[at].pair.first))
     ways = search.ways_back(second, BitSet.of(firsts))
     for index, at in its_fences {
-      fences[at].way_back = ways[firsts[index]].map(leg => {
+      found = ways[firsts[index]].map(leg => {
         locate(leg, sharing, flows[leg.thread], occurrences[leg.thread], edit walk)
       })
+
+      Pair { first, second: last } = fences[at].pair
+      pair = Stretch { thread: home, first, second: last }
+      fences[at].way_back = numbering.with_lowest_copies(threads, pair, found)
     }
   }
 }

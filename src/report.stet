@@ -1,5 +1,5 @@
 // Words each fence, and the cycle that justifies it.
-import ./bytecode { Instruction, Stretch, Thread }
+import ./bytecode { Stretch, Thread }
 import ./loops { Heat }
 import ./pass { Listed, Placed }
 import ./reordering { Kind }
@@ -70,7 +70,10 @@ fn add_cycle(edit report: Text, threads: [Thread], names: [Text], home: Size, pl
     } else if next_thread == thread {
       "comes before"
     } else {
-      conflict_words(kind_of(instruction), kind_of(next))
+      conflict_words(
+        threads[thread].access_at(position).kind,
+        threads[next_thread].access_at(next_position).kind,
+      )
     }
 
     report.add("  {names[thread].pad_end(name_width)}")
@@ -86,9 +89,4 @@ table conflict_words(earlier: Kind, later: Kind) -> Str {
   :store | :load  => "may be seen by"
   :store | :store => "may be overwritten by"
   :load  | _      => "may miss"
-}
-
-fn kind_of(instruction: Instruction) -> Kind {
-  :access(access) = instruction.op else panic("a cycle has only accesses")
-  access.kind
 }
