@@ -3,6 +3,7 @@
 ## Open questions
 - **A light fence in a loop, or a full one outside it?** Rules 3 and 6 pull apart when an atomic in a loop stands in for an access before the loop. It's assumed that the quieter site wins, so the full fence goes ahead of the loop or the wait, where a light one wouldn't do. Between equally busy sites, the light fence wins.
 - **Which loops with an atomic are waits?** Every atomic stores, yet a spin on a lock is a wait. It's assumed that an atomic may be a failed try, which doesn't end a wait, if the straight code after it ends in `jz` or `jnz`. Any other counts as a store.
+- **How is a link into an atomic worded?** An atomic's links are to be worded as a store's, but in the owner's example a store "may be seen by" a `swap`. The example is followed: an atomic's own row reads as a store's would, and a store or an atomic "may be seen by" an atomic, not "overwritten by" it.
 
 ## Settled
 SPEC.md invents a processor but doesn't describe it. The owner has accepted these answers.

@@ -2,8 +2,8 @@
 // way of a branch may be taken, and a computed index may name any cell of its array.
 import ./reordering { Fence, Kind }
 
-// A load or a store. Variables are numbered as they're declared, and a plain one is an array of one
-// cell. There's no index if it's computed at run time.
+// A load, a store or an atomic. Variables are numbered as they're declared, and a plain one is an
+// array of one cell. There's no index if it's computed at run time.
 pub data Access { kind: Kind, variable: Size, index: Int? }
 
 // Whether the two are surely to one cell.

@@ -234,7 +234,7 @@ spec fn are_all_noted(
   }
 }
 
-// Of two accesses that conflict, one has the other's index or none. So four rivals for each access,
+// Of two accesses that conflict, one has the other's index or none. So six rivals for each access,
 // tried both ways round, cover every conflict.
 fn check_rivals(sharing: Sharing, judgments: [Judgment], makers: Map<Access, Makers>) -> Bool {
   claim if result { are_all_noted(sharing, judgments, makers) }
@@ -261,8 +261,10 @@ fn check_rivals_of(
   rivals = [
     Access { ..access, kind: :load },
     Access { ..access, kind: :store },
+    Access { ..access, kind: :update },
     Access { ..access, kind: :load, index: none },
     Access { ..access, kind: :store, index: none },
+    Access { ..access, kind: :update, index: none },
   ]
 
   rivals.all(rival => {

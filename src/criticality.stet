@@ -4,12 +4,17 @@ import ./bytecode { Access, Instruction, Stretch, Thread }
 import ./paths { can_run, leads_to }
 import ./reordering { Fence, Table }
 
+// The weakest of the rows that fit. An atomic fits both as a load and as a store.
 pub spec fn fence_between(reorderings: Table, first: Access, second: Access) -> Fence? {
-  if first.kind == :load {
-    if second.kind == :load { reorderings.load_load } else { reorderings.load_store }
-  } else {
-    if second.kind == :load { reorderings.store_load } else { reorderings.store_store }
-  }
+  if has_row(reorderings, first, second, none) { return none }
+  if has_row(reorderings, first, second, :light) { :light } else { :full }
+}
+
+spec fn has_row(reorderings: Table, first: Access, second: Access, order: Fence?) -> Bool {
+  (first.kind != :store and second.kind != :store and reorderings.load_load == order)
+    or (first.kind != :store and second.kind != :load and reorderings.load_store == order)
+    or (first.kind != :load and second.kind != :store and reorderings.store_load == order)
+    or (first.kind != :load and second.kind != :load and reorderings.store_store == order)
 }
 
 // They may be to the same cell, and they aren't both loads.
@@ -37,12 +42,12 @@ pub spec fn is_in_order(code: [Instruction], first: Int, second: Int) -> Bool {
     and not is_one_cell(a, b)
 }
 
-// Two accesses of one thread in program order, or a single store.
+// Two accesses of one thread in program order, or a single store or atomic.
 pub spec fn is_stretch(threads: [Thread], stretch: Stretch) -> Bool {
   if stretch.thread >= threads.size { return false }
   code = threads[stretch.thread].code
   if stretch.second is some(second) { return is_in_order(code, stretch.first, second) }
-  access_at(code, stretch.first) is some(access) and access.kind == :store
+  access_at(code, stretch.first) is some(access) and access.kind != :load
 }
 
 // One stretch ends with an access that conflicts with the start of the next, in another thread.

@@ -3,8 +3,8 @@
 // Two accesses of a thread are *critical* if the table lets the processor reorder them, and a cycle
 // leads from the second back to the first through other threads, visiting each at most once. It
 // crosses between threads by conflicting accesses. Within one, it goes forward in program order to
-// another cell, or enters and leaves by the same store. It has to do the first at least once, or it
-// would all be on one cell.
+// another cell, or enters and leaves by the same store or atomic. It has to do the first at least
+// once, or it would all be on one cell.
 //
 // "At most once" makes this NP-hard, but it seldom matters. So the search is a plain breadth-first
 // one. If a cycle that it finds visits a thread twice, it's run again with that thread *tracked*,
@@ -375,7 +375,7 @@ fn Search.enter(edit self, member: Member, visited_before: u16, previous: Size) 
   classes = @sharing.threads[thread]
   if @layers[visited].exit_counts[thread] == classes.accesses.size { return }
 
-  if classes.accesses[entry].kind == :store {
+  if classes.accesses[entry].kind != :load {
     @leave(member, visited, previous, entry / 64, u64(1) << (entry % 64))
   }
 

@@ -113,6 +113,12 @@ test "agrees with trying every cycle, in circles of up to twelve threads" (seed:
   )
 }
 
+test "agrees with trying every cycle, through pools and atomics" (seed: u64) {
+  var rng = random.new(seed)
+  pools = samples.random_pools(edit rng, 4, 6)
+  expect agrees_with_model(samples.with_atomics(edit rng, pools), samples.random_table(edit rng))
+}
+
 test "eight decoys are ruled out, and a ninth is accepted" {
   expect model_pairs(samples.decoys(each(8, 9)), weak)[0].is_empty()
   expect pairs_in(samples.decoys(8), weak, 0).is_empty()

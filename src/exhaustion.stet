@@ -24,7 +24,7 @@ pub spec fn is_leg(sharing: Sharing, leg: Leg) -> Bool {
   sharing.can_change_cell(leg)
     or (leg.entry == leg.exit
       and leg.entry < classes.accesses.size
-      and classes.accesses[leg.entry].kind == :store)
+      and classes.accesses[leg.entry].kind != :load)
 }
 
 // This is `criticality.is_cycle`, for classes in place of instructions, with no thread repeated.

@@ -143,9 +143,9 @@ fn check_stretch(
   :access(entry) = code[stretch.first].op else return false
   if not marks.show_live(code, stretch.first) { return false }
 
-  second = stretch.second else return entry.kind == :store
+  second = stretch.second else return entry.kind != :load
   :access(exit) = code[second].op else return false
-  (entry.variable != exit.variable or entry.index != exit.index or entry.index is none)
+  not entry.has_cell_of(exit)
     and marks.show_live(code, second)
     and marks.show_order(code, stretch.first, second, edit explorer)
 }

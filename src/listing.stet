@@ -147,6 +147,11 @@ fn Reader.read_op(edit self, word: Str, operands: [Str]) -> Op {
       @check_value(value)
       :access(@read_access(:store, cell))
     }
+    ("swap" | "fetch_add", [register, cell, _]) | ("cas", [register, cell, _, _]) => {
+      @check_register(register)
+      for value in operands[2..] { @check_value(value) }
+      :access(@read_access(:update, cell))
+    }
     ("move", [register, value]) => {
       @check_register(register)
       @check_value(value)
@@ -186,6 +191,8 @@ fn operand_shape(word: Str) -> Str? {
   match word {
     "load" => "REGISTER, CELL"
     "store" => "CELL, VALUE"
+    "swap" | "fetch_add" => "REGISTER, CELL, VALUE"
+    "cas" => "REGISTER, CELL, VALUE, VALUE"
     "move" => "REGISTER, VALUE"
     "jump" => "LABEL"
     "jz" | "jnz" => "REGISTER, LABEL"

@@ -115,6 +115,28 @@ test "mistakes in pools" {
   expect mistake_in_code("move self, 1") == "3: expected a register, not 'self'"
 }
 
+test "every atomic is an update" {
+  atomic_line = each("swap r0, a[1], self", "fetch_add r0, a[1], -1", "cas r0, a[1], r1, 0xff")
+  expect ops("memory a[2]\nthread a\n{atomic_line}") == [access(:update, 0, 1)]
+}
+
+test "mistakes in atomics" {
+  word = each("swap", "fetch_add")
+  expect mistake_in_code("{word} r0, x{each("", ", 1, 2")}")
+    == "3: {word} takes REGISTER, CELL, VALUE"
+  expect mistake_in_code("cas r0, x, 1") == "3: cas takes REGISTER, CELL, VALUE, VALUE"
+  expect mistake_in_code("{word} 0, x, 1") == "3: expected a register, not '0'"
+  expect mistake_in_code("{word} r0, ring, 1") == "3: 'ring' is an array, so it needs an index"
+  expect mistake_in_code(each("swap r0, x, x", "cas r0, x, x, 1", "cas r0, x, 1, x"))
+    == "3: expected a register or a 64-bit number, not 'x'"
+}
+
+test "the atomics' words are still good names" {
+  word = each("swap", "fetch_add", "cas")
+  expect ops("memory {word}\nthread {word}\n{word}: load r0, {word}\njump {word}")
+    == [access(:load, 0, 0), :jump(0)]
+}
+
 test "self is still a good name" {
   expect parse("memory self\nthread self * 2\nself: store self, self\njump self")[1].code
       .map(instruction => instruction.op)
@@ -184,7 +206,11 @@ fn spelled(op: Op, gap: Str) -> Text {
   match op {
     :access(Access { kind, variable, index }) => {
       cell = "v{variable}[{gap}{if index is some(fixed) { "{fixed}" } else { "r1" }}]"
-      if kind == :load { "load r0{gap},{gap}{cell}" } else { "store {cell}{gap},{gap}r0" }
+      match kind {
+        :load => "load r0{gap},{gap}{cell}"
+        :store => "store {cell}{gap},{gap}r0"
+        :update => "swap r0,{gap}{cell}{gap},r1"
+      }
     }
     :fence(fence) => "fence.{fence.name}"
     :jump(target) => "jump {gap}l{target}"

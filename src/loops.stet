@@ -48,7 +48,8 @@ fn shared_kinds(runner: Runner) -> List<Kind?> {
 
 // Returns each node's heat. `shared` has the kind of each node's access, if it's to shared memory.
 fn measure(flow: Flow, shared: [Kind?]) -> List<Heat> {
-  quiet = flow.forward.filter_edges((from, _) => shared[from] != :store)
+  ends_wait = find_sure_stores(flow, shared)
+  quiet = flow.forward.filter_edges((from, _) => not ends_wait[from])
   components = quiet.strongly_connected_components()
   Nesting { depths, headers } = Nesting(flow)
   var heats = List.filled_by(depths.size, node => {
@@ -70,6 +71,18 @@ fn measure(flow: Flow, shared: [Kind?]) -> List<Heat> {
   }
 
   heats
+}
+
+// Marks the stores that others see. An atomic that runs straight on to a branch may be a failed try
+// at a lock, which leaves memory as it was.
+fn find_sure_stores(flow: Flow, shared: [Kind?]) -> List<Bool> {
+  var is_store = List.filled(shared.size, false), leads_to_branch = false
+  for node, op in reverse flow.ops {
+    if op is :branch(_) | :jump(_) | :halt { leads_to_branch = op is :branch(_) }
+    is_store[node] = shared[node] == :store or (shared[node] == :update and not leads_to_branch)
+  }
+
+  is_store
 }
 
 // A trip once round a loop of this depth. Its *work* is its shared accesses, and its steps in inner

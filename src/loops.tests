@@ -33,3 +33,8 @@ test "in a wait, work is counted on the idlest trip through each instruction" {
   code = "top: load r0, x\njz r0, next\nload r1, x\njz r1, next\nstore x, 1\nnext: jump top"
   expect heats(code).map(heat => heat.work) == [1, 1, 2, 2, 0, 1]
 }
+
+test "a spin on a lock is a wait, but a loop that counts with an atomic isn't" {
+  expect levels("take: swap r0, x, 1\njnz r0, take\nswap r0, x, 0\njump take") == [3, 3, 2, 2]
+  expect levels("top: fetch_add r0, x, 1\njump top") == [2, 2]
+}

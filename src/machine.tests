@@ -47,6 +47,11 @@ fn first_state(traces: [List<Event>], cell_count: Size) -> State {
 fn State.perform(edit self, events: [Event], cells: [(Int, Int)], thread: Int, at: Int) {
   event = events[at]
   cell = cells.find(event.cell) else panic("every cell is listed")
+  if event.kind == :update {
+    @results[thread][at] = replace(edit @memory[cell], stored_value(thread, at))
+    return
+  }
+
   if event.kind == :store { @memory[cell] = stored_value(thread, at) }
 
   // A load reads its own core's last store to the cell, if the others can't see that yet.
@@ -138,15 +143,16 @@ pub fn looks_in_order(traces: [List<Event>], run: Run) -> Bool {
     }
 
     edit history = stores.get_or_insert(traces[thread][at].cell, [0])
-    if traces[thread][at].kind == :store {
+    if traces[thread][at].kind != :load {
       edges.push((history[history.size - 1], stored_value(thread, at)))
       history.push(stored_value(thread, at))
     }
   }
 
-  // A load comes after the store that it read, and before the next one.
+  // A load comes after the store that it read, and before the next one. An atomic reads the one
+  // just before its own, so it has those orders already.
   for Turn { thread, at } in run.turns {
-    if traces[thread][at].kind == :store { continue }
+    if traces[thread][at].kind != :load { continue }
     history = stores[traces[thread][at].cell]
     source = history.find_where(value => value == run.end.results[thread][at])
       else panic("it read a store")
@@ -169,9 +175,11 @@ fn can_perform(events: [Event], results: [Int?], at: Int, reorderings: Table) ->
     if results[position] is not none { continue }
     is_forwarded = earlier.kind == :store and later.kind == :load
     if earlier.cell == later.cell and not is_forwarded { return false }
-    needed = reorderings.fence_for(earlier.kind, later.kind) else return false
-    if events[position + 1..at + 1].any(event => event.fence == :full or event.fence == needed) {
-      return false
+    for row in model.rows_for(reorderings, earlier.kind, later.kind) {
+      needed = row else return false
+      if events[position + 1..at + 1].any(event => event.fence == :full or event.fence == needed) {
+        return false
+      }
     }
   }
 

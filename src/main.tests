@@ -238,3 +238,61 @@ test "self has to be inside its array in every copy" with scenarios {
       == refusal("code:3: 'sent[self]' is outside its array in copy 4")
   })
 }
+
+test "a pool's lock gets a fence at each end of its work" with scenarios {
+  code = """
+    memory lock, owner, sent[2]
+    thread worker * 2
+    take: swap r0, lock, 1
+          jnz r0, take
+          store owner, self
+          store lock, 0
+          load r2, sent[self]
+          add r2, r2, 1
+          store sent[self], r2
+    """
+
+  expected = """
+    worker: fence.light before line 5
+      worker.0  line 3  swap r0, lock, 1   has to stay before
+      worker.0  line 5  store owner, self  may be overwritten by
+      worker.1  line 5  store owner, self  comes before
+      worker.1  line 6  store lock, 0      may be seen by line 3
+
+    worker: fence.light before line 6
+      worker.0  line 5  store owner, self  has to stay before
+      worker.0  line 6  store lock, 0      may be seen by
+      worker.1  line 3  swap r0, lock, 1   comes before
+      worker.1  line 5  store owner, self  may be overwritten by line 5
+
+    2 fences to add: 2 light and 0 full, with 0 in loops.
+    """
+
+  expect_report(code, weak, expected)
+}
+
+test "an atomic needs only the weakest row that fits" with scenarios {
+  code = """
+    memory packet, users
+    thread sender * 1
+          load r0, packet
+          fetch_add r1, users, -1
+    thread recycler
+    wait: load r0, users
+          jnz r0, wait
+          store packet, 0
+    """
+
+  rows = "load load kept\nload store light\nstore store light\nstore load full\n"
+  expected = """
+    recycler: fence.light before line 8
+      recycler  line 6  load r0, users           has to stay before
+      recycler  line 8  store packet, 0          may be seen by
+      sender    line 3  load r0, packet          comes before
+      sender    line 4  fetch_add r1, users, -1  may be seen by line 6
+
+    1 fence to add: 1 light and 0 full, with 0 in loops.
+    """
+
+  expect_report(code, rows, expected)
+}

@@ -1,7 +1,7 @@
 // A slow and obvious version of the definitions, which works on single instructions and tries every
 // cycle. It shares only its types with the real code.
 import ./bytecode { Access, Instruction, Thread }
-import ./reordering { Fence, Table }
+import ./reordering { Fence, Kind, Table }
 
 // Two instructions of a thread, by position, and the fence that they need.
 pub data Pair { first: Int, second: Int, needs: Fence }
@@ -84,7 +84,7 @@ fn leads_back(
     var exits = Set<(Access, Bool)>()
     for event in threads[thread] {
       if not conflict(from, event.access) { continue }
-      if event.access.kind == :store { exits.add((event.access, is_on_first_cell)) }
+      if event.access.kind != :load { exits.add((event.access, is_on_first_cell)) }
       for (_, access) in event.followers { exits.add((access, false)) }
     }
 
@@ -97,19 +97,28 @@ fn leads_back(
   false
 }
 
+// The rows that fit a pair. An atomic is both a load and a store.
+pub fn rows_for(reorderings: Table, first: Kind, second: Kind) -> List<Fence?> {
+  var rows = List<Fence?>()
+  if first is :load | :update and second is :load | :update { rows.push(reorderings.load_load) }
+  if first is :load | :update and second is :store | :update { rows.push(reorderings.load_store) }
+  if first is :store | :update and second is :load | :update { rows.push(reorderings.store_load) }
+  if first is :store | :update and second is :store | :update { rows.push(reorderings.store_store) }
+  rows
+}
+
+fn weakest_row(reorderings: Table, first: Access, second: Access) -> Fence? {
+  rows = rows_for(reorderings, first.kind, second.kind)
+  if rows.has(none) { none } else if rows.has(:light) { :light } else { :full }
+}
+
 pub fn critical_pairs(program: [Thread], reorderings: Table, home: Int) -> List<Pair> {
   threads = program.map(thread => events_of(thread.code))
   others = List.filled_by(threads.size, thread => thread).filter(thread => thread != home)
   var pairs = List<Pair>()
   for event in threads[home] {
     for (second, access) in event.followers {
-      row = match (event.access.kind, access.kind) {
-        (:load, :load) => reorderings.load_load
-        (:load, :store) => reorderings.load_store
-        (:store, :load) => reorderings.store_load
-        (:store, :store) => reorderings.store_store
-      }
-
+      row = weakest_row(reorderings, event.access, access)
       if row is some(needs) and leads_back(threads, others, access, event.access) {
         pairs.push(Pair { first: event.position, second, needs })
       }

@@ -98,6 +98,7 @@ fn never_before(classes: Classes, numbers: Map<Access, u32>, all: BitSet, second
   if own.index is not none {
     if numbers.get(Access { ..own, kind: :load }) is some(twin) { rest.remove(twin) }
     if numbers.get(Access { ..own, kind: :store }) is some(twin) { rest.remove(twin) }
+    if numbers.get(Access { ..own, kind: :update }) is some(twin) { rest.remove(twin) }
   }
 
   rest

@@ -16,7 +16,9 @@ test "a saved pool needs no further fence, as it is or pasted out" (seed: u64) {
   var rng = random.new(seed)
   reorderings = samples.random_table(edit rng)
   count = rng.between(2, 14)
-  saved = fencing.fence_listing(samples.random_pools(edit rng, count, 14), reorderings).listing
+  plain = samples.random_pools(edit rng, count, 14)
+  source = if each(false, true) { samples.with_atomics(edit rng, plain) } else { plain }
+  saved = fencing.fence_listing(source, reorderings).listing
   for text in [saved, pasted(saved)] {
     expect fencing.fence_listing(text, reorderings).listing == text
   }

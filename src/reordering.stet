@@ -1,6 +1,7 @@
 // The table of the reorderings that the processor allows, and the fence that stops each one.
 
-pub type Kind = load | store
+// An update is an atomic instruction's access, which loads and stores at one moment.
+pub type Kind = load | store | update
 pub type Fence = light | full
 
 // Whether this fence orders a pair that needs the other.
@@ -9,13 +10,23 @@ pub fn Fence.is_enough_for(self, needed: Fence) -> Bool { self == :full or neede
 // Each field is the weakest fence that orders that kind of pair, or none if it's never reordered.
 pub data Table { load_load: Fence?, load_store: Fence?, store_load: Fence?, store_store: Fence? }
 
+// An update is both a load and a store, so the weakest row that fits applies.
 pub fn Table.fence_for(self, first: Kind, second: Kind) -> Fence? {
   match (first, second) {
     (:load, :load) => @load_load
     (:load, :store) => @load_store
     (:store, :load) => @store_load
     (:store, :store) => @store_store
+    (:load, :update) => weaker(@load_load, @load_store)
+    (:store, :update) => weaker(@store_load, @store_store)
+    (:update, :load) => weaker(@load_load, @store_load)
+    (:update, :store) => weaker(@load_store, @store_store)
+    (:update, :update) => weaker(weaker(@load_load, @load_store), weaker(@store_load, @store_store))
   }
+}
+
+fn weaker(one: Fence?, other: Fence?) -> Fence? {
+  if one is none or other == :full { one } else { other }
 }
 
 // A mistake in an input file. It has no line if something is missing from the file as a whole.
@@ -50,7 +61,8 @@ pub fn parse(text: Str) -> Table {
 }
 
 fn parse_kind(word: Str, line: Int) -> Kind {
-  Kind.from_name(word) else fail Mistake { line, message: "expected load or store, not '{word}'" }
+  if Kind.from_name(word) is some(kind) and kind != :update { return kind }
+  fail Mistake { line, message: "expected load or store, not '{word}'" }
 }
 
 fn parse_order(word: Str, line: Int) -> Fence? {

@@ -21,6 +21,13 @@ test "a pair's fence comes from its own row" {
   expect rows.fence_for(:load, :store) == :light and rows.fence_for(:store, :load) == :full
 }
 
+test "an atomic takes the weakest row that fits" {
+  rows = parse("load load light\nload store kept\nstore load full\nstore store full")
+  expect rows.fence_for(:update, :load) == :light and rows.fence_for(:store, :update) == :full
+  expect rows.fence_for(:update, each(:store, :update)) is none
+  expect rows.fence_for(:load, :update) is none
+}
+
 test "only a light fence can be too weak" {
   expect Fence.full.is_enough_for(:full) and Fence.full.is_enough_for(:light)
   expect Fence.light.is_enough_for(:light) and not Fence.light.is_enough_for(:full)
@@ -38,5 +45,6 @@ expect mistake_in("load load kept\nload store kept\nstore store kept")
 
 expect mistake_in("\nload load") == "2: expected a row such as 'store load full'"
 expect mistake_in("read load full") == "1: expected load or store, not 'read'"
+expect mistake_in("update load full") == "1: expected load or store, not 'update'"
 expect mistake_in("load load yes") == "1: expected kept, light or full, not 'yes'"
 expect mistake_in("load load full\nload load kept") == "2: 'load load' already has a row"

@@ -86,7 +86,7 @@ fn add_cycle(edit report: Text, threads: [Thread], names: [Text], home: Size, pl
 
 // What would have to happen between two threads for the cycle to close.
 table conflict_words(earlier: Kind, later: Kind) -> Str {
-  :store | :load  => "may be seen by"
-  :store | :store => "may be overwritten by"
-  :load  | _      => "may miss"
+  :store or :update | :load or :update => "may be seen by"
+  :store or :update | :store           => "may be overwritten by"
+  :load             | _                => "may miss"
 }

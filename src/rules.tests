@@ -49,6 +49,25 @@ test "a pool's fences are enough for every copy, and each is needed by one" (see
   expect_just_enough(samples.random_pools(edit rng, count, 10), reorderings)
 }
 
+fn listing_with_atomics(edit rng: random.Rng, max_threads: Int, max_size: Int) -> Text {
+  count = rng.between(2, max_threads)
+  source = if rng.chance(0.5) {
+    samples.random_pools(edit rng, count, max_size)
+  } else {
+    samples.random_listing(edit rng, count, max_size)
+  }
+
+  samples.with_atomics(edit rng, source)
+}
+
+test "with atomics too, the fences are enough, and each is needed" (seed: u64) {
+  var rng = random.new(seed)
+  for _ in 0..5 {
+    reorderings = samples.random_table(edit rng)
+    expect_just_enough(listing_with_atomics(edit rng, 4, 12), reorderings)
+  }
+}
+
 fn expect_just_enough(source: Str, reorderings: Table) {
   output = fencing.fence_listing(source, reorderings).listing
   threads = listing.parse(output)
@@ -179,6 +198,15 @@ test "nor do pools" (seed: u64) {
   }
 }
 
+test "nor does code with atomics" (seed: u64) {
+  var rng = random.new(seed)
+  for _ in 0..10 {
+    reorderings = samples.random_table(edit rng)
+    threads = fenced(listing_with_atomics(edit rng, 3, 7), reorderings)
+    expect acts_in_order(threads, reorderings, edit rng)
+  }
+}
+
 // The tests above would show little if random programs seldom needed their fences.
 test "random programs often go wrong without fences" {
   var rng = random.new(1), wrong = 0
@@ -196,6 +224,17 @@ test "so do some that share just one array" {
   for _ in 0..1000 {
     reorderings = samples.random_table(edit rng)
     threads = listing.parse(samples.random_array_listing(edit rng))
+    if not acts_in_order(threads, reorderings, edit rng) { wrong += 1 }
+  }
+
+  expect wrong >= 50
+}
+
+test "and some with atomics" {
+  var rng = random.new(1), wrong = 0
+  for _ in 0..1000 {
+    reorderings = samples.random_table(edit rng)
+    threads = listing.parse(listing_with_atomics(edit rng, 3, 7))
     if not acts_in_order(threads, reorderings, edit rng) { wrong += 1 }
   }
 

@@ -93,6 +93,30 @@ pub fn random_pools(edit rng: random.Rng, copy_count: Int, max_size: Int) -> Tex
   text
 }
 
+// Turns some of a generated listing's accesses into atomics, and puts atomics on private memory
+// after others.
+pub fn with_atomics(edit rng: random.Rng, source: Str) -> Text {
+  var memory = "", text = "", own = ""
+  for number, line in source.lines() {
+    (lead, loaded) = line.cut_text("load r0, ")
+    if line.starts_with("thread") {
+      own = "own{number}"
+      memory.add("memory {own}[64]\n")
+      text.add("{line}\n")
+    } else if loaded is some(cell) and rng.chance(0.25) {
+      text.add("{lead}cas r0, {cell}, 0, 1\n")
+    } else if (loaded is not none or line.contains("store ")) and rng.chance(0.15) {
+      text.add("{line}\nfetch_add r2, {own}[self], 1\n")
+    } else if rng.chance(0.25) {
+      text.add("{line.replace("store ", "swap r0, ")}\n")
+    } else {
+      text.add("{line}\n")
+    }
+  }
+
+  memory + text
+}
+
 // Writes each pool out by hand, as a plain thread for each copy.
 pub fn pasted(source: Str) -> Text {
   parts = source.split_text("thread ").list()

@@ -73,11 +73,11 @@ pub data Sharing {
   conflicts: List<List<u32>>,   // by group, the groups that it conflicts with
 }
 
-// Whether two accesses may be to the same cell, and at least one of them is a store.
+// Whether two accesses may be to the same cell, and at least one of them stores.
 pub fn may_conflict(a: Access, b: Access) -> Bool {
   may_overlap =
     a.variable == b.variable and (a.index is none or b.index is none or a.index == b.index)
-  may_overlap and (a.kind == :store or b.kind == :store)
+  may_overlap and (a.kind != :load or b.kind != :load)
 }
 
 // An access, and the threads that make it.
@@ -128,7 +128,7 @@ fn find_conflicts(groups: [Group], numbers: Map<Access, Size>) -> List<List<u32>
         if may_conflict(access, groups[rival].access) { rivals.push(u32(rival)) }
       }
     } else {
-      // A fixed cell has only four possible rivals, so there's no need to scan a large array.
+      // A fixed cell has only six possible rivals, so there's no need to scan a large array.
       for index in [access.index, none] {
         for kind in Kind.all {
           rival = Access { ..access, kind, index }
