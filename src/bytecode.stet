@@ -1,6 +1,6 @@
 // The threads' code, with just the detail that ordering depends on. Values are left out, so either
 // way of a branch may be taken, and a computed index may name any cell of its array.
-import ./reordering { Fence, Kind }
+import ./reordering { Fence, Kind, Table }
 
 // A load, a store or an atomic. Variables are numbered as they're declared, and a plain one is an
 // array of one cell. There's no index if it's computed at run time.
@@ -9,6 +9,15 @@ pub data Access { kind: Kind, variable: Size, index: Int? }
 // Whether the two are surely to one cell.
 pub fn Access.has_cell_of(self, other: Access) -> Bool {
   @variable == other.variable and @index is not none and @index == other.index
+}
+
+// The weakest fence that keeps this access before a later one, unless the processor does so itself.
+pub fn Access.fence_before(self, later: Access, reorderings: Table) -> Fence? {
+  if @has_cell_of(later) { none } else { reorderings.fence_for(@kind, later.kind) }
+}
+
+pub fn Access.can_stand_in_for(self, first: Access, reorderings: Table) -> Bool {
+  @kind == :update and first.fence_before(self, reorderings) is none
 }
 
 // A target is a position in the thread's code. The position just past the end stops the thread.

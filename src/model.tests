@@ -138,3 +138,32 @@ pub fn all_are_ordered(code: [Instruction], pairs: [Pair]) -> Bool {
     not unfenced.has(pair.second)
   })
 }
+
+fn is_one_cell(a: Access, b: Access) -> Bool {
+  a.variable == b.variable and a.index == b.index and a.index is not none
+}
+
+// Follows every path, with the access that stands for the pair's first and the fence that it needs.
+pub fn is_ordered(code: [Instruction], reorderings: Table, pair: Pair) -> Bool {
+  (:access(first), :access(second)) =
+    (code[pair.first].op, code[pair.second].op) else panic("a pair is two accesses")
+  var seen = Set<(Int, Access, Fence)>()
+  var todo = successors(code, pair.first).map(at => (at, first, pair.needs))
+  while todo.pop() is some(state) {
+    if not seen.add(state) { continue }
+    var (at, standing, needs) = state
+    if at == pair.second { return false }
+    if code[at].op is :fence(fence) and (fence == :full or fence == needs) { continue }
+    if code[at].op is :access(access)
+        and access.kind == :update
+        and (is_one_cell(standing, access) or weakest_row(reorderings, standing, access) is none) {
+      if is_one_cell(access, second) { continue }
+      standing = access
+      needs = weakest_row(reorderings, access, second) else continue
+    }
+
+    for next in successors(code, at) { todo.push((next, standing, needs)) }
+  }
+
+  true
+}

@@ -1,0 +1,147 @@
+// What the claims mean by a path that leaves a pair unordered, given that an atomic may stand in
+// for the pair's first access. Only the two records are built into the program.
+import ./bytecode { Access, Instruction, Op }
+import ./criticality { fence_between, is_one_cell }
+import ./paths { can_step, is_strong_enough }
+import ./reordering { Fence, Table }
+
+// The fence that a path still needs, and the pair's first access or the atomic that stands in for
+// it.
+pub data Debt { first: Access, needed: Fence }
+
+// A position on a path, and the debt with which the path arrives there.
+pub data Stop { at: Size, debt: Debt }
+
+pub spec fn need_between(reorderings: Table, first: Access, second: Access) -> Fence? {
+  if is_one_cell(first, second) { none } else { fence_between(reorderings, first, second) }
+}
+
+// What's left of a debt to `second` after one more instruction.
+pub spec fn debt_after(reorderings: Table, second: Access, debt: Debt, op: Op) -> Debt? {
+  if is_strong_enough(op, debt.needed) { return none }
+  :access(access) = op else return debt
+  if access.kind != :update or need_between(reorderings, debt.first, access) is not none {
+    return debt
+  }
+
+  Debt { first: access, needed: try need_between(reorderings, access, second) }
+}
+
+// It may be of any length, and go round a loop any number of times.
+pub spec data Trip { stops: List<Stop> }
+
+pub spec fn is_trip(
+  code: [Instruction],
+  reorderings: Table,
+  second: Access,
+  stops: [Stop],
+  from: Stop,
+  to: Stop,
+) -> Bool {
+  stops.size >= 2
+    and stops[0] == from
+    and stops[1].debt == from.debt
+    and stops[stops.size - 1] == to
+    and (every now in 1..stops.size { can_step(code, stops[now - 1].at, stops[now].at) })
+    and every now in 2..stops.size {
+      goes_on(code, reorderings, second, stops[now - 1], stops[now])
+    }
+}
+
+pub spec fn goes_on(
+  code: [Instruction],
+  reorderings: Table,
+  second: Access,
+  from: Stop,
+  to: Stop,
+) -> Bool {
+  can_step(code, from.at, to.at)
+    and debt_after(reorderings, second, from.debt, code[from.at].op) == to.debt
+}
+
+// Whether a path of one step or more leaves `from` with its debt, and arrives at `to` with that
+// one.
+pub spec fn carries(
+  code: [Instruction],
+  reorderings: Table,
+  second: Access,
+  from: Stop,
+  to: Stop,
+) -> Bool {
+  opaque
+  any trip: Trip { is_trip(code, reorderings, second, trip.stops, from, to) }
+}
+
+// Whether some path between two accesses, which sets out needing this fence, still needs one when
+// it ends.
+pub spec fn is_exposed(
+  code: [Instruction],
+  reorderings: Table,
+  first: Int,
+  second: Int,
+  needed: Fence,
+) -> Bool {
+  0 <= first < code.size
+    and 0 <= second < code.size
+    and code[first].op is :access(a)
+    and code[second].op is :access(b)
+    and any debt: Debt {
+      carries(
+        code,
+        reorderings,
+        b,
+        Stop { at: first, debt: Debt { first: a, needed } },
+        Stop { at: second, debt },
+      )
+    }
+}
+
+pub proof fn first_step(
+  code: [Instruction],
+  reorderings: Table,
+  second: Access,
+  from: Stop,
+  to: Stop,
+) {
+  claim if can_step(code, from.at, to.at) and from.debt == to.debt {
+    carries(code, reorderings, second, from, to)
+  }
+
+  trip_carries(code, reorderings, second, Trip { stops: [from, to] }, from, to)
+}
+
+pub proof fn next_step(
+  code: [Instruction],
+  reorderings: Table,
+  second: Access,
+  from: Stop,
+  via: Stop,
+  to: Stop,
+) {
+  claim if carries(code, reorderings, second, from, via)
+      and goes_on(code, reorderings, second, via, to) {
+    carries(code, reorderings, second, from, to)
+  }
+
+  prove every trip: Trip {
+    if is_trip(code, reorderings, second, trip.stops, from, via)
+        and goes_on(code, reorderings, second, via, to) {
+      carries(code, reorderings, second, from, to)
+    }
+  } by {
+    trip_carries(code, reorderings, second, Trip { stops: trip.stops + [to] }, from, to)
+  }
+}
+
+proof fn trip_carries(
+  code: [Instruction],
+  reorderings: Table,
+  second: Access,
+  trip: Trip,
+  from: Stop,
+  to: Stop,
+) {
+  claim if is_trip(code, reorderings, second, trip.stops, from, to) {
+    carries(code, reorderings, second, from, to)
+  }
+}
