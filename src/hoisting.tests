@@ -96,9 +96,10 @@ fn random_run(flow: Flow, edit rng: random.Rng) -> List<u32>? {
 fn expect_no_slower_run(seed: u64) {
   var rng = random.new(seed)
   threads = listing.parse(samples.random_listing(edit rng, 4, 20))
-  for home, judgment in pass.place_fences(threads, samples.random_table(edit rng)).judgments {
+  reorderings = samples.random_table(edit rng)
+  for home, judgment in pass.place_fences(threads, reorderings).judgments {
     flow = Flow(threads[home].code)
-    (heats, demands) = samples.placement_inputs(flow, judgment)
+    (heats, demands) = samples.placement_inputs(flow, judgment, reorderings)
     plain = Plan(flow, heats, demands)
     var moved = copy plain, tracer = Tracer(flow, demands.class_of, demands.critical)
     _ = improve(edit moved, flow, edit tracer)
@@ -129,9 +130,10 @@ fn exceeds(plan: Plan, other: Plan, node: Size) -> Bool {
 test "settling again adds a fence only to take one out of a deeper loop" (seed: u64) {
   var rng = random.new(seed)
   threads = listing.parse(samples.random_nested_listing(edit rng))
-  for home, judgment in pass.place_fences(threads, samples.random_table(edit rng)).judgments {
+  reorderings = samples.random_table(edit rng)
+  for home, judgment in pass.place_fences(threads, reorderings).judgments {
     flow = Flow(threads[home].code)
-    (heats, demands) = samples.placement_inputs(flow, judgment)
+    (heats, demands) = samples.placement_inputs(flow, judgment, reorderings)
     var moved = Plan(flow, heats, demands)
     var tracer = Tracer(flow, demands.class_of, demands.critical)
     _ = improve(edit moved, flow, edit tracer)

@@ -73,7 +73,7 @@ fn fences_for(
 
   first_copies = runners.map(runner => runner.thread).filter(home => threads[home].number == 0)
   pools = parallel.map(first_copies, first => {
-    var by_copy = choose_fences(runners[first..first + threads[first].pool_size])
+    var by_copy = choose_fences(runners[first..first + threads[first].pool_size], reorderings)
     by_copy.parallel_each((number, edit fences) => {
       var search = Search(sharing, reorderings, first + number)
       add_ways_back(edit fences, edit search, threads, sharing, flows, occurrences, first + number)
@@ -88,9 +88,9 @@ fn fences_for(
 }
 
 // Chooses a pool's fences, and lists each under the lowest copy in which its pair is critical.
-fn choose_fences(runners: [Runner]) -> List<List<Placed>> {
+fn choose_fences(runners: [Runner], reorderings: Table) -> List<List<Placed>> {
   flow = runners[0].flow
-  demands = Demands(runners)
+  demands = Demands(runners, reorderings)
   var plan = Plan(flow, loops.busiest(runners), demands)
   var tracer = Tracer(flow, demands.class_of, demands.critical)
 

@@ -9,7 +9,7 @@ import ./cycles
 fn fences_for(code: Str, other: Str) -> List<Text> {
   flows = listing.parse(listing_of([code, other])).map(thread => Flow(thread.code))
   judgment = cycles.judge(Sharing(flows), weak)[0]
-  (heats, demands) = samples.placement_inputs(flows[0], judgment)
+  (heats, demands) = samples.placement_inputs(flows[0], judgment, weak)
   plan = Plan(flows[0], heats, demands)
   var fences = List<Text>()
   for node in flows[0].order {
@@ -80,8 +80,9 @@ test "a pair that's only ordered round a loop is fenced there" {
 test "each fence would still be needed with a full one at every quieter site" (seed: u64) {
   var rng = random.new(seed)
   flows = listing.parse(samples.random_listing(edit rng, 4, 20)).map(thread => Flow(thread.code))
-  for home, judgment in cycles.judge(Sharing(flows), samples.random_table(edit rng)) {
-    (heats, demands) = samples.placement_inputs(flows[home], judgment)
+  reorderings = samples.random_table(edit rng)
+  for home, judgment in cycles.judge(Sharing(flows), reorderings) {
+    (heats, demands) = samples.placement_inputs(flows[home], judgment, reorderings)
     added = Plan(flows[home], heats, demands).added
     var tracer = Tracer(flows[home], demands.class_of, demands.critical)
     for node, chosen in added {

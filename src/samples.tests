@@ -42,10 +42,14 @@ pub fn placed_at(site: Site, fence: Fence, first: Size, second: Size) -> Placed 
 }
 
 // What placement is given for a plain thread.
-pub fn placement_inputs(flow: Flow, judgment: Judgment) -> (List<Heat>, Demands) {
+pub fn placement_inputs(
+  flow: Flow,
+  judgment: Judgment,
+  reorderings: Table,
+) -> (List<Heat>, Demands) {
   class_of = Occurrences(flow, judgment.classes).of_node
   runners = [Runner { thread: 0, flow, class_of, critical: judgment.critical }]
-  (loops.busiest(runners), Demands(runners))
+  (loops.busiest(runners), Demands(runners, reorderings))
 }
 
 pub fn random_table(edit rng: random.Rng) -> Table {
