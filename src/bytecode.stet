@@ -41,6 +41,10 @@ pub fn Op.ways_out(self, at: Size) -> (Size, Size)? {
 // `text` has no label or comment, and begins `column` bytes into its line. Lines count from 1.
 pub data Instruction { op: Op, line: Size, column: Size, text: Text }
 
+pub fn has_atomics(code: [Instruction]) -> Bool {
+  code.any(instruction => instruction.op is :access(access) and access.kind == :update)
+}
+
 pub type PoolSize = Int where 1 <= it <= 64
 
 // Each copy of a pool is a thread, with its own `number` in place of `self`. They have one name,

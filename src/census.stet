@@ -132,7 +132,7 @@ fn check_accesses(
 }
 
 // Marks the instructions that the flow reaches. It's none if that leaves out any that can run.
-fn live_positions(code: [Instruction], flow: Flow) -> List<Bool>? {
+pub fn live_positions(code: [Instruction], flow: Flow) -> List<Bool>? {
   claim if result is some(marks) {
     marks.size == code.size and every at in 0..code.size {
       if can_run(code, at) { marks[at] }

@@ -1,11 +1,13 @@
 // The check that every critical pair has a strong enough fence on every path between its accesses.
 // It's proved, and it trusts nothing from the steps that placed the fences.
 import bitset { BitSet }
-import ./bytecode { Access, Instruction, Op }
+import ./bytecode { Access, Instruction, Op, has_atomics }
 import ./cycles { Judgment }
+import ./debts { is_exposed }
 import ./flow { Flow, Gathered }
+import ./ledger
 import ./paths { can_run, can_step, is_open, leads_to }
-import ./reordering { Fence }
+import ./reordering { Fence, Table }
 import ./sharing { class_of }
 
 // `rows` has, for each class, the classes that are listed before it.
@@ -35,14 +37,37 @@ pub spec fn are_apart(
   }
 }
 
-pub spec fn is_fenced(code: [Instruction], judgment: Judgment) -> Bool {
-  are_apart(code, judgment.classes, judgment.critical.light, :light)
-    and are_apart(code, judgment.classes, judgment.critical.full, :full)
+pub spec fn is_judged(judgment: Judgment, needed: Fence, first: Op, second: Op) -> Bool {
+  rows = if needed == :full { judgment.critical.full } else { judgment.critical.light }
+  is_listed(judgment.classes, rows, first, second)
 }
 
-pub fn has_every_fence(code: [Instruction], flow: Flow, judgment: Judgment) -> Bool {
-  claim if result { is_fenced(code, judgment) }
+// No path between a judged pair ends still needing a fence.
+pub spec fn is_fenced(code: [Instruction], reorderings: Table, judgment: Judgment) -> Bool {
+  every first in 0..code.size {
+    every second in 0..code.size {
+      every needed: Fence {
+        if can_run(code, first) and is_judged(judgment, needed, code[first].op, code[second].op) {
+          not is_exposed(code, reorderings, first, second, needed)
+        }
+      }
+    }
+  }
+}
 
+pub fn has_every_fence(
+  code: [Instruction],
+  flow: Flow,
+  reorderings: Table,
+  judgment: Judgment,
+) -> Bool {
+  claim if result { is_fenced(code, reorderings, judgment) }
+
+  if has_atomics(code) {
+    return ledger.has_every_fence(code, flow, reorderings, judgment)
+  }
+
+  proof debts.only_fences_order_plain_code(code, reorderings)
   keeps_apart(code, flow, judgment.classes, judgment.critical.light, :light)
     and keeps_apart(code, flow, judgment.classes, judgment.critical.full, :full)
 }

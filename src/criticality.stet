@@ -1,6 +1,7 @@
 // What the claims mean by a critical pair. It's stated on the instructions themselves, and calls
 // nothing that the pass does, so that a slip there can't change it.
 import ./bytecode { Access, Instruction, Stretch, Thread }
+import ./debts { is_exposed }
 import ./paths { can_run, leads_to }
 import ./reordering { Fence, Table }
 
@@ -79,12 +80,13 @@ pub spec fn repeats_no_thread(way_back: [Stretch]) -> Bool {
   }
 }
 
-// If the table asks for a fence between these two, one that's strong enough is on every path.
+// If the table asks for a fence between these two, every path has one that's strong enough where it
+// is, or an atomic that stands in and needs none.
 pub spec fn is_ordered(code: [Instruction], reorderings: Table, first: Int, second: Int) -> Bool {
   a = access_at(code, first) else return true
   b = access_at(code, second) else return true
   needed = fence_between(reorderings, a, b) else return true
-  not leads_to(code, first, second, needed)
+  not is_exposed(code, reorderings, first, second, needed)
 }
 
 // Every pair that's on a cycle is ordered, whatever the pass may have judged.

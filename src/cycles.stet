@@ -32,6 +32,23 @@ pub fn Critical.needing(self, fence: Fence) -> [BitSet] {
   }
 }
 
+// The classes that need this fence before any other.
+pub fn Critical.firsts_needing(self, fence: Fence) -> BitSet {
+  claim has_every_row(result, @needing(fence))
+
+  var firsts = BitSet.new()
+  for row in @needing(fence) { firsts.add_all(row) }
+  firsts
+}
+
+pub spec fn has_every_row(firsts: BitSet, rows: [BitSet]) -> Bool {
+  every row in rows {
+    every class: Int {
+      if row.has(class) { firsts.has(class) }
+    }
+  }
+}
+
 // The pairs of one thread that were judged critical. They're named by what their accesses do, so
 // they still apply once fences have moved the instructions down.
 pub data Judgment { classes: Map<Access, u32>, critical: Critical }

@@ -2,7 +2,7 @@
 // for the pair's first access. Only the two records are built into the program.
 import ./bytecode { Access, Instruction, Op }
 import ./criticality { fence_between, is_one_cell }
-import ./paths { can_step, is_strong_enough }
+import ./paths { can_step, is_strong_enough, leads_to }
 import ./reordering { Fence, Table }
 
 // The fence that a path still needs, and the pair's first access or the atomic that stands in for
@@ -143,5 +143,26 @@ proof fn trip_carries(
 ) {
   claim if is_trip(code, reorderings, second, trip.stops, from, to) {
     carries(code, reorderings, second, from, to)
+  }
+}
+
+pub spec fn is_plain(code: [Instruction]) -> Bool {
+  every instruction in code {
+    not (instruction.op is :access(access) and access.kind == :update)
+  }
+}
+
+// Without atomics, a pair is exposed just if some path has no strong enough fence.
+pub proof fn only_fences_order_plain_code(code: [Instruction], reorderings: Table) {
+  require is_plain(code)
+  claim every first in 0..code.size {
+    every second in 0..code.size {
+      every needed: Fence {
+        if code[first].op is :access(_) and code[second].op is :access(_) {
+          is_exposed(code, reorderings, first, second, needed)
+            == leads_to(code, first, second, needed)
+        }
+      }
+    }
   }
 }

@@ -6,8 +6,8 @@ import ./cycles { Critical }
 import ./flow { Flow }
 import ./reordering { Fence, Table }
 
-// One of the threads that run the code, with its own classes and critical pairs.
-pub data Runner { thread: Size, flow: read Flow, class_of: [u32?], critical: read Critical }
+// One of the copies that run the code, with its own classes and critical pairs.
+pub data Runner { number: Size, flow: read Flow, class_of: [u32?], critical: read Critical }
 
 // Whether the accesses at these two nodes are a critical pair.
 pub fn Runner.has_pair(self, first: Size, second: Size) -> Bool {

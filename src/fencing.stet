@@ -53,7 +53,7 @@ pub fn fence_listing(source: Str, reorderings: Table) -> Fenced {
   // Every pair judged critical is fenced on every path.
   claim if succeeds {
     every home, thread in result.written {
-      coverage.is_fenced(thread.code, result.outcome.judgments[home])
+      coverage.is_fenced(thread.code, reorderings, result.outcome.judgments[home])
     }
   }
 
@@ -112,7 +112,7 @@ pub fn fence_listing(source: Str, reorderings: Table) -> Fenced {
   check_necessity(threads, outcome, written, layouts)
 
   flows = flows_of(written)
-  check_coverage(written, flows, outcome.judgments)
+  check_coverage(written, flows, reorderings, outcome.judgments)
   if key_of(flows) != outcome.key { panic("the fences changed what the threads share") }
   if not census.is_complete(outcome.key.sharing(), outcome.judgments, written, flows) {
     panic("a conflict or an order in the code was overlooked")
@@ -140,6 +140,7 @@ pub proof fn second_run_adds_nothing(source: Str, reorderings: Table) {
         prove justification.has_cause(twice.threads, reorderings, home, placed)
         necessity.fenced_code_lacks_nothing(
           twice.threads[home].code,
+          reorderings,
           once.outcome.judgments[home],
           placed,
         )
@@ -198,12 +199,14 @@ fn checked_layout(given: Thread, fences: [Placed], written: Thread) -> Layout {
   layout
 }
 
-fn check_coverage(written: [Thread], flows: [Flow], judgments: [Judgment]) {
+fn check_coverage(written: [Thread], flows: [Flow], reorderings: Table, judgments: [Judgment]) {
   require written.size == judgments.size
-  claim every home, thread in written { coverage.is_fenced(thread.code, judgments[home]) }
+  claim every home, thread in written {
+    coverage.is_fenced(thread.code, reorderings, judgments[home])
+  }
 
   verdicts = parallel.filled_by(written.size, home => {
-    coverage.has_every_fence(written[home].code, flows[home], judgments[home])
+    coverage.has_every_fence(written[home].code, flows[home], reorderings, judgments[home])
   })
 
   if verdicts.has(false) { panic("a critical pair was left without its fence") }

@@ -6,6 +6,7 @@ import ./insertion { Layout }
 import ./pass { Placed }
 import ./paths { leads_to }
 import ./reach { Route }
+import ./reordering { Table }
 import ./sharing { class_of }
 
 // In the written code, a path from the pair's first access to its second goes through this fence,
@@ -78,7 +79,12 @@ fn is_judged(given: [Instruction], judgment: Judgment, placed: Placed) -> Bool {
     and judgment.critical.needing(placed.fence)[later].has(earlier)
 }
 
-pub proof fn fenced_code_lacks_nothing(code: [Instruction], judgment: Judgment, placed: Placed) {
-  require coverage.is_fenced(code, judgment), paths.can_run(code, placed.pair.first)
+pub proof fn fenced_code_lacks_nothing(
+  code: [Instruction],
+  reorderings: Table,
+  judgment: Judgment,
+  placed: Placed,
+) {
+  require coverage.is_fenced(code, reorderings, judgment), paths.can_run(code, placed.pair.first)
   claim not was_missing(code, judgment, placed)
 }

@@ -65,13 +65,14 @@ fn fences_for(
   occurrences =
     parallel.filled_by(flows.size, home => Occurrences(flows[home], judgments[home].classes))
   runners = List.filled_by(flows.size, thread => Runner {
-    thread,
+    number: threads[thread].number,
     flow: flows[thread],
     class_of: occurrences[thread].of_node,
     critical: judgments[thread].critical,
   })
 
-  first_copies = runners.map(runner => runner.thread).filter(home => threads[home].number == 0)
+  first_copies =
+    List.filled_by(threads.size, home => home).filter(home => threads[home].number == 0)
   pools = parallel.map(first_copies, first => {
     var by_copy = choose_fences(runners[first..first + threads[first].pool_size], reorderings)
     by_copy.parallel_each((number, edit fences) => {

@@ -21,7 +21,7 @@ pub proof fn checks_suffice(
   require census.describes(sharing, judgments, threads)
   require every home, judgment in judgments {
     cycles.misses_no_pair(sharing, reorderings, home, judgment.critical)
-      and coverage.is_fenced(threads[home].code, judgment)
+      and coverage.is_fenced(threads[home].code, reorderings, judgment)
   }
 
   claim is_safe(threads, reorderings)
@@ -139,7 +139,7 @@ proof fn pair_is_ordered(
   require orders.has_every_order(sharing.threads[home], judgments[home].classes, threads[home].code)
   require not exhaustion.has_no_cycle(sharing, home, own.entry, own.exit)
   require cycles.misses_no_pair(sharing, reorderings, home, judgments[home].critical)
-  require coverage.is_fenced(threads[home].code, judgments[home])
+  require coverage.is_fenced(threads[home].code, reorderings, judgments[home])
 
   claim is_ordered(threads[home].code, reorderings, pair.first, pair.exit())
 }

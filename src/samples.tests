@@ -48,7 +48,7 @@ pub fn placement_inputs(
   reorderings: Table,
 ) -> (List<Heat>, Demands) {
   class_of = Occurrences(flow, judgment.classes).of_node
-  runners = [Runner { thread: 0, flow, class_of, critical: judgment.critical }]
+  runners = [Runner { number: 0, flow, class_of, critical: judgment.critical }]
   (loops.busiest(runners), Demands(runners, reorderings))
 }
 
