@@ -34,7 +34,11 @@ test "agrees with the model on code that's fenced at random" (seed: u64) {
   threads = listing.parse(samples.random_listing(edit rng, 4, 8))
   for home, judgment in pass.place_fences(threads, reorderings).judgments {
     expect has_every_fence(threads[home].code, Flow(threads[home].code), reorderings, judgment)
-      == model.all_are_ordered(threads[home].code, model.critical_pairs(threads, reorderings, home))
+      == model.all_are_ordered(
+        threads[home].code,
+        reorderings,
+        model.critical_pairs(threads, reorderings, home),
+      )
   }
 }
 

@@ -96,6 +96,31 @@ pub spec fn is_exposed(
     }
 }
 
+// Whether some path between two accesses needs just this fence at `via`, and is ordered nowhere
+// else.
+pub spec fn is_exposed_at(
+  code: [Instruction],
+  reorderings: Table,
+  first: Int,
+  via: Int,
+  second: Int,
+  fence: Fence,
+) -> Bool {
+  0 <= first < code.size
+    and 0 <= via < code.size
+    and 0 <= second < code.size
+    and code[first].op is :access(a)
+    and code[second].op is :access(b)
+    and fence_between(reorderings, a, b) is some(needed)
+    and any debt: Debt {
+      start = Stop { at: first, debt: Debt { first: a, needed } }
+      middle = Stop { at: via, debt }
+      debt.needed == fence and carries(code, reorderings, b, start, middle) and any left: Debt {
+        carries(code, reorderings, b, middle, Stop { at: second, debt: left })
+      }
+    }
+}
+
 pub proof fn first_step(
   code: [Instruction],
   reorderings: Table,

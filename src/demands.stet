@@ -16,6 +16,33 @@ pub fn Runner.has_pair(self, first: Size, second: Size) -> Bool {
     and Fence.all.any(fence => @critical.needing(fence)[later].has(earlier))
 }
 
+// Splits a pool into *teams*, whose copies agree on which accesses are to an atomic's cell. There's
+// only one, unless the code names such a cell both by `self` and by its number.
+pub fn teams_of(runners: [Runner]) -> List<List<Runner>> {
+  var teams = Map<List<Size?>, List<Runner>>()
+  for at, key in take parallel.map(runners, runner => atomics_on_same_cell(runner.flow.ops)) {
+    teams.get_or_insert(key, []).push(runners[at])
+  }
+
+  teams.values()
+}
+
+// For each access, the node of the first atomic that's surely to its cell.
+fn atomics_on_same_cell(ops: [Op]) -> List<Size?> {
+  var firsts = Map<Access, Size>()
+  for node, op in ops {
+    if op is :access(access) and access.kind == :update and access.index is not none {
+      _ = firsts.get_or_insert(access, node)
+    }
+  }
+
+  ops.map(op => if op is :access(access) {
+    firsts.get(Access { ..access, kind: :update })
+  } else {
+    none
+  })
+}
+
 // Two nodes have the same class here if their accesses are the same in every copy. A pair is
 // critical if it is in any.
 pub data Demands {
@@ -25,7 +52,7 @@ pub data Demands {
   stand_ins: List<StandIn>,
 }
 
-// The runners have to agree on which accesses are to an atomic's cell.
+// The runners have to be one team.
 pub fn Demands.new(runners: [Runner], reorderings: Table) -> Demands {
   (class_of, critical) = merged_classes(runners)
   var accesses = Map<u32, Access>(), atomics = List<Access>()

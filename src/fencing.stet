@@ -72,7 +72,7 @@ pub fn fence_listing(source: Str, reorderings: Table) -> Fenced {
   claim if succeeds {
     every home, fences in result.outcome.fences {
       every placed in fences {
-        necessity.is_needed(result.written[home].code, result.layouts[home], placed)
+        necessity.is_needed(result.written[home].code, reorderings, result.layouts[home], placed)
       }
     }
   }
@@ -91,7 +91,12 @@ pub fn fence_listing(source: Str, reorderings: Table) -> Fenced {
   claim if succeeds {
     every home, fences in result.outcome.fences {
       every placed in fences {
-        necessity.was_missing(result.threads[home].code, result.outcome.judgments[home], placed)
+        necessity.was_missing(
+          result.threads[home].code,
+          reorderings,
+          result.outcome.judgments[home],
+          placed,
+        )
       }
     }
   }
@@ -109,7 +114,7 @@ pub fn fence_listing(source: Str, reorderings: Table) -> Fenced {
   fenced = rewrite.with_fences(source, threads, outcome.fences)
   written = listing.parse(fenced) catch _ { panic("the fenced listing can't be read back") }
   layouts = check_copies(threads, outcome.fences, written)
-  check_necessity(threads, outcome, written, layouts)
+  check_necessity(threads, reorderings, outcome, written, layouts)
 
   flows = flows_of(written)
   check_coverage(written, flows, reorderings, outcome.judgments)
@@ -212,19 +217,29 @@ fn check_coverage(written: [Thread], flows: [Flow], reorderings: Table, judgment
   if verdicts.has(false) { panic("a critical pair was left without its fence") }
 }
 
-fn check_necessity(threads: [Thread], outcome: Outcome, written: [Thread], layouts: [Layout]) {
+fn check_necessity(
+  threads: [Thread],
+  reorderings: Table,
+  outcome: Outcome,
+  written: [Thread],
+  layouts: [Layout],
+) {
   require written.size == threads.size, layouts.size == threads.size
   require outcome.fences.size == threads.size, outcome.judgments.size == threads.size
   claim every home, fences in outcome.fences {
     every placed in fences {
-      necessity.was_missing(threads[home].code, outcome.judgments[home], placed)
-        and necessity.is_needed(written[home].code, layouts[home], placed)
+      necessity.was_missing(threads[home].code, reorderings, outcome.judgments[home], placed)
+        and necessity.is_needed(written[home].code, reorderings, layouts[home], placed)
     }
   }
 
   verdicts = parallel.filled_by(threads.size, home => {
-    necessity.were_missing(threads[home].code, outcome.judgments[home], outcome.fences[home])
-      and necessity.are_needed(written[home].code, layouts[home], outcome.fences[home])
+    necessity.were_missing(
+      threads[home].code,
+      reorderings,
+      outcome.judgments[home],
+      outcome.fences[home],
+    ) and necessity.are_needed(written[home].code, reorderings, layouts[home], outcome.fences[home])
   })
 
   if verdicts.has(false) { panic("a fence could be lighter, or left out") }

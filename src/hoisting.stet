@@ -6,16 +6,16 @@
 import ./flow { Flow }
 import ./placement { Plan }
 import ./reordering { Fence }
-import ./tracing { Tracer }
+import ./tracing { Tracer, first_pair_through }
 
 // Returns whether any fence moved.
-pub fn improve(edit plan: Plan, flow: Flow, edit tracer: Tracer) -> Bool {
+pub fn improve(edit plan: Plan, flow: Flow, edit tracers: [Tracer]) -> Bool {
   var ranks = List.filled(flow.ops.size, u32(0)), has_moved = false
   for rank, node in flow.order { ranks[node] = u32(rank) }
 
   for node in flow.order {
     var at = node
-    while hoist(edit plan, flow, edit tracer, at, ranks) is some(earlier) {
+    while hoist(edit plan, flow, edit tracers, at, ranks) is some(earlier) {
       at = earlier
       has_moved = true
     }
@@ -26,7 +26,7 @@ pub fn improve(edit plan: Plan, flow: Flow, edit tracer: Tracer) -> Bool {
 
 // Moves the fence at a node, if it has one and there's a better site, and returns where to. No site
 // that it tries runs more often than the fences that it would replace.
-fn hoist(edit plan: Plan, flow: Flow, edit tracer: Tracer, node: u32, ranks: [u32]) -> u32? {
+fn hoist(edit plan: Plan, flow: Flow, edit tracers: [Tracer], node: u32, ranks: [u32]) -> u32? {
   fence = try plan.added[node]
   ways_in = ways_into_run(plan, flow, node)
   var sources: List<u32> = [node]
@@ -42,10 +42,13 @@ fn hoist(edit plan: Plan, flow: Flow, edit tracer: Tracer, node: u32, ranks: [u3
   // At most one way into a join can do the job alone, so halving finds it.
   while sites.size > 1 {
     rest = sites.split_off(sites.size / 2)
-    if not can_move(edit plan, edit tracer, fence, sources, sites) { sites = rest }
+    if not can_move(edit plan, edit tracers, fence, sources, sites) { sites = rest }
   }
 
-  if sites.is_empty() or not can_move(edit plan, edit tracer, fence, sources, sites) { return none }
+  if sites.is_empty() or not can_move(edit plan, edit tracers, fence, sources, sites) {
+    return none
+  }
+
   move(edit plan, fence, sources, sites)
   sites[0]
 }
@@ -60,7 +63,7 @@ fn move(edit plan: Plan, fence: Fence, sources: [u32], sites: [u32]) {
 // Tries a move, and undoes it. Any path that it leaves unfenced has to pass through a source.
 fn can_move(
   edit plan: Plan,
-  edit tracer: Tracer,
+  edit tracers: [Tracer],
   fence: Fence,
   sources: [u32],
   sites: [u32],
@@ -68,7 +71,7 @@ fn can_move(
   were_there = sites.map(site => plan.added[site])
   move(edit plan, fence, sources, sites)
   is_safe = sources.all(source => {
-    Fence.all.all(needed => tracer.pair_through(plan, source, needed) is none)
+    Fence.all.all(needed => first_pair_through(edit tracers, plan, source, needed) is none)
   })
 
   for at, site in sites { plan.added[site] = were_there[at] }

@@ -100,9 +100,9 @@ fn expect_no_slower_run(seed: u64) {
   for home, judgment in pass.place_fences(threads, reorderings).judgments {
     flow = Flow(threads[home].code)
     (heats, demands) = samples.placement_inputs(flow, judgment, reorderings)
-    plain = Plan(flow, heats, demands)
-    var moved = copy plain, tracer = Tracer(flow, demands.class_of, demands.critical)
-    _ = improve(edit moved, flow, edit tracer)
+    plain = Plan(flow, heats, [demands])
+    var moved = copy plain, tracers = [Tracer(flow, demands)]
+    _ = improve(edit moved, flow, edit tracers)
 
     for _ in 0..20 {
       run = random_run(flow, edit rng) else continue
@@ -134,11 +134,11 @@ test "settling again adds a fence only to take one out of a deeper loop" (seed: 
   for home, judgment in pass.place_fences(threads, reorderings).judgments {
     flow = Flow(threads[home].code)
     (heats, demands) = samples.placement_inputs(flow, judgment, reorderings)
-    var moved = Plan(flow, heats, demands)
-    var tracer = Tracer(flow, demands.class_of, demands.critical)
-    _ = improve(edit moved, flow, edit tracer)
+    var moved = Plan(flow, heats, [demands])
+    var tracers = [Tracer(flow, demands)]
+    _ = improve(edit moved, flow, edit tracers)
     var settled = copy moved
-    settled.settle(flow, demands)
+    settled.settle(flow, [demands])
 
     gained = flow.order.filter(node => exceeds(settled, moved, node))
     lost = flow.order.filter(node => exceeds(moved, settled, node))

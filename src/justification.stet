@@ -19,14 +19,17 @@ pub spec fn is_contended(threads: [Thread], home: Int, access: Access) -> Bool {
   }
 }
 
-// The fence's pair is two accesses to contended memory, and the table asks for exactly this fence.
+// The fence's pair is two accesses to contended memory, and the table asks for exactly this fence,
+// either for the pair, or for an atomic in place of its first access.
 pub spec fn has_cause(threads: [Thread], reorderings: Table, home: Size, placed: Placed) -> Bool {
   home < threads.size
     and access_at(threads[home].code, placed.pair.first) is some(first)
     and access_at(threads[home].code, placed.pair.second) is some(second)
     and is_contended(threads, home, first)
     and is_contended(threads, home, second)
-    and criticality.fence_between(reorderings, first, second) == placed.fence
+    and (criticality.fence_between(reorderings, first, second) == placed.fence
+      or criticality.fence_between(reorderings, Access { ..first, kind: :update }, second)
+        == placed.fence)
 }
 
 // The cycle that's printed for the fence is a real one.
@@ -96,7 +99,10 @@ fn is_justified(
 
   :access(first) = threads[home].code[placed.pair.first].op else return false
   :access(second) = threads[home].code[placed.pair.second].op else return false
-  if reorderings.fence_for(first.kind, second.kind) != placed.fence { return false }
+  if reorderings.fence_for(first.kind, second.kind) != placed.fence
+      and reorderings.fence_for(:update, second.kind) != placed.fence {
+    return false
+  }
 
   pair = Stretch { thread: home, first: placed.pair.first, second: placed.pair.second }
   check_cycle(threads, landmarks, pair, placed.way_back, edit explorer)

@@ -296,3 +296,62 @@ test "an atomic needs only the weakest row that fits" with scenarios {
 
   expect_report(code, rows, expected)
 }
+
+test "a lock's atomic stands in for the stores of the trip before" with scenarios {
+  code = """
+    memory lock, flows, sent[64]
+    thread worker * 64
+    take: cas r0, lock, 0, 1
+          jnz r0, take
+          load r1, flows
+          add r1, r1, 1
+          store flows, r1
+          store lock, 0
+          load r2, sent[self]
+          add r2, r2, 1
+          store sent[self], r2
+          jump take
+    """
+
+  expect_report(code, buffered, "No fences to add.")
+  with_tool(() => {
+    write_file("code", code)
+    expect run_command("code -t weak").stdout.lines().filter(line => line.contains("fence")) == [
+      "worker: fence.light before line 5, in a loop",
+      "worker: fence.light before line 8, in a loop",
+      "2 fences to add: 2 light and 0 full, with 2 in loops.",
+    ]
+  })
+}
+
+test "an atomic on private memory stands in too" with scenarios {
+  code = """
+    memory x, y, mine
+    thread left
+          store x, 1
+          swap r0, mine, 1
+          load r1, y
+    thread right
+          store y, 1
+          load r1, x
+    """
+
+  rows = "load load light\nload store light\nstore store kept\nstore load full\n"
+  expected = """
+    left: fence.light before line 5
+      left   line 3  store x, 1  has to stay before
+      left   line 5  load r1, y  may miss
+      right  line 7  store y, 1  comes before
+      right  line 8  load r1, x  may miss line 3
+
+    right: fence.full before line 8
+      right  line 7  store y, 1  has to stay before
+      right  line 8  load r1, x  may miss
+      left   line 3  store x, 1  comes before
+      left   line 5  load r1, y  may miss line 7
+
+    2 fences to add: 1 light and 1 full, with 0 in loops.
+    """
+
+  expect_report(code, rows, expected)
+}

@@ -128,15 +128,8 @@ pub fn critical_pairs(program: [Thread], reorderings: Table, home: Int) -> List<
   pairs
 }
 
-// Whether each pair has a strong enough fence on every path.
-pub fn all_are_ordered(code: [Instruction], pairs: [Pair]) -> Bool {
-  pairs.all(pair => {
-    unfenced = reached_from(code, pair.first, at => {
-      code[at].op is :fence(fence) and (fence == :full or fence == pair.needs)
-    })
-
-    not unfenced.has(pair.second)
-  })
+pub fn all_are_ordered(code: [Instruction], reorderings: Table, pairs: [Pair]) -> Bool {
+  pairs.all(pair => is_ordered(code, reorderings, pair))
 }
 
 fn is_one_cell(a: Access, b: Access) -> Bool {

@@ -10,7 +10,7 @@ fn passes(code: Str, added: [(Site, Fence)]) -> Bool {
   size = threads[0].code.size
   fences = added.map(((site, fence)) => placed_at(site, fence, 0, size - 1))
   written = listing.parse(rewrite.with_fences(source, threads, [fences]))
-  are_needed(written[0].code, Layout(size, fences), fences)
+  are_needed(written[0].code, samples.weak, Layout(size, fences), fences)
 }
 
 test "a fence that another makes spare is refused" {
@@ -31,6 +31,13 @@ test "a fence that's on no path between its pair is refused" {
   expect not passes(code, [(each(:before(0), :after(1), :before(2), :after(3)), :light)])
 }
 
+test "after a stand-in, only the lighter fence is needed" {
+  code = "store x, 1; swap r0, x, 1; load r0, y"
+  expect passes(code, [(:before(1), :full)]) and passes(code, [(:before(2), :light)])
+  expect not passes(code, [(:before(1), :light)]) and not passes(code, [(:before(2), :full)])
+  expect not passes(code, [(:before(1), :full), (:before(2), :light)])
+}
+
 test "each arm may have its own" {
   expect passes("store x, 1; jz r0, on; nop; on: store y, 1", [
     (:taken(1), :light),
@@ -46,6 +53,7 @@ test "a fence is refused for a pair that's harmless, or that the given code orde
 
   judgment = pass.place_fences(threads, samples.weak).judgments[0]
   (first, second, fence) = (each(0..5), each(0..5), each(Fence.all))
-  expect were_missing(threads[0].code, judgment, [placed_at(:before(second), fence, first, second)])
-    == (first == 0 and second == 1 and fence == :light)
+  expect were_missing(threads[0].code, samples.weak, judgment, [
+    placed_at(:before(second), fence, first, second),
+  ]) == (first == 0 and second == 1 and fence == :light)
 }

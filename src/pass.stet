@@ -3,7 +3,7 @@ import bitset { BitSet }
 import parallel
 import ./bytecode { Site, Stretch, Thread }
 import ./cycles { Judgment, Search }
-import ./demands { Demands, Runner }
+import ./demands { Demands, Runner, teams_of }
 import ./flow { Flow, flows_of }
 import ./hoisting
 import ./loops { Heat }
@@ -88,22 +88,31 @@ fn fences_for(
   fences
 }
 
-// Chooses a pool's fences, and lists each under the lowest copy in which its pair is critical.
+// Chooses a pool's fences, and lists each under the lowest copy that needs it for its pair.
 fn choose_fences(runners: [Runner], reorderings: Table) -> List<List<Placed>> {
   flow = runners[0].flow
-  demands = Demands(runners, reorderings)
+  teams = teams_of(runners)
+  demands = parallel.map(teams, team => Demands(team, reorderings))
   var plan = Plan(flow, loops.busiest(runners), demands)
-  var tracer = Tracer(flow, demands.class_of, demands.critical)
+  var tracers = demands.map(its => Tracer(flow, its))
 
   // A fence that has moved may do another's job as well, or the part of it that was in a loop.
-  if hoisting.improve(edit plan, flow, edit tracer) { plan.settle(flow, demands) }
+  if hoisting.improve(edit plan, flow, edit tracers) { plan.settle(flow, demands) }
 
   var by_copy = List.filled(runners.size, List<Placed>())
   for node, added in plan.added {
     fence = added else continue
-    pair = tracer.pair_through(plan, u32(node), fence) else panic("every fence is needed")
-    number = runners.find_where(runner => runner.has_pair(pair.first, pair.second))
-      else panic("the pair is critical in some copy")
+    pair = tracing.first_pair_through(edit tracers, plan, u32(node), fence)
+      else panic("every fence is needed")
+    var numbers = List<Size>()
+    for at, team in teams {
+      runner = team.first_where(each => each.has_pair(pair.first, pair.second)) else continue
+      if teams.size == 1 or tracers[at].pair_through(plan, u32(node), fence, wanted: pair) == pair {
+        numbers.push(runner.number)
+      }
+    }
+
+    number = numbers.min() else panic("some copy needs it")
     by_copy[number].push(Placed {
       site: flow.sites[node],
       fence,

@@ -1,16 +1,17 @@
 import random
 import ./listing
+import ./reordering { Table }
 import ./samples { listing_of, weak }
 import ./sharing { Sharing }
 import ./tracing { Tracer }
 import ./cycles
 
 // The fences for some code, given a thread that it shares memory with.
-fn fences_for(code: Str, other: Str) -> List<Text> {
+fn fences_for(code: Str, other: Str, reorderings: Table = weak) -> List<Text> {
   flows = listing.parse(listing_of([code, other])).map(thread => Flow(thread.code))
-  judgment = cycles.judge(Sharing(flows), weak)[0]
-  (heats, demands) = samples.placement_inputs(flows[0], judgment, weak)
-  plan = Plan(flows[0], heats, demands)
+  judgment = cycles.judge(Sharing(flows), reorderings)[0]
+  (heats, demands) = samples.placement_inputs(flows[0], judgment, reorderings)
+  plan = Plan(flows[0], heats, [demands])
   var fences = List<Text>()
   for node in flows[0].order {
     if plan.added[node] is some(fence) { fences.push("{fence.name} {flows[0].sites[node]}") }
@@ -71,6 +72,20 @@ test "even if that puts it in the poll, which has no test of its own" {
   expect fences_for(code, "load r0, x; store y, 1") == ["light after(0)"]
 }
 
+test "a fence is lighter after an atomic that stands in, unless a path skips it" {
+  dekker = "store y, 1; load r0, x"
+  expect fences_for("store x, 1; swap r0, x, 1; load r0, y", dekker) == ["light before(2)"]
+  expect fences_for("store x, 1; jz r0, on; swap r0, x, 1; on: load r0, y", dekker)
+    == ["full before(3)"]
+}
+
+test "a full fence outside a loop or a wait is preferred to a light one inside" {
+  (dekker, stores_kept) = ("store y, 1; load r0, x", Table { ..weak, store_store: none })
+  wait = "wait: swap r0, z, 1; load r0, y; jz r0, wait"
+  expect fences_for("store x, 1; {wait}", dekker, stores_kept) == ["full after(0)"]
+  expect fences_for("{wait}; store x, 1; jump wait", dekker, stores_kept) == ["full before(4)"]
+}
+
 test "a pair that's only ordered round a loop is fenced there" {
   expect fences_for("top: load r0, x; load r0, y; jnz r0, top", writer) == ["light before(2)"]
 }
@@ -79,12 +94,14 @@ test "a pair that's only ordered round a loop is fenced there" {
 // from the loop around them.
 test "each fence would still be needed with a full one at every quieter site" (seed: u64) {
   var rng = random.new(seed)
-  flows = listing.parse(samples.random_listing(edit rng, 4, 20)).map(thread => Flow(thread.code))
+  plain = samples.random_listing(edit rng, 4, 20)
+  source = if each(false, true) { samples.with_atomics(edit rng, plain) } else { plain }
+  flows = listing.parse(source).map(thread => Flow(thread.code))
   reorderings = samples.random_table(edit rng)
   for home, judgment in cycles.judge(Sharing(flows), reorderings) {
     (heats, demands) = samples.placement_inputs(flows[home], judgment, reorderings)
-    added = Plan(flows[home], heats, demands).added
-    var tracer = Tracer(flows[home], demands.class_of, demands.critical)
+    added = Plan(flows[home], heats, [demands]).added
+    var tracer = Tracer(flows[home], demands)
     for node, chosen in added {
       fence = chosen else continue
       quieter: List<Fence?> =

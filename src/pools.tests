@@ -59,3 +59,12 @@ test "a loop is a wait if it's one in any copy" {
 
   expect lines[0] == "w: fence.light before line 4, in a loop that may spin"
 }
+
+test "an atomic that stands in for only one copy leaves the others their full fence" {
+  code = "store a[self], 1; swap r0, a[0], 1; load r0, y; thread b; store y, 1; load r0, a[r1]"
+  expect report_lines("memory a[3], y; thread w; {code}")[0] == "w: fence.light before line 5"
+
+  lines = report_lines("memory a[3], y; thread w * 3; {code}")
+  expect lines[0] == "w: fence.light before line 4"  // The copies now share the atomic's cell.
+  expect lines[8] == "w: fence.full before line 5" and lines[9].starts_with("  w.1 ")
+}

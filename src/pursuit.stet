@@ -2,24 +2,74 @@
 // there.
 import ./bytecode { Access, Instruction, Op }
 import ./debts { Debt, Stop, carries }
-import ./reordering { Table }
+import ./reordering { Fence, Table }
+
+pub fn finds_path(
+  code: [Instruction],
+  reorderings: Table,
+  first: Size,
+  second: Size,
+  needed: Fence,
+) -> Bool {
+  claim if result { debts.is_exposed(code, reorderings, first, second, needed) }
+
+  (:access(a), :access(b)) = (code[first].op, code[second].op) else return false
+  from = Stop { at: first, debt: Debt { first: a, needed } }
+  debt_at(code, Quest { reorderings, from, second: b }, second) is not none
+}
+
+pub fn finds_path_via(
+  code: [Instruction],
+  reorderings: Table,
+  first: Size,
+  via: Size,
+  second: Size,
+  fence: Fence,
+) -> Bool {
+  claim if result {
+    debts.is_exposed_at(code, reorderings, first, via, second, fence)
+  }
+
+  (:access(a), :access(b)) = (code[first].op, code[second].op) else return false
+  needed = reorderings.fence_for(a.kind, b.kind) else return false
+  quest = Quest {
+    reorderings,
+    from: Stop { at: first, debt: Debt { first: a, needed } },
+    second: b,
+  }
+
+  var pursuit = Pursuit(code, quest)
+  while pursuit.next_at(code, quest, via) is some(debt) {
+    onward = Quest { ..quest, from: Stop { at: via, debt } }
+    if debt.needed == fence and debt_at(code, onward, second) is not none { return true }
+  }
+
+  false
+}
+
+fn debt_at(code: [Instruction], quest: Quest, at: Size) -> Debt? {
+  claim if result is some(debt) { quest.reaches(code, Stop { at, debt }) }
+
+  var pursuit = Pursuit(code, quest)
+  pursuit.next_at(code, quest, at)
+}
 
 // A breadth-first search. It keeps two stops for each position at most, one with the debt that it
 // set out with, since it makes no difference later which atomic is standing in.
-pub type Pursuit { stops: List<Stop> = [], seen: Set<(Size, Bool)> = Set(), done: Size = 0 }
+type Pursuit { stops: List<Stop> = [], seen: Set<(Size, Bool)> = Set(), done: Size = 0 }
 
 // The pair that's being followed.
-pub data Quest { reorderings: Table, from: Stop, second: Access }
+data Quest { reorderings: Table, from: Stop, second: Access }
 
-pub spec fn Quest.reaches(self, code: [Instruction], stop: Stop) -> Bool {
+spec fn Quest.reaches(self, code: [Instruction], stop: Stop) -> Bool {
   carries(code, @reorderings, @second, @from, stop)
 }
 
-pub spec fn Pursuit.is_true_of(self, code: [Instruction], quest: Quest) -> Bool {
+spec fn Pursuit.is_true_of(self, code: [Instruction], quest: Quest) -> Bool {
   every stop in @stops { quest.reaches(code, stop) }
 }
 
-pub fn Pursuit.new(code: [Instruction], quest: Quest) -> Pursuit {
+fn Pursuit.new(code: [Instruction], quest: Quest) -> Pursuit {
   claim result.is_true_of(code, quest)
 
   var pursuit = Pursuit {}
@@ -28,7 +78,7 @@ pub fn Pursuit.new(code: [Instruction], quest: Quest) -> Pursuit {
 }
 
 // Returns the next debt with which a path arrives at a position.
-pub fn Pursuit.next_at(edit self, code: [Instruction], quest: Quest, at: Size) -> Debt? {
+fn Pursuit.next_at(edit self, code: [Instruction], quest: Quest, at: Size) -> Debt? {
   proved require @is_true_of(code, quest)
   claim @is_true_of(code, quest)
   claim if result is some(debt) { quest.reaches(code, Stop { at, debt }) }

@@ -8,8 +8,7 @@ fn still_needed(thread: bytecode.Thread, reorderings: Table, at: Size, end: Size
   (first, second) = (thread.access_at(at), thread.access_at(end))
   debt = Debt { first, needed: try first.fence_before(second, reorderings) }
   quest = Quest { reorderings, from: Stop { at, debt }, second }
-  var pursuit = Pursuit(thread.code, quest)
-  pursuit.next_at(thread.code, quest, end)?.needed
+  debt_at(thread.code, quest, end)?.needed
 }
 
 // What the code's first and last instructions still need between them.

@@ -27,10 +27,10 @@ test "the fences are enough, and none could be weaker, left out or moved out of 
   threads = listing.parse(output)
   for home, thread in threads {
     pairs = model.critical_pairs(threads, reorderings, home)
-    expect model.all_are_ordered(thread.code, pairs)
+    expect model.all_are_ordered(thread.code, reorderings, pairs)
 
     for at in added_fences(output, thread.code) {
-      expect not model.all_are_ordered(with_weaker_fence(thread.code, at), pairs)
+      expect not model.all_are_ordered(with_weaker_fence(thread.code, at), reorderings, pairs)
 
       if is_in_one_loop(thread.code, at, at) {
         expect pairs.any(pair => {
@@ -74,9 +74,9 @@ fn expect_just_enough(source: Str, reorderings: Table) {
   var needed_lines = Set<Int>()
   for home, Thread { code, .. } in threads {
     pairs = model.critical_pairs(threads, reorderings, home)
-    expect model.all_are_ordered(code, pairs)
+    expect model.all_are_ordered(code, reorderings, pairs)
     for at in added_fences(output, code) {
-      if not model.all_are_ordered(with_weaker_fence(code, at), pairs) {
+      if not model.all_are_ordered(with_weaker_fence(code, at), reorderings, pairs) {
         needed_lines.add(code[at].line)
       }
     }
@@ -101,7 +101,9 @@ fn with_weaker_fence(code: [Instruction], at: Int) -> List<Instruction> {
 test "no fence outside a loop, however deep, could stand in for one that's inside" (seed: u64) {
   var rng = random.new(seed)
   reorderings = samples.random_table(edit rng)
-  output = fencing.fence_listing(samples.random_nested_listing(edit rng), reorderings).listing
+  plain = samples.random_nested_listing(edit rng)
+  source = if each(false, true) { samples.with_atomics(edit rng, plain) } else { plain }
+  output = fencing.fence_listing(source, reorderings).listing
   threads = listing.parse(output)
   for home, Thread { code, .. } in threads {
     pairs = model.critical_pairs(threads, reorderings, home)
@@ -115,7 +117,7 @@ test "no fence outside a loop, however deep, could stand in for one that's insid
         }
 
         own = pairs.filter(pair => inside.has(pair.first) and inside.has(pair.second))
-        expect not model.all_are_ordered(walled, own)
+        expect not model.all_are_ordered(walled, reorderings, own)
       }
     }
   }
@@ -135,6 +137,10 @@ test "a poll that finds nothing to do passes no fence, whatever the work would b
   var work = samples.random_block(edit rng, 2, edit label_count)
   for _ in 0..rng.below(3) {
     work.add("jz r0, next\n{samples.random_block(edit rng, 2, edit label_count)}")
+  }
+
+  if each(false, true) {
+    work = work.replace("store x", "swap r0, x").replace("store z", "swap r0, z")
   }
 
   // No cycle goes through v, so the poll has no critical pair of its own.
@@ -297,7 +303,9 @@ fn larger_listing(edit rng: random.Rng) -> Text {
 test "fenced code of up to twelve threads looks in order on hostile schedules" (seed: u64) {
   var rng = random.new(seed)
   reorderings = samples.random_table(edit rng)
-  threads = fenced(larger_listing(edit rng), reorderings)
+  plain = larger_listing(edit rng)
+  source = if each(false, true) { samples.with_atomics(edit rng, plain) } else { plain }
+  threads = fenced(source, reorderings)
   expect survives_hostile_runs(threads, reorderings, 20, edit rng)
 }
 
@@ -359,6 +367,7 @@ test "the checks pass on larger programs, and on their output" (seed: u64) {
   for source in [
     samples.random_listing(edit rng, 12, 30),
     samples.random_circle(edit rng, count, 12),
+    listing_with_atomics(edit rng, 12, 30),
   ] {
     once = fencing.fence_listing(source, reorderings).listing
     expect fencing.fence_listing(once, reorderings).listing == once

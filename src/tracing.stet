@@ -1,7 +1,8 @@
 // Finds the critical pair that a fence is there for.
 import bitset { BitSet }
 import graph { Graph }
-import ./cycles { Critical }
+import ./demands { Demands }
+import ./flood { Flood, Lane, Side }
 import ./flow { Flow }
 import ./placement { Plan }
 import ./reordering { Fence }
@@ -43,48 +44,125 @@ fn Walk.visit(edit self, node: u32) {
   if @seen.add(node) { @nodes.push(node) }
 }
 
-pub type Tracer { flow: read Flow, class_of: [u32?], critical: read Critical, walk: Walk }
-
-pub fn Tracer.new(flow: Flow, class_of: [u32?], critical: Critical) -> Tracer {
-  Tracer { flow, class_of, critical, walk: Walk() }
+pub type Tracer {
+  flow: read Flow,
+  demands: read Demands,
+  flood: Flood,
+  every_class: BitSet,
+  wanted: Pair? = none,  // If it's set, all other pairs are ignored.
 }
 
-// Returns a pair that needs this fence, and has a path through `site` with no such fence elsewhere.
-pub fn Tracer.pair_through(edit self, plan: Plan, site: u32, fence: Fence) -> Pair? {
-  flow = @flow
-  class_of = @class_of
-  must_follow = @critical.needing(fence)
-  if flow.ops[site].orders(fence) { return none }
+pub fn Tracer.new(flow: Flow, demands: Demands) -> Tracer {
+  every_class = BitSet.new().complement(demands.critical.light.size)
+  Tracer { flow, demands, flood: Flood(flow, demands), every_class }
+}
 
-  var held = BitSet.new()
-  behind = flow.backward.successors(site)
-  _ = @walk.find(
-    flow.backward,
-    behind,
-    node => not plan.has_fence(flow, node, fence),
-    node => {
-      if class_of[node] is some(class) { held.add(class) }
-      false
-    },
+pub fn first_pair_through(edit tracers: [Tracer], plan: Plan, site: u32, fence: Fence) -> Pair? {
+  for edit tracer in tracers {
+    if tracer.pair_through(plan, site, fence) is some(pair) { return pair }
+  }
+
+  none
+}
+
+// Returns a pair with a path that needs this fence at `site`, and that nothing else orders.
+pub fn Tracer.pair_through(
+  edit self,
+  plan: Plan,
+  site: u32,
+  fence: Fence,
+  wanted: Pair? = none,
+) -> Pair? {
+  if @flow.ops[site].orders(fence) { return none }
+  @wanted = wanted
+  gap = Gap { flow: @flow, plan, site, fence }
+  @pair_without_stand_in(gap) else @pair_with_stand_in(gap)
+}
+
+// A plan, less one fence.
+type Gap { flow: read Flow, plan: read Plan, site: u32, fence: Fence }
+
+fn Gap.is_open(self, node: u32, fence: Fence) -> Bool {
+  (node == @site and fence == @fence) or not @plan.has_fence(@flow, node, fence)
+}
+
+// The nearest second, and then the nearest first, for which no atomic has stood in by the gap.
+fn Tracer.pair_without_stand_in(edit self, gap: Gap) -> Pair? {
+  var firsts = Nearest {}
+  _ = @find_first(gap, :firsts, @every_class, (node, class) => firsts.note(node, class))
+  nearest = try @find_second(gap, :firsts, firsts.classes, (_, _) => true)
+  partners =
+    @demands.critical.needing(gap.fence)[@demands.class_of[nearest] else panic("it's an access")]
+  for (first, class) in firsts.nodes {
+    if partners.has(class)
+        and @find_second(gap, :firsts, BitSet.of([class]), (_, _) => true) is some(second) {
+      return Pair { first, second }
+    }
+  }
+
+  panic("one of the firsts got there")
+}
+
+// The same, for a pair that has a stand-in by then.
+fn Tracer.pair_with_stand_in(edit self, gap: Gap) -> Pair? {
+  if @demands.stand_ins.is_empty() { return none }
+
+  var seconds = Nearest {}
+  _ = @find_second(gap, :seconds, @every_class, (node, class) => seconds.note(node, class))
+  if @find_first(gap, :seconds, seconds.classes, (_, _) => true) is none { return none }
+  for (second, class) in seconds.nodes {
+    if @find_first(gap, :seconds, BitSet.of([class]), (_, _) => true) is some(first) {
+      return Pair { first, second }
+    }
+  }
+
+  panic("it was one of the seconds' first")
+}
+
+// Goes back from the gap, to an access whose debt would be in `classes` there.
+fn Tracer.find_first(
+  edit self,
+  gap: Gap,
+  side: Side,
+  classes: BitSet,
+  stops: fn(u32, u32) -> Bool,
+) -> u32? {
+  @flood.clear()
+  @flood.start_at(@flow.backward.successors(gap.site), Lane { fence: gap.fence, side }, classes)
+  @flood.backward(
+    (node, fence) => gap.is_open(node, fence),
+    (spot, carried) => spot.lane.side == :firsts
+      and @demands.class_of[spot.node] is some(class)
+      and carried.has(class)
+      and (@wanted is none or @wanted?.first == spot.node)
+      and stops(spot.node, class),
   )
+}
 
-  // A node's fence comes before its access, so going forward, it guards that access too.
-  second = try @walk.find(
-    flow.forward,
-    [site],
-    node => node == site or not plan.has_fence(flow, node, fence),
-    node => (node == site or not plan.has_fence(flow, node, fence))
-      and class_of[node] is some(class)
-      and must_follow[class].has_any(held),
+// Goes on from the gap, to an access that's owed a fence for `classes`.
+fn Tracer.find_second(
+  edit self,
+  gap: Gap,
+  side: Side,
+  classes: BitSet,
+  stops: fn(u32, u32) -> Bool,
+) -> u32? {
+  @flood.clear()
+  @flood.start_at([gap.site], Lane { fence: gap.fence, side }, classes)
+  @flood.forward(
+    (spot, _) => gap.is_open(spot.node, spot.lane.fence),
+    (spot, carried) => @demands.class_of[spot.node] is some(class)
+      and spot.is_unfenced(@demands, carried)
+      and (@wanted is none or @wanted?.second == spot.node)
+      and stops(spot.node, class),
   )
+}
 
-  partners = must_follow[class_of[second] else panic("it's an access")]
-  first = @walk.find(
-    flow.backward,
-    behind,
-    node => not plan.has_fence(flow, node, fence),
-    node => class_of[node] is some(class) and partners.has(class),
-  )
+// The first node of each class that a search came to, with that class.
+type Nearest { classes: BitSet = BitSet.new(), nodes: List<(u32, u32)> = [] }
 
-  Pair { first: first else panic("a partner was held"), second }
+// Returns false, so that the search goes on.
+fn Nearest.note(edit self, node: u32, class: u32) -> Bool {
+  if @classes.add(class) { @nodes.push((node, class)) }
+  false
 }
