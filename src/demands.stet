@@ -19,6 +19,8 @@ pub fn Runner.has_pair(self, first: Size, second: Size) -> Bool {
 // Splits a pool into *teams*, whose copies agree on which accesses are to an atomic's cell. There's
 // only one, unless the code names such a cell both by `self` and by its number.
 pub fn teams_of(runners: [Runner]) -> List<List<Runner>> {
+  if runners.size == 1 { return [runners] }
+
   var teams = Map<List<Size?>, List<Runner>>()
   for at, key in take parallel.map(runners, runner => atomics_on_same_cell(runner.flow.ops)) {
     teams.get_or_insert(key, []).push(runners[at])
@@ -43,8 +45,8 @@ fn atomics_on_same_cell(ops: [Op]) -> List<Size?> {
   })
 }
 
-// Two nodes have the same class here if their accesses are the same in every copy. A pair is
-// critical if it is in any.
+// Two nodes have the same class here if their accesses are the same in every copy. Classes are
+// numbered as they first appear. A pair is critical if it is in any copy.
 pub data Demands {
   class_of: List<u32?>,
   critical: Critical,
@@ -55,11 +57,11 @@ pub data Demands {
 // The runners have to be one team.
 pub fn Demands.new(runners: [Runner], reorderings: Table) -> Demands {
   (class_of, critical) = merged_classes(runners)
-  var accesses = Map<u32, Access>(), atomics = List<Access>()
+  var accesses = List<Access>(), atomics = List<Access>()
   var numbers = Map<(Op, Op), u32>(), stand_in_of = List<u32?>.filled(class_of.size, none)
   for node, op in runners[0].flow.ops {
     :access(access) = op else continue
-    if class_of[node] is some(class) { accesses[class] = access }
+    if class_of[node] == u32(accesses.size) { accesses.push(access) }
     if access.kind != :update { continue }
     stand_in_of[node] = numbers.get_or_insert(as_written(runners, node), u32(atomics.size))
     if numbers.size > atomics.size { atomics.push(access) }
@@ -137,7 +139,7 @@ pub data StandIn {
 
 // If the table keeps no order, an atomic only takes over from one on its own cell, which changes
 // nothing. If it keeps any, then it keeps every two atomics in order.
-fn StandIn.new(own: Access, accesses: Map<u32, Access>, reorderings: Table) -> StandIn {
+fn StandIn.new(own: Access, accesses: [Access], reorderings: Table) -> StandIn {
   var stand_in = StandIn {}
   takes_over = reorderings.fence_for(:update, :update) is none
   for class, access in accesses {

@@ -14,11 +14,11 @@ pub type Side = firsts | seconds
 
 pub const lane_count = 4
 
+pub fn Lane.index(self) -> Size { 2 * Int(@side) + Int(@fence) }
+
 pub data Spot { node: u32, lane: Lane }
 
-pub fn Spot.index(self) -> Size {
-  lane_count * Int(@node) + 2 * Int(@lane.side) + Int(@lane.fence)
-}
+fn Spot.index(self) -> Size { lane_count * Int(@node) + @lane.index() }
 
 // Whether classes that arrive at this spot's access are still owed a fence before it.
 pub fn Spot.is_unfenced(self, demands: Demands, classes: BitSet) -> Bool {
@@ -38,20 +38,25 @@ pub type Flood {
 }
 
 pub fn Flood.new(flow: Flow, demands: Demands) -> Flood {
-  ranks = List.filled(lane_count * flow.ops.size, u32(0))
-  Flood { flow, demands, frontier: Frontier { has_sets: not demands.stand_ins.is_empty(), ranks } }
+  spot_count = lane_count * flow.ops.size
+  has_sets = not demands.stand_ins.is_empty()
+  frontier = Frontier {
+    has_sets,
+    is_reached: List.filled(spot_count, false),
+    ranks: if has_sets { List.filled(spot_count, u32(0)) } else { [] },
+  }
+
+  Flood { flow, demands, frontier }
 }
 
 pub fn Flood.clear(edit self) {
-  @frontier.spots.clear()
-  @frontier.queue.clear()
-  @frontier.done = 0
+  @frontier.clear()
   @carried.clear()
 }
 
 pub fn Flood.start_at(edit self, nodes: [u32], lane: Lane, classes: BitSet) {
   if classes.is_empty() { return }
-  @carried.add_all(classes)
+  if not @frontier.has_sets { @carried.add_all(classes) }
   @frontier.add(nodes, lane, classes)
 }
 
@@ -62,12 +67,13 @@ pub fn Flood.forward(
   is_open: fn(Spot, BitSet) -> Bool,
   is_goal: fn(Spot, BitSet) -> Bool,
 ) -> u32? {
-  while @frontier.next(edit @carried) is some(spot) {
-    if not is_open(spot, @carried) { continue }
-    if is_goal(spot, @carried) { return spot.node }
+  while @frontier.next() is some(spot) {
+    if not is_open(spot, @classes_at(spot)) { continue }
+    if is_goal(spot, @classes_at(spot)) { return spot.node }
 
+    @pick_up(spot)
     ahead = @flow.forward.successors(spot.node)
-    if @demands.stand_in_at(spot.node) is some(stand_in) {
+    if @frontier.has_sets and @demands.stand_in_at(spot.node) is some(stand_in) {
       if spot.lane.side == :firsts and @carried.has_any(stand_in.firsts) {
         for fence in Fence.all {
           seconds =
@@ -94,11 +100,12 @@ pub fn Flood.backward(
   is_open: fn(u32, Fence) -> Bool,
   is_goal: fn(Spot, BitSet) -> Bool,
 ) -> u32? {
-  while @frontier.next(edit @carried) is some(spot) {
-    if is_goal(spot, @carried) { return spot.node }
+  while @frontier.next() is some(spot) {
+    if is_goal(spot, @classes_at(spot)) { return spot.node }
 
+    @pick_up(spot)
     behind = @flow.backward.successors(spot.node)
-    if @demands.stand_in_at(spot.node) is some(stand_in) {
+    if @frontier.has_sets and @demands.stand_in_at(spot.node) is some(stand_in) {
       for fence in Fence.all {
         if spot.lane.side == :firsts or not is_open(spot.node, fence) { continue }
         firsts = stand_in.firsts_for(@carried, @demands.critical.needing(fence), spot.lane.fence)
@@ -117,65 +124,83 @@ pub fn Flood.backward(
 }
 
 pub fn Flood.each_reached(self, visit: fn(Spot, BitSet)) {
-  for rank, spot in @frontier.spots {
-    if @frontier.has_sets {
-      visit(spot, @frontier.cargoes[rank].classes)
-    } else {
-      visit(spot, @carried)
-    }
+  for spot in @frontier.queue { visit(spot, @classes_at(spot)) }
+}
+
+fn Flood.classes_at(self, spot: Spot) -> read BitSet {
+  if @frontier.has_sets {
+    @frontier.cargoes[@frontier.ranks[spot.index()]].classes
+  } else {
+    @carried
   }
+}
+
+fn Flood.pick_up(edit self, spot: Spot) {
+  if not @frontier.has_sets { return }
+  cargo = @frontier.cargoes[@frontier.ranks[spot.index()]]
+  @carried.clear()
+  @carried.add_all(cargo.classes)
 }
 
 // The spots that have been reached. Without atomics, the same classes reach them all, and so no
-// sets are kept. With them, a spot is visited again whenever its set has grown.
+// sets are kept. With them, a spot is queued again whenever its set has grown since its visit.
 type Frontier {
   has_sets: Bool,
-  spots: List<Spot> = [],
-  ranks: List<u32>,           // Each spot's place in `spots`. A stale one does no harm.
-  cargoes: List<Cargo> = [],  // by rank
-  queue: List<u32> = [],      // of ranks
+  queue: List<Spot> = [],
   done: Size = 0,
+  is_reached: List<Bool>,  // by spot
+  ranks: List<u32>,        // by spot, its place in `cargoes`
+  cargoes: List<Cargo> = [],
+  cargo_count: Size = 0,  // The rest are spare.
 }
 
-type Cargo { classes: BitSet = BitSet.new(), is_queued: Bool = false }
+// `turn` is the spot's latest place in the queue.
+type Cargo { classes: BitSet = BitSet.new(), turn: Size = 0 }
 
-fn Frontier.add(edit self, nodes: [u32], lane: Lane, classes: BitSet) {
-  if @has_sets and classes.is_empty() { return }
+fn Frontier.clear(edit self) {
+  for spot in @queue { @is_reached[spot.index()] = false }
+  @queue.clear()
+  @done = 0
+  @cargo_count = 0
+}
+
+fn Frontier.next(edit self) -> Spot? {
+  spot = try @queue.get(@done)
+  @done += 1
+  spot
+}
+
+inline fn Frontier.add(edit self, nodes: [u32], lane: Lane, classes: BitSet) {
   for node in nodes {
     spot = Spot { node, lane }
-    edit rank = @ranks[spot.index()]
-    is_new = @spots.get(rank) != spot
-    if is_new {
-      rank = u32(@spots.size)
-      @spots.push(spot)
-      @queue.push(rank)
+    if @has_sets {
+      @add_cargo(spot, classes)
+    } else if not replace(edit @is_reached[spot.index()], true) {
+      @queue.push(spot)
     }
-
-    if not @has_sets { continue }
-    if rank == @cargoes.size { @cargoes.push(Cargo {}) }
-    edit cargo = @cargoes[rank]
-    if is_new {
-      cargo.classes.clear()
-    } else if cargo.classes.has_all(classes) {
-      continue
-    } else if not cargo.is_queued {
-      @queue.push(rank)
-    }
-
-    cargo.classes.add_all(classes)
-    cargo.is_queued = true
   }
 }
 
-// Returns the next spot to visit, and leaves its classes in `carried`.
-fn Frontier.next(edit self, edit carried: BitSet) -> Spot? {
-  rank = try @queue.get(@done)
-  @done += 1
-  if @has_sets {
-    @cargoes[rank].is_queued = false
-    carried.clear()
-    carried.add_all(@cargoes[rank].classes)
+fn Frontier.add_cargo(edit self, spot: Spot, classes: BitSet) {
+  if not @is_reached[spot.index()] {
+    if classes.is_empty() { return }
+    if @cargo_count == @cargoes.size { @cargoes.push(Cargo {}) }
+    edit cargo = @cargoes[@cargo_count]
+    cargo.classes.clear()
+    cargo.classes.add_all(classes)
+    cargo.turn = @queue.size
+    @is_reached[spot.index()] = true
+    @ranks[spot.index()] = u32(@cargo_count)
+    @cargo_count += 1
+    @queue.push(spot)
+    return
   }
 
-  @spots[rank]
+  edit cargo = @cargoes[@ranks[spot.index()]]
+  if cargo.classes.has_all(classes) { return }
+  cargo.classes.add_all(classes)
+  if cargo.turn < @done {
+    cargo.turn = @queue.size
+    @queue.push(spot)
+  }
 }

@@ -8,7 +8,7 @@ import ./criticality { fence_between }
 import ./cycles { Judgment }
 import ./debts { Debt, Stop, Trip, debt_after, is_exposed, is_trip, need_between }
 import ./demands { Demands, Runner }
-import ./flood { Lane, Side, Spot }
+import ./flood { Lane }
 import ./flow { Flow }
 import ./paths { can_run, can_step }
 import ./reordering { Fence, Table }
@@ -34,10 +34,16 @@ pub fn has_every_fence(
 ) -> Bool {
   claim if result { is_fenced(code, reorderings, judgment) }
 
-  arriving = gather_evidence(flow, reorderings, judgment) else return false
+  classes = flow.ops.map(op => class_of(judgment.classes, op))
+  demands = Demands(
+    [Runner { number: 0, flow, class_of: classes, critical: judgment.critical }],
+    reorderings,
+  )
+
+  sweep = gather_evidence(flow, demands) else return false
   entries = List.filled_by(code.size, at => Entry {
-    light: owed_at(arriving, u32(at), :light),
-    full: owed_at(arriving, u32(at), :full),
+    light: owed_at(sweep, u32(at), :light),
+    full: owed_at(sweep, u32(at), :full),
   })
 
   if not check_steps(code, flow, reorderings, judgment, entries, :light) { return false }
@@ -47,12 +53,7 @@ pub fn has_every_fence(
 }
 
 // This needs no proof, since what it returns is checked.
-fn gather_evidence(flow: Flow, reorderings: Table, judgment: Judgment) -> List<BitSet>? {
-  classes = flow.ops.map(op => class_of(judgment.classes, op))
-  demands = Demands(
-    [Runner { number: 0, flow, class_of: classes, critical: judgment.critical }],
-    reorderings,
-  )
+fn gather_evidence(flow: Flow, demands: Demands) -> Sweep? {
   var sweep = Sweep(flow, demands)
   for fence in [Fence.full, Fence.light] {
     for node in flow.order {
@@ -62,13 +63,13 @@ fn gather_evidence(flow: Flow, reorderings: Table, judgment: Judgment) -> List<B
     }
   }
 
-  sweep.arriving
+  sweep
 }
 
-fn owed_at(arriving: [BitSet], node: u32, fence: Fence) -> Owed {
+fn owed_at(sweep: Sweep, node: u32, fence: Fence) -> Owed {
   Owed {
-    firsts: arriving[Spot { node, lane: Lane { fence, side: :firsts } }.index()],
-    seconds: arriving[Spot { node, lane: Lane { fence, side: :seconds } }.index()],
+    firsts: sweep.arriving[Lane { fence, side: :firsts }.index()][node],
+    seconds: sweep.arriving[Lane { fence, side: :seconds }.index()][node],
   }
 }
 

@@ -25,13 +25,19 @@ pub fn Plan.settle(edit self, flow: Flow, demands: [Demands]) {
   earlier = replace(edit @added, List.filled(flow.ops.size, none))
   var sweeps = demands.map(its => Sweep(flow, its))
   for (node, fence) in removal_order(flow, @heats, earlier) {
-    if not @has_fence(flow, node, fence) and not try_weaken(edit sweeps, node, fence) {
+    if not @has_fence(flow, node, fence) and not try_weaken(edit sweeps, flow, node, fence) {
       @added[node] = fence
     }
   }
 }
 
-fn try_weaken(edit sweeps: [Sweep], node: u32, fence: Fence) -> Bool {
+fn try_weaken(edit sweeps: [Sweep], flow: Flow, node: u32, fence: Fence) -> Bool {
+  if flow.forward.successors(node) is [next]
+      and sweeps.all(sweep => sweep.can_slide(node, next, fence)) {
+    for edit sweep in sweeps { sweep.slide(node, next, fence) }
+    return true
+  }
+
   for edit sweep in sweeps {
     if not sweep.can_weaken(node, fence) { return false }
   }

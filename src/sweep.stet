@@ -1,7 +1,7 @@
 // Starts with a full fence imagined at every site, and keeps track of what gets past as they go.
 import bitset { BitSet }
 import ./demands { Demands }
-import ./flood { Flood, Lane, Side, Spot, lane_count }
+import ./flood { Flood, Lane, Side, lane_count }
 import ./flow { Flow }
 import ./reordering { Fence }
 
@@ -10,20 +10,18 @@ pub type Sweep {
   flood: Flood,
   standing: List<Fence?>,  // by node, what's left of its fence
 
-  // By spot, the classes that can reach the node's site while they're still owed a fence.
-  pub readonly arriving: List<BitSet>,
+  // By lane and node, the classes that can reach the node's site while they're still owed a fence.
+  pub readonly arriving: List<List<BitSet>>,
 }
 
 pub fn Sweep.new(flow: Flow, demands: Demands) -> Sweep {
-  var arriving = List.filled(lane_count * flow.ops.size, BitSet.new())
+  var arriving = List.filled_by(lane_count, _ => List.filled(flow.ops.size, BitSet.new()))
   for fence in Fence.all {
     firsts = demands.critical.firsts_needing(fence)
     lane = Lane { fence, side: :firsts }
     for from, mark in demands.class_of {
       if mark is some(class) and firsts.has(class) {
-        for node in flow.forward.successors(from) {
-          arriving[Spot { node, lane }.index()].add(class)
-        }
+        for node in flow.forward.successors(from) { arriving[lane.index()][node].add(class) }
       }
     }
   }
@@ -42,14 +40,15 @@ fn weakened(fence: Fence) -> Fence? {
 pub fn Sweep.can_weaken(edit self, node: u32, fence: Fence) -> Bool {
   @flood.clear()
   for side in Side.all {
+    if side == :seconds and @demands.stand_ins.is_empty() { continue }
     lane = Lane { fence, side }
-    @flood.start_at([node], lane, @arriving[Spot { node, lane }.index()])
+    @flood.start_at([node], lane, @arriving[lane.index()][node])
   }
 
   unfenced = @flood.forward(
     (spot, classes) => (spot.node == node and spot.lane.fence == fence)
       or (@standing[spot.node]?.is_enough_for(spot.lane.fence) != true
-        and not @arriving[spot.index()].has_all(classes)),
+        and not @arriving[spot.lane.index()][spot.node].has_all(classes)),
     (spot, classes) => spot.is_unfenced(@demands, classes),
   )
 
@@ -59,5 +58,27 @@ pub fn Sweep.can_weaken(edit self, node: u32, fence: Fence) -> Bool {
 // This has to be the fence that `can_weaken` last allowed.
 pub fn Sweep.weaken(edit self, node: u32, fence: Fence) {
   @standing[node] = weakened(fence)
-  @flood.each_reached((spot, classes) => @arriving[spot.index()].add_all(classes))
+  @flood.each_reached((spot, classes) => @arriving[spot.lane.index()][spot.node].add_all(classes))
+}
+
+// Whether the node does nothing that matters, and the only one after it still has this fence.
+pub fn Sweep.can_slide(self, node: u32, next: u32, fence: Fence) -> Bool {
+  @demands.class_of[node] is none
+    and @demands.stand_in_of[node] is none
+    and next != node
+    and @standing[next]?.is_enough_for(fence) == true
+}
+
+// Weakens such a node's fence by moving its sets on, which saves copying them. `arriving` is then
+// incomplete, though only where a fence has gone.
+pub fn Sweep.slide(edit self, node: u32, next: u32, fence: Fence) {
+  for side in Side.all {
+    @arriving[Lane { fence, side }.index()].edit_two(next, node, (to, from) => {
+      swap(edit to, edit from)
+      to.add_all(from)
+      from.clear()
+    })
+  }
+
+  @standing[node] = weakened(fence)
 }
