@@ -125,6 +125,14 @@ pub proof fn crossed_accesses_are_unsafe(
   }
 
   paths.one_step(threads[0].code, 0, 1, none)
+  debts.neighbors_are_exposed(
+    threads[0].code,
+    reorderings,
+    a,
+    b,
+    reorderings.store_store else :full,
+  )
+  debts.neighbors_are_exposed(threads[1].code, reorderings, c, d, reorderings.load_load else :full)
   writer = Stretch { thread: 0, first: 0, second: 1 }
   reader = Stretch { thread: 1, first: 0, second: 1 }
   prove is_cycle(threads, writer, [reader]) and repeats_no_thread([reader])

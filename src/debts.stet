@@ -171,6 +171,20 @@ proof fn trip_carries(
   }
 }
 
+pub proof fn neighbors_are_exposed(
+  code: [Instruction],
+  reorderings: Table,
+  a: Access,
+  b: Access,
+  needed: Fence,
+) {
+  require code.size >= 2, code[0].op == :access(a), code[1].op == :access(b)
+  claim is_exposed(code, reorderings, 0, 1, needed)
+
+  debt = Debt { first: a, needed }
+  first_step(code, reorderings, b, Stop { at: 0, debt }, Stop { at: 1, debt })
+}
+
 pub spec fn is_plain(code: [Instruction]) -> Bool {
   every instruction in code {
     not (instruction.op is :access(access) and access.kind == :update)
@@ -179,7 +193,7 @@ pub spec fn is_plain(code: [Instruction]) -> Bool {
 
 // Without atomics, a pair is exposed just if some path has no strong enough fence.
 pub proof fn only_fences_order_plain_code(code: [Instruction], reorderings: Table) {
-  require is_plain(code)
+  require is_plain(code), code.size <= 1 << 48
   claim every first in 0..code.size {
     every second in 0..code.size {
       every needed: Fence {
@@ -189,5 +203,138 @@ pub proof fn only_fences_order_plain_code(code: [Instruction], reorderings: Tabl
         }
       }
     }
+  } by {
+    plain_pair(code, reorderings, first, second, needed)
   }
+}
+
+proof fn plain_pair(
+  code: [Instruction],
+  reorderings: Table,
+  first: Size,
+  second: Size,
+  needed: Fence,
+) {
+  require is_plain(code), code.size <= 1 << 48, first < code.size, second < code.size
+  claim if code[first].op is :access(_) and code[second].op is :access(_) {
+    is_exposed(code, reorderings, first, second, needed) == leads_to(code, first, second, needed)
+  }
+
+  if code[first].op is :access(a) and code[second].op is :access(b) {
+    from = Stop { at: first, debt: Debt { first: a, needed } }
+    plain_path_carries(code, reorderings, b, from, second)
+    prove every debt: Debt {
+      if carries(code, reorderings, b, from, Stop { at: second, debt }) {
+        leads_to(code, first, second, needed)
+      }
+    } by {
+      to = Stop { at: second, debt }
+      prove every trip: Trip {
+        if is_trip(code, reorderings, b, trip.stops, from, to) {
+          leads_to(code, first, second, needed)
+        }
+      } by {
+        plain_trip_leads(code, reorderings, b, trip.stops, from, to, trip.stops.size - 1)
+      }
+    }
+  }
+}
+
+proof fn plain_trip_leads(
+  code: [Instruction],
+  reorderings: Table,
+  second: Access,
+  stops: [Stop],
+  from: Stop,
+  to: Stop,
+  now: Int,
+) {
+  require is_plain(code), is_trip(code, reorderings, second, stops, from, to), 1 <= now < stops.size
+  claim stops[now].debt == from.debt and leads_to(code, from.at, stops[now].at, from.debt.needed)
+
+  paths.one_step(code, stops[now - 1].at, stops[now].at, from.debt.needed)
+  if now > 1 {
+    plain_trip_leads(code, reorderings, second, stops, from, to, now - 1)
+    paths.join(code, from.at, stops[now - 1].at, stops[now].at, from.debt.needed)
+  }
+}
+
+proof fn plain_path_carries(
+  code: [Instruction],
+  reorderings: Table,
+  second: Access,
+  from: Stop,
+  to: Size,
+) {
+  require is_plain(code), code.size <= 1 << 48
+
+  spec debt = from.debt
+  claim if leads_to(code, from.at, to, debt.needed) {
+    carries(code, reorderings, second, from, Stop { at: to, debt })
+  }
+
+  is_reached =
+    range_list(0, code.size).map(at => carries(code, reorderings, second, from, Stop { at, debt }))
+  prove every at in 0..code.size {
+    every next in 0..code.size {
+      if can_step(code, at, next)
+          and (at == from.at or (is_reached[at] and paths.is_open(code, at, debt.needed))) {
+        is_reached[next]
+      }
+    }
+  } by {
+    first_step(code, reorderings, second, from, Stop { at: next, debt })
+    next_step(code, reorderings, second, from, Stop { at, debt }, Stop { at: next, debt })
+  }
+
+  paths.stays_enclosed(code, is_reached, from.at, to, debt.needed)
+}
+
+pub proof fn plain_paths_expose(
+  code: [Instruction],
+  reorderings: Table,
+  first: Size,
+  via: Size,
+  second: Size,
+  fence: Fence,
+) {
+  require is_plain(code), code.size <= 1 << 48, max(first, max(via, second)) < code.size
+  claim if code[first].op is :access(a)
+      and code[second].op is :access(b)
+      and fence_between(reorderings, a, b) == fence
+      and leads_to(code, first, via, fence)
+      and leads_to(code, via, second, fence) {
+    is_exposed_at(code, reorderings, first, via, second, fence)
+  }
+
+  if code[first].op is :access(a) and code[second].op is :access(b) {
+    debt = Debt { first: a, needed: fence }
+    plain_path_carries(code, reorderings, b, Stop { at: first, debt }, via)
+    plain_path_carries(code, reorderings, b, Stop { at: via, debt }, second)
+  }
+}
+
+// The harm would be to take an atomic for a fence. On a processor that keeps no order, one on some
+// other variable does nothing for the accesses on either side of it.
+pub proof fn an_atomic_is_no_fence(
+  code: [Instruction],
+  reorderings: Table,
+  a: Access,
+  between: Access,
+  b: Access,
+  needed: Fence,
+) {
+  require code.size >= 3,
+    code[0].op == :access(a),
+    code[1].op == :access(between),
+    code[2].op == :access(b)
+  require between.variable != a.variable
+  require reorderings.load_load is not none, reorderings.load_store is not none
+  require reorderings.store_load is not none, reorderings.store_store is not none
+  claim is_exposed(code, reorderings, 0, 2, needed)
+
+  debt = Debt { first: a, needed }
+  (from, via) = (Stop { at: 0, debt }, Stop { at: 1, debt })
+  first_step(code, reorderings, b, from, via)
+  next_step(code, reorderings, b, from, via, Stop { at: 2, debt })
 }

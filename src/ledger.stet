@@ -273,5 +273,69 @@ proof fn entries_suffice(
 ) {
   require is_balanced(code, reorderings, judgment, entries, :light)
   require is_balanced(code, reorderings, judgment, entries, :full)
+  require code.size <= 1 << 48
   claim is_fenced(code, reorderings, judgment)
+
+  prove every first in 0..code.size {
+    every second in 0..code.size {
+      every needed: Fence {
+        if can_run(code, first) and is_judged(judgment, needed, code[first].op, code[second].op) {
+          not is_exposed(code, reorderings, first, second, needed)
+        }
+      }
+    }
+  } by {
+    if code[first].op is :access(a) and code[second].op is :access(b) {
+      from = Stop { at: first, debt: Debt { first: a, needed } }
+      prove every debt: Debt {
+        not debts.carries(code, reorderings, b, from, Stop { at: second, debt })
+      } by {
+        to = Stop { at: second, debt }
+        prove every trip: Trip { not is_trip(code, reorderings, b, trip.stops, from, to) } by {
+          if is_trip(code, reorderings, b, trip.stops, from, to) {
+            trip_is_entered(
+              code,
+              reorderings,
+              judgment,
+              entries,
+              b,
+              trip.stops,
+              trip.stops.size - 1,
+            )
+          }
+        }
+      }
+    }
+  }
+}
+
+// A judged pair's debt is in the entry of each instruction on its way.
+proof fn trip_is_entered(
+  code: [Instruction],
+  reorderings: Table,
+  judgment: Judgment,
+  entries: [Entry],
+  second: Access,
+  stops: [Stop],
+  now: Int,
+) {
+  require is_balanced(code, reorderings, judgment, entries, :light)
+  require is_balanced(code, reorderings, judgment, entries, :full)
+  require 1 <= now < stops.size, can_run(code, stops[0].at)
+  require is_trip(code, reorderings, second, stops, stops[0], stops[stops.size - 1])
+  require code[stops[0].at].op == :access(stops[0].debt.first)
+  require is_judged(judgment, stops[0].debt.needed, code[stops[0].at].op, :access(second))
+
+  spec stop = stops[now]
+  claim can_run(code, stop.at)
+    and entries[stop.at].owed(stop.debt.needed).has(reorderings, judgment, second, stop.debt)
+
+  last = stops[now - 1]
+  if now > 1 {
+    trip_is_entered(code, reorderings, judgment, entries, second, stops, now - 1)
+  }
+
+  paths.one_step(code, last.at, stop.at, none)
+  paths.join(code, 0, last.at, stop.at, none)
+  prove holds_at(code, reorderings, judgment, entries, last.debt.needed, last.at)
 }

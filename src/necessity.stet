@@ -93,6 +93,7 @@ fn are_needed_in_plain_code(
     (:access(a), :access(b)) = (written[first].op, written[second].op) else return false
     if reorderings.fence_for(a.kind, b.kind) != placed.fence { return false }
 
+    proof debts.plain_paths_expose(written, reorderings, first, at, second, placed.fence)
     ways_in.push(Route { from: first, to: at, avoided: placed.fence })
     ways_out.push(Route { from: at, to: second, avoided: placed.fence })
   }
