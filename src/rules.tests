@@ -68,6 +68,16 @@ test "with atomics too, the fences are enough, and each is needed" (seed: u64) {
   }
 }
 
+test "likewise where atomics stand in on their own cells, and the code acts in order" (seed: u64) {
+  var rng = random.new(seed)
+  for _ in 0..10 {
+    reorderings = samples.random_loose_table(edit rng)
+    source = samples.random_crowded_pool(edit rng, 10)
+    expect_just_enough(source, reorderings)
+    expect acts_in_order(fenced(source, reorderings), reorderings, edit rng)
+  }
+}
+
 fn expect_just_enough(source: Str, reorderings: Table) {
   output = fencing.fence_listing(source, reorderings).listing
   threads = listing.parse(output)
@@ -263,6 +273,15 @@ test "the classic litmus tests go wrong without their fences, and not with them"
     expect not acts_in_order(listing.parse(listing_of(program)), weak, edit rng)
     expect acts_in_order(fenced(listing_of(program), weak), weak, edit rng)
   }
+}
+
+test "a light fence after a stand-in is enough for the processor, and one before it isn't" {
+  other = "store y, 1; fence.full; load r0, x"
+  after = listing_of(["store x, 1; swap r0, x, 2; fence.light; load r0, y", other])
+  before = listing_of(["store x, 1; fence.light; swap r0, x, 2; load r0, y", other])
+  var rng = random.new(1)
+  expect acts_in_order(listing.parse(after), weak, edit rng)
+  expect not acts_in_order(listing.parse(before), weak, edit rng)
 }
 
 test "reading your own store early doesn't keep a later load behind it" {

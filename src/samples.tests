@@ -121,6 +121,25 @@ pub fn with_atomics(edit rng: random.Rng, source: Str) -> Text {
   memory + text
 }
 
+// A pool on so few cells that its atomics often stand in by sharing one, in just some copies.
+pub fn random_crowded_pool(edit rng: random.Rng, max_size: Int) -> Text {
+  code = random_code(edit rng, ["a[self]", "a[self]", "a[0]", "a[1]", "x"], max_size, 13)
+  other = random_code(edit rng, ["a[0]", "a[1]", "a[r1]", "x", "x"], 4, 10)
+  pool = with_atomics(edit rng, "thread pool * {rng.between(2, 3)}\n{code}")
+  "memory x, a[3]\n{pool}thread other\n{other}"
+}
+
+// No row is kept, so an atomic can only stand in on its own cell.
+pub fn random_loose_table(edit rng: random.Rng) -> Table {
+  rows = random_table(edit rng)
+  Table {
+    load_load: rows.load_load else :full,
+    load_store: rows.load_store else :full,
+    store_load: rows.store_load else :full,
+    store_store: rows.store_store else :full,
+  }
+}
+
 // Writes each pool out by hand, as a plain thread for each copy.
 pub fn pasted(source: Str) -> Text {
   parts = source.split_text("thread ").list()
