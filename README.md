@@ -29,7 +29,7 @@ Read each cycle downward. Its links can't all hold on a processor that keeps ord
           fence.light  # keeps 'load r0, ready' before 'load r1, route'
           load r1, route
 
-Without `--out`, only the report is printed. The exit code is 0 on success, 2 for a bad command line or input, and 3 if output couldn't be written. examples/ also has a packet ring and a lock.
+Without `--out`, only the report is printed. The exit code is 0 on success, 2 for a bad command line or input, and 3 if output couldn't be written. examples/ also has a packet ring, Peterson's lock and a pool of workers.
 
 ## The table
 There's one row for each kind of pair: the earlier access, the later one, and the weakest fence that orders them, or `kept` if the processor never reorders them. In both files, `#` starts a comment.
@@ -46,45 +46,81 @@ One listing holds all the threads.
 |-|-|
 | `memory ready, ring[256]` | Declares variables and arrays, before they're used |
 | `thread NAME` | Begins a thread, which runs from its first line until `halt` or its end |
+| `thread NAME * 8` | Begins a pool of copies, numbered from 0. The count is decimal, from 1 to 64 |
 | `LABEL:` | Names the next instruction, on this line or a later one. Each thread has its own labels |
-| `load REGISTER, CELL` and `store CELL, VALUE` | A cell is `ready`, `ring[3]` or `ring[r1]` |
-| `move REGISTER, VALUE` | A register is `r` and a number. A value is a register, `-7` or `0xff` |
+| `load REGISTER, CELL` and `store CELL, VALUE` | A cell is `ready`, `ring[3]`, `ring[self]` or `ring[r1]` |
+| `swap REGISTER, CELL, VALUE` | An atomic, which loads and stores its cell at one moment. Likewise `fetch_add` |
+| `cas REGISTER, CELL, VALUE, VALUE` | An atomic with the expected value, and then the new one. If it fails, it stores the old value back |
+| `move REGISTER, VALUE` | A register is `r` and a number. A value is a register, `-7`, `0xff` or `self` |
 | `add REGISTER, VALUE, VALUE` | Likewise `sub`, `mul`, `and`, `or`, `xor`, `shl`, `shr`, `eq` and `lt` |
 | `jump LABEL`, `jz REGISTER, LABEL`, `jnz REGISTER, LABEL` | Jumps always, if the register is zero, or if it isn't |
 | `fence.light`, `fence.full`, `nop`, `halt` | |
 
 NOTES.md lists what's assumed about the processor. Check that against yours.
 
+## Pools and atomics
+examples/pool.code has eight workers that share a lock. With examples/weak.table, it's saved with two light fences, and neither is in the wait:
+
+    thread worker * 8
+    take:   cas r0, lock, 0, 1
+            jnz r0, take            # Wait for the lock.
+            fence.light  # keeps 'cas r0, lock, 0, 1' before 'load r1, flows'
+            load r1, flows
+            add r1, r1, 1
+            store flows, r1
+            fence.light  # keeps 'store flows, r1' before 'store lock, 0'
+            store lock, 0
+            load r2, sent[self]
+            add r2, r2, 1
+            store sent[self], r2
+            jump take
+
+Each copy is a thread, and `self` is its number, or 0 in a plain thread. So `sent[self]` is private here, and `sent` has to have a cell for every copy. A fence serves all the copies, and is reported once. Its cycle names the lowest copies that give it:
+
+    worker: fence.light before line 7, in a loop
+      worker.0  line 5  cas r0, lock, 0, 1  has to stay before
+      worker.0  line 7  load r1, flows      may miss
+      worker.1  line 9  store flows, r1     comes before
+      worker.1  line 5  cas r0, lock, 0, 1  may be seen by line 5
+
+An atomic conflicts as a store does. In a pair it's both a load and a store, so the weakest row that fits applies.
+
+On a path between a pair, an atomic *stands in* for the first access if the two are surely to one cell, or the table keeps them in order. From there the path needs only what the atomic and the second access would, and a later atomic can stand in again. Above, `store lock, 0` would need a full fence before the next trip's `load r1, flows`, but the `cas` stands in for it, so a light one after the `cas` will do. Atomics on private memory stand in too. Plain loads and stores never do.
+
 ## How it works
 1. **Sharing** (src/sharing.stet). Two accesses conflict if they're in different threads, may be to one cell, and aren't both loads. The rest are ignored.
 2. **Cycles** (src/cycles.stet). Two accesses of a thread are *critical* if the table lets them be reordered, and conflicts and the other threads' program order lead from the second back to the first, by way of more than one cell.
-3. **Placement** (src/placement.stet, src/hoisting.stet). Starting from a fence everywhere, it removes each that isn't needed, busiest first, and then moves the rest to where they run less often. If any moved, it sweeps once more. No fence in the result can be dropped or weakened, but another placement might have fewer.
+3. **Placement** (src/placement.stet, src/hoisting.stet). A pool's copies have their critical pairs merged (src/demands.stet). Starting from a fence everywhere, it removes each that isn't needed, busiest first, and then moves the rest to where they run less often. If any moved, it sweeps once more. No fence in the result can be dropped or weakened, but another placement might have fewer.
 4. **Checks** (src/fencing.stet). The fenced listing is read back from its text, and checked as described below.
 
-On four cores, 8 threads of 2,000 instructions take under 0.1 s, and 16 threads of 20,000 that all share 1,000 variables take about 4 s and 230 MB. Time and memory grow with the square of the number of shared cells. Time also grows with the square of a thread's branches, if a path can skip them all without passing a fence, or of the depth of its loops: 5,000 conditional stores in a row take about 5 s.
+On four cores, 8 threads of 2,000 instructions take under 0.1 s, and 16 threads of 20,000 that all share 1,000 variables take about 4 s and 230 MB. Time and memory grow with the square of the number of shared cells. Time also grows with the square of a thread's branches, if a path can skip them all without passing a fence, or of the depth of its loops: 5,000 conditional stores in a row take about 5 s. Making a third of the stores atomic adds about half to the time, and more if they're on thousands of cells.
+
+A pool of 64 takes about half as long as its pasted copies. Copies in which `self` and a number name the same atomic's cell have to be followed one at a time, and a pool where all do can take up to a third longer than pasted.
 
 ## What's proved, and what's tested
-The claims are on `fence_listing` in src/fencing.stet. src/paths.stet and src/criticality.stet say what they mean by a path and a cycle.
+The claims are on `fence_listing` in src/fencing.stet. src/paths.stet, src/debts.stet and src/criticality.stet say what they mean by a path, a stand-in and a cycle. Each copy of a pool counts as a thread, so the one saved copy is checked for all its cores.
 
 **Checked on every run,** by checkers that are proved never to pass a result that breaks these rules. If one fails, the program panics, and neither saves nor reports anything.
 
 | Rule | Checker, in src/ |
 |-|-|
-| In the fenced listing, every pair that's on a cycle and may be reordered has a strong enough fence on every path between its two accesses, however often the path loops. That covers all cycles that visit each thread at most once and don't stay on one cell, and not just those that the search found | exhaustion, census, orders and coverage, joined in safety |
-| So does any other pair that was judged critical | coverage |
-| Each thread of the fenced listing is the given one with just the reported fences, at their sites and strengths. No instruction is lost, moved or changed, except that a branch may be turned round for its fence, and each jump leads where it did | insertion |
+| In the fenced listing, every pair that's on a cycle and may be reordered has a strong enough fence on every path between its two accesses, however often the path loops, unless a stand-in leaves that path needing none. That covers all cycles that visit each thread at most once and don't stay on one cell, and not just those that the search found | exhaustion, census, orders, coverage and ledger, joined in safety |
+| So does any other pair that was judged critical | coverage and ledger |
+| Each thread of the fenced listing is the given one with just the fences reported for it or its pool, at their sites and strengths. No instruction is lost, moved or changed, except that a branch may be turned round for its fence, and each jump leads where it did | insertion |
 | Each fence has a cycle: its accesses can all be reached, are in program order within each thread, and may conflict between threads, and the way back isn't all single stores. So no fence is for private memory. With up to nine threads, the cycle visits none twice. With more it may, and then that fence may be needless | justification |
-| Each added fence is the very one that the table asks for its pair, and the only one that's strong enough on some path between them. So that pair would lack its fence if this one were lighter or left out | justification and necessity |
+| In at least one copy, each added fence is the very one that some path between its pair needs at that place, and nothing else orders that path. So that pair would lack its fence if this one were lighter or left out | justification, necessity and pursuit |
 
 **Proved,** for runs that get past those checks:
 - A second run, on the fenced listing with the same table, adds no fence and gives back the same text. That holds for any number of threads.
+- In code with no atomics, only a strong enough fence counts as ordering a path.
 - The command hands only a checked listing to the one function that writes files, and makes its report from the fences of that same run.
 
-**Where the proofs stop.** They take the two readers' word for what a listing and a table say, so they don't cover comments, layout or the sizes in `memory` lines. They don't show that a run ends, or that its checks pass. A path may take either way of any branch, so it may be one that no real values would follow. Likewise, no one choice of computed indexes need fit a whole cycle, and a pair may already be in order through a third access. So a fence may be needless, as NOTES.md describes. They don't show that the command reads the listing that you named, or that it saves at all. And they don't show that fencing every cycle is enough for the processor, which rests on Shasha and Snir's argument and the assumptions in NOTES.md.
+**Where the proofs stop.** They take the two readers' word for what a listing and a table say, so they don't cover comments, layout, the sizes in `memory` lines, or how a pool is read as its copies. They don't show that a run ends, or that its checks pass. A path may take either way of any branch, so it may be one that no real values would follow. Likewise, no one choice of computed indexes need fit a whole cycle, and a pair may already be in order through a third access. So a fence may be needless, as NOTES.md describes. They don't show that the command reads the listing that you named, or that it saves at all. And they don't show that fencing every cycle is enough for the processor, which rests on Shasha and Snir's argument and the assumptions in NOTES.md.
 
 **Only tested,** on examples and generated programs:
-- On a simulated processor that reorders all that its table allows, fenced code gives only results that an in-order one could. Every schedule is tried for up to four threads with nine accesses in all. For up to twelve threads with twelve accesses each, some hostile schedules are.
+- On a simulated processor that reorders all that its table allows, fenced code, with or without pools and atomics, gives only results that an in-order one could. Every schedule is tried for up to four threads with nine accesses in all. For up to twelve threads with twelve accesses each, some hostile schedules are.
 - The checks pass, and the search judges no more pairs critical than trying every cycle does, with up to nine threads. The two are also compared on up to twelve, and on both sides of the search's limit.
 - A fence is in a loop, at any depth, only if no fences outside that loop could replace it. A poll that branches round its work passes no fence when there's nothing to do, unless its own loads are critical. As first placed, a fence is in a wait only if no quieter sites would do, and moving fences never makes a run pass more of them, except to take one out of a loop.
+- A pool reads as its pasted copies do, and once it's saved and pasted out, it gets no more fences. A cycle goes through the lowest copies that it can.
 - The two files are read correctly, comments and layout are kept, and the printed report reads back as the fences and cycles that were checked.
 - The listing is saved whole or not at all.

@@ -24,6 +24,12 @@ expect_summary message weak "2 fences to add: 2 light and 0 full, with 0 in loop
 tail -n 5 fenced | cat report - | sed 's/^./    &/' > quoted
 if grep -vxF -f "$top/README.md" quoted; then echo "README.md lacks those lines"; exit 1; fi
 
+# It also quotes the pool's fenced code, and its first cycle.
+expect_summary pool buffered "No fences to add."
+expect_summary pool weak "2 fences to add: 2 light and 0 full, with 2 in loops."
+{ head -n 5 report; tail -n 13 fenced; } | sed 's/^./    &/' > quoted
+if grep -vxF -f "$top/README.md" quoted; then echo "README.md lacks those lines"; exit 1; fi
+
 code=0
 "$PROGRAM" missing --table "$top/examples/weak.table" 2> error || code=$?
 [ "$code" = 2 ]
