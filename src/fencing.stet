@@ -138,7 +138,7 @@ pub proof fn second_run_adds_nothing(source: Str, reorderings: Table) {
       and fence_listing(once.listing, reorderings) returns twice {
     // The second run reads what the first wrote, and so makes the same judgments.
     prove twice.threads == once.written
-    prove twice.outcome.key == once.outcome.key
+    prove twice.outcome.key == once.outcome.key  // Fences leave the key alone.
     prove identical(twice.outcome.judgments, once.outcome.judgments)
     prove every home, fences in twice.outcome.fences { fences.size == 0 } by {
       if fences.first() is some(placed) {

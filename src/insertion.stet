@@ -199,7 +199,7 @@ proof fn step_is_kept(
   // The step is direct, or goes through a fence after the instruction.
   extend(written, here, here, start)
   extend(written, here, here, here + 1)
-  extend(written, here, here + 1, start)
+  extend(written, here, here + 1, start)  // This goes on from that fence.
 
   // A branch that's turned round goes through its fence and its jump, or else skips them.
   extend(written, here, here + 1, here + 2)
