@@ -1,9 +1,7 @@
 # Notes
 
 ## Open questions
-- **A light fence in a loop, or a full one outside it?** Rules 3 and 6 pull apart when an atomic in a loop stands in for an access before the loop. It's assumed that the quieter site wins, so the full fence goes ahead of the loop or the wait, where a light one wouldn't do. Between equally busy sites, the light fence wins.
-- **Which loops with an atomic are waits?** Every atomic stores, yet a spin on a lock is a wait. It's assumed that an atomic may be a failed try, which doesn't end a wait, if the straight code after it ends in `jz` or `jnz`. Any other counts as a store.
-- **How is a link into an atomic worded?** An atomic's links are to be worded as a store's, but in the owner's example a store "may be seen by" a `swap`. The example is followed: an atomic's own row reads as a store's would, and a store or an atomic "may be seen by" an atomic, not "overwritten by" it.
+- **Which fence does `--trim` keep, where either of two would do?** Each is spare, but only one can go. It's assumed that the choice is made as it is for a new fence: the busiest goes first, and between equally busy ones, a full one before a light one, and then the one that runs first. So another choice might remove more fences.
 
 ## Settled
 SPEC.md invents a processor but doesn't describe it. The owner has accepted these answers.
@@ -14,6 +12,11 @@ SPEC.md invents a processor but doesn't describe it. The owner has accepted thes
 - **Does a dependency keep two accesses in order?** No, which can only add fences.
 - **What does a light fence order?** The table says, for each of the four kinds of pair. A full fence orders them all.
 - **Can one thread's code run on several cores at once?** Only if it's listed as a pool. Each copy counts as a thread, everywhere in these notes.
+- **A light fence in a loop, or a full one outside it?** Rules 3 and 6 pull apart when an atomic in a loop stands in for an access before the loop. The quieter site wins, so the full fence goes ahead of the loop or the wait, where a light one wouldn't do. Between equally busy sites, the light fence wins.
+- **Which loops with an atomic are waits?** Every atomic stores, yet a spin on a lock is a wait. An atomic may be a failed try, which doesn't end a wait, if the straight code after it ends in `jz` or `jnz`. Any other counts as a store.
+- **How is a link into an atomic worded?** An atomic's own row reads as a store's would, and a store or an atomic "may be seen by" an atomic, not "overwritten by" it.
+- **Does a cycle always name the lowest copies?** Not if its rows compete for the last free copy. Its numbers are then valid, but may not be the lowest.
+- **Are pools and atomics fast enough?** Yes, at the speeds that README.md gives.
 
 **A needless fence is acceptable in these three cases.** Each falls short of rule 3, and the first two of rule 4, but none can lose a fence.
 
@@ -30,6 +33,9 @@ SPEC.md invents a processor but doesn't describe it. The owner has accepted thes
 6. A fence isn't put in a loop if its pair can be ordered outside it.
 7. Apart from its fences, my code does what it did before.
 8. The one saved copy of a pool's code is safe on all its cores: pasted out for each, it needs no further fence.
+9. A trimmed listing has no spare fence left: without any one of its fences, it would need a new one.
+10. The report names exactly the fences that were taken out.
+11. No given fence is moved or made lighter, and none is removed without `--trim`.
 
 ## Other rules
 - Values aren't tracked. Either way of a branch may be taken, and a computed index may name any cell of its own array, but nothing outside it. So an array that two threads index by register counts as shared, even if they keep to different cells.
@@ -41,7 +47,8 @@ SPEC.md invents a processor but doesn't describe it. The owner has accepted thes
 - An atomic that stands in on the very cell of a pair's second access leaves that path needing no fence, whatever atomics follow.
 - Leaving an inner loop comes before leaving a wait. So if a poll's only test for work is the test at the top of its inner loop, the fence goes before that loop, and an idle poll passes it.
 - If both arms of a branch need the same fence, one goes before the branch. It runs just as often as the two would, though the report may then put it in a busier loop.
-- Fences in the given code are counted, and never removed or changed. A light one where a full one is needed stays, and a full one is added.
+- Fences in the given code are counted when new ones are placed, even those that `--trim` then removes. Where a light one is given and a full one is needed, a full one is added.
+- A removed fence's labels stay, on a line of their own. A branch that was once turned round for it isn't turned back.
 - A fence that's needed only when a branch is taken turns that branch round, to skip over the fence and a jump. The new label begins with `past_fence_`.
 - Code that can't be reached gets no fences and causes none.
 - A listing's lines end with LF or CR LF. One with a CR in the middle of a line is refused. A byte-order mark is ignored, and isn't saved.
