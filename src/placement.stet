@@ -46,6 +46,42 @@ fn try_weaken(edit sweeps: [Sweep], flow: Flow, node: u32, fence: Fence) -> Bool
   true
 }
 
+// Takes away those of the candidates that the plan can do without, in the order that `settle`
+// would. The plan has to order every critical pair already, and `flow` must have no fences of its
+// own.
+pub fn Plan.trim(edit self, flow: Flow, demands: [Demands], is_candidate: fn(u32) -> Bool) {
+  var sweeps = demands.map(its => Sweep(flow, its))
+  for fence in [Fence.full, Fence.light] {
+    for node in flow.order {
+      if not @has_fence(flow, node, fence) and not try_weaken(edit sweeps, flow, node, fence) {
+        panic("the plan needs no more fences")
+      }
+    }
+  }
+
+  for (node, fence) in removal_order(flow, @heats, @added) {
+    if @added[node] == fence and is_candidate(node) and try_remove(edit sweeps, flow, node, fence) {
+      @added[node] = none
+    }
+  }
+}
+
+// A full fence goes whole or not at all, and a sweep can't be undone. So it's only made light once
+// it's known that the light one could go too. That can't change in between: a path that gets
+// through it, and comes round again with a stand-in, would be no better ordered if it skipped that
+// trip.
+fn try_remove(edit sweeps: [Sweep], flow: Flow, node: u32, fence: Fence) -> Bool {
+  if fence == :light { return try_weaken(edit sweeps, flow, node, :light) }
+
+  for edit sweep in sweeps {
+    if not sweep.can_weaken(node, :light) { return false }
+  }
+
+  if not try_weaken(edit sweeps, flow, node, :full) { return false }
+  if not try_weaken(edit sweeps, flow, node, :light) { panic("no light fence was needed here") }
+  true
+}
+
 // Whether a node has a fence that's at least this strong, either added or in the given code.
 pub fn Plan.has_fence(self, flow: Flow, node: Size, needed: Fence) -> Bool {
   if @added[node] is some(fence) and fence.is_enough_for(needed) { return true }
