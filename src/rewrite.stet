@@ -1,4 +1,4 @@
-// Writes fences into a listing, keeping its comments and layout.
+// Writes fences into a listing, or takes them out, keeping its comments and layout.
 import ./bytecode { Instruction, Thread }
 import ./pass { Listed, Placed }
 
@@ -21,6 +21,27 @@ pub fn with_fences(source: Str, threads: [Thread], fences: [List<Placed>]) -> Te
 
   writer.copy_to(source.size)
   take writer.output
+}
+
+// Each fence goes with its comment, and with its whole line unless that has labels. They have to be
+// from `source`. A pool's may be given once for each copy.
+pub fn without_fences(source: Str, fences: [Instruction]) -> Text {
+  columns = Map.of(fences, fence => (fence.line, fence.column))
+  var output = "", start = 0
+  for index, line in source.split('\n') {
+    end = min(start + line.size + 1, source.size)  // The last line has no LF.
+    if columns.get(index + 1) is some(column) {
+      labels = line[..column].trim_end()
+      ending = source[start + line.trim_suffix("\r").size..end]
+      if not labels.is_empty() { output.add("{labels}{ending}") }
+    } else {
+      output.add(source[start..end])
+    }
+
+    start = end
+  }
+
+  output
 }
 
 fn unused_prefix(source: Str) -> Text {

@@ -34,6 +34,27 @@ test "new lines end as the others do" (seed: u64) {
   expect fenced(source.replace("\n", "\r\n")) == fenced(source).replace("\n", "\r\n")
 }
 
+fn unfenced(source: Str) -> Text {
+  code = listing.parse(source).flat_map(thread => thread.code)
+  without_fences(source, code.filter(instruction => instruction.op is :fence(_)))
+}
+
+test "a removed fence takes its comment and its line, but not its labels" {
+  cases: List<(Str, Str)> = [
+    ("# why\n\n\tfence.full # é: so\n\n nop # this\n", "# why\n\n\n nop # this\n"),
+    ("fence.full\nfence.light\nnop", "nop"),
+    (" a: b:\tfence.light  # why\n jump a\n", " a: b:\n jump a\n"),
+    ("nop\n  fence.light", "nop\n"),
+    ("jump end\nend: fence.light", "jump end\nend:"),
+  ]
+
+  newline = each("\n", "\r\n")
+  for (before, after) in cases {
+    expect unfenced("thread t * 2\n{before}".replace("\n", newline))
+      == "thread t * 2\n{after}".replace("\n", newline)
+  }
+}
+
 // Runs a thread, with r0 zero or not as `is_zero` says at each branch, and lists what it does.
 fn run(thread: Thread, is_zero: [Bool]) -> List<Text> {
   var done = List<Text>(), at = 0, branches = 0, idle = 0
