@@ -14,7 +14,7 @@ import ./pass { Outcome, Placed, fences_in }
 import ./reordering { Table }
 import ./rewrite
 import ./safety
-import ./sharing { key_of }
+import ./sharing { Sharing, key_of }
 
 // `threads` is the code as it was given, which the outcome's positions refer to. `written` is the
 // code that's in `listing`, and `layouts` say where each instruction went.
@@ -115,15 +115,7 @@ pub fn fence_listing(source: Str, reorderings: Table) -> Fenced {
   written = listing.parse(fenced) catch _ { panic("the fenced listing can't be read back") }
   layouts = check_copies(threads, outcome.fences, written)
   check_necessity(threads, reorderings, outcome, written, layouts)
-
-  flows = flows_of(written)
-  check_coverage(written, flows, reorderings, outcome.judgments)
-  if key_of(flows) != outcome.key { panic("the fences changed what the threads share") }
-  if not census.is_complete(outcome.key.sharing(), outcome.judgments, written, flows) {
-    panic("a conflict or an order in the code was overlooked")
-  }
-
-  proof safety.checks_suffice(written, reorderings, outcome.key.sharing(), outcome.judgments)
+  check_safety(written, reorderings, outcome)
   Fenced { threads, outcome, listing: fenced, written, layouts }
 }
 
@@ -158,7 +150,7 @@ pub spec fn Fenced.has_no_fences(self) -> Bool {
   every fences in @outcome.fences { fences.size == 0 }
 }
 
-spec fn Fenced.has_every_thread(self) -> Bool {
+pub spec fn Fenced.has_every_thread(self) -> Bool {
   count = @threads.size
   @written.size == count
     and @layouts.size == count
@@ -202,6 +194,38 @@ fn checked_layout(given: Thread, fences: [Placed], written: Thread) -> Layout {
   }
 
   layout
+}
+
+pub spec fn misses_no_pair(outcome: Outcome, sharing: Sharing, reorderings: Table) -> Bool {
+  every home, judgment in outcome.judgments {
+    cycles.misses_no_pair(sharing, reorderings, home, judgment.critical)
+  }
+}
+
+pub fn check_safety(written: [Thread], reorderings: Table, outcome: Outcome) {
+  require written.size == outcome.judgments.size
+  claim outcome.key == key_of(flows_of(written))
+  claim every home, thread in written {
+    coverage.is_fenced(thread.code, reorderings, outcome.judgments[home])
+  }
+
+  claim if misses_no_pair(outcome, outcome.key.sharing(), reorderings) {
+    criticality.is_safe(written, reorderings)
+  }
+
+  flows = flows_of(written)
+  check_coverage(written, flows, reorderings, outcome.judgments)
+  if key_of(flows) != outcome.key { panic("the fences changed what the threads share") }
+  sharing = outcome.key.sharing()
+  if not census.is_complete(sharing, outcome.judgments, written, flows) {
+    panic("a conflict or an order in the code was overlooked")
+  }
+
+  prove if misses_no_pair(outcome, sharing, reorderings) {
+    criticality.is_safe(written, reorderings)
+  } by {
+    safety.checks_suffice(written, reorderings, sharing, outcome.judgments)
+  }
 }
 
 fn check_coverage(written: [Thread], flows: [Flow], reorderings: Table, judgments: [Judgment]) {

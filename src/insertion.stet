@@ -104,7 +104,7 @@ fn has_op(code: [Instruction], at: Int, op: Op) -> Bool {
   0 <= at < code.size and code[at].op == op
 }
 
-fn retargeted(op: Op, starts: [Size]) -> Op? {
+pub fn retargeted(op: Op, starts: [Size]) -> Op? {
   match op {
     :jump(target) => :jump(try starts.get(target))
     :branch(target) => :branch(try starts.get(target))

@@ -121,6 +121,23 @@ pub fn with_atomics(edit rng: random.Rng, source: Str) -> Text {
   memory + text
 }
 
+// Scatters fences through a generated listing's code, some with labels or comments.
+pub fn with_stray_fences(edit rng: random.Rng, source: Str) -> Text {
+  density = [0.1, 0.3, 0.6][rng.below(3)]
+  var text = "", is_in_thread = false
+  for line in source.lines() {
+    text.add("{line}\n")
+    if line.starts_with("thread") { is_in_thread = true }
+    while is_in_thread and rng.chance(density) {
+      if rng.chance(0.2) { text.add("stray{text.size}:") }
+      text.add(if rng.chance(0.5) { "  fence.light" } else { "  fence.full" })
+      text.add(if rng.chance(0.5) { "\n" } else { "  # by hand\n" })
+    }
+  }
+
+  text
+}
+
 // A pool on so few cells that its atomics often stand in by sharing one, in just some copies.
 pub fn random_crowded_pool(edit rng: random.Rng, max_size: Int) -> Text {
   code = random_code(edit rng, ["a[self]", "a[self]", "a[0]", "a[1]", "x"], max_size, 13)

@@ -1,0 +1,104 @@
+// Fences a listing, takes its spare fences out, and checks the result before anyone sees it.
+import parallel
+import ./bytecode { Instruction, Thread }
+import ./coverage
+import ./criticality
+import ./fencing { Fenced, fence_listing }
+import ./insertion { Layout }
+import ./listing
+import ./removal { Cuts }
+import ./reordering { Table }
+import ./rewrite
+import ./spares
+
+// `spare_lines` are the removed fences' lines in the given listing. `left` is the code that's in
+// `listing`, and `cuts` say where each instruction of the fenced code went.
+pub data Trimmed {
+  fenced: Fenced,
+  spare_lines: Set<Size>,
+  listing: Text,
+  left: List<Thread>,
+  cuts: List<Cuts>,
+}
+
+pub fn trim_listing(source: Str, reorderings: Table) -> Trimmed {
+  // It adds the same fences as a run that doesn't trim, and refuses the same listings.
+  claim if fence_listing(source, reorderings) returns fenced {
+    succeeds and identical(result.fenced, fenced)
+  } else {
+    fails
+  }
+
+  claim if succeeds { listing.parse(result.listing) == result.left }
+  claim if succeeds { result.has_every_thread() }
+
+  // What's left is the fenced code less the given fences on the spare lines, and nothing else.
+  claim if succeeds {
+    fenced = result.fenced
+    every home, thread in result.left {
+      result.cuts[home].are_just(
+        fenced.threads[home].code,
+        fenced.layouts[home],
+        result.spare_lines,
+      ) and is_remainder(fenced.written[home], result.cuts[home], thread)
+    }
+  }
+
+  // No pair that's on a cycle, or that was judged critical, has lost its fence.
+  claim if succeeds { criticality.is_safe(result.left, reorderings) }
+  claim if succeeds {
+    every home, thread in result.left {
+      coverage.is_fenced(thread.code, reorderings, result.fenced.outcome.judgments[home])
+    }
+  }
+
+  fenced = fence_listing(source, reorderings)
+  spare_lines = spares.choose(fenced, reorderings)
+  cuts = parallel.filled_by(fenced.threads.size, home => {
+    Cuts(fenced.threads[home].code, fenced.layouts[home], spare_lines)
+  })
+
+  trimmed = rewrite.without_fences(fenced.listing, cut_fences(fenced.written, cuts))
+  left = listing.parse(trimmed) catch _ { panic("the trimmed listing can't be read back") }
+  check_remainders(fenced.written, cuts, left)
+  fencing.check_safety(left, reorderings, fenced.outcome)
+  Trimmed { fenced, spare_lines, listing: trimmed, left, cuts }
+}
+
+spec fn Trimmed.has_every_thread(self) -> Bool {
+  @fenced.has_every_thread() and @left.size == @fenced.threads.size and @cuts.size == @left.size
+}
+
+fn cut_fences(written: [Thread], cuts: [Cuts]) -> List<Instruction> {
+  var fences = List<Instruction>()
+  for home, thread in written {
+    for at, instruction in thread.code {
+      if cuts[home].is_cut[at] { fences.push(instruction) }
+    }
+  }
+
+  fences
+}
+
+spec fn is_remainder(written: Thread, cuts: Cuts, left: Thread) -> Bool {
+  left.name == written.name
+    and left.number == written.number
+    and left.pool_size == written.pool_size
+    and removal.is_remainder(written.code, cuts, left.code)
+}
+
+fn check_remainders(written: [Thread], cuts: [Cuts], left: [Thread]) {
+  require cuts.size == written.size
+  claim left.size == written.size
+  claim every home, thread in left { is_remainder(written[home], cuts[home], thread) }
+
+  if left.size != written.size { panic("the trimmed listing has the wrong threads") }
+  for home, thread in left {
+    if thread.name != written[home].name
+        or thread.number != written[home].number
+        or thread.pool_size != written[home].pool_size
+        or not removal.check_remainder(written[home].code, cuts[home], thread.code) {
+      panic("the trimmed listing isn't the fenced one less its spare fences")
+    }
+  }
+}

@@ -1,0 +1,103 @@
+import random
+import ./model
+import ./samples
+
+// Its fences are strewn at random, or are left from a run for another processor, or both.
+fn overfenced_listing(edit rng: random.Rng) -> Text {
+  count = rng.between(2, 4)
+  plain = match rng.below(3) {
+    0 => samples.random_listing(edit rng, count, 12)
+    1 => samples.random_pools(edit rng, count, 10)
+    else => samples.random_nested_listing(edit rng)
+  }
+
+  var source = match rng.below(4) {
+    0 => samples.random_crowded_pool(edit rng, 10)
+    1 => samples.with_atomics(edit rng, plain)
+    else => plain
+  }
+
+  if rng.chance(0.5) {
+    source = fence_listing(source, samples.random_table(edit rng)).listing
+    if rng.chance(0.5) { return source }
+  }
+
+  samples.with_stray_fences(edit rng, source)
+}
+
+test "by the model, the fences that are left are enough, and each is needed" (seed: u64) {
+  var rng = random.new(seed)
+  for _ in 0..3 {
+    reorderings = samples.random_table(edit rng)
+    output = trim_listing(overfenced_listing(edit rng), reorderings).listing
+    threads = listing.parse(output)
+    var needed_lines = Set<Int>()
+    for home, Thread { code, .. } in threads {
+      pairs = model.critical_pairs(threads, reorderings, home)
+      expect model.all_are_ordered(code, reorderings, pairs)
+      for at, instruction in code {
+        if instruction.op is not :fence(_) { continue }
+        var without = copy code
+        without[at].op = :compute
+        if not model.all_are_ordered(without, reorderings, pairs) {
+          needed_lines.add(instruction.line)
+        }
+      }
+    }
+
+    expect needed_lines.size == output.count("fence.")
+  }
+}
+
+fn needs_a_fence(source: Str, reorderings: Table) -> Bool {
+  fence_listing(source, reorderings).listing != source
+}
+
+test "a trimmed listing needs no new fence, but would without any one of its own" (seed: u64) {
+  var rng = random.new(seed)
+  reorderings = samples.random_table(edit rng)
+  output = trim_listing(overfenced_listing(edit rng), reorderings).listing
+  expect not needs_a_fence(output, reorderings)
+  expect not needs_a_fence(samples.pasted(output), reorderings)
+
+  lines = output.lines()
+  for at, line in lines {
+    (labels, some(_)) = line.cut_text("fence.") else continue
+    var without = copy lines
+    without[at] = labels
+    expect needs_a_fence(without.join("\n"), reorderings)
+  }
+}
+
+test "a listing with no fences of its own is saved just as it is without trimming" (seed: u64) {
+  var rng = random.new(seed)
+  reorderings = samples.random_table(edit rng)
+  source = samples.random_nested_listing(edit rng)
+  expect trim_listing(source, reorderings).listing == fence_listing(source, reorderings).listing
+}
+
+test "an added fence stays where it was put when the spare one beside it goes" {
+  top = "memory x, y\nthread b\nstore y, 1\nfence.full\nload r0, x\nthread a\n  store x, 1\n"
+  bottom = "sum: load r0, y\n  jnz r0, sum\n"
+  added = "fence.full  # keeps 'store x, 1' before 'load r0, y'"
+  expect trim_listing("{top}  fence.light # old\n{bottom}", samples.weak).listing
+    == "{top}  {added}\n{bottom}"
+  expect trim_listing("{top}l: fence.light # old\n{bottom}", samples.weak).listing
+    == "{top}l:\n   {added}\n{bottom}"
+}
+
+test "a fence whose cycle repeats a thread isn't spare, since it would be added again" {
+  once = fence_listing(samples.decoys(9), samples.weak).listing
+  expect once.contains("fence.") and trim_listing(once, samples.weak).listing == once
+}
+
+// The claims say nothing about a run that panics, as it does if a check fails.
+test "the checks pass on larger programs, and a second trim changes nothing" (seed: u64) {
+  var rng = random.new(seed)
+  reorderings = samples.random_table(edit rng)
+  for plain in [samples.random_listing(edit rng, 12, 30), samples.random_pools(edit rng, 12, 20)] {
+    source = if rng.chance(0.5) { samples.with_atomics(edit rng, plain) } else { plain }
+    once = trim_listing(samples.with_stray_fences(edit rng, source), reorderings).listing
+    expect trim_listing(once, reorderings).listing == once
+  }
+}
