@@ -5,6 +5,7 @@ import system
 import ./fencing
 import ./reordering { Mistake }
 import ./report
+import ./trimming
 
 const byte_order_mark = "\u{feff}"
 
@@ -13,15 +14,20 @@ data Options {
   code: cli.File,         // the listing of every thread's bytecode
   reorderings: cli.File,  // the table of reorderings that the processor allows
   out: cli.File?,         // where to save the fenced code; without this, only the report is printed
+  trim: Bool,             // also remove the fences in the code that are no longer needed
 }
 
 Options is cli.Cli {
   code as "CODE", reorderings as "-t --table FILE", out as "-o --out FILE"
 }
 
-// Nothing is saved but a listing that has passed its checks.
+// Nothing is saved but a listing that has passed its checks. If it was trimmed, it's that one.
 claim before save(_, text, _) {
-  any fencing.fence_listing(_, _) returned fenced { text == fenced.listing }
+  if trimming.trim_listing called {
+    any trimming.trim_listing(_, _) returned trimmed { text == trimmed.listing }
+  } else {
+    any fencing.fence_listing(_, _) returned fenced { text == fenced.listing }
+  }
 }
 
 claim never uses files except [files.read, save]
@@ -32,9 +38,18 @@ claim before fencing.fence_listing(_, reorderings) {
     and any reordering.parse(_) returned parsed { reorderings == parsed }
 }
 
-claim before report.text(threads, fences) {
+claim before report.text(threads, fences, _) {
   any fencing.fence_listing(_, _) returned fenced {
     threads == fenced.threads and fences == fenced.outcome.fences
+  }
+}
+
+// The report is given the lines of just the fences that were removed.
+claim before report.text(_, _, spare_lines) {
+  if trimming.trim_listing called {
+    any trimming.trim_listing(_, _) returned trimmed { spare_lines == trimmed.spare_lines }
+  } else {
+    spare_lines is none
   }
 }
 
@@ -62,15 +77,27 @@ fn save(out: cli.File, fenced: Str, table_file: cli.File) {
   io.save_or_print(out.path(), add => add(fenced)) catch e { fail lost_output(e) }
 }
 
+fn print(text: Str) {
+  io.with_stdout(add => add(text)) catch e { fail lost_output(e) }
+}
+
 fn run(options: Options) {
+  claim if not options.trim { trimming.trim_listing never called }
+
   table_text = read_text(options.reorderings)
   reorderings = reordering.parse(table_text) catch e { fail mistake_in(options.reorderings, e) }
   source = read_text(options.code)
-  fenced = fencing.fence_listing(source, reorderings) catch e { fail mistake_in(options.code, e) }
-  if options.out is some(out) { save(out, fenced.listing, options.reorderings) }
+  if options.trim {
+    trimmed = trimming.trim_listing(source, reorderings) catch e {
+      fail mistake_in(options.code, e)
+    }
 
-  io.with_stdout(add => add(report.text(fenced.threads, fenced.outcome.fences))) catch e {
-    fail lost_output(e)
+    if options.out is some(out) { save(out, trimmed.listing, options.reorderings) }
+    print(report.text(trimmed.fenced.threads, trimmed.fenced.outcome.fences, trimmed.spare_lines))
+  } else {
+    fenced = fencing.fence_listing(source, reorderings) catch e { fail mistake_in(options.code, e) }
+    if options.out is some(out) { save(out, fenced.listing, options.reorderings) }
+    print(report.text(fenced.threads, fenced.outcome.fences))
   }
 }
 

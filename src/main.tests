@@ -355,3 +355,167 @@ test "an atomic on private memory stands in too" with scenarios {
 
   expect_report(code, rows, expected)
 }
+
+const route_fenced = """
+  memory route, ready
+  thread control
+    store route, 42
+    fence.light  # keeps 'store route, 42' before 'store ready, 1'
+    store ready, 1
+  thread forwarder
+  wait: load r0, ready
+    jz r0, wait
+    fence.light
+    load r1, route
+  """
+
+test "trimming removes the fences that a new processor doesn't need" with scenarios {
+  removals = """
+    control: fence.light on line 4 is spare
+    forwarder: fence.light on line 9 is spare
+
+    No fences to add.
+    2 fences to remove.
+
+    """
+
+  trimmed = """
+    memory route, ready
+    thread control
+      store route, 42
+      store ready, 1
+    thread forwarder
+    wait: load r0, ready
+      jz r0, wait
+      load r1, route
+    """
+
+  additions = """
+    control: fence.light before line 4
+      control    line 3  store route, 42  has to stay before
+      control    line 4  store ready, 1   may be seen by
+      forwarder  line 6  load r0, ready   comes before
+      forwarder  line 8  load r1, route   may miss line 3
+
+    forwarder: fence.light before line 8
+      forwarder  line 6  load r0, ready   has to stay before
+      forwarder  line 8  load r1, route   may miss
+      control    line 3  store route, 42  comes before
+      control    line 4  store ready, 1   may be seen by line 6
+
+    2 fences to add: 2 light and 0 full, with 0 in loops.
+
+    """
+
+  with_tool(() => {
+    write_file("code", route_fenced)
+    write_file("buffered", buffered)
+    expect run_command("code -t buffered --trim") == CommandResult { stdout: removals }
+    expect run_command("code -t buffered --trim --out out") == CommandResult { stdout: removals }
+    expect read_file("out") == trimmed and read_file("code") == route_fenced
+    expect run_command("out -t weak") == CommandResult { stdout: additions }
+  })
+}
+
+test "without --trim, spare fences stay and aren't mentioned" with scenarios {
+  with_tool(() => {
+    write_file("code", route_fenced)
+    write_file("buffered", buffered)
+    expect run_command("code -t buffered -o out") == CommandResult { stdout: "No fences to add.\n" }
+    expect read_file("out") == route_fenced
+  })
+}
+
+fn expect_trim_report(code: Str, rows: Str, expected: Str) {
+  with_tool(() => {
+    write_file("code", code)
+    write_file("table", rows)
+    expect run_command("code --table table --trim") == CommandResult { stdout: "{expected}\n" }
+  })
+}
+
+test "a full fence stays where a light one would do" with scenarios {
+  code = route_fenced.replace("fence.light  #", "fence.full  #")
+  expect_trim_report(code, weak, "No fences to add.\nNo fences to remove.")
+}
+
+test "spare fences are listed after the cycles" with scenarios {
+  code = """
+    memory a, b
+    thread left
+      store a, 1
+      fence.light
+      load r0, b
+    thread right
+      store b, 1
+      fence.full
+      load r0, a
+    """
+
+  expected = """
+    left: fence.full before line 5
+      left   line 3  store a, 1  has to stay before
+      left   line 5  load r0, b  may miss
+      right  line 7  store b, 1  comes before
+      right  line 9  load r0, a  may miss line 3
+
+    left: fence.light on line 4 is spare
+
+    1 fence to add: 0 light and 1 full, with 0 in loops.
+    1 fence to remove.
+    """
+
+  expect_trim_report(code, weak, expected)
+}
+
+test "a pool's spare fence is listed once, even if it can't be reached" with scenarios {
+  code = """
+    memory sent[8], bytes[8]
+    thread worker * 8
+    next: store sent[self], r0
+      fence.full
+      load r1, bytes[self]
+      jump next
+      fence.light
+    """
+
+  expected = """
+    worker: fence.full on line 4 is spare
+    worker: fence.light on line 7 is spare
+
+    No fences to add.
+    2 fences to remove.
+    """
+
+  expect_trim_report(code, weak, expected)
+}
+
+test "an atomic that stands in makes a fence spare" with scenarios {
+  code = """
+    memory a, b, mine
+    thread left
+      store a, 1
+      swap r1, mine, 1
+      fence.full
+      load r0, b
+    thread right
+      store b, 1
+      fence.full
+      load r0, a
+    """
+
+  expected = "left: fence.full on line 5 is spare\n\nNo fences to add.\n1 fence to remove."
+  expect_trim_report(code, buffered, expected)
+}
+
+test "--trim is in the help, and has the same exit codes" with scenarios {
+  with_tool(() => {
+    expect run_command("--help").stdout.contains("--trim")
+    write_file("wrong", "thread a\n  leap\n")
+    expect run_command("wrong -t weak --trim") == refusal("wrong:2: there's no instruction 'leap'")
+    expect run_command("empty -t weak --trim -o weak")
+      == refusal("weak: the output would replace the table")
+    expect run_command("empty -t weak --trim -o lost/out")
+      == CommandResult { exit_code: 3, stderr: "fences: lost/out: no such file or folder\n" }
+  })
+}

@@ -1,10 +1,11 @@
-// Words each fence, and the cycle that justifies it.
+// Words each added fence with the cycle that justifies it, and then each spare one.
 import ./bytecode { Stretch, Thread }
 import ./loops { Heat }
 import ./pass { Listed, Placed }
 import ./reordering { Kind }
 
-pub fn text(threads: [Thread], fences: [List<Placed>]) -> Text {
+// `spare_lines` is none unless the listing was trimmed.
+pub fn text(threads: [Thread], fences: [List<Placed>], spare_lines: Set<Size>? = none) -> Text {
   names = threads.map(thread => row_name(thread))
   var report = "", light = 0, full = 0, in_loops = 0
   for Listed { home, placed } in pass.in_listing_order(threads, fences) {
@@ -15,10 +16,40 @@ pub fn text(threads: [Thread], fences: [List<Placed>]) -> Text {
     if placed.heat.depth > 0 { in_loops += 1 }
   }
 
-  if light + full == 0 { return "No fences to add.\n" }
-  total = (light + full).with_noun("fence", "fences")
-  report.add("{total} to add: {light} light and {full} full, with {in_loops} in loops.\n")
+  additions = additions_summary(light, full, in_loops)
+  if spare_lines is some(lines) {
+    count = add_spares(edit report, threads, lines)
+    report.add("{additions}{fence_count(count)} to remove.\n")
+  } else {
+    report.add(additions)
+  }
+
   report
+}
+
+fn fence_count(count: Int) -> Text {
+  if count == 0 { "No fences" } else { count.with_noun("fence", "fences") }
+}
+
+fn additions_summary(light: Int, full: Int, in_loops: Int) -> Text {
+  if light + full == 0 { return "No fences to add.\n" }
+  "{fence_count(light + full)} to add: {light} light and {full} full, with {in_loops} in loops.\n"
+}
+
+// Returns how many it listed. A pool's first copy speaks for them all.
+fn add_spares(edit report: Text, threads: [Thread], lines: Set<Size>) -> Int {
+  var count = 0
+  for thread in threads {
+    if thread.number > 0 { continue }
+    for instruction in thread.code {
+      if not lines.has(instruction.line) { continue }
+      report.add("{thread.name}: {instruction.text} on line {instruction.line} is spare\n")
+      count += 1
+    }
+  }
+
+  if count > 0 { report.push('\n') }
+  count
 }
 
 fn row_name(thread: Thread) -> Text {

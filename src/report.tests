@@ -3,6 +3,7 @@ import ./bytecode { Site }
 import ./fencing
 import ./reordering { Fence }
 import ./samples
+import ./trimming
 
 // What a report says of one fence. Each stop of its cycle is a thread and a position.
 data Entry { home: Size, fence: Fence, site: Site, stops: List<(Size, Size)> }
@@ -68,5 +69,38 @@ test "the report reads back as the fences and cycles that were checked" (seed: u
     expect summary == "No fences to add.\n"
   } else {
     expect summary.contains(": {light} light and {expected.size - light} full,")
+  }
+}
+
+test "the report names exactly the fences that are gone from the saved text" (seed: u64) {
+  var rng = random.new(seed)
+  reorderings = samples.random_table(edit rng)
+  plain = samples.random_pools(edit rng, 5, 12)
+  strewn = samples.with_stray_fences(edit rng, plain)
+
+  // Each fence's comment is what the report should say if it goes.
+  var source = "", name = "", tags = List<Text>()
+  for index, line in strewn.lines() {
+    if line.words().list()[..] is ["thread", own, ..] { name = own }
+    source.add(line)
+    if line.words().first_where(word => word.starts_with("fence.")) is some(fence) {
+      tag = "{name}: {fence} on line {index + 1} is spare\n"
+      source.add(" # {tag}")
+      tags.push(tag)
+    } else {
+      source.push('\n')
+    }
+  }
+
+  trimmed = trimming.trim_listing(source, reorderings)
+  gone = tags.filter(tag => not trimmed.listing.contains(tag))
+  (threads, fences) = (trimmed.fenced.threads, trimmed.fenced.outcome.fences)
+  usual = text(threads, fences)
+  summary = usual.lines().last() else panic("there's a summary")
+  cycles = usual.trim_suffix("{summary}\n")
+  expect text(threads, fences, trimmed.spare_lines) == match gone.size {
+    0 => "{usual}No fences to remove.\n"
+    1 => "{cycles}{gone[0]}\n{summary}\n1 fence to remove.\n"
+    else => "{cycles}{gone.join("")}\n{summary}\n{gone.size} fences to remove.\n"
   }
 }
