@@ -6,23 +6,30 @@ import ./fencing { Fenced }
 import ./flow { Flow, flows_of }
 import ./loops
 import ./placement { Plan }
+import ./reliance { Need }
 import ./reordering { Fence, Table }
 import ./sharing { Occurrences }
+import ./tracing { Tracer }
 
-// Returns their lines in the given listing.
-pub fn choose(fenced: Fenced, reorderings: Table) -> Set<Size> {
+// `lines` are the spare fences' lines in the given listing. `needs` say why each of the others
+// stays, by thread, and by position in the fenced code. A pool's fence is under one copy that needs
+// it.
+pub data Choice { lines: Set<Size>, needs: List<List<Need>> }
+
+pub fn choose(fenced: Fenced, reorderings: Table) -> Choice {
   first_copies = List
     .filled_by(fenced.threads.size, home => home)
     .filter(home => fenced.threads[home].number == 0)
-  var lines = Set<Size>()
+  var choice = Choice { lines: Set(), needs: [] }
   for pool in parallel.map(first_copies, first => choose_in_pool(fenced, reorderings, first)) {
-    lines.add_all(pool)
+    choice.lines.add_all(pool.lines)
+    choice.needs.extend(pool.needs)
   }
 
-  lines
+  choice
 }
 
-fn choose_in_pool(fenced: Fenced, reorderings: Table, first: Size) -> Set<Size> {
+fn choose_in_pool(fenced: Fenced, reorderings: Table, first: Size) -> Choice {
   given = fenced.threads[first]
   layout = fenced.layouts[first]
   judgments = fenced.outcome.judgments[first..first + given.pool_size]
@@ -50,7 +57,35 @@ fn choose_in_pool(fenced: Fenced, reorderings: Table, first: Size) -> Set<Size> 
     }
   }
 
-  lines
+  var needs = List.filled(runners.size, List<Need>())
+  var tracers = demands.map(its => Tracer(bare, its))
+  for node, kept in plan.added {
+    fence = kept else continue
+    (number, need) = find_need(edit tracers, teams, plan, u32(node), fence)
+      else find_need(edit tracers, teams, plan, u32(node), :light)
+      else panic("every fence that stays is needed")
+    needs[number].push(need)
+  }
+
+  Choice { lines, needs }
+}
+
+// Also returns the number of a copy that has the need.
+fn find_need(
+  edit tracers: [Tracer],
+  teams: [List<Runner>],
+  plan: Plan,
+  node: u32,
+  fence: Fence,
+) -> (Size, Need)? {
+  for at, team in teams {
+    pair = tracers[at].pair_through(plan, node, fence) else continue
+    runner = team.first_where(each => each.has_pair(pair.first, pair.second))
+      else panic("the pair is critical in some copy")
+    return (runner.number, Need { at: node, fence, pair })
+  }
+
+  none
 }
 
 // Takes a flow's fences out of it, and returns them by node. It has none in unreachable code.

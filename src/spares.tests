@@ -3,7 +3,7 @@ import ./samples { buffered, listing_of, weak }
 // The positions of the spare fences in a listing's first thread.
 fn spares_in(source: Str, reorderings: Table = weak) -> List<Int> {
   fenced = fencing.fence_listing(source, reorderings)
-  lines = choose(fenced, reorderings)
+  lines = choose(fenced, reorderings).lines
   code = fenced.threads[0].code
   List.filled_by(code.size, at => at).filter(at => lines.has(code[at].line))
 }

@@ -6,10 +6,12 @@ import ./criticality
 import ./fencing { Fenced, fence_listing }
 import ./insertion { Layout }
 import ./listing
+import ./reliance { Need }
 import ./removal { Cuts }
 import ./reordering { Table }
 import ./rewrite
-import ./spares
+import ./spares { Choice }
+import ./tracing { Pair }
 
 // `spare_lines` are the removed fences' lines in the given listing. `left` is the code that's in
 // `listing`, and `cuts` say where each instruction of the fenced code went.
@@ -52,8 +54,13 @@ pub fn trim_listing(source: Str, reorderings: Table) -> Trimmed {
     }
   }
 
+  // No fence that's left is spare, whether it was given or added.
+  claim if succeeds {
+    reliance.has_no_spare(result.left, reorderings, result.fenced.outcome.judgments)
+  }
+
   fenced = fence_listing(source, reorderings)
-  spare_lines = spares.choose(fenced, reorderings)
+  Choice { lines: spare_lines, needs } = spares.choose(fenced, reorderings)
   cuts = parallel.filled_by(fenced.threads.size, home => {
     Cuts(fenced.threads[home].code, fenced.layouts[home], spare_lines)
   })
@@ -62,6 +69,13 @@ pub fn trim_listing(source: Str, reorderings: Table) -> Trimmed {
   left = listing.parse(trimmed) catch _ { panic("the trimmed listing can't be read back") }
   check_remainders(fenced.written, cuts, left)
   fencing.check_safety(left, reorderings, fenced.outcome)
+
+  needs_left =
+    List.filled_by(left.size, home => needs[home].map(need => moved_up(need, cuts[home])))
+  if not reliance.are_all_relied_on(left, reorderings, fenced.outcome.judgments, needs_left) {
+    panic("a spare fence was left in")
+  }
+
   Trimmed { fenced, spare_lines, listing: trimmed, left, cuts }
 }
 
@@ -78,6 +92,11 @@ fn cut_fences(written: [Thread], cuts: [Cuts]) -> List<Instruction> {
   }
 
   fences
+}
+
+fn moved_up(need: Need, cuts: Cuts) -> Need {
+  pair = Pair { first: cuts.starts[need.pair.first], second: cuts.starts[need.pair.second] }
+  Need { ..need, at: cuts.starts[need.at], pair }
 }
 
 spec fn is_remainder(written: Thread, cuts: Cuts, left: Thread) -> Bool {
