@@ -8,6 +8,7 @@ import ./machine
 import ./model
 import ./reordering { Table }
 import ./samples { buffered, listing_of, weak }
+import ./trimming
 
 fn fenced(source: Str, reorderings: Table) -> List<Thread> {
   listing.parse(fencing.fence_listing(source, reorderings).listing)
@@ -220,6 +221,16 @@ test "nor does code with atomics" (seed: u64) {
     reorderings = samples.random_table(edit rng)
     threads = fenced(listing_with_atomics(edit rng, 3, 7), reorderings)
     expect acts_in_order(threads, reorderings, edit rng)
+  }
+}
+
+test "nor does trimmed code" (seed: u64) {
+  var rng = random.new(seed)
+  for _ in 0..10 {
+    reorderings = samples.random_table(edit rng)
+    bare = listing_with_atomics(edit rng, 3, 7)
+    output = trimming.trim_listing(samples.with_stray_fences(edit rng, bare), reorderings).listing
+    expect acts_in_order(listing.parse(output), reorderings, edit rng)
   }
 }
 

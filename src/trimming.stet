@@ -4,14 +4,17 @@ import ./bytecode { Instruction, Thread }
 import ./coverage
 import ./criticality
 import ./fencing { Fenced, fence_listing }
-import ./insertion { Layout }
+import ./flow { flows_of }
 import ./listing
 import ./reliance { Need }
 import ./removal { Cuts }
 import ./reordering { Table }
 import ./rewrite
+import ./sharing { key_of }
 import ./spares { Choice }
 import ./tracing { Pair }
+import ./justification
+import ./necessity
 
 // `spare_lines` are the removed fences' lines in the given listing. `left` is the code that's in
 // `listing`, and `cuts` say where each instruction of the fenced code went.
@@ -59,6 +62,9 @@ pub fn trim_listing(source: Str, reorderings: Table) -> Trimmed {
     reliance.has_no_spare(result.left, reorderings, result.fenced.outcome.judgments)
   }
 
+  // `run_after_trim_adds_nothing` rests on this.
+  claim if succeeds { result.fenced.outcome.key == key_of(flows_of(result.left)) }
+
   fenced = fence_listing(source, reorderings)
   Choice { lines: spare_lines, needs } = spares.choose(fenced, reorderings)
   cuts = parallel.filled_by(fenced.threads.size, home => {
@@ -77,6 +83,33 @@ pub fn trim_listing(source: Str, reorderings: Table) -> Trimmed {
   }
 
   Trimmed { fenced, spare_lines, listing: trimmed, left, cuts }
+}
+
+// Run on a trimmed listing, the pass puts no fence back and changes no byte.
+pub proof fn run_after_trim_adds_nothing(source: Str, reorderings: Table) {
+  claim if trim_listing(source, reorderings) returns once
+      and fence_listing(once.listing, reorderings) returns twice {
+    twice.has_no_fences() and twice.listing == once.listing
+  }
+
+  if trim_listing(source, reorderings) returns once
+      and fence_listing(once.listing, reorderings) returns twice {
+    // The second run reads what the first left, and so makes the same judgments.
+    prove twice.threads == once.left
+    prove twice.outcome.key == once.fenced.outcome.key
+    prove identical(twice.outcome.judgments, once.fenced.outcome.judgments)
+    prove every home, fences in twice.outcome.fences { fences.size == 0 } by {
+      if fences.first() is some(placed) {
+        prove justification.has_cause(twice.threads, reorderings, home, placed)
+        necessity.fenced_code_lacks_nothing(
+          twice.threads[home].code,
+          reorderings,
+          once.fenced.outcome.judgments[home],
+          placed,
+        )
+      }
+    }
+  }
 }
 
 spec fn Trimmed.has_every_thread(self) -> Bool {

@@ -49,6 +49,31 @@ test "by the model, the fences that are left are enough, and each is needed" (se
   }
 }
 
+test "a given fence stays in a loop only if the fences outside all loops can't do its job" (
+  seed: u64,
+) {
+  var rng = random.new(seed)
+  reorderings = samples.random_table(edit rng)
+  plain = samples.random_listing(edit rng, 3, 14)
+  source = if each(false, true) { samples.with_atomics(edit rng, plain) } else { plain }
+  Trimmed { fenced, cuts, .. } =
+    trim_listing(samples.with_stray_fences(edit rng, source), reorderings)
+  for home, Thread { code, .. } in fenced.written {
+    pairs = model.critical_pairs(fenced.written, reorderings, home)
+    in_loops = List
+      .filled_by(code.size, at => at)
+      .filter(at => code[at].op is :fence(_) and model.reached_from(code, at, _ => false).has(at))
+    for kept in in_loops.filter(at => not cuts[home].is_cut[at]) {
+      var without = copy code
+      for at in in_loops {
+        if at == kept or cuts[home].is_cut[at] { without[at].op = :compute }
+      }
+
+      expect not model.all_are_ordered(without, reorderings, pairs)
+    }
+  }
+}
+
 fn needs_a_fence(source: Str, reorderings: Table) -> Bool {
   fence_listing(source, reorderings).listing != source
 }
