@@ -31,6 +31,24 @@ Read each cycle downward. Its links can't all hold on a processor that keeps ord
 
 Without `--out`, only the report is printed. The exit code is 0 on success, 2 for a bad command line or input, and 3 if output couldn't be written. examples/ also has a packet ring, Peterson's lock and a pool of workers.
 
+## Trimming
+Fences in the given code normally stay. After an edit or a change of processor, `--trim` adds the same fences as usual, and also takes out the *spare* ones. A fence is spare if the fenced listing would need no new fence without it, whoever wrote it.
+
+    tmp/fences examples/ring.code --table examples/weak.table --out tmp/ring.code
+    tmp/fences tmp/ring.code --table examples/buffered.table --trim --out tmp/ring.code
+
+The second command prints:
+
+    receiver: fence.light on line 12 is spare
+    receiver: fence.light on line 14 is spare
+    forwarder: fence.light on line 28 is spare
+    forwarder: fence.light on line 32 is spare
+
+    No fences to add.
+    4 fences to remove.
+
+A removed fence goes with the comment on its line, but its labels stay. A fence that stays isn't moved or made lighter, and a pool's stays if any copy needs it. Where either of two would do, the busier one goes, or else the full one.
+
 ## The table
 There's one row for each kind of pair: the earlier access, the later one, and the weakest fence that orders them, or `kept` if the processor never reorders them. In both files, `#` starts a comment.
 
@@ -92,13 +110,16 @@ On a path between a pair, an atomic *stands in* for the first access if the two 
 2. **Cycles** (src/cycles.stet). Two accesses of a thread are *critical* if the table lets them be reordered, and conflicts and the other threads' program order lead from the second back to the first, by way of more than one cell.
 3. **Placement** (src/placement.stet, src/hoisting.stet). A pool's copies have their critical pairs merged (src/demands.stet). Starting from a fence everywhere, it removes each that isn't needed, busiest first, and then moves the rest to where they run less often. If any moved, it sweeps once more. No fence in the result can be dropped or weakened, but another placement might have fewer.
 4. **Checks** (src/fencing.stet). The fenced listing is read back from its text, and checked as described below.
+5. **Trimming** (src/spares.stet, src/trimming.stet). With `--trim`, each given fence that the fenced listing can do without is then removed, busiest first. That text is read back and checked too.
 
 On four cores, 8 threads of 2,000 instructions take under 0.1 s, and 16 threads of 20,000 that all share 1,000 variables take about 4 s and 230 MB. Time and memory grow with the square of the number of shared cells. Time also grows with the square of a thread's branches, if a path can skip them all without passing a fence, or of the depth of its loops: 5,000 conditional stores in a row take about 5 s. Making a third of the stores atomic adds about half to the time, and more if they're on thousands of cells.
 
 A pool of 64 takes about half as long as its pasted copies. Copies in which `self` and a number name the same atomic's cell have to be followed one at a time, and a pool where all do can take up to a third longer than pasted.
 
+`--trim` usually takes up to twice as long, and up to a third more memory. It traces every fence that stays, so the conditional stores take seconds even when they're already fenced.
+
 ## What's proved, and what's tested
-The claims are on `fence_listing` in src/fencing.stet. src/paths.stet, src/debts.stet and src/criticality.stet say what they mean by a path, a stand-in and a cycle. Each copy of a pool counts as a thread, so the one saved copy is checked for all its cores.
+The claims are on `fence_listing` in src/fencing.stet, and `trim_listing` in src/trimming.stet. src/paths.stet, src/debts.stet and src/criticality.stet say what they mean by a path, a stand-in and a cycle. Each copy of a pool counts as a thread, so the one saved copy is checked for all its cores.
 
 **Checked on every run,** by checkers that are proved never to pass a result that breaks these rules. If one fails, the program panics, and neither saves nor reports anything.
 
@@ -109,18 +130,23 @@ The claims are on `fence_listing` in src/fencing.stet. src/paths.stet, src/debts
 | Each thread of the fenced listing is the given one with just the fences reported for it or its pool, at their sites and strengths. No instruction is lost, moved or changed, except that a branch may be turned round for its fence, and each jump leads where it did | insertion |
 | Each fence has a cycle: its accesses can all be reached, are in program order within each thread, and may conflict between threads, and the way back isn't all single stores. So no fence is for private memory. With up to nine threads, the cycle visits none twice. With more it may, and then that fence may be needless | justification |
 | In at least one copy, each added fence is the very one that some path between its pair needs at that place, and nothing else orders that path. So that pair would lack its fence if this one were lighter or left out | justification, necessity and pursuit |
+| The first two rules still hold once the listing is trimmed | the same as for those |
+| Each thread of a trimmed listing is the fenced one, less just the given fences on the lines that go to the report as spare. Nothing else is lost, moved or changed, and each jump leads where it did | removal |
+| No fence in a trimmed listing is spare: with a `nop` in its place, a pair that was judged critical would lack its fence in at least one copy | reliance |
 
 **Proved,** for runs that get past those checks:
-- A second run, on the fenced listing with the same table, adds no fence and gives back the same text. That holds for any number of threads.
+- A second run, without `--trim`, on the fenced or trimmed listing with the same table, adds no fence and gives back the same text. That holds for any number of threads.
+- `--trim` adds the same fences as a run without it, and nothing is trimmed unless it's given.
 - In code with no atomics, only a strong enough fence counts as ordering a path.
-- The command hands only a checked listing to the one function that writes files, and makes its report from the fences of that same run.
+- The command hands only a checked listing to the one function that writes files, and makes its report from the added and removed fences of that same run.
 
 **Where the proofs stop.** They take the two readers' word for what a listing and a table say, so they don't cover comments, layout, the sizes in `memory` lines, or how a pool is read as its copies. They don't show that a run ends, or that its checks pass. A path may take either way of any branch, so it may be one that no real values would follow. Likewise, no one choice of computed indexes need fit a whole cycle, and a pair may already be in order through a third access. So a fence may be needless, as NOTES.md describes. They don't show that the command reads the listing that you named, or that it saves at all. And they don't show that fencing every cycle is enough for the processor, which rests on Shasha and Snir's argument and the assumptions in NOTES.md.
 
 **Only tested,** on examples and generated programs:
-- On a simulated processor that reorders all that its table allows, fenced code, with or without pools and atomics, gives only results that an in-order one could. Every schedule is tried for up to four threads with nine accesses in all. For up to twelve threads with twelve accesses each, some hostile schedules are.
+- On a simulated processor that reorders all that its table allows, fenced or trimmed code, with or without pools and atomics, gives only results that an in-order one could. Every schedule is tried for up to four threads with nine accesses in all. For up to twelve threads with twelve accesses each, some hostile schedules are.
 - The checks pass, and the search judges no more pairs critical than trying every cycle does, with up to nine threads. The two are also compared on up to twelve, and on both sides of the search's limit.
 - A fence is in a loop, at any depth, only if no fences outside that loop could replace it. A poll that branches round its work passes no fence when there's nothing to do, unless its own loads are critical. As first placed, a fence is in a wait only if no quieter sites would do, and moving fences never makes a run pass more of them, except to take one out of a loop.
-- A pool reads as its pasted copies do, and once it's saved and pasted out, it gets no more fences. A cycle goes through the lowest copies that it can.
-- The two files are read correctly, comments and layout are kept, and the printed report reads back as the fences and cycles that were checked.
+- A pool reads as its pasted copies do, and once it's saved and pasted out, it gets no more fences. A cycle goes through the lowest copies that it can, unless its rows compete for the last free one.
+- Deleting any one fence from a trimmed listing's text makes the next run add one, and a second trim changes nothing. A given fence stays in a loop only if those outside all loops can't do its job.
+- The two files are read correctly, comments and layout are kept, and the printed report reads back as the fences and cycles that were checked. It names exactly the fences that are gone from the saved text.
 - The listing is saved whole or not at all.

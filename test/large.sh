@@ -1,5 +1,5 @@
 #!/bin/sh
-# Fences large generated programs, and checks that a second run changes nothing.
+# Fences and trims large generated programs, and checks that a second run changes nothing.
 set -eu
 
 here=$(dirname "$0")
@@ -13,10 +13,23 @@ fence_twice() {
   cmp once twice
 }
 
+# Moves the fenced code to another processor.
+trim_twice() {
+  buffered=$here/../examples/buffered.table
+  "$PROGRAM" once --table "$buffered" --out untrimmed > report
+  "$PROGRAM" once --table "$buffered" --trim --out trimmed > report
+  removed=$(grep -c ' is spare$' report)
+  [ "$(grep -c 'fence\.' untrimmed)" = $(($(grep -c 'fence\.' trimmed) + removed)) ]
+  "$PROGRAM" trimmed --table "$buffered" --trim --out twice > report
+  printf 'No fences to add.\nNo fences to remove.\n' | cmp - report
+  cmp trimmed twice
+}
+
 for shape in "loops 8 20000 500" "pipeline 64 1000 1300" "straight 200 50 3000" "tangle 4 10000 300"
 do
   python3 "$here/generate.py" $shape > code
   fence_twice
+  trim_twice
 done
 
 # The largest pool, with atomics, and with cells that are named both by self and by number.
@@ -27,6 +40,7 @@ python3 "$here/generate.py" loops 1 4000 100 | sed -E '
   s/v1[0-9]/ring0[self]/
   s/v(2[0-9])/ring0[\1]/' > code
 fence_twice
+trim_twice
 
 {
   head -n 1 once

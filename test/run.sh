@@ -24,6 +24,14 @@ expect_summary message weak "2 fences to add: 2 light and 0 full, with 0 in loop
 tail -n 5 fenced | cat report - | sed 's/^./    &/' > quoted
 if grep -vxF -f "$top/README.md" quoted; then echo "README.md lacks those lines"; exit 1; fi
 
+# It quotes the report for the trimmed ring too, which is left with just its two full fences.
+"$PROGRAM" "$top/examples/ring.code" --table "$top/examples/weak.table" --out ring > report
+"$PROGRAM" ring --table "$top/examples/buffered.table" --trim --out ring > report
+[ "$(tail -n 1 report)" = "4 fences to remove." ]
+[ "$(grep -o 'fence\.[a-z]*' ring | tr '\n' ' ')" = "fence.full fence.full " ]
+sed 's/^./    &/' report > quoted
+if grep -vxF -f "$top/README.md" quoted; then echo "README.md lacks those lines"; exit 1; fi
+
 # It also quotes the pool's fenced code, and its first cycle.
 expect_summary pool buffered "No fences to add."
 expect_summary pool weak "2 fences to add: 2 light and 0 full, with 2 in loops."
