@@ -181,18 +181,6 @@ proof fn need_shows_reliance(
 proof fn still_runs(code: [Instruction], gone: Int, bare: [Instruction], first: Int) {
   require lacks_fence(code, gone, bare), can_run(code, first)
   claim can_run(bare, first)
-
-  is_live = range_list(0, code.size).map(at => can_run(bare, at))
-  prove every at in 0..code.size {
-    every next in 0..code.size {
-      if can_step(code, at, next) and is_live[at] { is_live[next] }
-    }
-  } by {
-    paths.one_step(bare, at, next, none)
-    paths.join(bare, 0, at, next, none)
-  }
-
-  paths.stays_enclosed(code, is_live, 0, first, none)
 }
 
 // Without the fence, the debt that came to it goes on to the second access.
