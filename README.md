@@ -136,7 +136,7 @@ The claims are on `fence_listing` in src/fencing.stet, and `trim_listing` in src
 
 **Proved,** for runs that get past those checks:
 - A second run, without `--trim`, on the fenced or trimmed listing with the same table, adds no fence and gives back the same text. That holds for any number of threads.
-- `--trim` adds the same fences as a run without it, and nothing is trimmed unless it's given.
+- `--trim` adds the same fences as a run without it, and a run without it removes none.
 - In code with no atomics, only a strong enough fence counts as ordering a path.
 - The command hands only a checked listing to the one function that writes files, and makes its report from the added and removed fences of that same run.
 

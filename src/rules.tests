@@ -339,6 +339,15 @@ test "fenced code of up to twelve threads looks in order on hostile schedules" (
   expect survives_hostile_runs(threads, reorderings, 20, edit rng)
 }
 
+test "so does trimmed code" (seed: u64) {
+  var rng = random.new(seed)
+  reorderings = samples.random_table(edit rng)
+  plain = larger_listing(edit rng)
+  bare = if each(false, true) { samples.with_atomics(edit rng, plain) } else { plain }
+  output = trimming.trim_listing(samples.with_stray_fences(edit rng, bare), reorderings).listing
+  expect survives_hostile_runs(listing.parse(output), reorderings, 20, edit rng)
+}
+
 test "hostile schedules often break such code without its fences" {
   var rng = random.new(1), wrong = 0
   for _ in 0..100 {
