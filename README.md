@@ -128,11 +128,11 @@ The claims are on `fence_listing` in src/fencing.stet, and `trim_listing` in src
 | In the fenced listing, every pair that's on a cycle and may be reordered has a strong enough fence on every path between its two accesses, however often the path loops, unless a stand-in leaves that path needing none. That covers all cycles that visit each thread at most once and don't stay on one cell, and not just those that the search found | exhaustion, census, orders, coverage and ledger, joined in safety |
 | So does any other pair that was judged critical | coverage and ledger |
 | Each thread of the fenced listing is the given one with just the fences reported for it or its pool, at their sites and strengths. No instruction is lost, moved or changed, except that a branch may be turned round for its fence, and each jump leads where it did | insertion |
-| Each fence has a cycle: its accesses can all be reached, are in program order within each thread, and may conflict between threads, and the way back isn't all single stores. So no fence is for private memory. With up to nine threads, the cycle visits none twice. With more it may, and then that fence may be needless | justification |
-| In at least one copy, each added fence is the very one that some path between its pair needs at that place, and nothing else orders that path. So that pair would lack its fence if this one were lighter or left out | justification, necessity and pursuit |
+| Each added fence has a cycle, so none is added for private memory. The cycle's accesses can all be reached, are in program order within each thread, and may conflict between threads. At least two of its threads each make two accesses that may be to different cells. With up to nine threads, the cycle visits none twice. With more it may, and then that fence may be needless | justification |
+| No added fence could be left out, or made lighter where it is. Its pair would then lack a fence, in at least one copy | justification, necessity and pursuit |
 | The first two rules still hold once the listing is trimmed | the same as for those |
 | Each thread of a trimmed listing is the fenced one, less just the given fences on the lines that go to the report as spare. Nothing else is lost, moved or changed, and each jump leads where it did | removal |
-| No fence in a trimmed listing is spare: with a `nop` in its place, a pair that was judged critical would lack its fence in at least one copy | reliance |
+| No fence in a trimmed listing is spare: with a `nop` in its place, a pair that was judged critical would lack its fence in at least one copy. For a given fence, it's only tested that this pair is really on a cycle | reliance |
 
 **Proved,** for runs that get past those checks:
 - A second run, without `--trim`, on the fenced or trimmed listing with the same table, adds no fence and gives back the same text. That holds for any number of threads.
@@ -140,12 +140,17 @@ The claims are on `fence_listing` in src/fencing.stet, and `trim_listing` in src
 - In code with no atomics, only a strong enough fence counts as ordering a path.
 - The command hands only a checked listing to the one function that writes files, and makes its report from the added and removed fences of that same run.
 
-**Where the proofs stop.** They take the two readers' word for what a listing and a table say, so they don't cover comments, layout, the sizes in `memory` lines, or how a pool is read as its copies. They don't show that a run ends, or that its checks pass. A path may take either way of any branch, so it may be one that no real values would follow. Likewise, no one choice of computed indexes need fit a whole cycle, and a pair may already be in order through a third access. So a fence may be needless, as NOTES.md describes. They don't show that the command reads the listing that you named, or that it saves at all. And they don't show that fencing every cycle is enough for the processor, which rests on Shasha and Snir's argument and the assumptions in NOTES.md.
+**Where the proofs stop.** They don't show:
+- That a listing and a table are read correctly. So they don't cover comments, layout, the sizes in `memory` lines, or how a pool is read as its copies.
+- That the command reads the files that you named, trims when you ask it to, or saves at all.
+- That a run ends, or that its checks pass.
+- That a real run needs each fence. A path may be one that no real values would follow, a cycle may need one computed index to name two cells, and a pair may already be in order through a third access. NOTES.md describes these.
+- That fencing every cycle is enough for the processor. That rests on Shasha and Snir's argument, and the assumptions in NOTES.md.
 
 **Only tested,** on examples and generated programs:
 - On a simulated processor that reorders all that its table allows, fenced or trimmed code, with or without pools and atomics, gives only results that an in-order one could. Every schedule is tried for up to four threads with nine accesses in all. For up to twelve threads with twelve accesses each, some hostile schedules are.
 - The checks pass, and the search judges no more pairs critical than trying every cycle does, with up to nine threads. The two are also compared on up to twelve, and on both sides of the search's limit.
-- A fence is in a loop, at any depth, only if no fences outside that loop could replace it. A poll that branches round its work passes no fence when there's nothing to do, unless its own loads are critical. As first placed, a fence is in a wait only if no quieter sites would do, and moving fences never makes a run pass more of them, except to take one out of a loop.
+- A fence is in a loop, at any depth, only if no fences outside that loop could replace it. The tests count loops that begin at the same instruction as one, and REVIEWS.md has a case where the fence goes in the inner of two such loops. A poll that branches round its work passes no fence when there's nothing to do, unless its own loads are critical. As first placed, a fence is in a wait only if no quieter sites would do, and moving fences never makes a run pass more of them, except to take one out of a loop.
 - A pool reads as its pasted copies do, and once it's saved and pasted out, it gets no more fences. A cycle goes through the lowest copies that it can, unless its rows compete for the last free one.
 - Deleting any one fence from a trimmed listing's text makes the next run add one, and a second trim changes nothing. A given fence stays in a loop only if those outside all loops can't do its job.
 - The two files are read correctly, comments and layout are kept, and the printed report reads back as the fences and cycles that were checked. It names exactly the fences that are gone from the saved text.
