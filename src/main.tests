@@ -519,3 +519,33 @@ test "--trim is in the help, and has the same exit codes" with scenarios {
       == CommandResult { exit_code: 3, stderr: "fences: lost/out: no such file or folder\n" }
   })
 }
+
+fn repeat_of(option: Str) -> CommandResult { refusal("{option} was given twice (see --help)") }
+
+test "a second table is refused, and takes no fence away" with scenarios {
+  with_tool(() => {
+    write_file("code", route_fenced)
+    write_file("buffered", buffered)
+    for first in ["-t weak", "--table=weak"] {
+      for second in ["--table buffered", "--table=buffered", "-tbuffered", "-t weak"] {
+        expect run_command("code {first} {second} --trim --out code") == repeat_of("--table")
+      }
+    }
+
+    expect read_file("code") == route_fenced
+    expect run_command("code --table weak") == CommandResult { stdout: "No fences to add.\n" }
+  })
+}
+
+test "so is a second output, but not a second --trim" with scenarios {
+  with_tool(() => {
+    write_file("code", hand_over)
+    for second in ["--out two", "--out=two", "-otwo", "-o one"] {
+      expect run_command("-o one code -t weak {second}") == repeat_of("--out")
+    }
+
+    expect read_file("one") is none and read_file("two") is none
+    expect run_command("empty -t weak --trim --trim")
+      == CommandResult { stdout: "No fences to add.\nNo fences to remove.\n" }
+  })
+}
