@@ -29,7 +29,7 @@ Read each cycle downward. Its links can't all hold on a processor that keeps ord
           fence.light  # keeps 'load r0, ready' before 'load r1, route'
           load r1, route
 
-Without `--out`, only the report is printed. The exit code is 0 on success, 2 for a bad command line or input, and 3 if output couldn't be written. examples/ also has a packet ring, Peterson's lock and a pool of workers.
+Without `--out`, only the report is printed. `--table` and `--out` may each be given only once. The exit code is 0 on success, 2 for a bad command line or input, and 3 if output couldn't be written. examples/ also has a packet ring, Peterson's lock and a pool of workers.
 
 ## Trimming
 Fences in the given code normally stay. After an edit or a change of processor, `--trim` adds the same fences as usual, and also takes out the *spare* ones. A fence is spare if the fenced listing would need no new fence without it, whoever wrote it.

@@ -102,7 +102,7 @@ fn run(options: Options) {
 }
 
 fn main() -> u8 {
-  options = cli.read<Options>("fences") catch e { return cli.report(e) }
+  options = cli.read<Options>("fences", reject_repeats: true) catch e { return cli.report(e) }
   run(options) catch e {
     return io.report(e.exit_code, "fences: {system.unquoted_line(e.message)}")
   }
