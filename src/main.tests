@@ -549,3 +549,18 @@ test "so is a second output, but not a second --trim" with scenarios {
       == CommandResult { stdout: "No fences to add.\nNo fences to remove.\n" }
   })
 }
+
+test "a thousand spare fences are counted in plain digits" with scenarios {
+  spares = List.filled_by(1000, at => "t: fence.full on line {at + 2} is spare\n").join("")
+  expected = "{spares}\nNo fences to add.\n1000 fences to remove."
+  expect_trim_report("thread t\n{"fence.full\n".repeat(1000)}", weak, expected)
+}
+
+test "so are a thousand added ones" with scenarios {
+  with_tool(() => {
+    code = "store x, 1\nload r0, y\n".repeat(1086)
+    write_file("code", "memory x, y\nthread a\n{code}thread b\nstore y, 1\nfence.full\nload r0, x")
+    expect run_command("code -t weak").stdout.lines().last()
+      == "1086 fences to add: 0 light and 1086 full, with 0 in loops."
+  })
+}
