@@ -104,3 +104,12 @@ test "the report names exactly the fences that are gone from the saved text" (se
     else => "{cycles}{gone.join("")}\n{summary}\n{gone.size} fences to remove.\n"
   }
 }
+
+// As a script would read them.
+fn numbers_in(line: Str) -> List<Int> { line.words().filter_map(word => word.parse_digits(10)) }
+
+test "the summary's counts read back as plain digits, however large they are" (a: u32, b: u32) {
+  (light, full) = (Int(a) + 1, Int(b))
+  expect numbers_in(additions_summary(light, full, light)) == [light + full, light, full, light]
+  expect numbers_in(fence_count(light)) == [light]
+}
