@@ -21,7 +21,7 @@ That prints:
 
     2 fences to add: 2 light and 0 full, with 0 in loops.
 
-Read each cycle downward. Its links can't all hold on a processor that keeps order, but they can if the first two accesses are swapped. Line numbers are the input's. In tmp/fenced.code, the forwarder's fence comes after its wait:
+Read each cycle downward. Its links can't all hold on a processor that keeps order, but they can if the first two accesses are swapped. Line numbers are the input's, and every count is in plain digits. In tmp/fenced.code, the forwarder's fence comes after its wait:
 
     thread forwarder
     wait: load r0, ready

@@ -28,7 +28,11 @@ pub fn text(threads: [Thread], fences: [List<Placed>], spare_lines: Set<Size>? =
 }
 
 fn fence_count(count: Int) -> Text {
-  if count == 0 { "No fences" } else { count.with_noun("fence", "fences") }
+  match count {
+    0 => "No fences"
+    1 => "1 fence"
+    else => "{count} fences"
+  }
 }
 
 fn additions_summary(light: Int, full: Int, in_loops: Int) -> Text {
