@@ -564,3 +564,48 @@ test "so are a thousand added ones" with scenarios {
       == "1086 fences to add: 0 light and 1086 full, with 0 in loops."
   })
 }
+
+test "a fence in a loop is shown with the pair that needs it there" with scenarios {
+  code = """
+    memory ring[256], head
+    thread producer
+    copy: store ring[r0], r7
+          sub r0, r0, 1
+          jnz r0, copy
+          store head, 1
+    thread consumer
+          load r1, head
+          load r2, ring[1]
+          load r3, ring[2]
+    """
+
+  expected = """
+    producer: fence.light before line 5, in a loop
+      producer  line 3   store ring[r0], r7  has to stay before
+      producer  line 3   store ring[r0], r7  may be seen by
+      consumer  line 9   load r2, ring[1]    comes before
+      consumer  line 10  load r3, ring[2]    may miss line 3
+
+    consumer: fence.light before line 9
+      consumer  line 8  load r1, head       has to stay before
+      consumer  line 9  load r2, ring[1]    may miss
+      producer  line 3  store ring[r0], r7  comes before
+      producer  line 6  store head, 1       may be seen by line 8
+
+    consumer: fence.light before line 10
+      consumer  line 9   load r2, ring[1]    has to stay before
+      consumer  line 10  load r3, ring[2]    may miss
+      producer  line 3   store ring[r0], r7  comes before
+      producer  line 3   store ring[r0], r7  may be seen by line 9
+
+    3 fences to add: 3 light and 0 full, with 1 in loops.
+
+    """
+
+  fence = "fence.light  # keeps 'store ring[r0], r7' before 'store ring[r0], r7'"
+  with_tool(() => {
+    write_file("code", code)
+    expect run_command("code -t weak -o out") == CommandResult { stdout: expected }
+    expect read_file("out")?.contains("{fence}\n      jnz r0, copy") == true
+  })
+}
