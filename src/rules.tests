@@ -122,13 +122,47 @@ test "no fence outside a loop, however deep, could stand in for one that's insid
     for head in 0..code.size {
       inside = model.loop_at(code, head)
       for at in fences.filter(at => inside.has(at)) {
-        var walled = with_weaker_fence(code, at)
-        for position, edit instruction in walled {
-          if not inside.has(position) { instruction.op = :halt }
-        }
-
+        walled = walled_in(with_weaker_fence(code, at), inside)
         own = pairs.filter(pair => inside.has(pair.first) and inside.has(pair.second))
         expect not model.all_are_ordered(walled, reorderings, own)
+      }
+    }
+  }
+}
+
+// No path gets past an instruction outside the loop, as if each had a full fence.
+fn walled_in(take code: List<Instruction>, inside: Set<Int>) -> List<Instruction> {
+  for position, edit instruction in code {
+    if not inside.has(position) { instruction.op = :halt }
+  }
+
+  code
+}
+
+test "a fence is shown with a pair, and a copy, that needs it in every loop around it" (seed: u64) {
+  var rng = random.new(seed)
+  reorderings = samples.random_table(edit rng)
+  var source = samples.random_nested_listing(edit rng)
+  if rng.chance(0.5) {
+    source = source.replace("t0", "t0 * 2").replace("r0, x", "r0, ring[0]")
+    source = source.replace("store x", "store ring[self]").replace("store y", "store ring[r1]")
+  }
+
+  if each(false, true) { source = samples.with_atomics(edit rng, source) }
+  output = fencing.fence_listing(source, reorderings)
+  for home, Thread { code, .. } in output.written {
+    layout = output.layouts[home]
+    pairs = model.critical_pairs(output.written, reorderings, home)
+    loops = List.filled_by(code.size, head => model.loop_at(code, head))
+    for placed in output.outcome.fences[home] {
+      ends = (layout.position_of(placed.pair.first), layout.position_of(placed.pair.second))
+      shown = pairs.filter(pair => (pair.first, pair.second) == ends)
+      at = layout.fence_position(placed.site)
+      var without = copy code
+      without[at].op = :compute
+      for inside in loops.filter(each => each.has(at)) {
+        expect inside.has(ends.0) and inside.has(ends.1)
+        expect not model.all_are_ordered(walled_in(without, inside), reorderings, shown)
       }
     }
   }
