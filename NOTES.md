@@ -36,6 +36,7 @@ SPEC.md invents a processor but doesn't describe it. The owner has accepted thes
 9. A trimmed listing has no spare fence left: without any one of its fences, it would need a new one.
 10. The report names exactly the fences that were taken out.
 11. No given fence is moved or made lighter, and none is removed without `--trim`.
+12. A fence in a loop is shown with a pair that needs it in that loop.
 
 ## Other rules
 - Values aren't tracked. Either way of a branch may be taken, and a computed index may name any cell of its own array, but nothing outside it. So an array that two threads index by register counts as shared, even if they keep to different cells.
@@ -43,7 +44,8 @@ SPEC.md invents a processor but doesn't describe it. The owner has accepted thes
 - A cycle that stays on one cell causes no fence, even if its indexes are computed. So two lookups in an array need none between them if the only store to it is to a fixed cell, or runs just once.
 - A site is busier the more loops are around it. At one depth, it's busier if it's in a wait, where the thread can go round through it without a store that another thread can see. In a wait, it's busiest on the trip that does the least, counting shared accesses and steps in inner loops. The report says "may spin" of any wait, even off that trip.
 - A site in a pool is as busy as it is in the copy where it's busiest.
-- A pool's fence is reported with the lowest copy that needs it for the pair that's shown.
+- A fence is shown with its nearest pair. If, without it, fences outside its innermost loop could order that pair, it's shown with the nearest that they couldn't.
+- A pool's fence is reported with the lowest copy that needs it, in its loop if it has one, for the pair that's shown.
 - An atomic that stands in on the very cell of a pair's second access leaves that path needing no fence, whatever atomics follow.
 - Leaving an inner loop comes before leaving a wait. So if a poll's only test for work is the test at the top of its inner loop, the fence goes before that loop, and an idle poll passes it.
 - If both arms of a branch need the same fence, one goes before the branch. It runs just as often as the two would, though the report may then put it in a busier loop.

@@ -21,7 +21,7 @@ That prints:
 
     2 fences to add: 2 light and 0 full, with 0 in loops.
 
-Read each cycle downward. Its links can't all hold on a processor that keeps order, but they can if the first two accesses are swapped. Line numbers are the input's, and every count is in plain digits. In tmp/fenced.code, the forwarder's fence comes after its wait:
+Read each cycle downward. Its links can't all hold on a processor that keeps order, but they can if the first two accesses are swapped. For a fence in a loop, they're a pair that fences outside that loop couldn't order. Line numbers are the input's, and every count is in plain digits. In tmp/fenced.code, the forwarder's fence comes after its wait:
 
     thread forwarder
     wait: load r0, ready
@@ -150,7 +150,7 @@ The claims are on `fence_listing` in src/fencing.stet, and `trim_listing` in src
 **Only tested,** on examples and generated programs:
 - On a simulated processor that reorders all that its table allows, fenced or trimmed code, with or without pools and atomics, gives only results that an in-order one could. Every schedule is tried for up to four threads with nine accesses in all. For up to twelve threads with twelve accesses each, some hostile schedules are.
 - The checks pass, and the search judges no more pairs critical than trying every cycle does, with up to nine threads. The two are also compared on up to twelve, and on both sides of the search's limit.
-- A fence is in a loop, at any depth, only if no fences outside that loop could replace it. The tests count loops that begin at the same instruction as one, and REVIEWS.md has a case where the fence goes in the inner of two such loops. A poll that branches round its work passes no fence when there's nothing to do, unless its own loads are critical. As first placed, a fence is in a wait only if no quieter sites would do, and moving fences never makes a run pass more of them, except to take one out of a loop.
+- A fence is in a loop, at any depth, only if no fences outside that loop could replace it, even for just the pair that it's shown with. The tests count loops that begin at the same instruction as one, and REVIEWS.md has a case where the fence goes in the inner of two such loops. A poll that branches round its work passes no fence when there's nothing to do, unless its own loads are critical. As first placed, a fence is in a wait only if no quieter sites would do, and moving fences never makes a run pass more of them, except to take one out of a loop.
 - A pool reads as its pasted copies do, and once it's saved and pasted out, it gets no more fences. A cycle goes through the lowest copies that it can, unless its rows compete for the last free one.
 - Deleting any one fence from a trimmed listing's text makes the next run add one, and a second trim changes nothing. A given fence stays in a loop only if those outside all loops can't do its job.
 - The two files are read correctly, comments and layout are kept, and the printed report reads back as the fences and cycles that were checked. It names exactly the fences that are gone from the saved text.

@@ -11,7 +11,7 @@ import ./numbering
 import ./placement { Plan }
 import ./reordering { Fence, Table }
 import ./sharing { SharingKey, Leg, Occurrences, Sharing, key_of }
-import ./tracing { Pair, Tracer, Walk }
+import ./tracing { Pair, Scope, Tracer, Walk }
 
 // A fence orders `pair`. From the pair's second access, `way_back` leads round to its first.
 pub data Placed { site: Site, fence: Fence, heat: Heat, pair: Pair, way_back: List<Stretch> }
@@ -102,17 +102,7 @@ fn choose_fences(runners: [Runner], reorderings: Table) -> List<List<Placed>> {
   var by_copy = List.filled(runners.size, List<Placed>())
   for node, added in plan.added {
     fence = added else continue
-    pair = tracing.first_pair_through(edit tracers, plan, u32(node), fence)
-      else panic("every fence is needed")
-    var numbers = List<Size>()
-    for at, team in teams {
-      runner = team.first_where(each => each.has_pair(pair.first, pair.second)) else continue
-      if teams.size == 1 or tracers[at].pair_through(plan, u32(node), fence, wanted: pair) == pair {
-        numbers.push(runner.number)
-      }
-    }
-
-    number = numbers.min() else panic("some copy needs it")
+    (number, pair) = choose_pair(edit tracers, teams, plan, u32(node), fence)
     by_copy[number].push(Placed {
       site: flow.sites[node],
       fence,
@@ -124,6 +114,33 @@ fn choose_fences(runners: [Runner], reorderings: Table) -> List<List<Placed>> {
 
   for edit fences in by_copy { fences.sort_by_int(placed => placed.site.listing_order()) }
   by_copy
+}
+
+// The pair to show a fence with, and the number of the copy. It's the nearest pair, unless fences
+// outside the loop could order that one.
+fn choose_pair(
+  edit tracers: [Tracer],
+  teams: [List<Runner>],
+  plan: Plan,
+  node: u32,
+  fence: Fence,
+) -> (Size, Pair) {
+  for scope in [Scope.whole_thread, :own_loop] {
+    pair = tracing.first_pair_through(edit tracers, plan, node, fence, scope)
+      else panic("every fence is needed, and in its own loop")
+    var numbers = List<Size>()
+    for at, team in teams {
+      runner = team.first_where(each => each.has_pair(pair.first, pair.second)) else continue
+      if (teams.size == 1 or tracers[at].pair_through(plan, node, fence, wanted: pair) == pair)
+          and tracers[at].ties_to_loop(plan, node, fence, pair) {
+        numbers.push(runner.number)
+      }
+    }
+
+    if numbers.min() is some(number) { return (number, pair) }
+  }
+
+  panic("some copy needs it")
 }
 
 // The first search keeps no cycles, since there's one for every critical pair. This runs it again

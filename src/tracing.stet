@@ -49,7 +49,7 @@ pub type Tracer {
   demands: read Demands,
   flood: Flood,
   every_class: BitSet,
-  wanted: Pair? = none,  // If it's set, all other pairs are ignored.
+  wanted: Pair? = none,  // If it's set, a search looks for just this pair, and stops there.
 }
 
 pub fn Tracer.new(flow: Flow, demands: Demands) -> Tracer {
@@ -57,9 +57,18 @@ pub fn Tracer.new(flow: Flow, demands: Demands) -> Tracer {
   Tracer { flow, demands, flood: Flood(flow, demands), every_class }
 }
 
-pub fn first_pair_through(edit tracers: [Tracer], plan: Plan, site: u32, fence: Fence) -> Pair? {
+// Which paths through a site count: all of them, or just those that stay in its innermost loop.
+pub type Scope = whole_thread | own_loop
+
+pub fn first_pair_through(
+  edit tracers: [Tracer],
+  plan: Plan,
+  site: u32,
+  fence: Fence,
+  scope: Scope = :whole_thread,
+) -> Pair? {
   for edit tracer in tracers {
-    if tracer.pair_through(plan, site, fence) is some(pair) { return pair }
+    if tracer.pair_through(plan, site, fence, scope) is some(pair) { return pair }
   }
 
   none
@@ -71,18 +80,36 @@ pub fn Tracer.pair_through(
   plan: Plan,
   site: u32,
   fence: Fence,
+  scope: Scope = :whole_thread,
   wanted: Pair? = none,
 ) -> Pair? {
   if @flow.ops[site].orders(fence) { return none }
   @wanted = wanted
-  gap = Gap { flow: @flow, plan, site, fence }
+  least_depth = if scope == :own_loop { plan.heats[site].depth } else { 0 }
+  gap = Gap { flow: @flow, plan, site, fence, least_depth }
   @pair_without_stand_in(gap) else @pair_with_stand_in(gap)
 }
 
-// A plan, less one fence.
-type Gap { flow: read Flow, plan: read Plan, site: u32, fence: Fence }
+// Whether a pair that needs this fence would be left unordered if it moved out of its loop, if it's
+// in one. After a stand-in, the path within the loop may need only a light one.
+pub fn Tracer.ties_to_loop(edit self, plan: Plan, site: u32, fence: Fence, pair: Pair) -> Bool {
+  depth = plan.heats[site].depth
+  if depth == 0 { return true }
+
+  // No path that leaves an outermost loop comes back, so that needs no search.
+  components = @flow.components
+  if [pair.first, pair.second].any(end => components[end] != components[site]) { return false }
+  depth == 1
+    or @pair_through(plan, site, fence, :own_loop, pair) == pair
+    or (fence == :full and @pair_through(plan, site, :light, :own_loop, pair) == pair)
+}
+
+// A plan, less one fence. No path gets past a site in fewer loops than `least_depth`, and there's
+// such a site on every way into or out of a loop of that depth.
+type Gap { flow: read Flow, plan: read Plan, site: u32, fence: Fence, least_depth: Size }
 
 fn Gap.is_open(self, node: u32, fence: Fence) -> Bool {
+  if @least_depth > 0 and @plan.heats[node].depth < @least_depth { return false }
   (node == @site and fence == @fence) or not @plan.has_fence(@flow, node, fence)
 }
 
@@ -135,7 +162,7 @@ fn Tracer.find_first(
       and @demands.class_of[spot.node] is some(class)
       and carried.has(class)
       and (@wanted is none or @wanted?.first == spot.node)
-      and stops(spot.node, class),
+      and (stops(spot.node, class) or @wanted is not none),
   )
 }
 
@@ -154,7 +181,7 @@ fn Tracer.find_second(
     (spot, carried) => @demands.class_of[spot.node] is some(class)
       and spot.is_unfenced(@demands, carried)
       and (@wanted is none or @wanted?.second == spot.node)
-      and stops(spot.node, class),
+      and (stops(spot.node, class) or @wanted is not none),
   )
 }
 
