@@ -609,3 +609,54 @@ test "a fence in a loop is shown with the pair that needs it there" with scenari
     expect read_file("out")?.contains("{fence}\n      jnz r0, copy") == true
   })
 }
+
+const batches = """
+  memory slot, batches
+  thread producer
+  batch:
+  item: jz r3, done
+        store slot, r3
+        sub r3, r3, 1
+        jump item
+  done: store batches, 1
+        move r3, 1000
+        jump batch
+  thread monitor
+        load r0, slot
+        load r1, batches
+  """
+
+test "two labels of one instruction make two loops, and one label makes one" with scenarios {
+  expected = """
+    producer: fence.light before line 10, in a loop
+      producer  line 8   store batches, 1  has to stay before
+      producer  line 5   store slot, r3    may be seen by
+      monitor   line 12  load r0, slot     comes before
+      monitor   line 13  load r1, batches  may miss line 8
+
+    monitor: fence.light before line 13
+      monitor   line 12  load r0, slot     has to stay before
+      monitor   line 13  load r1, batches  may miss
+      producer  line 8   store batches, 1  comes before
+      producer  line 5   store slot, r3    may be seen by line 12
+
+    2 fences to add: 2 light and 0 full, with 1 in loops.
+    """
+
+  expect_report(batches, weak, expected)
+  expect_report(
+    batches.replace("jump batch", "jump item"),
+    weak,
+    expected.replace("before line 10", "before line 5"),
+  )
+}
+
+test "--trim takes the fence out of the inner of two such loops" with scenarios {
+  var code = copy batches
+  for next in ["store slot", "move r3", "load r1"] {
+    code = code.replace(next, "fence.light\n{next}")
+  }
+
+  expected = "producer: fence.light on line 5 is spare\n\nNo fences to add.\n1 fence to remove."
+  expect_trim_report(code, weak, expected)
+}
