@@ -1,4 +1,6 @@
+import random
 import ./listing
+import ./samples
 
 // The heat of each instruction, supposing that all memory is shared.
 fn heats(code: Str) -> List<Heat> {
@@ -37,4 +39,18 @@ test "in a wait, work is counted on the idlest trip through each instruction" {
 test "a spin on a lock is a wait, but a loop that counts with an atomic isn't" {
   expect levels("take: swap r0, x, 1\njnz r0, take\nswap r0, x, 0\njump take") == [3, 3, 2, 2]
   expect levels("top: fetch_add r0, x, 1\njump top") == [2, 2]
+}
+
+test "nested code is just as busy as it would be with a nop after each label" (seed: u64) {
+  var rng = random.new(seed), label_count = 0
+  block = samples.random_block(edit rng, 4, edit label_count)
+  code = "memory y, z, w\ntop:\n{block}jump top"
+  apart = samples.with_labels_apart(code)
+  var expected = List<Heat>()
+  instructions = listing.parse("memory x\nthread a\n{apart}")[0].code
+  for at, heat in heats(apart) {
+    if instructions[at].text != "nop" { expected.push(heat) }
+  }
+
+  expect heats(code) == expected
 }

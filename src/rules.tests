@@ -114,7 +114,7 @@ test "no fence outside a loop, however deep, could stand in for one that's insid
   reorderings = samples.random_table(edit rng)
   plain = samples.random_nested_listing(edit rng)
   source = if each(false, true) { samples.with_atomics(edit rng, plain) } else { plain }
-  output = fencing.fence_listing(source, reorderings).listing
+  output = samples.with_labels_apart(fencing.fence_listing(source, reorderings).listing)
   threads = listing.parse(output)
   for home, Thread { code, .. } in threads {
     pairs = model.critical_pairs(threads, reorderings, home)

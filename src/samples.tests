@@ -172,6 +172,9 @@ pub fn pasted(source: Str) -> Text {
   text
 }
 
+// Gives each label an instruction of its own, so that the model can tell their loops apart.
+pub fn with_labels_apart(source: Str) -> Text { source.replace(":", ": nop\n") }
+
 // Every access is to one array, so its indexes alone decide which cycles there are.
 pub fn random_array_listing(edit rng: random.Rng) -> Text {
   cells: List<Str> = ["ring[0]", "ring[1]", "ring[r1]", "ring[r2]"]

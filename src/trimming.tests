@@ -74,6 +74,38 @@ test "a given fence stays in a loop only if the fences outside all loops can't d
   }
 }
 
+test "or, in nested loops, only if the fences in fewer loops can't" (seed: u64) {
+  var rng = random.new(seed)
+  reorderings = samples.random_table(edit rng)
+  plain = samples.random_nested_listing(edit rng)
+  source = fence_listing(samples.with_stray_fences(edit rng, plain), reorderings).listing
+  Trimmed { fenced, cuts, .. } = trim_listing(source, reorderings)
+  threads = listing.parse(samples.with_labels_apart(source))
+  for home, Thread { code, .. } in threads {
+    pairs = model.critical_pairs(threads, reorderings, home)
+    heads = code.filter_map(each => if each.op is :jump(to) | :branch(to) { to } else { none })
+    loops = Set.of(heads).map(head => model.loop_at(code, head))
+    fences = fence_positions(code)
+    depths = fences.map(at => loops.count(inside => inside.has(at)))
+    is_cut = fence_positions(fenced.written[home].code).map(at => cuts[home].is_cut[at])
+    for kept in 0..fences.size {
+      if is_cut[kept] { continue }
+      var without = copy code
+      for other, at in fences {
+        if other == kept or (is_cut[other] and depths[other] >= depths[kept]) {
+          without[at].op = :compute
+        }
+      }
+
+      expect not model.all_are_ordered(without, reorderings, pairs)
+    }
+  }
+}
+
+fn fence_positions(code: [Instruction]) -> List<Int> {
+  List.filled_by(code.size, at => at).filter(at => code[at].op is :fence(_))
+}
+
 fn needs_a_fence(source: Str, reorderings: Table) -> Bool {
   fence_listing(source, reorderings).listing != source
 }
