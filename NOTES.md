@@ -30,7 +30,7 @@ SPEC.md invents a processor but doesn't describe it. The owner has accepted thes
 3. I never pay for a full fence where a light one would do, or for a fence that could be left out.
 4. Memory that only one thread or copy touches never causes a fence, and every fence comes with a real cycle.
 5. A second run adds nothing.
-6. A fence isn't put in a loop if its pair can be ordered outside it.
+6. A fence isn't put in a loop if its pair can be ordered outside it. That goes for an inner loop too.
 7. Apart from its fences, my code does what it did before.
 8. The one saved copy of a pool's code is safe on all its cores: pasted out for each, it needs no further fence.
 9. A trimmed listing has no spare fence left: without any one of its fences, it would need a new one.

@@ -105,6 +105,9 @@ An atomic conflicts as a store does. In a pair it's both a load and a store, so 
 
 On a path between a pair, an atomic *stands in* for the first access if the two are surely to one cell, or the table keeps them in order. From there the path needs only what the atomic and the second access would, and a later atomic can stand in again. Above, `store lock, 0` would need a full fence before the next trip's `load r1, flows`, but the `cas` stands in for it, so a light one after the `cas` will do. Atomics on private memory stand in too. Plain loads and stores never do.
 
+## Limits
+- **Loops are told apart by their labels.** Jumps back to different labels of one instruction make different loops, and the later label's is the inner one, as if a `nop` stood between them. Jumps back to one label make one loop, so give an inner loop its own label, or a fence may land in it.
+
 ## How it works
 1. **Sharing** (src/sharing.stet). Two accesses conflict if they're in different threads, may be to one cell, and aren't both loads. The rest are ignored.
 2. **Cycles** (src/cycles.stet). Two accesses of a thread are *critical* if the table lets them be reordered, and conflicts and the other threads' program order lead from the second back to the first, by way of more than one cell.
@@ -150,8 +153,8 @@ The claims are on `fence_listing` in src/fencing.stet, and `trim_listing` in src
 **Only tested,** on examples and generated programs:
 - On a simulated processor that reorders all that its table allows, fenced or trimmed code, with or without pools and atomics, gives only results that an in-order one could. Every schedule is tried for up to four threads with nine accesses in all. For up to twelve threads with twelve accesses each, some hostile schedules are.
 - The checks pass, and the search judges no more pairs critical than trying every cycle does, with up to nine threads. The two are also compared on up to twelve, and on both sides of the search's limit.
-- A fence is in a loop, at any depth, only if no fences outside that loop could replace it, even for just the pair that it's shown with. The tests count loops that begin at the same instruction as one, and REVIEWS.md has a case where the fence goes in the inner of two such loops. A poll that branches round its work passes no fence when there's nothing to do, unless its own loads are critical. As first placed, a fence is in a wait only if no quieter sites would do, and moving fences never makes a run pass more of them, except to take one out of a loop.
+- A fence is in a loop, at any depth, only if no fences outside that loop could replace it, even for just the pair that it's shown with. Nested loops that begin at one instruction are rated as they would be with a `nop` after each label. A poll that branches round its work passes no fence when there's nothing to do, unless its own loads are critical. As first placed, a fence is in a wait only if no quieter sites would do, and moving fences never makes a run pass more of them, except to take one out of a loop.
 - A pool reads as its pasted copies do, and once it's saved and pasted out, it gets no more fences. A cycle goes through the lowest copies that it can, unless its rows compete for the last free one.
-- Deleting any one fence from a trimmed listing's text makes the next run add one, and a second trim changes nothing. A given fence stays in a loop only if those outside all loops can't do its job.
+- Deleting any one fence from a trimmed listing's text makes the next run add one, and a second trim changes nothing. A given fence stays in a loop only if those in fewer loops can't do its job.
 - The two files are read correctly, comments and layout are kept, and the printed report reads back as the fences and cycles that were checked. It names exactly the fences that are gone from the saved text.
 - The listing is saved whole or not at all.

@@ -39,7 +39,17 @@ pub fn Op.ways_out(self, at: Size) -> (Size, Size)? {
 }
 
 // `text` has no label or comment, and begins `column` bytes into its line. Lines count from 1.
-pub data Instruction { op: Op, line: Size, column: Size, text: Text }
+pub data Instruction {
+  op: Op,
+  line: Size,
+  column: Size,
+  text: Text,
+
+  // Each label that's jumped back to begins a loop, inside those of its instruction's earlier
+  // labels. For a jump or a branch, this is which of its target's loops it goes to, outermost
+  // first.
+  loop_rank: Size = 0,
+}
 
 pub fn has_atomics(code: [Instruction]) -> Bool {
   code.any(instruction => instruction.op is :access(access) and access.kind == :update)

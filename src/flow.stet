@@ -12,8 +12,9 @@ pub data Flow {
   ops: List<Op>,  // Code that can't be reached does nothing here, and has no edges.
   forward: Graph,
   backward: Graph,
-  order: List<u32>,       // The nodes that can be reached, in reverse postorder.
-  components: List<u32>,  // Two nodes have the same number if each leads to the other.
+  order: List<u32>,        // The nodes that can be reached, in reverse postorder.
+  components: List<u32>,   // Two nodes have the same number if each leads to the other.
+  loop_ranks: List<Size>,  // For a jump or a taken branch's site, its `loop_rank`. Otherwise 0.
 }
 
 pub fn Flow.new(code: [Instruction]) -> Flow {
@@ -64,7 +65,12 @@ pub fn Flow.new(code: [Instruction]) -> Flow {
   backward = forward.reversed()
   order = forward.postorder([0]).reversed()
   components = forward.strongly_connected_components().labels
-  Flow { sites, ops, forward, backward, order, components }
+  loop_ranks: List<Size> = List.filled_by(sites.size, node => {
+    is_jump = ops[node] is :jump(_) or sites[node] is :taken(_)
+    if is_jump { code[sites[node].position()].loop_rank } else { 0 }
+  })
+
+  Flow { sites, ops, forward, backward, order, components, loop_ranks }
 }
 
 pub fn flows_of(threads: [Thread]) -> List<Flow> {

@@ -123,6 +123,7 @@ fn Reader.add_label(edit self, label: Str) {
 }
 
 fn Reader.resolve_labels(edit self) {
+  ranks = @loop_ranks()
   for use in @label_uses {
     edit instruction = @threads[@threads.size - 1].code[use.position]
     target = @labels.get(use.label) else fail Mistake {
@@ -131,10 +132,29 @@ fn Reader.resolve_labels(edit self) {
     }
 
     instruction.op = if instruction.op is :jump(_) { :jump(target) } else { :branch(target) }
+    instruction.loop_rank = ranks[use.label]
   }
 
   @labels = Map()
   @label_uses.clear()
+}
+
+// A label that nothing jumps back to has the rank of the one before it.
+fn Reader.loop_ranks(self) -> Map<Text, Size> {
+  var heads = Set<Text>(), ranks = Map<Text, Size>(), latest = Map<Size, Size>()
+  for use in @label_uses {
+    if @labels.get(use.label) is some(target) and target <= use.position { heads.add(use.label) }
+  }
+
+  for label, position in @labels {
+    if heads.has(label) {
+      latest[position] = latest.get(position).map(rank => rank + 1) else 0
+    }
+
+    ranks[label] = latest.get(position) else 0
+  }
+
+  ranks
 }
 
 fn Reader.read_op(edit self, word: Str, operands: [Str]) -> Op {

@@ -11,7 +11,7 @@ pub data Heat {
   work: Size,        // in a wait, the least work on a trip through it; the idle trip has the least
 }
 
-// A wait often shares its first instruction with the main loop, and so adds nothing to the depth.
+// A wait often shares its label with the main loop, and so adds nothing to the depth.
 // It's still the busier of the two. But it's never as busy as a loop inside it: if the main loop
 // can skip its stores, then all of it counts as a wait, and so does the way into an inner loop.
 pub fn Heat.level(self) -> Int { 2 * @depth + Int(@is_waiting) }
@@ -51,17 +51,18 @@ fn measure(flow: Flow, shared: [Kind?]) -> List<Heat> {
   ends_wait = find_sure_stores(flow, shared)
   quiet = flow.forward.filter_edges((from, _) => not ends_wait[from])
   components = quiet.strongly_connected_components()
-  Nesting { depths, headers } = Nesting(flow)
+  Nesting { depths, loops } = Nesting(flow)
   var heats = List.filled_by(depths.size, node => {
     Heat { depth: depths[node], is_waiting: quiet.is_on_cycle(components, node), work: 0 }
   })
 
   var outward = Search(flow.forward.node_count), homeward = Search(flow.forward.node_count)
-  for header in headers {
+  for Loop { header, depth } in loops {
     if not heats[header].is_waiting { continue }
-    trip = Trip { depths, shared, depth: depths[header] }
+    trip = Trip { depths, shared, depth }
     nodes = trip.explore(edit outward, flow.forward, [header])
-    _ = trip.explore(edit homeward, flow.backward, flow.backward.successors(header))
+    ways_back = flow.backward.successors(header).filter(node => depths[node] == depth)
+    _ = trip.explore(edit homeward, flow.backward, ways_back)
     for node in nodes {
       if depths[node] > trip.depth or not heats[node].is_waiting { continue }
       there = outward.paths.cost(node) else panic("the search reached it")
@@ -112,31 +113,35 @@ fn Trip.step_to(self, node: u32) -> Step? {
   if @depths[node] >= @depth { Step { to: node, cost: @work_at(node) } } else { none }
 }
 
-// How many loops are around each node, and each loop's first node.
-type Nesting { depths: List<Size>, headers: List<u32> }
+// How many loops are around each node, and the loops themselves.
+type Nesting { depths: List<Size>, loops: List<Loop> }
 
-// Peels off the outermost loops, a level at a time, by cutting the edges into their first nodes.
-// That works for a loop with several entrances too.
+// `header` is its first node, which may be an inner loop's too.
+type Loop { header: u32, depth: Size }
+
+// Peels off the outermost loops, a level at a time, by cutting the edges into their first nodes,
+// apart from those to an inner loop's label. That works for a loop with several entrances too.
 fn Nesting.new(flow: Flow) -> Nesting {
-  var depths = List.filled(flow.ops.size, Size(0)), headers = List<u32>()
+  var depths = List.filled(flow.ops.size, Size(0)), loops = List<Loop>()
   var edges = copy flow.forward
   while not edges.targets.is_empty() {
     components = edges.strongly_connected_components()
     labels = components.labels
-    var firsts = List<u32?>.filled(components.count, none)
+    var is_found = List.filled(components.count, false), is_cut = List.filled(depths.size, false)
     for node in flow.order {
       if not edges.is_on_cycle(components, node) { continue }
       depths[node] += 1
-      if firsts[labels[node]] is none {
-        firsts[labels[node]] = node
-        headers.push(node)
-      }
+      if replace(edit is_found[labels[node]], true) { continue }
+
+      loops.push(Loop { header: node, depth: depths[node] })
+      ways_back = flow.backward.successors(node).filter(from => labels[from] == labels[node])
+      outermost = ways_back.map(from => flow.loop_ranks[from]).min()
+      for from in ways_back { is_cut[from] = flow.loop_ranks[from] == outermost }
     }
 
-    edges = edges.filter_edges((from, edge) => {
-      labels[from] == labels[edge.target] and firsts[labels[from]] != u32(edge.target)
-    })
+    edges =
+      edges.filter_edges((from, edge) => labels[from] == labels[edge.target] and not is_cut[from])
   }
 
-  Nesting { depths, headers }
+  Nesting { depths, loops }
 }

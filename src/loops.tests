@@ -25,6 +25,17 @@ test "a wait is busier than the loop whose label it shares" {
   expect levels("top: load r0, x\njz r0, top\nstore x, 0\njump top") == [3, 3, 2, 2]
 }
 
+test "the later label's loop is the inner one, whichever jump comes first" {
+  expect levels("a: b: c: store x, 1\njz r0, c\njz r0, b\njump a") == [6, 6, 4, 2]
+  expect levels("a: b: store x, 1\njz r0, on\njump a\non: jump b") == [4, 4, 2, 4]
+  expect levels("jump b\na: b: store x, 1\njz r0, b\njump a") == [0, 4, 4, 2]
+}
+
+test "only a jump back that can run makes a label's loop" {
+  expect levels("a: b: store x, 1\njz r0, b\njump b\njump a") == [2, 2, 2, 0]
+  expect levels("jump a\ntop: jz r0, b\nnop\na: b: store x, 1\njz r0, top") == [0, 2, 2, 2, 2]
+}
+
 test "a loop with two entrances" {
   expect levels("jz r0, b\na: store x, 1\nb: store x, 2\njz r0, a\nnop") == [0, 2, 2, 2, 0]
 }
@@ -46,11 +57,14 @@ test "nested code is just as busy as it would be with a nop after each label" (s
   block = samples.random_block(edit rng, 4, edit label_count)
   code = "memory y, z, w\ntop:\n{block}jump top"
   apart = samples.with_labels_apart(code)
-  var expected = List<Heat>()
+  var expected = List<Int>()
   instructions = listing.parse("memory x\nthread a\n{apart}")[0].code
-  for at, heat in heats(apart) {
-    if instructions[at].text != "nop" { expected.push(heat) }
+  for at, level in levels(apart) {
+    if instructions[at].text != "nop" { expected.push(level) }
   }
 
-  expect heats(code) == expected
+  expect levels(code) == expected
+
+  // A nop in an inner loop would count as work, so work is compared with just the outermost one.
+  expect heats(code) == heats(code.replace("top:", "top: nop"))[1..]
 }
