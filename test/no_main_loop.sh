@@ -1,5 +1,6 @@
 #!/bin/sh
-# Large pools with no main loop. Each run takes about a second, and the limit allows for a slow machine.
+# Large pools with no main loop. Each run takes about a second, and the limit allows for a slow
+# machine.
 set -eu
 
 here=$(dirname "$0")
@@ -19,3 +20,10 @@ expect_summary counters pool "No fences to add."
 expect_summary counters pasted "No fences to add."
 expect_summary handlers pool "543 fences to add: 409 light and 134 full, with 0 in loops."
 expect_summary handlers pasted "34752 fences to add: 26176 light and 8576 full, with 0 in loops."
+
+for seed in $(seq 8); do
+  for form in pool pasted; do
+    python3 "$here/workers.py" drawn "$seed" "$form" > code
+    fences code --trim || { echo "seed $seed, $form: exit $?"; exit 1; }
+  done
+done
