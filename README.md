@@ -110,7 +110,7 @@ On a path between a pair, an atomic *stands in* for the first access if the two 
 
 ## How it works
 1. **Sharing** (src/sharing.stet). Two accesses conflict if they're in different threads, may be to one cell, and aren't both loads. The rest are ignored.
-2. **Cycles** (src/cycles.stet). Two accesses of a thread are *critical* if the table lets them be reordered, and conflicts and the other threads' program order lead from the second back to the first, by way of more than one cell.
+2. **Cycles** (src/cycles.stet). Two accesses of a thread are *critical* if the table lets them be reordered, and conflicts and the other threads' program order lead from the second back to the first, by way of more than one cell. If many threads are nearly copies, one map of where they all lead (src/atlas.stet) spares most of that search.
 3. **Placement** (src/placement.stet, src/hoisting.stet). A pool's copies have their critical pairs merged (src/demands.stet). Starting from a fence everywhere, it removes each that isn't needed, busiest first, and then moves the rest to where they run less often. If any moved, it sweeps once more. No fence in the result can be dropped or weakened, but another placement might have fewer.
 4. **Checks** (src/fencing.stet). The fenced listing is read back from its text, and checked as described below.
 5. **Trimming** (src/spares.stet, src/trimming.stet). With `--trim`, each given fence that the fenced listing can do without is then removed, busiest first. That text is read back and checked too.
@@ -118,6 +118,8 @@ On a path between a pair, an atomic *stands in* for the first access if the two 
 On four cores, 8 threads of 2,000 instructions take under 0.1 s, and 16 threads of 20,000 that all share 1,000 variables take about 4 s and 230 MB. Time and memory grow with the square of the number of shared cells. Time also grows with the square of a thread's branches, if a path can skip them all without passing a fence, or of the depth of its loops: 5,000 conditional stores in a row take about 5 s. Making a third of the stores atomic adds about half to the time, and more if they're on thousands of cells.
 
 A pool of 64 takes about half as long as its pasted copies. Copies in which `self` and a number name the same atomic's cell have to be followed one at a time, and a pool where all do can take up to a third longer than pasted.
+
+With no main loop, 64 workers that each update 600 counters, or run one of 150 handlers, take under a second, as a pool or pasted out. Such code can still take tens of seconds or more if its shortest cycles depend on one thread or copy, as when `self` and a number name the same cell, or a control thread uses the workers' cells in its own order.
 
 `--trim` usually takes up to twice as long, and up to a third more memory. It traces every fence that stays, so the conditional stores take seconds even when they're already fenced.
 
@@ -128,7 +130,7 @@ The claims are on `fence_listing` in src/fencing.stet, and `trim_listing` in src
 
 | Rule | Checker, in src/ |
 |-|-|
-| In the fenced listing, every pair that's on a cycle and may be reordered has a strong enough fence on every path between its two accesses, however often the path loops, unless a stand-in leaves that path needing none. That covers all cycles that visit each thread at most once and don't stay on one cell, and not just those that the search found | exhaustion, census, orders, coverage and ledger, joined in safety |
+| In the fenced listing, every pair that's on a cycle and may be reordered has a strong enough fence on every path between its two accesses, however often the path loops, unless a stand-in leaves that path needing none. That covers all cycles that visit each thread at most once and don't stay on one cell, and not just those that the search found | exhaustion, closure, census, orders, coverage and ledger, joined in safety |
 | So does any other pair that was judged critical | coverage and ledger |
 | Each thread of the fenced listing is the given one with just the fences reported for it or its pool, at their sites and strengths. No instruction is lost, moved or changed, except that a branch may be turned round for its fence, and each jump leads where it did | insertion |
 | Each added fence has a cycle, so none is added for private memory. The cycle's accesses can all be reached, are in program order within each thread, and may conflict between threads. At least two of its threads each make two accesses that may be to different cells. With up to nine threads, the cycle visits none twice. With more it may, and then that fence may be needless | justification |
@@ -152,7 +154,7 @@ The claims are on `fence_listing` in src/fencing.stet, and `trim_listing` in src
 
 **Only tested,** on examples and generated programs:
 - On a simulated processor that reorders all that its table allows, fenced or trimmed code, with or without pools and atomics, gives only results that an in-order one could. Every schedule is tried for up to four threads with nine accesses in all. For up to twelve threads with twelve accesses each, some hostile schedules are.
-- The checks pass, and the search judges no more pairs critical than trying every cycle does, with up to nine threads. The two are also compared on up to twelve, and on both sides of the search's limit.
+- The checks pass, and the search judges no more pairs critical than trying every cycle does, with up to nine threads. The two are also compared on up to twelve, and on both sides of the search's limit. The search finds the same pairs and cycles with its map as without.
 - A fence is in a loop, at any depth, only if no fences outside that loop could replace it, even for just the pair that it's shown with. Nested loops that begin at one instruction are rated as they would be with a `nop` after each label. A poll that branches round its work passes no fence when there's nothing to do, unless its own loads are critical. As first placed, a fence is in a wait only if no quieter sites would do, and moving fences never makes a run pass more of them, except to take one out of a loop.
 - A pool reads as its pasted copies do, and once it's saved and pasted out, it gets no more fences. A cycle goes through the lowest copies that it can, unless its rows compete for the last free one.
 - Deleting any one fence from a trimmed listing's text makes the next run add one, and a second trim changes nothing. A given fence stays in a loop only if those in fewer loops can't do its job.

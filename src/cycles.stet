@@ -8,10 +8,11 @@
 //
 // "At most once" makes this NP-hard, but it seldom matters. So the search is a plain breadth-first
 // one. If a cycle that it finds visits a thread twice, it's run again with that thread *tracked*,
-// which doubles its states.
+// which doubles its states. An atlas only saves time, and changes no answer.
 import bitset { BitSet }
 import graph { Graph }
 import parallel
+import ./atlas { Atlas, Turn }
 import ./bytecode { Access }
 import ./criticality { fence_between }
 import ./exhaustion { Covered, Round, changed_cell, has_no_cycle }
@@ -21,6 +22,9 @@ import ./sharing { Leg, Member, Sharing }
 // Once this many threads are tracked, a cycle that repeats another is accepted. That can only add
 // fences, and it keeps the time polynomial.
 const max_tracked = 8
+
+// For more classes than this, one search is usually quicker than following the atlas to each.
+const max_followed = 32
 
 // For each class of one thread, the classes that have to be ordered before it by each fence.
 pub data Critical { light: List<BitSet>, full: List<BitSet> }
@@ -89,20 +93,20 @@ pub spec fn misses_no_pair(
     }
 }
 
-pub fn judge(sharing: Sharing, reorderings: Table) -> List<Judgment> {
-  claim result.size == sharing.threads.size
+pub fn judge(atlas: Atlas, reorderings: Table) -> List<Judgment> {
+  claim result.size == atlas.sharing.threads.size
   claim every home, judgment in result {
-    misses_no_pair(sharing, reorderings, home, judgment.critical)
+    misses_no_pair(atlas.sharing, reorderings, home, judgment.critical)
   }
 
-  parallel.filled_by(sharing.threads.size, home => judge_thread(sharing, reorderings, home))
+  parallel.filled_by(atlas.sharing.threads.size, home => judge_thread(atlas, reorderings, home))
 }
 
-fn judge_thread(sharing: Sharing, reorderings: Table, home: Size) -> Judgment {
-  claim misses_no_pair(sharing, reorderings, home, result.critical)
+fn judge_thread(atlas: Atlas, reorderings: Table, home: Size) -> Judgment {
+  claim misses_no_pair(atlas.sharing, reorderings, home, result.critical)
 
-  var search = Search(sharing, reorderings, home)
-  Judgment { classes: sharing.threads[home].numbers(), critical: search.critical_pairs() }
+  var search = Search(atlas, reorderings, home)
+  Judgment { classes: atlas.sharing.threads[home].numbers(), critical: search.critical_pairs() }
 }
 
 // `visited` is the number of its layer, as in `exhaustion.Round`. `previous` is an earlier step.
@@ -122,7 +126,7 @@ type Layer {
 
 // The search for the cycles of one thread's pairs. Its buffers are kept from one use to the next.
 pub type Search {
-  sharing: read Sharing,
+  atlas: read Atlas,
   reorderings: Table,
   home: Size,
   first_words: List<Size>,  // where each thread begins in `exits`, and then where the last ends
@@ -134,17 +138,18 @@ pub type Search {
   threads_seen: BitSet = BitSet.new(),
 }
   claim every method {
-    identical(@sharing, old @sharing) and @reorderings == old @reorderings and @home == old @home
+    identical(@atlas, old @atlas) and @reorderings == old @reorderings and @home == old @home
   }
 
 pub fn Search.new(
-  sharing: Sharing,
+  atlas: Atlas,
   reorderings: Table,
   home: Size,
   tracking_limit: Size = max_tracked,
 ) -> Search {
-  require home < sharing.threads.size, tracking_limit <= max_tracked
+  require home < atlas.sharing.threads.size, tracking_limit <= max_tracked
 
+  sharing = atlas.sharing
   var first_words: List<Size> = [0]
   for thread, classes in sharing.threads {
     first_words.push(first_words[thread] + classes.accesses.size.ceil_div(64))
@@ -158,14 +163,14 @@ pub fn Search.new(
     }
   })
 
-  Search { sharing, reorderings, home, first_words, ways_home, tracking_limit }
+  Search { atlas, reorderings, home, first_words, ways_home, tracking_limit }
 }
 
 pub fn Search.critical_pairs(edit self) -> Critical {
-  claim misses_no_pair(@sharing, @reorderings, @home, result)
+  claim misses_no_pair(@atlas.sharing, @reorderings, @home, result)
 
   var critical = Critical { light: [], full: [] }
-  for second in 0..@sharing.threads[@home].accesses.size {
+  for second in 0..@atlas.sharing.threads[@home].accesses.size {
     (light, full) = @critical_before(second)
     critical.light.push(light)
     critical.full.push(full)
@@ -176,13 +181,46 @@ pub fn Search.critical_pairs(edit self) -> Critical {
 
 // The classes that need a light fence before `second`, and those that need a full one.
 fn Search.critical_before(edit self, second: Size) -> (BitSet, BitSet) {
-  claim lists_every_first(@sharing, @reorderings, @home, second, result.0, result.1)
+  claim lists_every_first(@atlas.sharing, @reorderings, @home, second, result.0, result.1)
 
   var light = @reorderable_with(second, :light), full = @reorderable_with(second, :full)
-  ruled_out = @close_cycles(second, union(light, full), (_, _, _) => {})
+  ruled_out = @on_no_cycle(second, union(light, full))
   light.remove_all(ruled_out)
   full.remove_all(ruled_out)
   (light, full)
+}
+
+// Those of `firsts` that have no cycle with `second`.
+fn Search.on_no_cycle(edit self, second: Size, take firsts: BitSet) -> BitSet {
+  claim every first: Int {
+    if result.has(first) { has_no_cycle(@atlas.sharing, @home, first, second) }
+  }
+
+  var ruled_out = @atlas.out_of_reach(@home, firsts, second)
+  firsts.remove_all(ruled_out)
+  if @atlas.is_blank() or not @atlas_closes_all(second, firsts) {
+    ruled_out.add_all(@close_cycles(second, firsts, (_, _, _) => {}))
+  }
+
+  ruled_out
+}
+
+// Whether the atlas leads to each of `firsts` without visiting any thread twice. The way to one
+// serves for all that its last leg could go on to.
+fn Search.atlas_closes_all(self, second: Size, firsts: BitSet) -> Bool {
+  sharing = @atlas.sharing
+  var open = copy firsts
+  for first in firsts.iter() {
+    if not open.has(first) { continue }
+    way = @atlas.way_back(@home, first, second, _ => true) else continue
+    last = way.last() else panic("a way has changed cell")
+    open.remove(first)
+    for exit in sharing.threads[last.thread].later[last.entry].iter() {
+      for other in @ways_home.successors(sharing.group_of[last.thread][exit]) { open.remove(other) }
+    }
+  }
+
+  open.is_empty()
 }
 
 fn union(take one: BitSet, other: BitSet) -> BitSet {
@@ -220,8 +258,8 @@ fn legs_to(steps: [Step], last: Size) -> List<Leg> {
 
 // The classes that can run before `second`, and that it may pass unless it has this fence.
 fn Search.reorderable_with(self, second: Size, fence: Fence) -> BitSet {
-  require @home < @sharing.threads.size
-  spec home = @sharing.threads[@home]
+  require @home < @atlas.sharing.threads.size
+  spec home = @atlas.sharing.threads[@home]
   claim second < min(home.accesses.size, home.earlier.size)
     and every first, access in home.accesses {
       if home.earlier[second].has(first)
@@ -230,7 +268,7 @@ fn Search.reorderable_with(self, second: Size, fence: Fence) -> BitSet {
       }
     }
 
-  classes = @sharing.threads[@home]
+  classes = @atlas.sharing.threads[@home]
   kind = classes.accesses[second].kind
   var firsts = BitSet.new()
   earlier = classes.earlier[second].list()
@@ -257,7 +295,7 @@ fn Search.close_cycles(
   found: fn(Size, [Step], Size),
 ) -> BitSet {
   claim every first: Int {
-    if result.has(first) { has_no_cycle(@sharing, @home, first, second) }
+    if result.has(first) { has_no_cycle(@atlas.sharing, @home, first, second) }
   }
 
   var ruled_out = BitSet.new()
@@ -275,7 +313,7 @@ fn Search.close_cycles(
     })
 
     if not missed.is_empty() {
-      if not exhaustion.rules_out(@sharing, @last_round(second), missed) {
+      if not exhaustion.rules_out(@atlas.sharing, @last_round(second), missed) {
         panic("a search for cycles gave up too soon")
       }
 
@@ -318,8 +356,10 @@ fn Search.search_once(
   arrive: fn(Size, [Step], Size, u32?),
 ) -> BitSet {
   @start_round(second)
-  sharing = @sharing
+  sharing = @atlas.sharing
   var remaining = wanted.count(), expanded = 0, checked = 1
+  if remaining <= max_followed and @follow_atlas(second, wanted, arrive) { return BitSet.new() }
+
   while expanded < @steps.size {
     Step { leg, visited, .. } = @steps[expanded]
     for group in sharing.conflicts[sharing.group_of[leg.thread][leg.exit]] {
@@ -350,13 +390,40 @@ fn Search.search_once(
   wanted
 }
 
+// Calls `arrive` just as the search would, if the atlas has the way to every wanted class.
+fn Search.follow_atlas(
+  edit self,
+  second: Size,
+  wanted: BitSet,
+  arrive: fn(Size, [Step], Size, u32?),
+) -> Bool {
+  var ways = List<(Size, List<Turn>)>()
+  for first in wanted.iter() {
+    way = @atlas.way_back(@home, first, second, thread => @tracked.has(thread)) else return false
+    ways.push((first, way))
+  }
+
+  // The order decides which thread is tracked next.
+  ways.sort_by(((_, way)) => (way.size, way[..]))
+  for (first, way) in ways {
+    @steps.truncate(1)
+    for previous, Turn { thread, entry, exit, .. } in way {
+      @steps.push(Step { leg: Leg { thread, entry, exit }, visited: 0, previous: u32(previous) })
+    }
+
+    arrive(first, @steps, way.size, repeated_thread(@steps, way.size, edit @threads_seen))
+  }
+
+  true
+}
+
 fn Search.start_round(edit self, second: Size) {
   layer_count = 2 << @tracked.size
   while @layers.size < layer_count {
     @layers.push(Layer {
-      exits: List.filled(@first_words[@sharing.threads.size], u64(0)),
-      exit_counts: List.filled(@sharing.threads.size, Size(0)),
-      opened_by: List.filled(@sharing.members.size, u32(0)),
+      exits: List.filled(@first_words[@atlas.sharing.threads.size], u64(0)),
+      exit_counts: List.filled(@atlas.sharing.threads.size, Size(0)),
+      opened_by: List.filled(@atlas.sharing.members.size, u32(0)),
     })
   }
 
@@ -389,7 +456,7 @@ fn Search.enter(edit self, member: Member, visited_before: u16, previous: Size) 
   if visited_before & bit != 0 { return }
   visited = visited_before | bit
 
-  classes = @sharing.threads[thread]
+  classes = @atlas.sharing.threads[thread]
   if @layers[visited].exit_counts[thread] == classes.accesses.size { return }
 
   if classes.accesses[entry].kind != :load {

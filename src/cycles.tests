@@ -8,7 +8,8 @@ import ./sharing { Occurrences }
 // The critical pairs of a thread, as "first second fence" with the classes' numbers.
 fn pairs_in(text: Str, reorderings: Table, home: Size, limit: Size = max_tracked) -> Set<Text> {
   sharing = Sharing(listing.parse(text).map(thread => Flow(thread.code)))
-  var search = Search(sharing, reorderings, home, limit)
+  atlas = Atlas(sharing)
+  var search = Search(atlas, reorderings, home, limit)
   critical = search.critical_pairs()
   var pairs = Set<Text>()
   for fence in Fence.all {
@@ -66,7 +67,8 @@ test "a longer cycle is found when the shortest visits a thread twice" {
   ])
 
   sharing = Sharing(listing.parse(text).map(thread => Flow(thread.code)))
-  var search = Search(sharing, weak, 0)
+  atlas = Atlas(sharing)
+  var search = Search(atlas, weak, 0)
   expect search.ways_back(1, BitSet.of([0]))[0].map(leg => leg.thread) == [1, 2, 3, 4]
 }
 
@@ -141,7 +143,8 @@ test "a real cycle is found behind the decoys, through whichever of them it goes
     """
 
   sharing = Sharing(listing.parse(text).map(thread => Flow(thread.code)))
-  var search = Search(sharing, weak, 0)
+  atlas = Atlas(sharing)
+  var search = Search(atlas, weak, 0)
   expect search.ways_back(1, BitSet.of([0]))[0].map(leg => Int(leg.thread)) == [8, 9, 10, exit + 1]
 }
 
@@ -163,14 +166,60 @@ test "a pair that's judged critical has a way back, however few threads are trac
   var rng = random.new(seed)
   threads = listing.parse(samples.random_listing(edit rng, 8, 10))
   sharing = Sharing(threads.map(thread => Flow(thread.code)))
+  atlas = Atlas(sharing)
   for home in 0..threads.size {
-    var search = Search(sharing, weak, home, rng.below(3))
+    var search = Search(atlas, weak, home, rng.below(3))
     for second, firsts in search.critical_pairs().light {
       for first in firsts.iter() {
         expect search.ways_back(second, BitSet.of([first])).has(first)
       }
     }
   }
+}
+
+// Judges a thread with an atlas and without one, and compares the pairs and their ways back.
+fn expect_same_search(mapped: Atlas, reorderings: Table, home: Size, limit: Size) {
+  blank = Atlas.blank(mapped.sharing)
+  var guided = Search(mapped, reorderings, home, limit)
+  var plain = Search(blank, reorderings, home, limit)
+  critical = plain.critical_pairs()
+  expect guided.critical_pairs() == critical
+  for fence in Fence.all {
+    for second, firsts in critical.needing(fence) {
+      expect guided.ways_back(second, firsts) == plain.ways_back(second, firsts)
+    }
+  }
+}
+
+test "an atlas changes no pair and no way back, however few threads are tracked" (seed: u64) {
+  var rng = random.new(seed)
+  count = rng.between(2, 12)
+  plain = match each(0..5) {
+    0 => samples.random_handlers(edit rng, count)
+    1 => samples.random_pools(edit rng, count, 12)
+    2 => samples.random_listing(edit rng, count, 8)
+    3 => samples.random_circle(edit rng, count, 4)
+    else => samples.random_array_listing(edit rng)
+  }
+
+  source = if rng.chance(0.3) { samples.with_atomics(edit rng, plain) } else { plain }
+  sharing = Sharing(listing.parse(source).map(thread => Flow(thread.code)))
+  reorderings = samples.random_table(edit rng)
+  home = rng.below(sharing.threads.size)
+  expect_same_search(Atlas.mapped(sharing), reorderings, home, [0, 1, 2, max_tracked][rng.below(4)])
+}
+
+test "nor does it for a cycle that's longer than its distances can say" {
+  size = each(255, 256, 257)
+  var source = "memory v[{size}]\nthread worker * 3\n"
+  for at in 0..size {
+    source.add(
+      "jz r0, next{at}\nload r0, v[{at}]\nstore v[{(at + 1) % size}], 1\nhalt\nnext{at}:\n"
+    )
+  }
+
+  sharing = Sharing(listing.parse(source).map(thread => Flow(thread.code)))
+  expect_same_search(Atlas.mapped(sharing), weak, 0, 0)
 }
 
 // Random programs above have too few classes to fill one word of a bit set.

@@ -3,7 +3,7 @@
 import bitset { BitSet }
 import ./sharing { Leg, Member, Sharing }
 
-spec fn group_of(sharing: Sharing, thread: Int, class: Int) -> u32? {
+pub spec fn group_of(sharing: Sharing, thread: Int, class: Int) -> u32? {
   if 0 <= thread < sharing.group_of.size { sharing.group_of[thread].get(class) } else { none }
 }
 

@@ -660,3 +660,8 @@ test "--trim takes the fence out of the inner of two such loops" with scenarios 
   expected = "producer: fence.light on line 5 is spare\n\nNo fences to add.\n1 fence to remove."
   expect_trim_report(code, weak, expected)
 }
+
+test "workers that update counters in turn need no fence" with scenarios {
+  code = List.filled_by(30, n => "load r1, count[{n}]\nadd r1, r1, 1\nstore count[{n}], r1\n")
+  expect_report("memory count[30]\nthread worker * 64\n{code.join("")}", weak, "No fences to add.")
+}

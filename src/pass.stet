@@ -1,6 +1,7 @@
 // The whole pass: from the threads' code to its fences, each with the cycle that justifies it.
 import bitset { BitSet }
 import parallel
+import ./atlas { Atlas }
 import ./bytecode { Site, Stretch, Thread }
 import ./cycles { Judgment, Search }
 import ./demands { Demands, Runner, teams_of }
@@ -42,7 +43,7 @@ pub fn in_listing_order(threads: [Thread], fences: [List<Placed>]) -> List<Liste
 
 pub fn place_fences(threads: [Thread], reorderings: Table) -> Outcome {
   claim result.key == key_of(flows_of(threads))
-  claim identical(result.judgments, cycles.judge(result.key.sharing(), reorderings))
+  claim identical(result.judgments, cycles.judge(Atlas(result.key.sharing()), reorderings))
   claim every home, judgment in result.judgments {
     cycles.misses_no_pair(result.key.sharing(), reorderings, home, judgment.critical)
   }
@@ -50,15 +51,16 @@ pub fn place_fences(threads: [Thread], reorderings: Table) -> Outcome {
   flows = flows_of(threads)
   key = key_of(flows)
   sharing = key.sharing()
-  judgments = cycles.judge(sharing, reorderings)
-  fences = fences_for(threads, flows, sharing, reorderings, judgments)
+  atlas = Atlas(sharing)
+  judgments = cycles.judge(atlas, reorderings)
+  fences = fences_for(threads, flows, atlas, reorderings, judgments)
   Outcome { fences, judgments, key }
 }
 
 fn fences_for(
   threads: [Thread],
   flows: [Flow],
-  sharing: Sharing,
+  atlas: Atlas,
   reorderings: Table,
   judgments: [Judgment],
 ) -> List<List<Placed>> {
@@ -76,8 +78,16 @@ fn fences_for(
   pools = parallel.map(first_copies, first => {
     var by_copy = choose_fences(runners[first..first + threads[first].pool_size], reorderings)
     by_copy.parallel_each((number, edit fences) => {
-      var search = Search(sharing, reorderings, first + number)
-      add_ways_back(edit fences, edit search, threads, sharing, flows, occurrences, first + number)
+      var search = Search(atlas, reorderings, first + number)
+      add_ways_back(
+        edit fences,
+        edit search,
+        threads,
+        atlas.sharing,
+        flows,
+        occurrences,
+        first + number,
+      )
     })
 
     by_copy

@@ -1,4 +1,5 @@
 import random
+import ./atlas { Atlas }
 import ./listing
 import ./reordering { Table }
 import ./samples { listing_of, weak }
@@ -9,7 +10,7 @@ import ./cycles
 // The fences for some code, given a thread that it shares memory with.
 fn fences_for(code: Str, other: Str, reorderings: Table = weak) -> List<Text> {
   flows = listing.parse(listing_of([code, other])).map(thread => Flow(thread.code))
-  judgment = cycles.judge(Sharing(flows), reorderings)[0]
+  judgment = cycles.judge(Atlas(Sharing(flows)), reorderings)[0]
   (heats, demands) = samples.placement_inputs(flows[0], judgment, reorderings)
   plan = Plan(flows[0], heats, [demands])
   var fences = List<Text>()
@@ -98,7 +99,7 @@ test "each fence would still be needed with a full one at every quieter site" (s
   source = if each(false, true) { samples.with_atomics(edit rng, plain) } else { plain }
   flows = listing.parse(source).map(thread => Flow(thread.code))
   reorderings = samples.random_table(edit rng)
-  for home, judgment in cycles.judge(Sharing(flows), reorderings) {
+  for home, judgment in cycles.judge(Atlas(Sharing(flows)), reorderings) {
     (heats, demands) = samples.placement_inputs(flows[home], judgment, reorderings)
     added = Plan(flows[home], heats, [demands]).added
     var tracer = Tracer(flows[home], demands)

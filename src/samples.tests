@@ -97,6 +97,23 @@ pub fn random_pools(edit rng: random.Rng, copy_count: Int, max_size: Int) -> Tex
   text
 }
 
+// A pool with no main loop, whose cycles may go through many copies. Each runs one short handler.
+pub fn random_handlers(edit rng: random.Rng, copy_count: Int) -> Text {
+  cells = List.filled_by(rng.between(3, 16), at => "v[{at}]")
+  var names: List<Str> = cells.map(cell => cell[..])
+  if rng.chance(0.3) {
+    names.push(if rng.chance(0.5) { "v[self]" } else { "v[r1]" })
+  }
+
+  var text = "memory v[64]\nthread worker * {copy_count}\n"
+  for handler in 0..rng.between(2, 16) {
+    code = random_code(edit rng, names, 4, 10).replace("at", "at{handler}_")
+    text.add("jz r0, next{handler}\n{code}halt\nnext{handler}:\n")
+  }
+
+  text
+}
+
 // Turns some of a generated listing's accesses into atomics, and puts atomics on private memory
 // after others.
 pub fn with_atomics(edit rng: random.Rng, source: Str) -> Text {

@@ -1,0 +1,217 @@
+// Maps where all the threads lead, as if any of them could be visited any number of times.
+//
+// In code with a main loop, a search for cycles ends after a thread or two. In other code it may
+// go through every class of every thread, and would do so again for each of them. The atlas is made
+// just once, by groups, and its distances are never more than the real ones. So a group that's out
+// of its reach needs no search, and a way that keeps to its distances is a shortest one.
+import bitset { BitSet }
+import parallel
+import ./closure { Exits, Region }
+import ./exhaustion { has_no_cycle }
+import ./sharing { Member, Sharing }
+
+// Its lists are by group, and are empty if it's blank.
+pub type Atlas {
+  pub readonly sharing: read Sharing,
+  exits: List<Exits> = [],
+  reaches: List<BitSet?> = [],  // the groups that each leads to, unless that's all the shared ones
+  distances: List<List<Distance>> = [],  // to each shared group, from every group
+}
+  claim every start, reach in @reaches { is_reach(@sharing, start, reach) }
+
+spec fn is_reach(sharing: Sharing, start: Int, reach: BitSet?) -> Bool {
+  if reach is some(groups) { closure.has_every_first(sharing, start, groups) } else { true }
+}
+
+// The fewest legs between leaving a thread by one group and entering a thread by another. A way
+// that hasn't changed cell yet has to do so first.
+type Distance { if_changed: u8 = far, if_unchanged: u8 = far }
+
+// This far or further, or out of reach.
+const far: u8 = 255
+
+pub fn Atlas.new(sharing: Sharing) -> Atlas {
+  claim identical(result.sharing, sharing)
+
+  if is_worth_mapping(sharing) { Atlas.mapped(sharing) } else { Atlas.blank(sharing) }
+}
+
+// An atlas pays where threads are nearly copies, since then a leg that one has, the rest have too.
+// Mapping takes a few steps for each two groups, and judging at least one for each two classes.
+fn is_worth_mapping(sharing: Sharing) -> Bool {
+  shared = sharing.members.count(members => not members.is_empty())
+  cost = shared * max(4 * shared, sharing.members.size)
+  if sharing.group_of.sum(groups => groups.size.pow(2)) < cost { return false }
+
+  var seen = List<BitSet>(), repeated_work = 0
+  for groups in sharing.group_of {
+    own = BitSet.of(groups.map(group => Size(group)))
+    if seen.any(other => 10 * own.count_shared(other) >= 9 * groups.size) {
+      repeated_work += groups.size.pow(2)
+    } else {
+      seen.push(own)
+    }
+  }
+
+  repeated_work >= cost
+}
+
+pub fn Atlas.blank(sharing: Sharing) -> Atlas { Atlas { sharing } }
+
+pub fn Atlas.mapped(sharing: Sharing) -> Atlas {
+  claim identical(result.sharing, sharing)
+
+  exits = closure.exits_of(sharing)
+  surveys = parallel.filled_by(exits.size, start => Survey(sharing, exits, start))
+  distances = parallel.filled_by(exits.size, goal => distances_to(surveys, goal))
+  Atlas { sharing, exits, reaches: surveys.map(survey => survey.reach), distances }
+}
+
+pub fn Atlas.is_blank(self) -> Bool { @exits.is_empty() }
+
+// Where a way can go from one group, and how far that is. It's empty if the group isn't shared.
+type Survey { reach: BitSet? = none, if_changed: List<u8> = [], if_unchanged: List<u8> = [] }
+
+fn Survey.new(sharing: Sharing, exits: [Exits], start: Size) -> Survey {
+  proved require closure.has_every_leg(sharing, exits)
+  claim is_reach(sharing, start, result.reach)
+
+  if sharing.members[start].is_empty() { return Survey {} }
+  (if_changed, region) = explore(sharing, exits, start, true)
+  (if_unchanged, _) = explore(sharing, exits, start, false)
+  if (every group, members in sharing.members { members.is_empty() or region.entered.has(group) }) {
+    return Survey { if_changed, if_unchanged }
+  }
+
+  if not closure.confines(sharing, exits, region, start) { panic("the atlas left out a way") }
+  Survey { reach: region.entered, if_changed, if_unchanged }
+}
+
+// A breadth-first search. Returns the distances, and where it has been since it changed cell.
+fn explore(sharing: Sharing, exits: [Exits], start: Size, has_changed: Bool) -> (List<u8>, Region) {
+  var distances = List.filled(exits.size, far), regions = [Region {}, Region {}]
+  var queue: List<(Size, Bool, u8)> = [(start, has_changed, 0)], done = 0
+  regions[Int(has_changed)].left.add(start)
+  while queue.get(done) is some((left, is_changed, legs)) {
+    done += 1
+    further = if legs == far { far } else { legs + 1 }
+    for group in sharing.conflicts[left] {
+      if not regions[Int(is_changed)].entered.add(group) { continue }
+      if is_changed { distances[group] = legs }
+      if exits[group].can_stay and regions[Int(is_changed)].left.add(group) {
+        queue.push((group, is_changed, further))
+      }
+
+      if regions[1].left.has_all(exits[group].changing) { continue }
+      for exit in exits[group].changing.iter() {
+        if regions[1].left.add(exit) { queue.push((exit, true, further)) }
+      }
+    }
+  }
+
+  (distances, regions[1])
+}
+
+// A way is steered by the distances to one goal, so those are kept together.
+fn distances_to(surveys: [Survey], goal: Size) -> List<Distance> {
+  if surveys[goal].if_changed.is_empty() { return [] }
+  surveys.map(from => {
+    if from.if_changed.is_empty() { return Distance {} }
+    Distance { if_changed: from.if_changed[goal], if_unchanged: from.if_unchanged[goal] }
+  })
+}
+
+// Those of a thread's `firsts` that are out of reach from `second`.
+pub fn Atlas.out_of_reach(self, home: Size, firsts: BitSet, second: Size) -> BitSet {
+  claim every first: Int {
+    if result.has(first) { has_no_cycle(@sharing, home, first, second) }
+  }
+
+  groups = @sharing.group_of[home]
+  var ruled_out = BitSet.new()
+  if not @is_blank() and @reaches[groups[second]] is some(reach) {
+    for first in firsts.iter() {
+      if not reach.has(groups[first]) { ruled_out.add(first) }
+    }
+  }
+
+  ruled_out
+}
+
+// A leg of a way back. These are ordered as `cycles.Search` tries them.
+pub data Turn {
+  conflict: Size,  // which of the last exit's conflicts it enters by
+  thread: u32,
+  entry: u32,
+  changes_cell: Bool,
+  exit: u32,
+}
+
+pub Turn is Ordered
+
+// The first of the shortest ways back that visit no tracked thread twice. It never turns back, so
+// it's none if the atlas leads to a leg that no free thread has.
+pub fn Atlas.way_back(
+  self,
+  home: Size,
+  first: Size,
+  second: Size,
+  is_tracked: fn(u32) -> Bool,
+) -> List<Turn>? {
+  if @is_blank() { return none }
+  distances = @distances[@sharing.group_of[home][first]]
+  var way = List<Turn>(), left = @sharing.group_of[home][second], has_changed = false
+  size = distances[left].if_unchanged
+  if size == far { return none }
+
+  for rest in reverse 0..Int(size) {
+    turn = try @first_turn(
+      left,
+      thread => thread != home
+        and thread != way.last()?.thread
+        and not (is_tracked(thread) and way.any(each => each.thread == thread)),
+      (exit, changes_cell) => {
+        distance = distances[exit]
+        rest
+          == if has_changed or changes_cell { distance.if_changed } else { distance.if_unchanged }
+      },
+    )
+
+    way.push(turn)
+    left = @sharing.group_of[turn.thread][turn.exit]
+    if turn.changes_cell { has_changed = true }
+  }
+
+  way
+}
+
+// The first leg after the group `left` that's in a free thread, and leaves by a group that's on
+// course.
+fn Atlas.first_turn(
+  self,
+  left: Size,
+  is_free: fn(u32) -> Bool,
+  is_on_course: fn(Size, Bool) -> Bool,
+) -> Turn? {
+  for conflict, group in @sharing.conflicts[left] {
+    stays = @exits[group].can_stay and is_on_course(group, false)
+    if not stays and not @exits[group].changing.iter().any(exit => is_on_course(exit, true)) {
+      continue
+    }
+
+    for Member { thread, class: entry } in @sharing.members[group] {
+      if not is_free(thread) { continue }
+      if stays {
+        return Turn { conflict, thread, entry, changes_cell: false, exit: entry }
+      }
+
+      for exit in @sharing.threads[thread].later[entry].iter() {
+        if is_on_course(@sharing.group_of[thread][exit], true) {
+          return Turn { conflict, thread, entry, changes_cell: true, exit: u32(exit) }
+        }
+      }
+    }
+  }
+
+  none
+}
