@@ -1,7 +1,7 @@
 # Notes
 
 ## Open questions
-- **Which fence does `--trim` keep, where either of two would do?** Each is spare, but only one can go. It's assumed that the choice is made as it is for a new fence: the busiest goes first, and between equally busy ones, a full one before a light one, and then the one that runs first. So another choice might remove more fences.
+- **Are two labels of one instruction still two loops if the code first comes in by the later label?** It's assumed that they are, which keeps fences out of the inner one. With a real `nop` between the labels they count as one, as do any two nested loops that are entered in the middle of the inner one.
 
 ## Settled
 SPEC.md invents a processor but doesn't describe it. The owner has accepted these answers.
@@ -17,6 +17,10 @@ SPEC.md invents a processor but doesn't describe it. The owner has accepted thes
 - **How is a link into an atomic worded?** An atomic's own row reads as a store's would, and a store or an atomic "may be seen by" an atomic, not "overwritten by" it.
 - **Does a cycle always name the lowest copies?** Not if its rows compete for the last free copy. Its numbers are then valid, but may not be the lowest.
 - **Are pools and atomics fast enough?** Yes, at the speeds that README.md gives.
+- **Which fence does `--trim` remove, where either of two would do?** The busier, then the full one, then the earlier, even if more paths skip that one.
+- **Does `--trim` keep a fence whose other side isn't in the listing?** No, even if it's meant for a device, or a thread in another file.
+- **Is data under a lock, or at an index that's computed from `self`, private?** No. Values aren't tracked, so it may be fenced within the lock, and such an index may name any cell.
+- **Are loops that begin at one instruction different loops?** Only if they jump back to different labels. The later label's is the inner one.
 
 **A needless fence is acceptable in these three cases.** Each falls short of rule 3, and the first two of rule 4, but none can lose a fence.
 
@@ -43,6 +47,7 @@ SPEC.md invents a processor but doesn't describe it. The owner has accepted thes
 - The goal is in-order behavior for all shared memory, so some fences may guard an order that the algorithm doesn't rely on.
 - A cycle that stays on one cell causes no fence, even if its indexes are computed. So two lookups in an array need none between them if the only store to it is to a fixed cell, or runs just once.
 - A site is busier the more loops are around it. At one depth, it's busier if it's in a wait, where the thread can go round through it without a store that another thread can see. In a wait, it's busiest on the trip that does the least, counting shared accesses and steps in inner loops. The report says "may spin" of any wait, even off that trip.
+- A jump *back* is one to its own instruction, or one above it. Jumps down to different labels of an instruction don't make different loops.
 - A site in a pool is as busy as it is in the copy where it's busiest.
 - A fence is shown with its nearest pair. If, without it, fences outside its innermost loop could order that pair, it's shown with the nearest that they couldn't.
 - A pool's fence is reported with the lowest copy that needs it, in its loop if it has one, for the pair that's shown.
@@ -55,3 +60,4 @@ SPEC.md invents a processor but doesn't describe it. The owner has accepted thes
 - Code that can't be reached gets no fences and causes none.
 - A listing's lines end with LF or CR LF. One with a CR in the middle of a line is refused. A byte-order mark is ignored, and isn't saved.
 - `--out` may name the input listing, which is then replaced all at once. It may not name the table.
+- `--trim` may be given twice, which changes nothing.

@@ -47,7 +47,7 @@ The second command prints:
     No fences to add.
     4 fences to remove.
 
-A removed fence goes with the comment on its line, but its labels stay. A fence that stays isn't moved or made lighter, and a pool's stays if any copy needs it. Where either of two would do, the busier one goes, or else the full one.
+A removed fence goes with the comment on its line, but its labels stay. A fence that stays isn't moved or made lighter, and a pool's stays if any copy needs it.
 
 ## The table
 There's one row for each kind of pair: the earlier access, the later one, and the weakest fence that orders them, or `kept` if the processor never reorders them. In both files, `#` starts a comment.
@@ -107,6 +107,9 @@ On a path between a pair, an atomic *stands in* for the first access if the two 
 
 ## Limits
 - **Loops are told apart by their labels.** Jumps back to different labels of one instruction make different loops, and the later label's is the inner one, as if a `nop` stood between them. Jumps back to one label make one loop, so give an inner loop its own label, or a fence may land in it.
+- **`--trim` doesn't count paths.** Of two fences that would each do, it removes the busier, then the full one, then the earlier, even if more paths skip that one.
+- **`--trim` sees only the listing.** It removes a fence that's meant for a device, or for a thread in another file.
+- **Values aren't tracked.** So data under a lock may be fenced within the lock, and an index that's computed from `self` may name any cell.
 
 ## How it works
 1. **Sharing** (src/sharing.stet). Two accesses conflict if they're in different threads, may be to one cell, and aren't both loads. The rest are ignored.
@@ -155,7 +158,7 @@ The claims are on `fence_listing` in src/fencing.stet, and `trim_listing` in src
 **Only tested,** on examples and generated programs:
 - On a simulated processor that reorders all that its table allows, fenced or trimmed code, with or without pools and atomics, gives only results that an in-order one could. Every schedule is tried for up to four threads with nine accesses in all. For up to twelve threads with twelve accesses each, some hostile schedules are.
 - The checks pass, and the search judges no more pairs critical than trying every cycle does, with up to nine threads. The two are also compared on up to twelve, and on both sides of the search's limit. The search finds the same pairs and cycles with its map as without.
-- A fence is in a loop, at any depth, only if no fences outside that loop could replace it, even for just the pair that it's shown with. Nested loops that begin at one instruction are rated as they would be with a `nop` after each label. A poll that branches round its work passes no fence when there's nothing to do, unless its own loads are critical. As first placed, a fence is in a wait only if no quieter sites would do, and moving fences never makes a run pass more of them, except to take one out of a loop.
+- A fence is in a loop, at any depth, only if no fences outside that loop could replace it, even for just the pair that it's shown with. Nested loops that begin at one instruction have the depths and waits that they would with a `nop` after each label. A poll that branches round its work passes no fence when there's nothing to do, unless its own loads are critical. As first placed, a fence is in a wait only if no quieter sites would do, and moving fences never makes a run pass more of them, except to take one out of a loop.
 - A pool reads as its pasted copies do, and once it's saved and pasted out, it gets no more fences. A cycle goes through the lowest copies that it can, unless its rows compete for the last free one.
 - Deleting any one fence from a trimmed listing's text makes the next run add one, and a second trim changes nothing. A given fence stays in a loop only if those in fewer loops can't do its job.
 - The two files are read correctly, comments and layout are kept, and the printed report reads back as the fences and cycles that were checked. It names exactly the fences that are gone from the saved text.
