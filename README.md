@@ -29,7 +29,7 @@ Read each cycle downward. Its links can't all hold on a processor that keeps ord
           fence.light  # keeps 'load r0, ready' before 'load r1, route'
           load r1, route
 
-Without `--out`, only the report is printed. `--table` and `--out` may each be given only once. The exit code is 0 on success, 2 for a bad command line or input, and 3 if output couldn't be written. examples/ also has a packet ring, Peterson's lock and a pool of workers.
+Without `--out`, only the report is printed. `--table` and `--out` may each be given only once, but a second `--trim` is harmless. The exit code is 0 on success, 2 for a bad command line or input, and 3 if output couldn't be written. examples/ also has a packet ring, Peterson's lock and a pool of workers.
 
 ## Trimming
 Fences in the given code normally stay. After an edit or a change of processor, `--trim` adds the same fences as usual, and also takes out the *spare* ones. A fence is spare if the fenced listing would need no new fence without it, whoever wrote it.
@@ -47,7 +47,7 @@ The second command prints:
     No fences to add.
     4 fences to remove.
 
-A removed fence goes with the comment on its line, but its labels stay. A fence that stays isn't moved or made lighter, and a pool's stays if any copy needs it.
+A removed fence goes with the comment on its line, but its labels stay, on a line of their own. A fence that stays isn't moved or made lighter, and a pool's stays if any copy needs it.
 
 ## The table
 There's one row for each kind of pair: the earlier access, the later one, and the weakest fence that orders them, or `kept` if the processor never reorders them. In both files, `#` starts a comment.
@@ -58,7 +58,7 @@ There's one row for each kind of pair: the earlier access, the later one, and th
     store  load   full
 
 ## The bytecode
-One listing holds all the threads.
+One text listing holds all the threads, with one instruction on a line. There's no binary encoding, and there are no calls.
 
 | Line | Meaning |
 |-|-|
@@ -106,10 +106,10 @@ An atomic conflicts as a store does. In a pair it's both a load and a store, so 
 On a path between a pair, an atomic *stands in* for the first access if the two are surely to one cell, or the table keeps them in order. From there the path needs only what the atomic and the second access would, and a later atomic can stand in again. Above, `store lock, 0` would need a full fence before the next trip's `load r1, flows`, but the `cas` stands in for it, so a light one after the `cas` will do. Atomics on private memory stand in too. Plain loads and stores never do.
 
 ## Limits
-- **Loops are told apart by their labels.** Jumps back to different labels of one instruction make different loops, and the later label's is the inner one, as if a `nop` stood between them. Jumps back to one label make one loop, so give an inner loop its own label, or a fence may land in it.
+- **Loops are told apart by their labels.** Only a jump back, to its own instruction or one above it, tells them apart. Jumps back to one label make one loop, so give an inner loop its own label, or a fence may land in it. Jumps back to two labels of one instruction make two loops, and the later label's is the inner one. That's as if a `nop` stood between the labels, except that they're two loops even if the code first comes in by the later label, where a real `nop` would make them one.
 - **`--trim` doesn't count paths.** Of two fences that would each do, it removes the busier, then the full one, then the earlier, even if more paths skip that one.
 - **`--trim` sees only the listing.** It removes a fence that's meant for a device, or for a thread in another file.
-- **Values aren't tracked.** So data under a lock may be fenced within the lock, and an index that's computed from `self` may name any cell.
+- **Values aren't tracked.** Either way of a branch may be taken, so data under a lock may be fenced within the lock. An index in a register may name any cell of its own array, even if it was computed from `self`, but nothing outside it. So an array that two threads index by register counts as shared, even if they keep to different cells.
 
 ## How it works
 1. **Sharing** (src/sharing.stet). Two accesses conflict if they're in different threads, may be to one cell, and aren't both loads. The rest are ignored.
