@@ -19,6 +19,9 @@ test "a mistake in the table is reported with its file and line" with scenarios 
     write_file("short", "load load light\n")
     expect run_command("empty -t short") == refusal("short: there's no row for 'load store'")
 
+    write_file("short", weak.replace("store load full\n", ""))
+    expect run_command("empty -t short") == refusal("short: there's no row for 'store load'")
+
     write_file("wrong", "\nload load no\n")
     expect run_command("empty -t wrong")
       == refusal("wrong:2: expected kept, light or full, not 'no'")
@@ -664,4 +667,204 @@ test "--trim takes the fence out of the inner of two such loops" with scenarios 
 test "workers that update counters in turn need no fence" with scenarios {
   code = List.filled_by(30, n => "load r1, count[{n}]\nadd r1, r1, 1\nstore count[{n}], r1\n")
   expect_report("memory count[30]\nthread worker * 64\n{code.join("")}", weak, "No fences to add.")
+}
+
+test "a fence on a taken branch is saved with the branch turned round" with scenarios {
+  code = """
+    memory ready, total
+    thread writer
+          store total, 7
+          store ready, 1
+    thread reader
+    wait: load r0, ready
+          jnz r0, sum
+          jump wait
+    sum:  load r1, total
+          jnz r1, sum
+    """
+
+  additions = """
+    writer: fence.light before line 4
+      writer  line 3  store total, 7  has to stay before
+      writer  line 4  store ready, 1  may be seen by
+      reader  line 6  load r0, ready  comes before
+      reader  line 9  load r1, total  may miss line 3
+
+    reader: fence.light when the branch on line 7 is taken
+      reader  line 6  load r0, ready  has to stay before
+      reader  line 9  load r1, total  may miss
+      writer  line 3  store total, 7  comes before
+      writer  line 4  store ready, 1  may be seen by line 6
+
+    2 fences to add: 2 light and 0 full, with 0 in loops.
+
+    """
+
+  saved = """
+    memory ready, total
+    thread writer
+          store total, 7
+          fence.light  # keeps 'store total, 7' before 'store ready, 1'
+          store ready, 1
+    thread reader
+    wait: load r0, ready
+          jz r0, past_fence_7
+          fence.light  # keeps 'load r0, ready' before 'load r1, total'
+          jump sum
+    past_fence_7:
+          jump wait
+    sum:  load r1, total
+          jnz r1, sum
+    """
+
+  removals = """
+    writer: fence.light on line 4 is spare
+    reader: fence.light on line 9 is spare
+
+    No fences to add.
+    2 fences to remove.
+
+    """
+
+  with_tool(() => {
+    write_file("code", code)
+    write_file("buffered", buffered)
+    expect run_command("code --table weak --out out") == CommandResult { stdout: additions }
+    expect read_file("out") == saved
+    expect run_command("out --table buffered --trim") == CommandResult { stdout: removals }
+  })
+}
+
+test "a fence on the way into a loop is reported as after the line above it" with scenarios {
+  code = """
+    memory ready, total
+    thread writer
+          store total, 7
+          store ready, 1
+    thread reader
+          load r0, ready
+    sum:  load r1, total
+          jnz r1, sum
+    """
+
+  expected = """
+    writer: fence.light before line 4
+      writer  line 3  store total, 7  has to stay before
+      writer  line 4  store ready, 1  may be seen by
+      reader  line 6  load r0, ready  comes before
+      reader  line 7  load r1, total  may miss line 3
+
+    reader: fence.light after line 6
+      reader  line 6  load r0, ready  has to stay before
+      reader  line 7  load r1, total  may miss
+      writer  line 3  store total, 7  comes before
+      writer  line 4  store ready, 1  may be seen by line 6
+
+    2 fences to add: 2 light and 0 full, with 0 in loops.
+    """
+
+  expect_report(code, weak, expected)
+}
+
+test "a fence between a poll's own loads is reported as in a loop that may spin" with scenarios {
+  code = """
+    memory ready, total
+    thread writer
+          store total, 7
+          store ready, 1
+    thread reader
+    poll: load r0, ready
+          load r1, total
+          jz r0, poll
+    """
+
+  expected = """
+    writer: fence.light before line 4
+      writer  line 3  store total, 7  has to stay before
+      writer  line 4  store ready, 1  may be seen by
+      reader  line 6  load r0, ready  comes before
+      reader  line 7  load r1, total  may miss line 3
+
+    reader: fence.light before line 7, in a loop that may spin
+      reader  line 6  load r0, ready  has to stay before
+      reader  line 7  load r1, total  may miss
+      writer  line 3  store total, 7  comes before
+      writer  line 4  store ready, 1  may be seen by line 6
+
+    2 fences to add: 2 light and 0 full, with 1 in loops.
+    """
+
+  expect_report(code, weak, expected)
+}
+
+test "a cycle may go through threads that make just one store" with scenarios {
+  code = """
+    memory a, b
+    thread set_a
+      store a, 1
+    thread set_b
+      store b, 1
+    thread one
+      load r0, a
+      load r1, b
+    thread two
+      load r0, b
+      load r1, a
+    """
+
+  expected = """
+    one: fence.light before line 8
+      one    line 7   load r0, a  has to stay before
+      one    line 8   load r1, b  may miss
+      set_b  line 5   store b, 1  may be seen by
+      two    line 10  load r0, b  comes before
+      two    line 11  load r1, a  may miss
+      set_a  line 3   store a, 1  may be seen by line 7
+
+    two: fence.light before line 11
+      two    line 10  load r0, b  has to stay before
+      two    line 11  load r1, a  may miss
+      set_a  line 3   store a, 1  may be seen by
+      one    line 7   load r0, a  comes before
+      one    line 8   load r1, b  may miss
+      set_b  line 5   store b, 1  may be seen by line 10
+
+    2 fences to add: 2 light and 0 full, with 0 in loops.
+    """
+
+  expect_report(code, weak, expected)
+}
+
+test "two labels make two loops even if the code comes in by the later one" with scenarios {
+  code = """
+    memory slot, count
+    thread producer
+          jump item
+    batch:
+    item: store slot, r3
+          store count, r3
+          jnz r3, item
+          jump batch
+    thread monitor
+          load r0, count
+          load r1, slot
+    """
+
+  expected = """
+    producer: fence.light before line 6, 2 loops deep
+      producer  line 5   store slot, r3   has to stay before
+      producer  line 6   store count, r3  may be seen by
+      monitor   line 10  load r0, count   comes before
+      monitor   line 11  load r1, slot    may miss line 5
+
+    monitor: fence.light before line 11
+      monitor   line 10  load r0, count   has to stay before
+      monitor   line 11  load r1, slot    may miss
+      producer  line 5   store slot, r3   comes before
+      producer  line 6   store count, r3  may be seen by line 10
+
+    2 fences to add: 2 light and 0 full, with 1 in loops.
+    """
+
+  expect_report(code, weak, expected)
 }
