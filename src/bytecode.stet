@@ -66,6 +66,9 @@ pub fn Thread.access_at(self, position: Size) -> Access {
   access
 }
 
+// Two accesses of a thread, by their positions.
+pub data Pair { first: Size, second: Size }
+
 // The part of a cycle that's in one thread: two accesses in program order, or a single store.
 pub data Stretch { thread: Size, first: Size, second: Size? }
 

@@ -1,18 +1,17 @@
 // The whole pass: from the threads' code to its fences, each with the cycle that justifies it.
-import bitset { BitSet }
 import parallel
 import ./atlas { Atlas }
-import ./bytecode { Site, Stretch, Thread }
+import ./bytecode { Pair, Site, Stretch, Thread }
 import ./cycles { Judgment, Search }
 import ./demands { Demands, Runner, teams_of }
 import ./flow { Flow, flows_of }
 import ./hoisting
+import ./locating { Locator }
 import ./loops { Heat }
-import ./numbering
 import ./placement { Plan }
 import ./reordering { Fence, Table }
-import ./sharing { SharingKey, Leg, Occurrences, Sharing, key_of }
-import ./tracing { Pair, Scope, Tracer, Walk }
+import ./sharing { SharingKey, key_of }
+import ./tracing { Scope, Tracer }
 
 // A fence orders `pair`. From the pair's second access, `way_back` leads round to its first.
 pub data Placed { site: Site, fence: Fence, heat: Heat, pair: Pair, way_back: List<Stretch> }
@@ -64,12 +63,11 @@ fn fences_for(
   reorderings: Table,
   judgments: [Judgment],
 ) -> List<List<Placed>> {
-  occurrences =
-    parallel.filled_by(flows.size, home => Occurrences(flows[home], judgments[home].classes))
+  locator = Locator(threads, flows, atlas.sharing, judgments)
   runners = List.filled_by(flows.size, thread => Runner {
     number: threads[thread].number,
     flow: flows[thread],
-    class_of: occurrences[thread].of_node,
+    class_of: locator.occurrences[thread].of_node,
     critical: judgments[thread].critical,
   })
 
@@ -79,15 +77,8 @@ fn fences_for(
     var by_copy = choose_fences(runners[first..first + threads[first].pool_size], reorderings)
     by_copy.parallel_each((number, edit fences) => {
       var search = Search(atlas, reorderings, first + number)
-      add_ways_back(
-        edit fences,
-        edit search,
-        threads,
-        atlas.sharing,
-        flows,
-        occurrences,
-        first + number,
-      )
+      ways = locator.ways_back(edit search, first + number, fences.map(placed => placed.pair))
+      for at, way_back in take ways { fences[at].way_back = way_back }
     })
 
     by_copy
@@ -151,65 +142,4 @@ fn choose_pair(
   }
 
   panic("some copy needs it")
-}
-
-// The first search keeps no cycles, since there's one for every critical pair. This runs it again
-// for the pairs that got a fence.
-fn add_ways_back(
-  edit fences: [Placed],
-  edit search: Search,
-  threads: [Thread],
-  sharing: Sharing,
-  flows: [Flow],
-  occurrences: [Occurrences],
-  home: Size,
-) {
-  classes = occurrences[home]
-  var by_second = Map<Size, List<Size>>(), walk = Walk()
-  for at, placed in fences {
-    by_second.get_or_insert(classes.class_at(placed.pair.second), []).push(at)
-  }
-
-  for second, its_fences in by_second {
-    firsts = its_fences.map(at => classes.class_at(fences[at].pair.first))
-    ways = search.ways_back(second, BitSet.of(firsts))
-    for index, at in its_fences {
-      found = ways[firsts[index]].map(leg => {
-        locate(leg, sharing, flows[leg.thread], occurrences[leg.thread], edit walk)
-      })
-
-      Pair { first, second: last } = fences[at].pair
-      pair = Stretch { thread: home, first, second: last }
-      fences[at].way_back = numbering.with_lowest_copies(threads, pair, found)
-    }
-  }
-}
-
-// Picks instructions for a leg's two classes, such that the second can run after the first.
-fn locate(
-  leg: Leg,
-  sharing: Sharing,
-  flow: Flow,
-  classes: Occurrences,
-  edit walk: Walk,
-) -> Stretch {
-  entries = classes.nodes[leg.entry]
-  if not sharing.can_change_cell(leg) {
-    return Stretch { thread: leg.thread, first: entries[0], second: none }
-  }
-
-  // Most code is in one main loop, where any two instructions will do, and no search is needed.
-  last = classes.nodes[leg.exit].last() else panic("a class has a node")
-  if entries.last_where(node => flow.is_in_one_loop(node, last)) is some(first) {
-    above = entries.last_where(node => node < last and flow.is_in_one_loop(node, last))
-    return Stretch { thread: leg.thread, first: above else first, second: last }
-  }
-
-  starts = entries.flat_map(node => flow.forward.successors(node))
-  second = walk.find(flow.forward, starts, _ => true, node => classes.of_node[node] == leg.exit)
-    else panic("a leg is in program order")
-  behind = flow.backward.successors(second)
-  first = walk.find(flow.backward, behind, _ => true, node => classes.of_node[node] == leg.entry)
-    else panic("the second was reached from one")
-  Stretch { thread: leg.thread, first, second }
 }

@@ -1,6 +1,6 @@
 // The check that no fence in a trimmed listing is spare.
 import parallel
-import ./bytecode { Access, Instruction, Thread, has_atomics }
+import ./bytecode { Access, Instruction, Pair, Thread, has_atomics }
 import ./coverage
 import ./cycles { Judgment }
 import ./debts { Debt, Stop, Trip, carries, is_exposed, is_exposed_at, is_trip }
@@ -8,7 +8,6 @@ import ./paths { can_run, can_step }
 import ./pursuit
 import ./reach { Landmarks, Route }
 import ./reordering { Fence, Table }
-import ./tracing { Pair }
 import ./criticality
 
 // A path between `pair` needs `fence` at this position. The fence that's there may be stronger.

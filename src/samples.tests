@@ -1,6 +1,6 @@
 // Makes programs and tables for the other tests.
 import random
-import ./bytecode { Site }
+import ./bytecode { Pair, Site }
 import ./cycles { Judgment }
 import ./demands { Demands, Runner }
 import ./flow { Flow }
@@ -8,7 +8,6 @@ import ./loops { Heat }
 import ./pass { Placed }
 import ./reordering { Fence, Table }
 import ./sharing { Occurrences }
-import ./tracing { Pair }
 
 // Everything may be reordered, and only a store before a load needs a full fence.
 pub const weak = Table {

@@ -1,48 +1,11 @@
 // Finds the critical pair that a fence is there for.
 import bitset { BitSet }
-import graph { Graph }
+import ./bytecode { Pair }
 import ./demands { Demands }
 import ./flood { Flood, Lane, Side }
 import ./flow { Flow }
 import ./placement { Plan }
 import ./reordering { Fence }
-
-// Two accesses of a thread, by their positions.
-pub data Pair { first: Size, second: Size }
-
-// A breadth-first search whose buffers are kept, so that a short search costs little.
-pub type Walk { nodes: List<u32> = [], seen: BitSet = BitSet.new() }
-
-pub fn Walk.new() -> Walk { Walk {} }
-
-// Returns the nearest node that's a goal, going on past only the nodes that are open.
-pub fn Walk.find(
-  edit self,
-  edges: Graph,
-  starts: [u32],
-  is_open: fn(u32) -> Bool,
-  is_goal: fn(u32) -> Bool,
-) -> u32? {
-  for node in @nodes { @seen.remove(node) }
-  @nodes.clear()
-  for node in starts { @visit(node) }
-
-  var done = 0
-  while done < @nodes.size {
-    node = @nodes[done]
-    done += 1
-    if is_goal(node) { return node }
-    if is_open(node) {
-      for next in edges.successors(node) { @visit(next) }
-    }
-  }
-
-  none
-}
-
-fn Walk.visit(edit self, node: u32) {
-  if @seen.add(node) { @nodes.push(node) }
-}
 
 pub type Tracer {
   flow: read Flow,

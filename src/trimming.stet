@@ -1,6 +1,6 @@
 // Fences a listing, takes its spare fences out, and checks the result before anyone sees it.
 import parallel
-import ./bytecode { Instruction, Thread }
+import ./bytecode { Instruction, Pair, Thread }
 import ./coverage
 import ./criticality
 import ./fencing { Fenced, fence_listing }
@@ -12,7 +12,6 @@ import ./reordering { Table }
 import ./rewrite
 import ./sharing { key_of }
 import ./spares { Choice }
-import ./tracing { Pair }
 import ./justification
 import ./necessity
 
