@@ -1,48 +1,25 @@
 // What the fences in one piece of code have to do, for all the copies that run it.
 import bitset { BitSet }
 import parallel
-import ./bytecode { Access, Op }
-import ./cycles { Critical }
+import ./bytecode { Access, Op, Pair }
+import ./cycles { Critical, Judgment }
 import ./flow { Flow }
 import ./reordering { Fence, Table }
+import ./sharing
 
 // One of the copies that run the code, with its own classes and critical pairs.
-pub data Runner { number: Size, flow: read Flow, class_of: [u32?], critical: read Critical }
+pub data Runner { number: Size, flow: read Flow, class_of: List<u32?>, critical: read Critical }
 
-// Whether the accesses at these two nodes are a critical pair.
-pub fn Runner.has_pair(self, first: Size, second: Size) -> Bool {
-  @class_of[first] is some(earlier)
-    and @class_of[second] is some(later)
+pub fn Runner.new(number: Size, flow: Flow, judgment: Judgment) -> Runner {
+  class_of = flow.ops.map(op => sharing.class_of(judgment.classes, op))
+  Runner { number, flow, class_of, critical: judgment.critical }
+}
+
+// Whether the pair is critical in this copy.
+pub fn Runner.has_pair(self, pair: Pair) -> Bool {
+  @class_of[pair.first] is some(earlier)
+    and @class_of[pair.second] is some(later)
     and Fence.all.any(fence => @critical.needing(fence)[later].has(earlier))
-}
-
-// Splits a pool into *teams*, whose copies agree on which accesses are to an atomic's cell. There's
-// only one, unless the code names such a cell both by `self` and by its number.
-pub fn teams_of(runners: [Runner]) -> List<List<Runner>> {
-  if runners.size == 1 { return [runners] }
-
-  var teams = Map<List<Size?>, List<Runner>>()
-  for at, key in take parallel.map(runners, runner => atomics_on_same_cell(runner.flow.ops)) {
-    teams.get_or_insert(key, []).push(runners[at])
-  }
-
-  teams.values()
-}
-
-// For each access, the node of the first atomic that's surely to its cell.
-fn atomics_on_same_cell(ops: [Op]) -> List<Size?> {
-  var firsts = Map<Access, Size>()
-  for node, op in ops {
-    if op is :access(access) and access.kind == :update and access.index is not none {
-      _ = firsts.get_or_insert(access, node)
-    }
-  }
-
-  ops.map(op => if op is :access(access) {
-    firsts.get(Access { ..access, kind: :update })
-  } else {
-    none
-  })
 }
 
 // Two nodes have the same class here if their accesses are the same in every copy. Classes are

@@ -1,4 +1,5 @@
 import random
+import ./demands { Runner }
 import ./listing
 import ./model
 import ./pass
@@ -11,7 +12,7 @@ test "a first access gets to its second unfenced just where the model says" (see
   threads = listing.parse(samples.with_atomics(edit rng, plain))
   for home, judgment in pass.place_fences(threads, reorderings).judgments {
     flow = Flow(threads[home].code)
-    demands = samples.placement_inputs(flow, judgment, reorderings).1
+    demands = Demands([Runner(0, flow, judgment)], reorderings)
     var flood = Flood(flow, demands)
     for pair in model.critical_pairs(threads, reorderings, home) {
       class = demands.class_of[pair.first] else panic("a critical access is shared")

@@ -1,6 +1,7 @@
 import random
 import ./listing
 import ./pass
+import ./pools { Pool }
 import ./reordering { Table }
 import ./samples { listing_of, weak }
 
@@ -97,11 +98,12 @@ fn expect_no_slower_run(seed: u64) {
   var rng = random.new(seed)
   threads = listing.parse(samples.random_listing(edit rng, 4, 20))
   reorderings = samples.random_table(edit rng)
-  for home, judgment in pass.place_fences(threads, reorderings).judgments {
-    flow = Flow(threads[home].code)
-    (heats, demands) = samples.placement_inputs(flow, judgment, reorderings)
-    plain = Plan(flow, heats, [demands])
-    var moved = copy plain, tracers = [Tracer(flow, demands)]
+  flows = threads.map(thread => Flow(thread.code))
+  judgments = pass.place_fences(threads, reorderings).judgments
+  for home, flow in flows {
+    pool = Pool(flows[home..home + 1], judgments[home..home + 1], reorderings)
+    plain = Plan(flow, pool)
+    var moved = copy plain, tracers = tracing.tracers_for(flow, pool)
     _ = improve(edit moved, flow, edit tracers)
 
     for _ in 0..20 {
@@ -131,14 +133,15 @@ test "settling again adds a fence only to take one out of a deeper loop" (seed: 
   var rng = random.new(seed)
   threads = listing.parse(samples.random_nested_listing(edit rng))
   reorderings = samples.random_table(edit rng)
-  for home, judgment in pass.place_fences(threads, reorderings).judgments {
-    flow = Flow(threads[home].code)
-    (heats, demands) = samples.placement_inputs(flow, judgment, reorderings)
-    var moved = Plan(flow, heats, [demands])
-    var tracers = [Tracer(flow, demands)]
+  flows = threads.map(thread => Flow(thread.code))
+  judgments = pass.place_fences(threads, reorderings).judgments
+  for home, flow in flows {
+    pool = Pool(flows[home..home + 1], judgments[home..home + 1], reorderings)
+    var moved = Plan(flow, pool)
+    var tracers = tracing.tracers_for(flow, pool)
     _ = improve(edit moved, flow, edit tracers)
     var settled = copy moved
-    settled.settle(flow, [demands])
+    settled.settle(flow, pool)
 
     gained = flow.order.filter(node => exceeds(settled, moved, node))
     lost = flow.order.filter(node => exceeds(moved, settled, node))

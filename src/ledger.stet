@@ -34,12 +34,7 @@ pub fn has_every_fence(
 ) -> Bool {
   claim if result { is_fenced(code, reorderings, judgment) }
 
-  classes = flow.ops.map(op => class_of(judgment.classes, op))
-  demands = Demands(
-    [Runner { number: 0, flow, class_of: classes, critical: judgment.critical }],
-    reorderings,
-  )
-
+  demands = Demands([Runner(0, flow, judgment)], reorderings)
   sweep = gather_evidence(flow, demands) else return false
   entries = List.filled_by(code.size, at => Entry {
     light: owed_at(sweep, u32(at), :light),

@@ -13,7 +13,7 @@ pub type Locator {
   threads: [Thread],
   flows: [Flow],
   sharing: read Sharing,
-  pub readonly occurrences: List<Occurrences>,
+  occurrences: List<Occurrences>,
 }
 
 pub fn Locator.new(

@@ -3,15 +3,15 @@ import parallel
 import ./atlas { Atlas }
 import ./bytecode { Pair, Site, Stretch, Thread }
 import ./cycles { Judgment, Search }
-import ./demands { Demands, Runner, teams_of }
 import ./flow { Flow, flows_of }
 import ./hoisting
 import ./locating { Locator }
 import ./loops { Heat }
 import ./placement { Plan }
+import ./pools { Pool, Span }
 import ./reordering { Fence, Table }
 import ./sharing { SharingKey, key_of }
-import ./tracing { Scope, Tracer }
+import ./tracing { Scope, Tracer, tracers_for }
 
 // A fence orders `pair`. From the pair's second access, `way_back` leads round to its first.
 pub data Placed { site: Site, fence: Fence, heat: Heat, pair: Pair, way_back: List<Stretch> }
@@ -64,17 +64,9 @@ fn fences_for(
   judgments: [Judgment],
 ) -> List<List<Placed>> {
   locator = Locator(threads, flows, atlas.sharing, judgments)
-  runners = List.filled_by(flows.size, thread => Runner {
-    number: threads[thread].number,
-    flow: flows[thread],
-    class_of: locator.occurrences[thread].of_node,
-    critical: judgments[thread].critical,
-  })
-
-  first_copies =
-    List.filled_by(threads.size, home => home).filter(home => threads[home].number == 0)
-  pools = parallel.map(first_copies, first => {
-    var by_copy = choose_fences(runners[first..first + threads[first].pool_size], reorderings)
+  by_pool = parallel.map(pools.spans_of(threads), (Span { first, end }) => {
+    pool = Pool(flows[first..end], judgments[first..end], reorderings)
+    var by_copy = choose_fences(flows[first], pool)
     by_copy.parallel_each((number, edit fences) => {
       var search = Search(atlas, reorderings, first + number)
       ways = locator.ways_back(edit search, first + number, fences.map(placed => placed.pair))
@@ -85,25 +77,21 @@ fn fences_for(
   })
 
   var fences = List<List<Placed>>()
-  for by_copy in take pools { fences.append(by_copy) }
+  for by_copy in take by_pool { fences.append(by_copy) }
   fences
 }
 
 // Chooses a pool's fences, and lists each under the lowest copy that needs it for its pair.
-fn choose_fences(runners: [Runner], reorderings: Table) -> List<List<Placed>> {
-  flow = runners[0].flow
-  teams = teams_of(runners)
-  demands = parallel.map(teams, team => Demands(team, reorderings))
-  var plan = Plan(flow, loops.busiest(runners), demands)
-  var tracers = demands.map(its => Tracer(flow, its))
+fn choose_fences(flow: Flow, pool: Pool) -> List<List<Placed>> {
+  var plan = Plan(flow, pool), tracers = tracers_for(flow, pool)
 
   // A fence that has moved may do another's job as well, or the part of it that was in a loop.
-  if hoisting.improve(edit plan, flow, edit tracers) { plan.settle(flow, demands) }
+  if hoisting.improve(edit plan, flow, edit tracers) { plan.settle(flow, pool) }
 
-  var by_copy = List.filled(runners.size, List<Placed>())
+  var by_copy = List.filled(pool.size, List<Placed>())
   for node, added in plan.added {
     fence = added else continue
-    (number, pair) = choose_pair(edit tracers, teams, plan, u32(node), fence)
+    (number, pair) = choose_pair(edit tracers, plan, u32(node), fence)
     by_copy[number].push(Placed {
       site: flow.sites[node],
       fence,
@@ -119,22 +107,17 @@ fn choose_fences(runners: [Runner], reorderings: Table) -> List<List<Placed>> {
 
 // The pair to show a fence with, and the number of the copy. It's the nearest pair, unless fences
 // outside the loop could order that one.
-fn choose_pair(
-  edit tracers: [Tracer],
-  teams: [List<Runner>],
-  plan: Plan,
-  node: u32,
-  fence: Fence,
-) -> (Size, Pair) {
+fn choose_pair(edit tracers: [Tracer], plan: Plan, node: u32, fence: Fence) -> (Size, Pair) {
   for scope in [Scope.whole_thread, :own_loop] {
     pair = tracing.first_pair_through(edit tracers, plan, node, fence, scope)
       else panic("every fence is needed, and in its own loop")
     var numbers = List<Size>()
-    for at, team in teams {
-      runner = team.first_where(each => each.has_pair(pair.first, pair.second)) else continue
-      if (teams.size == 1 or tracers[at].pair_through(plan, node, fence, wanted: pair) == pair)
-          and tracers[at].ties_to_loop(plan, node, fence, pair) {
-        numbers.push(runner.number)
+    is_only_team = tracers.size == 1
+    for edit tracer in tracers {
+      number = tracer.team.lowest_copy_with(pair) else continue
+      if (is_only_team or tracer.pair_through(plan, node, fence, wanted: pair) == pair)
+          and tracer.ties_to_loop(plan, node, fence, pair) {
+        numbers.push(number)
       }
     }
 

@@ -4,26 +4,26 @@
 // would leave a critical pair with an unfenced path. So a fence stays in a loop only for a path
 // that has no quieter site. Among equally busy sites, full fences are settled first, for just the
 // pairs that need them, and light ones then cover what's left.
-import ./demands { Demands }
 import ./flow { Flow }
 import ./loops { Heat }
+import ./pools { Pool }
 import ./reordering { Fence }
 import ./sweep { Sweep }
 
 // The fences to add, by node.
-pub data Plan { heats: List<Heat>, added: List<Fence?> }
+pub data Plan { heats: [Heat], added: List<Fence?> }
 
-pub fn Plan.new(flow: Flow, take heats: List<Heat>, demands: [Demands]) -> Plan {
-  var plan = Plan { heats, added: List.filled(flow.ops.size, none) }
-  plan.settle(flow, demands)
+pub fn Plan.new(flow: Flow, pool: Pool) -> Plan {
+  var plan = Plan { heats: pool.heats, added: List.filled(flow.ops.size, none) }
+  plan.settle(flow, pool)
   plan
 }
 
 // Chooses the fences afresh. Those that it has already are the last to go at their depth, so each
 // stays unless it's spare, or fences in fewer loops can do its job.
-pub fn Plan.settle(edit self, flow: Flow, demands: [Demands]) {
+pub fn Plan.settle(edit self, flow: Flow, pool: Pool) {
   earlier = replace(edit @added, List.filled(flow.ops.size, none))
-  var sweeps = demands.map(its => Sweep(flow, its))
+  var sweeps = pool.teams.map(team => Sweep(flow, team.demands))
   for (node, fence) in removal_order(flow, @heats, earlier) {
     if not @has_fence(flow, node, fence) and not try_weaken(edit sweeps, flow, node, fence) {
       @added[node] = fence
@@ -49,8 +49,8 @@ fn try_weaken(edit sweeps: [Sweep], flow: Flow, node: u32, fence: Fence) -> Bool
 // Takes away those of the candidates that the plan can do without, in the order that `settle`
 // would. The plan has to order every critical pair already, and `flow` must have no fences of its
 // own.
-pub fn Plan.trim(edit self, flow: Flow, demands: [Demands], is_candidate: fn(u32) -> Bool) {
-  var sweeps = demands.map(its => Sweep(flow, its))
+pub fn Plan.trim(edit self, flow: Flow, pool: Pool, is_candidate: fn(u32) -> Bool) {
+  var sweeps = pool.teams.map(team => Sweep(flow, team.demands))
   for fence in [Fence.full, Fence.light] {
     for node in flow.order {
       if not @has_fence(flow, node, fence) and not try_weaken(edit sweeps, flow, node, fence) {

@@ -4,15 +4,15 @@ import ./listing
 import ./reordering { Table }
 import ./samples { listing_of, weak }
 import ./sharing { Sharing }
-import ./tracing { Tracer }
+import ./tracing { tracers_for }
 import ./cycles
 
 // The fences for some code, given a thread that it shares memory with.
 fn fences_for(code: Str, other: Str, reorderings: Table = weak) -> List<Text> {
   flows = listing.parse(listing_of([code, other])).map(thread => Flow(thread.code))
-  judgment = cycles.judge(Atlas(Sharing(flows)), reorderings)[0]
-  (heats, demands) = samples.placement_inputs(flows[0], judgment, reorderings)
-  plan = Plan(flows[0], heats, [demands])
+  judgments = cycles.judge(Atlas(Sharing(flows)), reorderings)
+  pool = Pool(flows[..1], judgments[..1], reorderings)
+  plan = Plan(flows[0], pool)
   var fences = List<Text>()
   for node in flows[0].order {
     if plan.added[node] is some(fence) { fences.push("{fence.name} {flows[0].sites[node]}") }
@@ -99,15 +99,17 @@ test "each fence would still be needed with a full one at every quieter site" (s
   source = if each(false, true) { samples.with_atomics(edit rng, plain) } else { plain }
   flows = listing.parse(source).map(thread => Flow(thread.code))
   reorderings = samples.random_table(edit rng)
-  for home, judgment in cycles.judge(Atlas(Sharing(flows)), reorderings) {
-    (heats, demands) = samples.placement_inputs(flows[home], judgment, reorderings)
-    added = Plan(flows[home], heats, [demands]).added
-    var tracer = Tracer(flows[home], demands)
+  judgments = cycles.judge(Atlas(Sharing(flows)), reorderings)
+  for home, flow in flows {
+    pool = Pool(flows[home..home + 1], judgments[home..home + 1], reorderings)
+    added = Plan(flow, pool).added
+    var tracers = tracers_for(flow, pool)
     for node, chosen in added {
       fence = chosen else continue
       quieter: List<Fence?> =
-        heats.map(heat => if heat.level() < heats[node].level() { :full } else { none })
-      expect tracer.pair_through(Plan { heats, added: quieter }, u32(node), fence) is not none
+        pool.heats.map(heat => if heat.level() < pool.heats[node].level() { :full } else { none })
+      plan = Plan { heats: pool.heats, added: quieter }
+      expect tracers[0].pair_through(plan, u32(node), fence) is not none
     }
   }
 }

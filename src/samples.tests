@@ -1,13 +1,9 @@
 // Makes programs and tables for the other tests.
 import random
 import ./bytecode { Pair, Site }
-import ./cycles { Judgment }
-import ./demands { Demands, Runner }
-import ./flow { Flow }
 import ./loops { Heat }
 import ./pass { Placed }
 import ./reordering { Fence, Table }
-import ./sharing { Occurrences }
 
 // Everything may be reordered, and only a store before a load needs a full fence.
 pub const weak = Table {
@@ -38,17 +34,6 @@ pub fn listing_of(threads: [Str]) -> Text {
 pub fn placed_at(site: Site, fence: Fence, first: Size, second: Size) -> Placed {
   heat = Heat { depth: 0, is_waiting: false, work: 0 }
   Placed { site, fence, heat, pair: Pair { first, second }, way_back: [] }
-}
-
-// What placement is given for a plain thread.
-pub fn placement_inputs(
-  flow: Flow,
-  judgment: Judgment,
-  reorderings: Table,
-) -> (List<Heat>, Demands) {
-  class_of = Occurrences(flow, judgment.classes).of_node
-  runners = [Runner { number: 0, flow, class_of, critical: judgment.critical }]
-  (loops.busiest(runners), Demands(runners, reorderings))
 }
 
 pub fn random_table(edit rng: random.Rng) -> Table {

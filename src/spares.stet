@@ -1,15 +1,13 @@
 // Chooses the given fences that a fenced listing can do without.
 import bitset { BitSet }
 import parallel
-import ./demands { Demands, Runner, teams_of }
 import ./fencing { Fenced }
 import ./flow { Flow, flows_of }
-import ./loops
 import ./placement { Plan }
+import ./pools { Pool, Span }
 import ./reliance { Need }
 import ./reordering { Fence, Table }
-import ./sharing { Occurrences }
-import ./tracing { Tracer }
+import ./tracing { Tracer, tracers_for }
 
 // `lines` are the spare fences' lines in the given listing. `needs` say why each of the others
 // stays, by thread, and by position in the fenced code. A pool's fence is under one copy that needs
@@ -17,11 +15,9 @@ import ./tracing { Tracer }
 pub data Choice { lines: Set<Size>, needs: List<List<Need>> }
 
 pub fn choose(fenced: Fenced, reorderings: Table) -> Choice {
-  first_copies = List
-    .filled_by(fenced.threads.size, home => home)
-    .filter(home => fenced.threads[home].number == 0)
+  spans = pools.spans_of(fenced.threads)
   var choice = Choice { lines: Set(), needs: [] }
-  for pool in parallel.map(first_copies, first => choose_in_pool(fenced, reorderings, first)) {
+  for pool in parallel.map(spans, span => choose_in_pool(fenced, reorderings, span)) {
     choice.lines.add_all(pool.lines)
     choice.needs.extend(pool.needs)
   }
@@ -29,26 +25,16 @@ pub fn choose(fenced: Fenced, reorderings: Table) -> Choice {
   choice
 }
 
-fn choose_in_pool(fenced: Fenced, reorderings: Table, first: Size) -> Choice {
+fn choose_in_pool(fenced: Fenced, reorderings: Table, span: Span) -> Choice {
+  Span { first, end } = span
   given = fenced.threads[first]
   layout = fenced.layouts[first]
-  judgments = fenced.outcome.judgments[first..first + given.pool_size]
-  flows = flows_of(fenced.written[first..first + given.pool_size])
-  occurrences =
-    parallel.filled_by(flows.size, number => Occurrences(flows[number], judgments[number].classes))
-  runners = List.filled_by(flows.size, number => Runner {
-    number,
-    flow: flows[number],
-    class_of: occurrences[number].of_node,
-    critical: judgments[number].critical,
-  })
-
-  teams = teams_of(runners)
-  demands = parallel.map(teams, team => Demands(team, reorderings))
+  flows = flows_of(fenced.written[first..end])
+  pool = Pool(flows, fenced.outcome.judgments[first..end], reorderings)
   var bare = copy flows[0]
-  var plan = Plan { heats: loops.busiest(runners), added: lift_fences(edit bare) }
+  var plan = Plan { heats: pool.heats, added: lift_fences(edit bare) }
   given_nodes = BitSet.of(List.filled_by(given.code.size, at => layout.position_of(at)))
-  plan.trim(bare, demands, node => given_nodes.has(node))
+  plan.trim(bare, pool, node => given_nodes.has(node))
 
   var lines = Set<Size>()
   for at, instruction in given.code {
@@ -57,12 +43,12 @@ fn choose_in_pool(fenced: Fenced, reorderings: Table, first: Size) -> Choice {
     }
   }
 
-  var needs = List.filled(runners.size, List<Need>())
-  var tracers = demands.map(its => Tracer(bare, its))
+  var needs = List.filled(pool.size, List<Need>())
+  var tracers = tracers_for(bare, pool)
   for node, kept in plan.added {
     fence = kept else continue
-    (number, need) = find_need(edit tracers, teams, plan, u32(node), fence)
-      else find_need(edit tracers, teams, plan, u32(node), :light)
+    (number, need) = find_need(edit tracers, plan, u32(node), fence)
+      else find_need(edit tracers, plan, u32(node), :light)
       else panic("every fence that stays is needed")
     needs[number].push(need)
   }
@@ -71,18 +57,11 @@ fn choose_in_pool(fenced: Fenced, reorderings: Table, first: Size) -> Choice {
 }
 
 // Also returns the number of a copy that has the need.
-fn find_need(
-  edit tracers: [Tracer],
-  teams: [List<Runner>],
-  plan: Plan,
-  node: u32,
-  fence: Fence,
-) -> (Size, Need)? {
-  for at, team in teams {
-    pair = tracers[at].pair_through(plan, node, fence) else continue
-    runner = team.first_where(each => each.has_pair(pair.first, pair.second))
-      else panic("the pair is critical in some copy")
-    return (runner.number, Need { at: node, fence, pair })
+fn find_need(edit tracers: [Tracer], plan: Plan, node: u32, fence: Fence) -> (Size, Need)? {
+  for edit tracer in tracers {
+    pair = tracer.pair_through(plan, node, fence) else continue
+    number = tracer.team.lowest_copy_with(pair) else panic("the pair is critical in some copy")
+    return (number, Need { at: node, fence, pair })
   }
 
   none

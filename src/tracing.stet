@@ -1,23 +1,26 @@
 // Finds the critical pair that a fence is there for.
 import bitset { BitSet }
 import ./bytecode { Pair }
-import ./demands { Demands }
 import ./flood { Flood, Lane, Side }
 import ./flow { Flow }
 import ./placement { Plan }
+import ./pools { Pool, Team }
 import ./reordering { Fence }
 
+// Follows the critical pairs of one team.
 pub type Tracer {
   flow: read Flow,
-  demands: read Demands,
+  pub readonly team: read Team,
   flood: Flood,
   every_class: BitSet,
   wanted: Pair? = none,  // If it's set, a search looks for just this pair, and stops there.
 }
 
-pub fn Tracer.new(flow: Flow, demands: Demands) -> Tracer {
-  every_class = BitSet.new().complement(demands.critical.light.size)
-  Tracer { flow, demands, flood: Flood(flow, demands), every_class }
+pub fn tracers_for(flow: Flow, pool: Pool) -> List<Tracer> {
+  pool.teams.map(team => {
+    every_class = BitSet.new().complement(team.demands.critical.light.size)
+    Tracer { flow, team, flood: Flood(flow, team.demands), every_class }
+  })
 }
 
 // Which paths through a site count: all of them, or just those that stay in its innermost loop.
@@ -81,8 +84,9 @@ fn Tracer.pair_without_stand_in(edit self, gap: Gap) -> Pair? {
   var firsts = Nearest {}
   _ = @find_first(gap, :firsts, @every_class, (node, class) => firsts.note(node, class))
   nearest = try @find_second(gap, :firsts, firsts.classes, (_, _) => true)
-  partners =
-    @demands.critical.needing(gap.fence)[@demands.class_of[nearest] else panic("it's an access")]
+  partners = @team.demands.critical.needing(gap.fence)[
+    @team.demands.class_of[nearest] else panic("it's an access")
+  ]
   for (first, class) in firsts.nodes {
     if partners.has(class)
         and @find_second(gap, :firsts, BitSet.of([class]), (_, _) => true) is some(second) {
@@ -95,7 +99,7 @@ fn Tracer.pair_without_stand_in(edit self, gap: Gap) -> Pair? {
 
 // The same, for a pair that has a stand-in by then.
 fn Tracer.pair_with_stand_in(edit self, gap: Gap) -> Pair? {
-  if @demands.stand_ins.is_empty() { return none }
+  if @team.demands.stand_ins.is_empty() { return none }
 
   var seconds = Nearest {}
   _ = @find_second(gap, :seconds, @every_class, (node, class) => seconds.note(node, class))
@@ -122,7 +126,7 @@ fn Tracer.find_first(
   @flood.backward(
     (node, fence) => gap.is_open(node, fence),
     (spot, carried) => spot.lane.side == :firsts
-      and @demands.class_of[spot.node] is some(class)
+      and @team.demands.class_of[spot.node] is some(class)
       and carried.has(class)
       and (@wanted is none or @wanted?.first == spot.node)
       and (stops(spot.node, class) or @wanted is not none),
@@ -141,8 +145,8 @@ fn Tracer.find_second(
   @flood.start_at([gap.site], Lane { fence: gap.fence, side }, classes)
   @flood.forward(
     (spot, _) => gap.is_open(spot.node, spot.lane.fence),
-    (spot, carried) => @demands.class_of[spot.node] is some(class)
-      and spot.is_unfenced(@demands, carried)
+    (spot, carried) => @team.demands.class_of[spot.node] is some(class)
+      and spot.is_unfenced(@team.demands, carried)
       and (@wanted is none or @wanted?.second == spot.node)
       and (stops(spot.node, class) or @wanted is not none),
   )
