@@ -8,7 +8,10 @@ import bitset { BitSet }
 import parallel
 import ./closure { Exits, Region }
 import ./exhaustion { has_no_cycle }
-import ./sharing { Member, Sharing }
+import ./sharing { Leg, Member, Sharing }
+
+// For more classes than this, one search is usually quicker than following the atlas to each.
+const max_followed = 32
 
 // Its lists are by group, and are empty if it's blank.
 pub type Atlas {
@@ -138,38 +141,76 @@ pub fn Atlas.out_of_reach(self, home: Size, firsts: BitSet, second: Size) -> Bit
   ruled_out
 }
 
-// A leg of a way back. These are ordered as `cycles.Search` tries them.
-pub data Turn {
-  conflict: Size,  // which of the last exit's conflicts it enters by
-  thread: u32,
-  entry: u32,
-  changes_cell: Bool,
-  exit: u32,
+// Whether it has a way from `second` to each of `firsts` that visits no thread twice. The way to
+// one serves for all that its last leg could go on to.
+pub fn Atlas.leads_to_all(self, home: Size, firsts: BitSet, second: Size) -> Bool {
+  groups = @sharing.group_of[home]
+  var reached = BitSet.new()
+  for first in firsts.iter() {
+    if reached.has(groups[first]) { continue }
+    course = @steer(home, first, second, _ => true) else continue
+    last = course.legs.last() else panic("a way has changed cell")
+    reached.add(groups[first])
+    for exit in @sharing.threads[last.thread].later[last.entry].iter() {
+      for group in @sharing.conflicts[@sharing.group_of[last.thread][exit]] { reached.add(group) }
+    }
+  }
+
+  firsts.iter().all(first => reached.has(groups[first]))
 }
 
-pub Turn is Ordered
+// The ways back that one round of a search would find, in the order that it would find them. It's
+// none unless the atlas has the way to every one of `firsts`.
+pub fn Atlas.ways_back(
+  self,
+  home: Size,
+  firsts: BitSet,
+  second: Size,
+  tracked: [u32],
+) -> List<Course>? {
+  if firsts.count() > max_followed { return none }
+
+  var courses = List<Course>()
+  for first in firsts.iter() {
+    courses.push(try @steer(home, first, second, thread => tracked.has(thread)))
+  }
+
+  courses.sort_by(course => (course.legs.size, course.ranks[..]))
+  courses
+}
+
+// A way back to the class `first`. A search finds shorter ways first, and then goes by `ranks`.
+pub type Course { pub readonly first: Size, pub readonly legs: List<Leg>, ranks: List<Rank> }
+
+// Sorts the legs that can follow one exit as a search tries them. `conflict` is which of that
+// exit's conflicts a leg enters by.
+data Rank { conflict: Size, thread: u32, changes_cell: Bool, exit: Size }
+
+Rank is Ordered
 
 // The first of the shortest ways back that visit no tracked thread twice. It never turns back, so
 // it's none if the atlas leads to a leg that no free thread has.
-pub fn Atlas.way_back(
+fn Atlas.steer(
   self,
   home: Size,
   first: Size,
   second: Size,
   is_tracked: fn(u32) -> Bool,
-) -> List<Turn>? {
-  if @is_blank() { return none }
+) -> Course? {
   distances = @distances[@sharing.group_of[home][first]]
-  var way = List<Turn>(), left = @sharing.group_of[home][second], has_changed = false
+  var left = @sharing.group_of[home][second], has_changed = false
   size = distances[left].if_unchanged
   if size == far { return none }
 
+  var course = Course { first, legs: [], ranks: [] }
+  course.legs.reserve(size)
+  course.ranks.reserve(size)
   for rest in reverse 0..Int(size) {
-    turn = try @first_turn(
+    (leg, rank) = try @first_leg(
       left,
       thread => thread != home
-        and thread != way.last()?.thread
-        and not (is_tracked(thread) and way.any(each => each.thread == thread)),
+        and thread != course.legs.last()?.thread
+        and not (is_tracked(thread) and course.legs.any(each => each.thread == thread)),
       (exit, changes_cell) => {
         distance = distances[exit]
         rest
@@ -177,22 +218,23 @@ pub fn Atlas.way_back(
       },
     )
 
-    way.push(turn)
-    left = @sharing.group_of[turn.thread][turn.exit]
-    if turn.changes_cell { has_changed = true }
+    course.legs.push(leg)
+    course.ranks.push(rank)
+    left = @sharing.group_of[leg.thread][leg.exit]
+    if rank.changes_cell { has_changed = true }
   }
 
-  way
+  course
 }
 
 // The first leg after the group `left` that's in a free thread, and leaves by a group that's on
 // course.
-fn Atlas.first_turn(
+fn Atlas.first_leg(
   self,
   left: Size,
   is_free: fn(u32) -> Bool,
   is_on_course: fn(Size, Bool) -> Bool,
-) -> Turn? {
+) -> (Leg, Rank)? {
   for conflict, group in @sharing.conflicts[left] {
     stays = @exits[group].can_stay and is_on_course(group, false)
     if not stays and not @exits[group].changing.iter().any(exit => is_on_course(exit, true)) {
@@ -202,13 +244,14 @@ fn Atlas.first_turn(
     for Member { thread, class: entry } in @sharing.members[group] {
       if not is_free(thread) { continue }
       if stays {
-        return Turn { conflict, thread, entry, changes_cell: false, exit: entry }
+        rank = Rank { conflict, thread, changes_cell: false, exit: entry }
+        return (Leg { thread, entry, exit: entry }, rank)
       }
 
       for exit in @sharing.threads[thread].later[entry].iter() {
-        if is_on_course(@sharing.group_of[thread][exit], true) {
-          return Turn { conflict, thread, entry, changes_cell: true, exit: u32(exit) }
-        }
+        if not is_on_course(@sharing.group_of[thread][exit], true) { continue }
+        rank = Rank { conflict, thread, changes_cell: true, exit }
+        return (Leg { thread, entry, exit: u32(exit) }, rank)
       }
     }
   }

@@ -12,7 +12,7 @@
 import bitset { BitSet }
 import graph { Graph }
 import parallel
-import ./atlas { Atlas, Turn }
+import ./atlas { Atlas }
 import ./bytecode { Access }
 import ./criticality { fence_between }
 import ./exhaustion { Covered, Round, changed_cell, has_no_cycle }
@@ -22,9 +22,6 @@ import ./sharing { Leg, Member, Sharing }
 // Once this many threads are tracked, a cycle that repeats another is accepted. That can only add
 // fences, and it keeps the time polynomial.
 const max_tracked = 8
-
-// For more classes than this, one search is usually quicker than following the atlas to each.
-const max_followed = 32
 
 // For each class of one thread, the classes that have to be ordered before it by each fence.
 pub data Critical { light: List<BitSet>, full: List<BitSet> }
@@ -135,7 +132,7 @@ pub type Search {
   tracked: List<u32> = [],
   layers: List<Layer> = [],
   steps: List<Step> = [],
-  threads_seen: BitSet = BitSet.new(),
+  way: List<Leg> = [],
 }
   claim every method {
     identical(@atlas, old @atlas) and @reorderings == old @reorderings and @home == old @home
@@ -198,29 +195,11 @@ fn Search.on_no_cycle(edit self, second: Size, take firsts: BitSet) -> BitSet {
 
   var ruled_out = @atlas.out_of_reach(@home, firsts, second)
   firsts.remove_all(ruled_out)
-  if @atlas.is_blank() or not @atlas_closes_all(second, firsts) {
-    ruled_out.add_all(@close_cycles(second, firsts, (_, _, _) => {}))
+  if @atlas.is_blank() or not @atlas.leads_to_all(@home, firsts, second) {
+    ruled_out.add_all(@close_cycles(second, firsts, (_, _) => {}))
   }
 
   ruled_out
-}
-
-// Whether the atlas leads to each of `firsts` without visiting any thread twice. The way to one
-// serves for all that its last leg could go on to.
-fn Search.atlas_closes_all(self, second: Size, firsts: BitSet) -> Bool {
-  sharing = @atlas.sharing
-  var open = copy firsts
-  for first in firsts.iter() {
-    if not open.has(first) { continue }
-    way = @atlas.way_back(@home, first, second, _ => true) else continue
-    last = way.last() else panic("a way has changed cell")
-    open.remove(first)
-    for exit in sharing.threads[last.thread].later[last.entry].iter() {
-      for other in @ways_home.successors(sharing.group_of[last.thread][exit]) { open.remove(other) }
-    }
-  }
-
-  open.is_empty()
 }
 
 fn union(take one: BitSet, other: BitSet) -> BitSet {
@@ -231,29 +210,30 @@ fn union(take one: BitSet, other: BitSet) -> BitSet {
 // For each of `firsts`, which are critical before `second`, the legs that lead back to it.
 pub fn Search.ways_back(edit self, second: Size, firsts: BitSet) -> Map<Size, List<Leg>> {
   var ways = Map<Size, List<Leg>>()
-  _ = @close_cycles(second, firsts, (first, steps, last) => ways[first] = legs_to(steps, last))
+  _ = @close_cycles(second, firsts, (first, legs) => ways[first] = legs)
 
   // A narrower search tracks other threads, so it may rule out a pair that was accepted when no
   // more could be tracked. Repeating the original search finds that cycle again.
   if ways.size < firsts.count() {
     wanted = union(@reorderable_with(second, :light), @reorderable_with(second, :full))
-    _ = @close_cycles(second, wanted, (first, steps, last) => {
-      if firsts.has(first) and not ways.has(first) { ways[first] = legs_to(steps, last) }
+    _ = @close_cycles(second, wanted, (first, legs) => {
+      if firsts.has(first) and not ways.has(first) { ways[first] = legs }
     })
   }
 
   ways
 }
 
-fn legs_to(steps: [Step], last: Size) -> List<Leg> {
-  var legs = List<Leg>(), at = last
+// Puts the way to a step in `legs`.
+fn trace_back(steps: [Step], last: Size, edit legs: List<Leg>) {
+  legs.clear()
+  var at = last
   while at != 0 {
     legs.push(steps[at].leg)
     at = steps[at].previous
   }
 
   legs.reverse()
-  legs
 }
 
 // The classes that can run before `second`, and that it may pass unless it has this fence.
@@ -292,23 +272,23 @@ fn Search.close_cycles(
   edit self,
   second: Size,
   take wanted: BitSet,
-  found: fn(Size, [Step], Size),
+  found: fn(Size, [Leg]),
 ) -> BitSet {
   claim every first: Int {
     if result.has(first) { has_no_cycle(@atlas.sharing, @home, first, second) }
   }
 
-  var ruled_out = BitSet.new()
+  var ruled_out = BitSet.new(), seen = BitSet.new()
   @tracked.clear()
   while not wanted.is_empty() {
     var doubtful = BitSet.new(), next_to_track: u32? = none
     may_track = @tracked.size < @tracking_limit
-    missed = @search_once(second, wanted, (first, steps, last, repeated) => {
-      if may_track and repeated is not none {
+    missed = @run_round(second, wanted, (first, legs) => {
+      if may_track and repeated_thread(legs, edit seen) is some(repeated) {
         doubtful.add(first)
         if next_to_track is none { next_to_track = repeated }
       } else {
-        found(first, steps, last)
+        found(first, legs)
       }
     })
 
@@ -347,19 +327,31 @@ fn Search.last_round(self, second: Size) -> Round {
   Round { home: @home, second, tracked: @tracked, layers }
 }
 
-// Calls `arrive` for each wanted class that can be reached from `second`, with the last step of the
-// shortest way there, and a thread that this way visits twice, if there is one. Returns the rest.
+// Calls `arrive` for each wanted class that can be reached from `second`, with the shortest way
+// there, and returns the rest. The order decides which thread is tracked next.
+fn Search.run_round(
+  edit self,
+  second: Size,
+  take wanted: BitSet,
+  arrive: fn(Size, [Leg]),
+) -> BitSet {
+  if not @atlas.is_blank() and @atlas.ways_back(@home, wanted, second, @tracked) is some(courses) {
+    for course in courses { arrive(course.first, course.legs) }
+    return BitSet.new()
+  }
+
+  @search_once(second, wanted, arrive)
+}
+
 fn Search.search_once(
   edit self,
   second: Size,
   take wanted: BitSet,
-  arrive: fn(Size, [Step], Size, u32?),
+  arrive: fn(Size, [Leg]),
 ) -> BitSet {
   @start_round(second)
   sharing = @atlas.sharing
   var remaining = wanted.count(), expanded = 0, checked = 1
-  if remaining <= max_followed and @follow_atlas(second, wanted, arrive) { return BitSet.new() }
-
   while expanded < @steps.size {
     Step { leg, visited, .. } = @steps[expanded]
     for group in sharing.conflicts[sharing.group_of[leg.thread][leg.exit]] {
@@ -374,7 +366,8 @@ fn Search.search_once(
           if last.visited & changed_cell == 0 { continue }
           for first in @ways_home.successors(sharing.group_of[last.leg.thread][last.leg.exit]) {
             if not wanted.remove(first) { continue }
-            arrive(first, @steps, at, repeated_thread(@steps, at, edit @threads_seen))
+            trace_back(@steps, at, edit @way)
+            arrive(first, @way)
             remaining -= 1
             if remaining == 0 { return wanted }
           }
@@ -388,33 +381,6 @@ fn Search.search_once(
   }
 
   wanted
-}
-
-// Calls `arrive` just as the search would, if the atlas has the way to every wanted class.
-fn Search.follow_atlas(
-  edit self,
-  second: Size,
-  wanted: BitSet,
-  arrive: fn(Size, [Step], Size, u32?),
-) -> Bool {
-  var ways = List<(Size, List<Turn>)>()
-  for first in wanted.iter() {
-    way = @atlas.way_back(@home, first, second, thread => @tracked.has(thread)) else return false
-    ways.push((first, way))
-  }
-
-  // The order decides which thread is tracked next.
-  ways.sort_by(((_, way)) => (way.size, way[..]))
-  for (first, way) in ways {
-    @steps.truncate(1)
-    for previous, Turn { thread, entry, exit, .. } in way {
-      @steps.push(Step { leg: Leg { thread, entry, exit }, visited: 0, previous: u32(previous) })
-    }
-
-    arrive(first, @steps, way.size, repeated_thread(@steps, way.size, edit @threads_seen))
-  }
-
-  true
 }
 
 fn Search.start_round(edit self, second: Size) {
@@ -483,13 +449,14 @@ fn Search.leave(edit self, member: Member, visited: u16, previous: Size, at: Siz
   layer.exits[@first_words[thread] + at] |= word
 }
 
-// `seen` is only scratch space.
-fn repeated_thread(steps: [Step], last: Size, edit seen: BitSet) -> u32? {
+// A thread that a way visits twice, looking from its end. `seen` is only scratch space.
+fn repeated_thread(legs: [Leg], edit seen: BitSet) -> u32? {
+  // Most ways are this short, and no leg is in the same thread as the next.
+  if legs.size <= 2 { return none }
+
   seen.clear()
-  var at = last
-  while at != 0 {
-    if not seen.add(steps[at].leg.thread) { return steps[at].leg.thread }
-    at = steps[at].previous
+  for leg in reverse legs {
+    if not seen.add(leg.thread) { return leg.thread }
   }
 
   none
