@@ -13,12 +13,12 @@ import ./sharing { Leg, Member, Sharing }
 // For more classes than this, one search is usually quicker than following the atlas to each.
 const max_followed = 32
 
-// Its lists are by group, and are empty if it's blank.
+// Its lists are by group.
 pub type Atlas {
   pub readonly sharing: read Sharing,
-  exits: List<Exits> = [],
-  reaches: List<BitSet?> = [],  // the groups that each leads to, unless that's all the shared ones
-  distances: List<List<Distance>> = [],  // to each shared group, from every group
+  exits: List<Exits>,
+  reaches: List<BitSet?>,  // the groups that each leads to, unless that's all the shared ones
+  distances: List<List<Distance>>,  // to each shared group, from every group
 }
   claim every start, reach in @reaches { is_reach(@sharing, start, reach) }
 
@@ -33,15 +33,9 @@ type Distance { if_changed: u8 = far, if_unchanged: u8 = far }
 // This far or further, or out of reach.
 const far: u8 = 255
 
-pub fn Atlas.new(sharing: Sharing) -> Atlas {
-  claim identical(result.sharing, sharing)
-
-  if is_worth_mapping(sharing) { Atlas.mapped(sharing) } else { Atlas.blank(sharing) }
-}
-
 // An atlas pays where threads are nearly copies, since then a leg that one has, the rest have too.
 // Mapping takes a few steps for each two groups, and judging at least one for each two classes.
-fn is_worth_mapping(sharing: Sharing) -> Bool {
+pub fn is_worth_mapping(sharing: Sharing) -> Bool {
   shared = sharing.members.count(members => not members.is_empty())
   cost = shared * max(4 * shared, sharing.members.size)
   if sharing.group_of.sum(groups => groups.size.pow(2)) < cost { return false }
@@ -59,9 +53,7 @@ fn is_worth_mapping(sharing: Sharing) -> Bool {
   repeated_work >= cost
 }
 
-pub fn Atlas.blank(sharing: Sharing) -> Atlas { Atlas { sharing } }
-
-pub fn Atlas.mapped(sharing: Sharing) -> Atlas {
+pub fn Atlas.new(sharing: Sharing) -> Atlas {
   claim identical(result.sharing, sharing)
 
   exits = closure.exits_of(sharing)
@@ -69,8 +61,6 @@ pub fn Atlas.mapped(sharing: Sharing) -> Atlas {
   distances = parallel.filled_by(exits.size, goal => distances_to(surveys, goal))
   Atlas { sharing, exits, reaches: surveys.map(survey => survey.reach), distances }
 }
-
-pub fn Atlas.is_blank(self) -> Bool { @exits.is_empty() }
 
 // Where a way can go from one group, and how far that is. It's empty if the group isn't shared.
 type Survey { reach: BitSet? = none, if_changed: List<u8> = [], if_unchanged: List<u8> = [] }
@@ -132,7 +122,7 @@ pub fn Atlas.out_of_reach(self, home: Size, firsts: BitSet, second: Size) -> Bit
 
   groups = @sharing.group_of[home]
   var ruled_out = BitSet.new()
-  if not @is_blank() and @reaches[groups[second]] is some(reach) {
+  if @reaches[groups[second]] is some(reach) {
     for first in firsts.iter() {
       if not reach.has(groups[first]) { ruled_out.add(first) }
     }

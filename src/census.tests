@@ -1,5 +1,4 @@
 import random
-import ./atlas { Atlas }
 import ./flow { flows_of }
 import ./listing
 import ./samples { listing_of, weak }
@@ -9,7 +8,7 @@ fn passes(source: Str, damage: fn(edit Sharing)) -> Bool {
   threads = listing.parse(source)
   flows = flows_of(threads)
   var sharing = Sharing(flows)
-  judgments = cycles.judge(Atlas(sharing), weak)
+  judgments = cycles.judge(sharing, weak)
   damage(edit sharing)
   is_complete(sharing, judgments, threads, flows)
 }
@@ -35,7 +34,7 @@ fn passes_for(supposed: Str, actual: Str) -> Bool {
   sharing = Sharing(flows)
   is_complete(
     sharing,
-    cycles.judge(Atlas(sharing), weak),
+    cycles.judge(sharing, weak),
     listing.parse(listing_of([writer, actual])),
     flows,
   )
@@ -52,7 +51,7 @@ test "an access that's wrongly taken to be private is caught" {
   threads = listing.parse(listing_of(["store ring[r1], 1", "load r0, ring[1]"]))
   flows = flows_of(threads)
   sharing = Sharing(flows)
-  var judgments = cycles.judge(Atlas(sharing), weak)
+  var judgments = cycles.judge(sharing, weak)
   judgments[each(0, 1)].classes = Map()
   expect not is_complete(sharing, judgments, threads, flows)
 }

@@ -8,9 +8,7 @@ import ./sharing { Occurrences }
 // The critical pairs of a thread, as "first second fence" with the classes' numbers.
 fn pairs_in(text: Str, reorderings: Table, home: Size, limit: Size = max_tracked) -> Set<Text> {
   sharing = Sharing(listing.parse(text).map(thread => Flow(thread.code)))
-  atlas = Atlas(sharing)
-  var search = Search(atlas, reorderings, home, limit)
-  critical = search.critical_pairs()
+  critical = Finder { ..Finder(sharing, reorderings), tracking_limit: limit }.critical_pairs(home)
   var pairs = Set<Text>()
   for fence in Fence.all {
     for second, firsts in critical.needing(fence) {
@@ -57,6 +55,13 @@ test "a cycle can't visit a thread twice, unless too many are tracked" {
   expect pairs_in(text, weak, 0, limit: 0).keys() == ["0 1 light"]
 }
 
+// The threads that lead from the first thread's second class back to its first.
+fn threads_on_way_back(text: Str) -> List<Int> {
+  sharing = Sharing(listing.parse(text).map(thread => Flow(thread.code)))
+  var search = Search(sharing, 0)
+  Finder(sharing, weak).ways_back(edit search, BitSet.of([0]), 1)[0].map(leg => Int(leg.thread))
+}
+
 test "a longer cycle is found when the shortest visits a thread twice" {
   text = listing_of([
     "store x, 1; store y, 1",
@@ -66,10 +71,7 @@ test "a longer cycle is found when the shortest visits a thread twice" {
     "load r0, u; load r0, x",
   ])
 
-  sharing = Sharing(listing.parse(text).map(thread => Flow(thread.code)))
-  atlas = Atlas(sharing)
-  var search = Search(atlas, weak, 0)
-  expect search.ways_back(1, BitSet.of([0]))[0].map(leg => leg.thread) == [1, 2, 3, 4]
+  expect threads_on_way_back(text) == [1, 2, 3, 4]
 }
 
 // What `pairs_in` should give for each thread, found by trying every cycle.
@@ -142,10 +144,7 @@ test "a real cycle is found behind the decoys, through whichever of them it goes
     store back[{exit}], 1
     """
 
-  sharing = Sharing(listing.parse(text).map(thread => Flow(thread.code)))
-  atlas = Atlas(sharing)
-  var search = Search(atlas, weak, 0)
-  expect search.ways_back(1, BitSet.of([0]))[0].map(leg => Int(leg.thread)) == [8, 9, 10, exit + 1]
+  expect threads_on_way_back(text) == [8, 9, 10, exit + 1]
 }
 
 test "agrees with trying every cycle, on both sides of the limit" (seed: u64) {
@@ -166,27 +165,29 @@ test "a pair that's judged critical has a way back, however few threads are trac
   var rng = random.new(seed)
   threads = listing.parse(samples.random_listing(edit rng, 8, 10))
   sharing = Sharing(threads.map(thread => Flow(thread.code)))
-  atlas = Atlas(sharing)
   for home in 0..threads.size {
-    var search = Search(atlas, weak, home, rng.below(3))
-    for second, firsts in search.critical_pairs().light {
+    finder = Finder { ..Finder(sharing, weak), tracking_limit: rng.below(3) }
+    var search = Search(sharing, home)
+    for second, firsts in finder.critical_pairs(home).light {
       for first in firsts.iter() {
-        expect search.ways_back(second, BitSet.of([first])).has(first)
+        expect finder.ways_back(edit search, BitSet.of([first]), second).has(first)
       }
     }
   }
 }
 
 // Judges a thread with an atlas and without one, and compares the pairs and their ways back.
-fn expect_same_search(mapped: Atlas, reorderings: Table, home: Size, limit: Size) {
-  blank = Atlas.blank(mapped.sharing)
-  var guided = Search(mapped, reorderings, home, limit)
-  var plain = Search(blank, reorderings, home, limit)
-  critical = plain.critical_pairs()
-  expect guided.critical_pairs() == critical
+fn expect_same_search(sharing: Sharing, reorderings: Table, home: Size, tracking_limit: Size) {
+  plain = Finder { sharing, reorderings, atlas: none, tracking_limit }
+  guided = Finder { sharing, reorderings, atlas: Atlas(sharing), tracking_limit }
+  critical = plain.critical_pairs(home)
+  expect guided.critical_pairs(home) == critical
+
+  var search = Search(sharing, home)
   for fence in Fence.all {
     for second, firsts in critical.needing(fence) {
-      expect guided.ways_back(second, firsts) == plain.ways_back(second, firsts)
+      expect guided.ways_back(edit search, firsts, second)
+        == plain.ways_back(edit search, firsts, second)
     }
   }
 }
@@ -206,7 +207,7 @@ test "an atlas changes no pair and no way back, however few threads are tracked"
   sharing = Sharing(listing.parse(source).map(thread => Flow(thread.code)))
   reorderings = samples.random_table(edit rng)
   home = rng.below(sharing.threads.size)
-  expect_same_search(Atlas.mapped(sharing), reorderings, home, [0, 1, 2, max_tracked][rng.below(4)])
+  expect_same_search(sharing, reorderings, home, [0, 1, 2, max_tracked][rng.below(4)])
 }
 
 test "nor does it for a cycle that's longer than its distances can say" {
@@ -219,7 +220,7 @@ test "nor does it for a cycle that's longer than its distances can say" {
   }
 
   sharing = Sharing(listing.parse(source).map(thread => Flow(thread.code)))
-  expect_same_search(Atlas.mapped(sharing), weak, 0, 0)
+  expect_same_search(sharing, weak, 0, 0)
 }
 
 // Random programs above have too few classes to fill one word of a bit set.

@@ -1,6 +1,5 @@
 // Runs the pass on a listing, and checks the result before anyone sees it.
 import parallel
-import ./atlas { Atlas }
 import ./bytecode { Thread }
 import ./census
 import ./coverage
@@ -85,7 +84,7 @@ pub fn fence_listing(source: Str, reorderings: Table) -> Fenced {
       and result.outcome.key == key_of(flows_of(result.written))
       and identical(
         result.outcome.judgments,
-        cycles.judge(Atlas(result.outcome.key.sharing()), reorderings),
+        cycles.judge(result.outcome.key.sharing(), reorderings),
       )
   }
 

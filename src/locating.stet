@@ -4,47 +4,44 @@ import bitset { BitSet }
 import graph { Graph }
 import parallel
 import ./bytecode { Pair, Stretch, Thread }
-import ./cycles { Judgment, Search }
+import ./cycles { Finder, Judgment }
 import ./flow { Flow }
 import ./numbering
-import ./sharing { Leg, Occurrences, Sharing }
+import ./search { Search }
+import ./sharing { Leg, Occurrences }
 
 pub type Locator {
   threads: [Thread],
   flows: [Flow],
-  sharing: read Sharing,
+  finder: read Finder,
   occurrences: List<Occurrences>,
 }
 
 pub fn Locator.new(
   threads: [Thread],
   flows: [Flow],
-  sharing: Sharing,
+  finder: Finder,
   judgments: [Judgment],
 ) -> Locator {
   occurrences =
     parallel.filled_by(flows.size, home => Occurrences(flows[home], judgments[home].classes))
-  Locator { threads, flows, sharing, occurrences }
+  Locator { threads, flows, finder, occurrences }
 }
 
 // For each of these critical pairs of one thread, the way back from its second access to its first.
 // Judging keeps no cycles, since there's one for every critical pair, so this searches again.
-pub fn Locator.ways_back(
-  self,
-  edit search: Search,
-  home: Size,
-  pairs: [Pair],
-) -> List<List<Stretch>> {
+pub fn Locator.ways_back(self, home: Size, pairs: [Pair]) -> List<List<Stretch>> {
   classes = @occurrences[home]
   var by_second = Map<Size, List<Size>>()
   for at, pair in pairs {
     by_second.get_or_insert(classes.class_at(pair.second), []).push(at)
   }
 
-  var ways = List.filled(pairs.size, List<Stretch>()), walk = Walk {}
+  var ways = List.filled(pairs.size, List<Stretch>())
+  var search = Search(@finder.sharing, home), walk = Walk {}
   for second, its_pairs in by_second {
     firsts = its_pairs.map(at => classes.class_at(pairs[at].first))
-    legs = search.ways_back(second, BitSet.of(firsts))
+    legs = @finder.ways_back(edit search, BitSet.of(firsts), second)
     for index, at in its_pairs {
       found = legs[firsts[index]].map(leg => @locate(leg, edit walk))
       pair = Stretch { thread: home, first: pairs[at].first, second: pairs[at].second }
@@ -60,7 +57,7 @@ fn Locator.locate(self, leg: Leg, edit walk: Walk) -> Stretch {
   flow = @flows[leg.thread]
   classes = @occurrences[leg.thread]
   entries = classes.nodes[leg.entry]
-  if not @sharing.can_change_cell(leg) {
+  if not @finder.sharing.can_change_cell(leg) {
     return Stretch { thread: leg.thread, first: entries[0], second: none }
   }
 

@@ -1,8 +1,7 @@
 // The whole pass: from the threads' code to its fences, each with the cycle that justifies it.
 import parallel
-import ./atlas { Atlas }
 import ./bytecode { Pair, Site, Stretch, Thread }
-import ./cycles { Judgment, Search }
+import ./cycles { Finder, Judgment }
 import ./flow { Flow, flows_of }
 import ./hoisting
 import ./locating { Locator }
@@ -42,7 +41,7 @@ pub fn in_listing_order(threads: [Thread], fences: [List<Placed>]) -> List<Liste
 
 pub fn place_fences(threads: [Thread], reorderings: Table) -> Outcome {
   claim result.key == key_of(flows_of(threads))
-  claim identical(result.judgments, cycles.judge(Atlas(result.key.sharing()), reorderings))
+  claim identical(result.judgments, cycles.judge(result.key.sharing(), reorderings))
   claim every home, judgment in result.judgments {
     cycles.misses_no_pair(result.key.sharing(), reorderings, home, judgment.critical)
   }
@@ -50,26 +49,24 @@ pub fn place_fences(threads: [Thread], reorderings: Table) -> Outcome {
   flows = flows_of(threads)
   key = key_of(flows)
   sharing = key.sharing()
-  atlas = Atlas(sharing)
-  judgments = cycles.judge(atlas, reorderings)
-  fences = fences_for(threads, flows, atlas, reorderings, judgments)
+  finder = Finder(sharing, reorderings)
+  judgments = finder.judgments()
+  fences = fences_for(threads, flows, finder, judgments)
   Outcome { fences, judgments, key }
 }
 
 fn fences_for(
   threads: [Thread],
   flows: [Flow],
-  atlas: Atlas,
-  reorderings: Table,
+  finder: Finder,
   judgments: [Judgment],
 ) -> List<List<Placed>> {
-  locator = Locator(threads, flows, atlas.sharing, judgments)
+  locator = Locator(threads, flows, finder, judgments)
   by_pool = parallel.map(pools.spans_of(threads), (Span { first, end }) => {
-    pool = Pool(flows[first..end], judgments[first..end], reorderings)
+    pool = Pool(flows[first..end], judgments[first..end], finder.reorderings)
     var by_copy = choose_fences(flows[first], pool)
     by_copy.parallel_each((number, edit fences) => {
-      var search = Search(atlas, reorderings, first + number)
-      ways = locator.ways_back(edit search, first + number, fences.map(placed => placed.pair))
+      ways = locator.ways_back(first + number, fences.map(placed => placed.pair))
       for at, way_back in take ways { fences[at].way_back = way_back }
     })
 

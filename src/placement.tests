@@ -1,5 +1,4 @@
 import random
-import ./atlas { Atlas }
 import ./listing
 import ./reordering { Table }
 import ./samples { listing_of, weak }
@@ -10,7 +9,7 @@ import ./cycles
 // The fences for some code, given a thread that it shares memory with.
 fn fences_for(code: Str, other: Str, reorderings: Table = weak) -> List<Text> {
   flows = listing.parse(listing_of([code, other])).map(thread => Flow(thread.code))
-  judgments = cycles.judge(Atlas(Sharing(flows)), reorderings)
+  judgments = cycles.judge(Sharing(flows), reorderings)
   pool = Pool(flows[..1], judgments[..1], reorderings)
   plan = Plan(flows[0], pool)
   var fences = List<Text>()
@@ -99,7 +98,7 @@ test "each fence would still be needed with a full one at every quieter site" (s
   source = if each(false, true) { samples.with_atomics(edit rng, plain) } else { plain }
   flows = listing.parse(source).map(thread => Flow(thread.code))
   reorderings = samples.random_table(edit rng)
-  judgments = cycles.judge(Atlas(Sharing(flows)), reorderings)
+  judgments = cycles.judge(Sharing(flows), reorderings)
   for home, flow in flows {
     pool = Pool(flows[home..home + 1], judgments[home..home + 1], reorderings)
     added = Plan(flow, pool).added
