@@ -135,18 +135,26 @@ pub fn Atlas.out_of_reach(self, home: Size, firsts: BitSet, second: Size) -> Bit
 // one serves for all that its last leg could go on to.
 pub fn Atlas.leads_to_all(self, home: Size, firsts: BitSet, second: Size) -> Bool {
   groups = @sharing.group_of[home]
-  var reached = BitSet.new()
+  var last_exits = BitSet.new(), missed = List<Size>()
   for first in firsts.iter() {
-    if reached.has(groups[first]) { continue }
-    course = @steer(home, first, second, _ => true) else continue
+    if @conflicts_with_any(groups[first], last_exits) { continue }
+    course = @steer(home, first, second, _ => true) else {
+      missed.push(first)
+      continue
+    }
+
     last = course.legs.last() else panic("a way has changed cell")
-    reached.add(groups[first])
+    its_groups = @sharing.group_of[last.thread]
     for exit in @sharing.threads[last.thread].later[last.entry].iter() {
-      for group in @sharing.conflicts[@sharing.group_of[last.thread][exit]] { reached.add(group) }
+      last_exits.add(its_groups[exit])
     }
   }
 
-  firsts.iter().all(first => reached.has(groups[first]))
+  missed.all(first => @conflicts_with_any(groups[first], last_exits))
+}
+
+fn Atlas.conflicts_with_any(self, group: Size, others: BitSet) -> Bool {
+  @sharing.conflicts[group].any(rival => others.has(rival))
 }
 
 // The ways back that one round of a search would find, in the order that it would find them. It's
