@@ -10,6 +10,12 @@ import ./closure { Exits, Region }
 import ./exhaustion { has_no_cycle }
 import ./sharing { Leg, Member, Sharing }
 
+// Mapping takes about this many steps for each two shared groups.
+const steps_per_group_pair = 4
+
+// A thread is nearly a copy of another if that one has at least this much of its groups.
+const near_copy_percent = 90
+
 // For more classes than this, one search is usually quicker than following the atlas to each.
 const max_followed = 32
 
@@ -34,16 +40,16 @@ type Distance { if_changed: u8 = far, if_unchanged: u8 = far }
 const far: u8 = 255
 
 // An atlas pays where threads are nearly copies, since then a leg that one has, the rest have too.
-// Mapping takes a few steps for each two groups, and judging at least one for each two classes.
+// Judging such a thread takes at least one step for each two of its classes.
 pub fn is_worth_mapping(sharing: Sharing) -> Bool {
   shared = sharing.members.count(members => not members.is_empty())
-  cost = shared * max(4 * shared, sharing.members.size)
+  cost = shared * max(steps_per_group_pair * shared, sharing.members.size)
   if sharing.group_of.sum(groups => groups.size.pow(2)) < cost { return false }
 
   var seen = List<BitSet>(), repeated_work = 0
   for groups in sharing.group_of {
     own = BitSet.of(groups.map(group => Size(group)))
-    if seen.any(other => 10 * own.count_shared(other) >= 9 * groups.size) {
+    if seen.any(other => 100 * own.count_shared(other) >= near_copy_percent * groups.size) {
       repeated_work += groups.size.pow(2)
     } else {
       seen.push(own)

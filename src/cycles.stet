@@ -14,14 +14,10 @@ import parallel
 import ./atlas { Atlas, is_worth_mapping }
 import ./bytecode { Access }
 import ./criticality { fence_between }
-import ./exhaustion { Round, has_no_cycle }
+import ./exhaustion { Round, has_no_cycle, max_tracked }
 import ./reordering { Fence, Table }
 import ./search { Search }
 import ./sharing { Leg, Sharing }
-
-// Once this many threads are tracked, a cycle that repeats another is accepted. That can only add
-// fences, and it keeps the time polynomial.
-const max_tracked = 8
 
 // For each class of one thread, the classes that have to be ordered before it by each fence.
 pub data Critical { light: List<BitSet>, full: List<BitSet> }
@@ -100,8 +96,11 @@ pub type Finder {
   pub readonly sharing: read Sharing,
   pub readonly reorderings: Table,
   atlas: Atlas?,
+
+  // Once this many threads are tracked, a cycle that repeats another is accepted. That can only add
+  // fences, and it keeps the time polynomial.
   tracking_limit: Size = max_tracked,
-}
+} where tracking_limit <= max_tracked
   claim if @atlas is some(atlas) { identical(atlas.sharing, @sharing) }
 
 pub fn Finder.new(sharing: Sharing, reorderings: Table) -> Finder {

@@ -77,8 +77,12 @@ pub data Round { home: Size, second: Size, tracked: [u32], layers: List<Covered>
 
 pub const changed_cell: u16 = 1
 
+// The most threads that a round may track. Each doubles its layers, which a u16 has to number.
+pub const max_tracked = 8
+const max_layers = 2 << max_tracked
+
 fn bit_of(tracked: [u32], thread: u32) -> u16 {
-  if tracked.find(thread) is some(rank) and rank < 8 { u16(2) << rank } else { 0 }
+  if tracked.find(thread) is some(rank) and rank < max_tracked { u16(2) << rank } else { 0 }
 }
 
 // Whether the round shows that no cycle leads from its class back to any of `firsts`.
@@ -112,14 +116,14 @@ spec fn is_closed(sharing: Sharing, round: Round) -> Bool {
     and is_followed(sharing, round.layers[0], round.home, round.second)
     and (every layer in round.layers { follows_exits(sharing, layer) })
     and every visited in 0..round.layers.size {
-      visited < 512 and enters_groups(sharing, round, u16(visited))
+      visited < max_layers and enters_groups(sharing, round, u16(visited))
     }
 }
 
 fn check_closed(sharing: Sharing, round: Round) -> Bool {
   claim if result { is_closed(sharing, round) }
 
-  round.layers.size <= 512
+  round.layers.size <= max_layers
     and check_followed(sharing, round.layers[0], round.home, round.second)
     and (round.layers.all(layer => check_exits(sharing, layer)))
     and every visited in 0..round.layers.size { check_groups(sharing, round, u16(visited)) }

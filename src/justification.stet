@@ -7,7 +7,8 @@ import ./reach { Explorer, Landmarks }
 import ./reordering { Table }
 import ./sharing
 
-// With more threads than this, NOTES.md lets a cycle visit one of them twice.
+// With more threads than this, NOTES.md lets a cycle visit one of them twice. It's one more than
+// `exhaustion.max_tracked`, but is written out, so that lowering that can't weaken the claim.
 const max_exact_threads = 9
 
 // Whether another thread can make an access that conflicts with this one.
