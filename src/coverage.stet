@@ -42,6 +42,14 @@ pub spec fn is_judged(judgment: Judgment, needed: Fence, first: Op, second: Op) 
   is_listed(judgment.classes, rows, first, second)
 }
 
+pub fn check_judged(judgment: Judgment, needed: Fence, first: Op, second: Op) -> Bool {
+  claim result == is_judged(judgment, needed, first, second)
+
+  class_of(judgment.classes, first) is some(earlier)
+    and class_of(judgment.classes, second) is some(later)
+    and judgment.critical.needing(needed)[later].has(earlier)
+}
+
 // No path between a judged pair ends still needing a fence.
 pub spec fn is_fenced(code: [Instruction], reorderings: Table, judgment: Judgment) -> Bool {
   every first in 0..code.size {

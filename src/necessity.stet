@@ -1,15 +1,15 @@
 // The check that no added fence could be lighter, or left out.
-import ./bytecode { Instruction, Site, has_atomics }
-import ./coverage
+import ./bytecode { Instruction, Pair, Site, has_atomics }
+import ./coverage { check_judged }
 import ./cycles { Judgment }
 import ./debts
 import ./insertion { Layout }
+import ./need { Need, have_paths }
 import ./pass { Placed }
 import ./paths
 import ./pursuit
 import ./reach { Route }
 import ./reordering { Fence, Table }
-import ./sharing { class_of }
 
 // In the written code, a path from the pair's first access to its second goes through this fence,
 // needs just that strength there, and is ordered by nothing else.
@@ -31,7 +31,6 @@ pub spec fn is_needed(
     and debts.is_exposed_at(written, reorderings, first, at, second, placed.fence)
 }
 
-// Without atomics, a path doesn't depend on its pair, and so the fences can share their searches.
 pub fn are_needed(
   written: [Instruction],
   reorderings: Table,
@@ -42,63 +41,17 @@ pub fn are_needed(
     every placed in fences { is_needed(written, reorderings, layout, placed) }
   }
 
-  if not has_atomics(written) {
-    return are_needed_in_plain_code(written, reorderings, layout, fences)
-  }
-
-  fences.all(placed => check_needed(written, reorderings, layout, placed))
+  if fences.any(placed => placed.site.position() + 1 >= layout.starts.size) { return false }
+  needs = fences.map(placed => need_for(layout, placed))
+  needs.all(need => written[need.at].op == :fence(need.fence))
+    and have_paths(written, reorderings, needs)
 }
 
-fn check_needed(
-  written: [Instruction],
-  reorderings: Table,
-  layout: Layout,
-  placed: Placed,
-) -> Bool {
-  claim if result { is_needed(written, reorderings, layout, placed) }
-
-  if placed.site.position() + 1 >= layout.starts.size { return false }
-  at = layout.fence_position(placed.site)
-  (first, second) = (layout.position_of(placed.pair.first), layout.position_of(placed.pair.second))
-  written[at].op == :fence(placed.fence)
-    and pursuit.finds_path_via(written, reorderings, first, at, second, placed.fence)
-}
-
-fn are_needed_in_plain_code(
-  written: [Instruction],
-  reorderings: Table,
-  layout: Layout,
-  fences: [Placed],
-) -> Bool {
-  proved require debts.is_plain(written)
-  claim if result {
-    every placed in fences { is_needed(written, reorderings, layout, placed) }
-  }
-
-  var ways_in = List<Route>(), ways_out = List<Route>()
-  for done, placed in fences {
-    invariant ways_in.size == done and ways_out.size == done
-    invariant every each in 0..done {
-      if ways_in[each].exists_in(written) and ways_out[each].exists_in(written) {
-        is_needed(written, reorderings, layout, fences[each])
-      }
-    }
-
-    if placed.site.position() + 1 >= layout.starts.size { return false }
-    at = layout.fence_position(placed.site)
-    if written[at].op != :fence(placed.fence) { return false }
-
-    (first, second) =
-      (layout.position_of(placed.pair.first), layout.position_of(placed.pair.second))
-    (:access(a), :access(b)) = (written[first].op, written[second].op) else return false
-    if reorderings.fence_for(a.kind, b.kind) != placed.fence { return false }
-
-    proof debts.plain_paths_expose(written, reorderings, first, at, second, placed.fence)
-    ways_in.push(Route { from: first, to: at, avoided: placed.fence })
-    ways_out.push(Route { from: at, to: second, avoided: placed.fence })
-  }
-
-  reach.all_exist(written, ways_in) and reach.all_exist(written, ways_out)
+// What a fence is there for, by positions in the written code.
+fn need_for(layout: Layout, placed: Placed) -> Need {
+  Pair { first, second } = placed.pair
+  pair = Pair { first: layout.position_of(first), second: layout.position_of(second) }
+  Need { at: layout.fence_position(placed.site), fence: placed.fence, pair }
 }
 
 // The fence's pair was judged critical, and the given code has a path that doesn't order it.
@@ -137,8 +90,9 @@ pub fn were_missing(
     avoided: placed.fence,
   })
 
-  fences.all(placed => is_judged(given, judgment, placed, placed.fence))
-    and reach.all_exist(given, routes)
+  routes.all(
+    route => check_judged(judgment, route.avoided, given[route.from].op, given[route.to].op)
+  ) and reach.all_exist(given, routes)
 }
 
 // A light fence may be for a pair that would need a full one but for a stand-in.
@@ -150,15 +104,10 @@ fn check_missing(
 ) -> Bool {
   claim if result { was_missing(given, reorderings, judgment, placed) }
 
-  needed: Fence = if is_judged(given, judgment, placed, :full) { :full } else { placed.fence }
-  is_judged(given, judgment, placed, needed)
+  (first, second) = (given[placed.pair.first].op, given[placed.pair.second].op)
+  needed: Fence = if check_judged(judgment, :full, first, second) { :full } else { placed.fence }
+  check_judged(judgment, needed, first, second)
     and pursuit.finds_path(given, reorderings, placed.pair.first, placed.pair.second, needed)
-}
-
-fn is_judged(given: [Instruction], judgment: Judgment, placed: Placed, needed: Fence) -> Bool {
-  class_of(judgment.classes, given[placed.pair.first].op) is some(earlier)
-    and class_of(judgment.classes, given[placed.pair.second].op) is some(later)
-    and judgment.critical.needing(needed)[later].has(earlier)
 }
 
 pub proof fn fenced_code_lacks_nothing(

@@ -1,17 +1,14 @@
 // The check that no fence in a trimmed listing is spare.
 import parallel
-import ./bytecode { Access, Instruction, Pair, Thread, has_atomics }
+import ./bytecode { Access, Instruction, Pair, Thread }
 import ./coverage
-import ./cycles { Judgment }
-import ./debts { Debt, Stop, Trip, carries, is_exposed, is_exposed_at, is_trip }
-import ./paths { can_run, can_step }
-import ./pursuit
-import ./reach { Landmarks, Route }
-import ./reordering { Fence, Table }
 import ./criticality
-
-// A path between `pair` needs `fence` at this position. The fence that's there may be stronger.
-pub data Need { at: Size, fence: Fence, pair: Pair }
+import ./cycles { Judgment }
+import ./debts { Debt, Stop, Trip, carries, is_exposed, is_trip }
+import ./need { Need, have_paths }
+import ./paths { can_run }
+import ./reach { Landmarks }
+import ./reordering { Table }
 
 // Each fence is relied on by its thread, or by one of the copies that share its line.
 pub spec fn has_no_spare(threads: [Thread], reorderings: Table, judgments: [Judgment]) -> Bool {
@@ -81,7 +78,7 @@ fn are_real(code: [Instruction], reorderings: Table, judgment: Judgment, needs: 
   for need in needs {
     if code[need.at].op is not :fence(_)
         or not landmarks.show_live(code, need.pair.first)
-        or not check_judged(code, reorderings, judgment, need.pair) {
+        or not check_critical(code, reorderings, judgment, need.pair) {
       return false
     }
   }
@@ -96,7 +93,12 @@ fn are_real(code: [Instruction], reorderings: Table, judgment: Judgment, needs: 
 }
 
 // The pair was judged to need the fence that the table gives for it.
-spec fn is_judged(code: [Instruction], reorderings: Table, judgment: Judgment, pair: Pair) -> Bool {
+spec fn is_critical(
+  code: [Instruction],
+  reorderings: Table,
+  judgment: Judgment,
+  pair: Pair,
+) -> Bool {
   max(pair.first, pair.second) < code.size
     and code[pair.first].op is :access(a)
     and code[pair.second].op is :access(b)
@@ -104,52 +106,12 @@ spec fn is_judged(code: [Instruction], reorderings: Table, judgment: Judgment, p
     and coverage.is_judged(judgment, needed, :access(a), :access(b))
 }
 
-fn check_judged(code: [Instruction], reorderings: Table, judgment: Judgment, pair: Pair) -> Bool {
-  claim if result { is_judged(code, reorderings, judgment, pair) }
+fn check_critical(code: [Instruction], reorderings: Table, judgment: Judgment, pair: Pair) -> Bool {
+  claim if result { is_critical(code, reorderings, judgment, pair) }
 
   (:access(a), :access(b)) = (code[pair.first].op, code[pair.second].op) else return false
   reorderings.fence_for(a.kind, b.kind) is some(needed)
-    and judgment.classes.get(a) is some(earlier)
-    and judgment.classes.get(b) is some(later)
-    and judgment.critical.needing(needed)[later].has(earlier)
-}
-
-spec fn Need.has_path(self, code: [Instruction], reorderings: Table) -> Bool {
-  is_exposed_at(code, reorderings, @pair.first, @at, @pair.second, @fence)
-}
-
-// Without atomics, a path doesn't depend on its pair, and so the needs can share their searches.
-fn have_paths(code: [Instruction], reorderings: Table, needs: [Need]) -> Bool {
-  claim if result {
-    every need in needs { need.has_path(code, reorderings) }
-  }
-
-  if has_atomics(code) {
-    return needs.all(need => {
-      pursuit.finds_path_via(
-        code, reorderings, need.pair.first, need.at, need.pair.second, need.fence,
-      )
-    })
-  }
-
-  var ways_in = List<Route>(), ways_out = List<Route>()
-  for done, Need { at, fence, pair } in needs {
-    invariant ways_in.size == done and ways_out.size == done
-    invariant every each in 0..done {
-      if ways_in[each].exists_in(code) and ways_out[each].exists_in(code) {
-        needs[each].has_path(code, reorderings)
-      }
-    }
-
-    (:access(a), :access(b)) = (code[pair.first].op, code[pair.second].op) else return false
-    if at >= code.size or reorderings.fence_for(a.kind, b.kind) != fence { return false }
-
-    proof debts.plain_paths_expose(code, reorderings, pair.first, at, pair.second, fence)
-    ways_in.push(Route { from: pair.first, to: at, avoided: fence })
-    ways_out.push(Route { from: at, to: pair.second, avoided: fence })
-  }
-
-  reach.all_exist(code, ways_in) and reach.all_exist(code, ways_out)
+    and coverage.check_judged(judgment, needed, :access(a), :access(b))
 }
 
 // Whether `bare` is the code with one fence, and nothing else, turned into a `nop`.
@@ -169,7 +131,7 @@ proof fn need_shows_reliance(
   need: Need,
 ) {
   require need.has_path(code, reorderings), code[need.at].op is :fence(_)
-  require can_run(code, need.pair.first), is_judged(code, reorderings, judgment, need.pair)
+  require can_run(code, need.pair.first), is_critical(code, reorderings, judgment, need.pair)
   claim is_relied_on(code, reorderings, judgment, need.at)
 
   bare = with_nop(code, need.at)

@@ -11,7 +11,9 @@ fn can_pass(code: Str, other: Str) -> Bool {
   for first in 0..size {
     for second in 0..size {
       for at in 0..size {
-        for fence in Fence.all { needs.push(Need { at, fence, pair: Pair { first, second } }) }
+        for fence in reordering.Fence.all {
+          needs.push(Need { at, fence, pair: Pair { first, second } })
+        }
       }
     }
   }

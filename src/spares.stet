@@ -3,9 +3,9 @@ import bitset { BitSet }
 import parallel
 import ./fencing { Fenced }
 import ./flow { Flow, flows_of }
+import ./need { Need }
 import ./placement { Plan }
 import ./pools { Pool, Span }
-import ./reliance { Need }
 import ./reordering { Fence, Table }
 import ./tracing { Tracer, tracers_for }
 

@@ -6,7 +6,8 @@ import ./criticality
 import ./fencing { Fenced, fence_listing }
 import ./flow { flows_of }
 import ./listing
-import ./reliance { Need }
+import ./need { Need }
+import ./reliance
 import ./removal { Cuts }
 import ./reordering { Table }
 import ./rewrite
