@@ -126,19 +126,42 @@ pub proof fn second_run_adds_nothing(source: Str, reorderings: Table) {
     twice.has_no_fences() and twice.listing == once.listing
   }
 
-  if fence_listing(source, reorderings) returns once
-      and fence_listing(once.listing, reorderings) returns twice {
-    // The second run reads what the first wrote, and so makes the same judgments.
-    prove twice.threads == once.written
-    prove twice.outcome.key == once.outcome.key  // Fences leave the key alone.
-    prove identical(twice.outcome.judgments, once.outcome.judgments)
-    prove every home, fences in twice.outcome.fences { fences.size == 0 } by {
+  if fence_listing(source, reorderings) returns once {
+    fenced_text_is_left_alone(once.listing, reorderings, once.written, once.outcome)
+  }
+}
+
+// A text gets no fence if its code has the key of an earlier outcome, and is fenced for the pairs
+// that were judged from that key.
+pub proof fn fenced_text_is_left_alone(
+  text: Str,
+  reorderings: Table,
+  threads: [Thread],
+  earlier: Outcome,
+) {
+  require listing.parse(text) == threads, earlier.key == key_of(flows_of(threads))
+  require identical(earlier.judgments, cycles.judge(earlier.key.sharing(), reorderings))
+  require earlier.judgments.size == threads.size
+  require every home, thread in threads {
+    coverage.is_fenced(thread.code, reorderings, earlier.judgments[home])
+  }
+
+  claim if fence_listing(text, reorderings) returns again {
+    again.has_no_fences() and again.listing == text
+  }
+
+  if fence_listing(text, reorderings) returns again {
+    // The run reads the same code, and so makes the same judgments.
+    prove again.threads == threads
+    prove again.outcome.key == earlier.key
+    prove identical(again.outcome.judgments, earlier.judgments)
+    prove every home, fences in again.outcome.fences { fences.size == 0 } by {
       if fences.first() is some(placed) {
-        prove justification.has_cause(twice.threads, reorderings, home, placed)
+        prove justification.has_cause(again.threads, reorderings, home, placed)
         necessity.fenced_code_lacks_nothing(
-          twice.threads[home].code,
+          again.threads[home].code,
           reorderings,
-          once.outcome.judgments[home],
+          earlier.judgments[home],
           placed,
         )
       }

@@ -1,5 +1,6 @@
 import ./listing
 import ./pass
+import ./reordering { Fence }
 import ./samples { listing_of, weak }
 
 // Whether the check can be made to pass. It's offered every need that it would take by itself.
@@ -11,9 +12,7 @@ fn can_pass(code: Str, other: Str) -> Bool {
   for first in 0..size {
     for second in 0..size {
       for at in 0..size {
-        for fence in reordering.Fence.all {
-          needs.push(Need { at, fence, pair: Pair { first, second } })
-        }
+        for fence in Fence.all { needs.push(Need { at, fence, pair: Pair { first, second } }) }
       }
     }
   }

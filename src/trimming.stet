@@ -13,8 +13,6 @@ import ./reordering { Table }
 import ./rewrite
 import ./sharing { key_of }
 import ./spares { Choice }
-import ./justification
-import ./necessity
 
 // `spare_lines` are the removed fences' lines in the given listing. `left` is the code that's in
 // `listing`, and `cuts` say where each instruction of the fenced code went.
@@ -92,23 +90,8 @@ pub proof fn run_after_trim_adds_nothing(source: Str, reorderings: Table) {
     twice.has_no_fences() and twice.listing == once.listing
   }
 
-  if trim_listing(source, reorderings) returns once
-      and fence_listing(once.listing, reorderings) returns twice {
-    // The second run reads what the first left, and so makes the same judgments.
-    prove twice.threads == once.left
-    prove twice.outcome.key == once.fenced.outcome.key
-    prove identical(twice.outcome.judgments, once.fenced.outcome.judgments)
-    prove every home, fences in twice.outcome.fences { fences.size == 0 } by {
-      if fences.first() is some(placed) {
-        prove justification.has_cause(twice.threads, reorderings, home, placed)
-        necessity.fenced_code_lacks_nothing(
-          twice.threads[home].code,
-          reorderings,
-          once.fenced.outcome.judgments[home],
-          placed,
-        )
-      }
-    }
+  if trim_listing(source, reorderings) returns once {
+    fencing.fenced_text_is_left_alone(once.listing, reorderings, once.left, once.fenced.outcome)
   }
 }
 
