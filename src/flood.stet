@@ -35,6 +35,7 @@ pub type Flood {
   demands: read Demands,
   frontier: Frontier,
   carried: BitSet = BitSet.new(),  // the classes at the spot that's being visited
+  last_goal: Spot? = none,         // where it stopped, if it hasn't gone on from there
 }
 
 pub fn Flood.new(flow: Flow, demands: Demands) -> Flood {
@@ -52,6 +53,7 @@ pub fn Flood.new(flow: Flow, demands: Demands) -> Flood {
 pub fn Flood.clear(edit self) {
   @frontier.clear()
   @carried.clear()
+  @last_goal = none
 }
 
 pub fn Flood.start_at(edit self, nodes: [u32], lane: Lane, classes: BitSet) {
@@ -60,37 +62,42 @@ pub fn Flood.start_at(edit self, nodes: [u32], lane: Lane, classes: BitSet) {
   @frontier.add(nodes, lane, classes)
 }
 
-// Returns the nearest goal that the classes get to. A node's site comes before its access, so it's
-// only a goal if it's open.
+// Returns the nearest goal that the classes get to, and on each further call the next nearest. A
+// node's site comes before its access, so it's only a goal if it's open.
 pub fn Flood.forward(
   edit self,
   is_open: fn(Spot, BitSet) -> Bool,
   is_goal: fn(Spot, BitSet) -> Bool,
 ) -> u32? {
+  if @last_goal.take() is some(spot) { @spread_ahead(spot) }
   while @frontier.next() is some(spot) {
     if not is_open(spot, @classes_at(spot)) { continue }
-    if is_goal(spot, @classes_at(spot)) { return spot.node }
-
-    @pick_up(spot)
-    ahead = @flow.forward.successors(spot.node)
-    if @frontier.has_sets and @demands.stand_in_at(spot.node) is some(stand_in) {
-      if spot.lane.side == :firsts and @carried.has_any(stand_in.firsts) {
-        for fence in Fence.all {
-          seconds =
-            stand_in.seconds_for(@carried, @demands.critical.needing(spot.lane.fence), fence)
-          @frontier.add(ahead, Lane { fence, side: :seconds }, seconds)
-        }
-      }
-
-      @carried.remove_all(
-        if spot.lane.side == :firsts { stand_in.firsts } else { stand_in.settled }
-      )
+    if is_goal(spot, @classes_at(spot)) {
+      @last_goal = spot
+      return spot.node
     }
 
-    @frontier.add(ahead, spot.lane, @carried)
+    @spread_ahead(spot)
   }
 
   none
+}
+
+inline fn Flood.spread_ahead(edit self, spot: Spot) {
+  @pick_up(spot)
+  ahead = @flow.forward.successors(spot.node)
+  if @frontier.has_sets and @demands.stand_in_at(spot.node) is some(stand_in) {
+    if spot.lane.side == :firsts and @carried.has_any(stand_in.firsts) {
+      for fence in Fence.all {
+        seconds = stand_in.seconds_for(@carried, @demands.critical.needing(spot.lane.fence), fence)
+        @frontier.add(ahead, Lane { fence, side: :seconds }, seconds)
+      }
+    }
+
+    @carried.remove_all(if spot.lane.side == :firsts { stand_in.firsts } else { stand_in.settled })
+  }
+
+  @frontier.add(ahead, spot.lane, @carried)
 }
 
 // The same in reverse. A spot's classes are those that would get to the start if they left its
@@ -100,27 +107,33 @@ pub fn Flood.backward(
   is_open: fn(u32, Fence) -> Bool,
   is_goal: fn(Spot, BitSet) -> Bool,
 ) -> u32? {
+  if @last_goal.take() is some(spot) { @spread_behind(spot, is_open) }
   while @frontier.next() is some(spot) {
-    if is_goal(spot, @classes_at(spot)) { return spot.node }
-
-    @pick_up(spot)
-    behind = @flow.backward.successors(spot.node)
-    if @frontier.has_sets and @demands.stand_in_at(spot.node) is some(stand_in) {
-      for fence in Fence.all {
-        if spot.lane.side == :firsts or not is_open(spot.node, fence) { continue }
-        firsts = stand_in.firsts_for(@carried, @demands.critical.needing(fence), spot.lane.fence)
-        @frontier.add(behind, Lane { fence, side: :firsts }, firsts)
-      }
-
-      @carried.remove_all(
-        if spot.lane.side == :firsts { stand_in.firsts } else { stand_in.settled }
-      )
+    if is_goal(spot, @classes_at(spot)) {
+      @last_goal = spot
+      return spot.node
     }
 
-    if is_open(spot.node, spot.lane.fence) { @frontier.add(behind, spot.lane, @carried) }
+    @spread_behind(spot, is_open)
   }
 
   none
+}
+
+inline fn Flood.spread_behind(edit self, spot: Spot, is_open: fn(u32, Fence) -> Bool) {
+  @pick_up(spot)
+  behind = @flow.backward.successors(spot.node)
+  if @frontier.has_sets and @demands.stand_in_at(spot.node) is some(stand_in) {
+    for fence in Fence.all {
+      if spot.lane.side == :firsts or not is_open(spot.node, fence) { continue }
+      firsts = stand_in.firsts_for(@carried, @demands.critical.needing(fence), spot.lane.fence)
+      @frontier.add(behind, Lane { fence, side: :firsts }, firsts)
+    }
+
+    @carried.remove_all(if spot.lane.side == :firsts { stand_in.firsts } else { stand_in.settled })
+  }
+
+  if is_open(spot.node, spot.lane.fence) { @frontier.add(behind, spot.lane, @carried) }
 }
 
 pub fn Flood.each_reached(self, visit: fn(Spot, BitSet)) {

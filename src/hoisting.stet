@@ -6,7 +6,7 @@
 import ./flow { Flow }
 import ./placement { Plan }
 import ./reordering { Fence }
-import ./tracing { Tracer, first_pair_through }
+import ./tracing { Gap, Tracer, nearest_exposed }
 
 // Returns whether any fence moved.
 pub fn improve(edit plan: Plan, flow: Flow, edit tracers: [Tracer]) -> Bool {
@@ -71,7 +71,9 @@ fn can_move(
   were_there = sites.map(site => plan.added[site])
   move(edit plan, fence, sources, sites)
   is_safe = sources.all(source => {
-    Fence.all.all(needed => first_pair_through(edit tracers, plan, source, needed) is none)
+    Fence.all.all(needed => {
+      nearest_exposed(edit tracers, Gap { plan, site: source, fence: needed }) is none
+    })
   })
 
   for at, site in sites { plan.added[site] = were_there[at] }

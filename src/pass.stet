@@ -8,9 +8,10 @@ import ./locating { Locator }
 import ./loops { Heat }
 import ./placement { Plan }
 import ./pools { Pool, Span }
+import ./reasons { Reason }
 import ./reordering { Fence, Table }
 import ./sharing { SharingKey, key_of }
-import ./tracing { Scope, Tracer, tracers_for }
+import ./tracing { Gap, tracers_for }
 
 // A fence orders `pair`. From the pair's second access, `way_back` leads round to its first.
 pub data Placed { site: Site, fence: Fence, heat: Heat, pair: Pair, way_back: List<Stretch> }
@@ -88,7 +89,7 @@ fn choose_fences(flow: Flow, pool: Pool) -> List<List<Placed>> {
   var by_copy = List.filled(pool.size, List<Placed>())
   for node, added in plan.added {
     fence = added else continue
-    (number, pair) = choose_pair(edit tracers, plan, u32(node), fence)
+    Reason { pair, number } = reasons.choose(edit tracers, Gap { plan, site: u32(node), fence })
     by_copy[number].push(Placed {
       site: flow.sites[node],
       fence,
@@ -100,26 +101,4 @@ fn choose_fences(flow: Flow, pool: Pool) -> List<List<Placed>> {
 
   for edit fences in by_copy { fences.sort_by_int(placed => placed.site.listing_order()) }
   by_copy
-}
-
-// The pair to show a fence with, and the number of the copy. It's the nearest pair, unless fences
-// outside the loop could order that one.
-fn choose_pair(edit tracers: [Tracer], plan: Plan, node: u32, fence: Fence) -> (Size, Pair) {
-  for scope in [Scope.whole_thread, :own_loop] {
-    pair = tracing.first_pair_through(edit tracers, plan, node, fence, scope)
-      else panic("every fence is needed, and in its own loop")
-    var numbers = List<Size>()
-    is_only_team = tracers.size == 1
-    for edit tracer in tracers {
-      number = tracer.team.lowest_copy_with(pair) else continue
-      if (is_only_team or tracer.pair_through(plan, node, fence, wanted: pair) == pair)
-          and tracer.ties_to_loop(plan, node, fence, pair) {
-        numbers.push(number)
-      }
-    }
-
-    if numbers.min() is some(number) { return (number, pair) }
-  }
-
-  panic("some copy needs it")
 }

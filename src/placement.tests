@@ -3,7 +3,7 @@ import ./listing
 import ./reordering { Table }
 import ./samples { listing_of, weak }
 import ./sharing { Sharing }
-import ./tracing { tracers_for }
+import ./tracing { Gap, tracers_for }
 import ./cycles
 
 // The fences for some code, given a thread that it shares memory with.
@@ -108,7 +108,7 @@ test "each fence would still be needed with a full one at every quieter site" (s
       quieter: List<Fence?> =
         pool.heats.map(heat => if heat.level() < pool.heats[node].level() { :full } else { none })
       plan = Plan { heats: pool.heats, added: quieter }
-      expect tracers[0].pair_through(plan, u32(node), fence) is not none
+      expect tracers[0].nearest_exposed(Gap { plan, site: u32(node), fence }) is not none
     }
   }
 }

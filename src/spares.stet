@@ -7,7 +7,7 @@ import ./need { Need }
 import ./placement { Plan }
 import ./pools { Pool, Span }
 import ./reordering { Fence, Table }
-import ./tracing { Tracer, tracers_for }
+import ./tracing { Gap, Tracer, tracers_for }
 
 // `lines` are the spare fences' lines in the given listing. `needs` say why each of the others
 // stays, by thread, and by position in the fenced code. A pool's fence is under one copy that needs
@@ -47,8 +47,9 @@ fn choose_in_pool(fenced: Fenced, reorderings: Table, span: Span) -> Choice {
   var tracers = tracers_for(bare, pool)
   for node, kept in plan.added {
     fence = kept else continue
-    (number, need) = find_need(edit tracers, plan, u32(node), fence)
-      else find_need(edit tracers, plan, u32(node), :light)
+    gap = Gap { plan, site: u32(node), fence }
+    (number, need) = find_need(edit tracers, gap)
+      else find_need(edit tracers, Gap { ..gap, fence: :light })
       else panic("every fence that stays is needed")
     needs[number].push(need)
   }
@@ -57,11 +58,11 @@ fn choose_in_pool(fenced: Fenced, reorderings: Table, span: Span) -> Choice {
 }
 
 // Also returns the number of a copy that has the need.
-fn find_need(edit tracers: [Tracer], plan: Plan, node: u32, fence: Fence) -> (Size, Need)? {
+fn find_need(edit tracers: [Tracer], gap: Gap) -> (Size, Need)? {
   for edit tracer in tracers {
-    pair = tracer.pair_through(plan, node, fence) else continue
+    pair = tracer.nearest_exposed(gap) else continue
     number = tracer.team.lowest_copy_with(pair) else panic("the pair is critical in some copy")
-    return (number, Need { at: node, fence, pair })
+    return (number, Need { at: gap.site, fence: gap.fence, pair })
   }
 
   none

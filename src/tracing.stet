@@ -1,4 +1,4 @@
-// Finds the critical pair that a fence is there for.
+// Finds the critical pairs that would be left unordered if one fence were taken away.
 import bitset { BitSet }
 import ./bytecode { Pair }
 import ./flood { Flood, Lane, Side }
@@ -7,13 +7,29 @@ import ./placement { Plan }
 import ./pools { Pool, Team }
 import ./reordering { Fence }
 
+// A plan, less the fence of this strength at `site`. A gap *exposes* a pair if a path between the
+// two needs that fence there, and nothing else orders it.
+pub data Gap { plan: read Plan, site: u32, fence: Fence, scope: Scope = :whole_thread }
+
+// Which paths through a gap count: all of them, or just those that stay in its innermost loop.
+pub type Scope = whole_thread | own_loop
+
+// How many loops are around it.
+pub fn Gap.depth(self) -> Size { @plan.heats[@site].depth }
+
+// Whether a path that needs this fence gets past a node's site.
+fn Gap.is_open(self, flow: Flow, node: u32, fence: Fence) -> Bool {
+  // Every way into or out of a loop has a site that's in fewer loops.
+  if @scope == :own_loop and @plan.heats[node].depth < @depth() { return false }
+  (node == @site and fence == @fence) or not @plan.has_fence(flow, node, fence)
+}
+
 // Follows the critical pairs of one team.
 pub type Tracer {
-  flow: read Flow,
+  pub readonly flow: read Flow,
   pub readonly team: read Team,
   flood: Flood,
   every_class: BitSet,
-  wanted: Pair? = none,  // If it's set, a search looks for just this pair, and stops there.
 }
 
 pub fn tracers_for(flow: Flow, pool: Pool) -> List<Tracer> {
@@ -23,75 +39,57 @@ pub fn tracers_for(flow: Flow, pool: Pool) -> List<Tracer> {
   })
 }
 
-// Which paths through a site count: all of them, or just those that stay in its innermost loop.
-pub type Scope = whole_thread | own_loop
-
-pub fn first_pair_through(
-  edit tracers: [Tracer],
-  plan: Plan,
-  site: u32,
-  fence: Fence,
-  scope: Scope = :whole_thread,
-) -> Pair? {
+// The nearest pair that the gap exposes, in the first team that has one.
+pub fn nearest_exposed(edit tracers: [Tracer], gap: Gap) -> Pair? {
   for edit tracer in tracers {
-    if tracer.pair_through(plan, site, fence, scope) is some(pair) { return pair }
+    if tracer.nearest_exposed(gap) is some(pair) { return pair }
   }
 
   none
 }
 
-// Returns a pair with a path that needs this fence at `site`, and that nothing else orders.
-pub fn Tracer.pair_through(
-  edit self,
-  plan: Plan,
-  site: u32,
-  fence: Fence,
-  scope: Scope = :whole_thread,
-  wanted: Pair? = none,
-) -> Pair? {
-  if @flow.ops[site].orders(fence) { return none }
-  @wanted = wanted
-  least_depth = if scope == :own_loop { plan.heats[site].depth } else { 0 }
-  gap = Gap { flow: @flow, plan, site, fence, least_depth }
+pub fn Tracer.nearest_exposed(edit self, gap: Gap) -> Pair? {
+  if @flow.ops[gap.site].orders(gap.fence) { return none }
   @pair_without_stand_in(gap) else @pair_with_stand_in(gap)
 }
 
-// Whether a pair that needs this fence would be left unordered if it moved out of its loop, if it's
-// in one. After a stand-in, the path within the loop may need only a light one.
-pub fn Tracer.ties_to_loop(edit self, plan: Plan, site: u32, fence: Fence, pair: Pair) -> Bool {
-  depth = plan.heats[site].depth
-  if depth == 0 { return true }
-
-  // No path that leaves an outermost loop comes back, so that needs no search.
-  components = @flow.components
-  if [pair.first, pair.second].any(end => components[end] != components[site]) { return false }
-  depth == 1
-    or @pair_through(plan, site, fence, :own_loop, pair) == pair
-    or (fence == :full and @pair_through(plan, site, :light, :own_loop, pair) == pair)
+// Whether the gap exposes this pair, which has to be one of the team's critical ones.
+pub fn Tracer.is_exposed(edit self, gap: Gap, pair: Pair) -> Bool {
+  if @flow.ops[gap.site].orders(gap.fence) { return false }
+  @crosses(gap, pair, :firsts) or (@has_stand_ins() and @crosses(gap, pair, :seconds))
 }
 
-// A plan, less one fence. No path gets past a site in fewer loops than `least_depth`, and there's
-// such a site on every way into or out of a loop of that depth.
-type Gap { flow: read Flow, plan: read Plan, site: u32, fence: Fence, least_depth: Size }
+// Whether the pair's debt gets from its first access to its second, on this side at the gap.
+fn Tracer.crosses(edit self, gap: Gap, pair: Pair, side: Side) -> Bool {
+  own_class = BitSet.of([@class_at(if side == :firsts { pair.first } else { pair.second })])
+  @start_backward(gap, side, own_class)
+  loop {
+    first = @next_first(gap) else return false
+    if first == pair.first { break }
+  }
 
-fn Gap.is_open(self, node: u32, fence: Fence) -> Bool {
-  if @least_depth > 0 and @plan.heats[node].depth < @least_depth { return false }
-  (node == @site and fence == @fence) or not @plan.has_fence(@flow, node, fence)
+  @start_forward(gap, side, own_class)
+  loop {
+    second = @next_second(gap) else return false
+    if second == pair.second { return true }
+  }
 }
 
 // The nearest second, and then the nearest first, for which no atomic has stood in by the gap.
 fn Tracer.pair_without_stand_in(edit self, gap: Gap) -> Pair? {
   var firsts = Nearest {}
-  _ = @find_first(gap, :firsts, @every_class, (node, class) => firsts.note(node, class))
-  nearest = try @find_second(gap, :firsts, firsts.classes, (_, _) => true)
-  partners = @team.demands.critical.needing(gap.fence)[
-    @team.demands.class_of[nearest] else panic("it's an access")
-  ]
+  @start_backward(gap, :firsts, @every_class)
+  while @next_first(gap, skipped: firsts.classes) is some(node) {
+    firsts.note(node, @class_at(node))
+  }
+
+  @start_forward(gap, :firsts, firsts.classes)
+  nearest = try @next_second(gap)
+  partners = @team.demands.critical.needing(gap.fence)[@class_at(nearest)]
   for (first, class) in firsts.nodes {
-    if partners.has(class)
-        and @find_second(gap, :firsts, BitSet.of([class]), (_, _) => true) is some(second) {
-      return Pair { first, second }
-    }
+    if not partners.has(class) { continue }
+    @start_forward(gap, :firsts, BitSet.of([class]))
+    if @next_second(gap) is some(second) { return Pair { first, second } }
   }
 
   panic("one of the firsts got there")
@@ -99,64 +97,67 @@ fn Tracer.pair_without_stand_in(edit self, gap: Gap) -> Pair? {
 
 // The same, for a pair that has a stand-in by then.
 fn Tracer.pair_with_stand_in(edit self, gap: Gap) -> Pair? {
-  if @team.demands.stand_ins.is_empty() { return none }
+  if not @has_stand_ins() { return none }
 
   var seconds = Nearest {}
-  _ = @find_second(gap, :seconds, @every_class, (node, class) => seconds.note(node, class))
-  if @find_first(gap, :seconds, seconds.classes, (_, _) => true) is none { return none }
+  @start_forward(gap, :seconds, @every_class)
+  while @next_second(gap, skipped: seconds.classes) is some(node) {
+    seconds.note(node, @class_at(node))
+  }
+
+  @start_backward(gap, :seconds, seconds.classes)
+  if @next_first(gap) is none { return none }
   for (second, class) in seconds.nodes {
-    if @find_first(gap, :seconds, BitSet.of([class]), (_, _) => true) is some(first) {
-      return Pair { first, second }
-    }
+    @start_backward(gap, :seconds, BitSet.of([class]))
+    if @next_first(gap) is some(first) { return Pair { first, second } }
   }
 
   panic("it was one of the seconds' first")
 }
 
-// Goes back from the gap, to an access whose debt would be in `classes` there.
-fn Tracer.find_first(
-  edit self,
-  gap: Gap,
-  side: Side,
-  classes: BitSet,
-  stops: fn(u32, u32) -> Bool,
-) -> u32? {
+// Begins to go back from the gap, to the accesses whose debts would be in `classes` there.
+fn Tracer.start_backward(edit self, gap: Gap, side: Side, classes: BitSet) {
   @flood.clear()
   @flood.start_at(@flow.backward.successors(gap.site), Lane { fence: gap.fence, side }, classes)
+}
+
+// Returns those accesses in turn, nearest first, apart from any in a skipped class.
+fn Tracer.next_first(edit self, gap: Gap, skipped: BitSet = BitSet.new()) -> u32? {
   @flood.backward(
-    (node, fence) => gap.is_open(node, fence),
+    (node, fence) => gap.is_open(@flow, node, fence),
     (spot, carried) => spot.lane.side == :firsts
       and @team.demands.class_of[spot.node] is some(class)
-      and carried.has(class)
-      and (@wanted is none or @wanted?.first == spot.node)
-      and (stops(spot.node, class) or @wanted is not none),
+      and not skipped.has(class)
+      and carried.has(class),
   )
 }
 
-// Goes on from the gap, to an access that's owed a fence for `classes`.
-fn Tracer.find_second(
-  edit self,
-  gap: Gap,
-  side: Side,
-  classes: BitSet,
-  stops: fn(u32, u32) -> Bool,
-) -> u32? {
+// Begins to go on from the gap, to the accesses that are owed a fence for `classes`.
+fn Tracer.start_forward(edit self, gap: Gap, side: Side, classes: BitSet) {
   @flood.clear()
   @flood.start_at([gap.site], Lane { fence: gap.fence, side }, classes)
+}
+
+// Returns those accesses in turn, nearest first, apart from any in a skipped class.
+fn Tracer.next_second(edit self, gap: Gap, skipped: BitSet = BitSet.new()) -> u32? {
   @flood.forward(
-    (spot, _) => gap.is_open(spot.node, spot.lane.fence),
+    (spot, _) => gap.is_open(@flow, spot.node, spot.lane.fence),
     (spot, carried) => @team.demands.class_of[spot.node] is some(class)
-      and spot.is_unfenced(@team.demands, carried)
-      and (@wanted is none or @wanted?.second == spot.node)
-      and (stops(spot.node, class) or @wanted is not none),
+      and not skipped.has(class)
+      and spot.is_unfenced(@team.demands, carried),
   )
+}
+
+fn Tracer.has_stand_ins(self) -> Bool { not @team.demands.stand_ins.is_empty() }
+
+fn Tracer.class_at(self, node: Size) -> u32 {
+  @team.demands.class_of[node] else panic("it's an access")
 }
 
 // The first node of each class that a search came to, with that class.
 type Nearest { classes: BitSet = BitSet.new(), nodes: List<(u32, u32)> = [] }
 
-// Returns false, so that the search goes on.
-fn Nearest.note(edit self, node: u32, class: u32) -> Bool {
-  if @classes.add(class) { @nodes.push((node, class)) }
-  false
+fn Nearest.note(edit self, node: u32, class: u32) {
+  @classes.add(class)
+  @nodes.push((node, class))
 }
