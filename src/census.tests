@@ -1,7 +1,7 @@
 import random
 import ./flow { flows_of }
 import ./listing
-import ./samples { listing_of, weak }
+import ./samples { listing_of, weak, writer }
 
 // Whether a listing's Sharing still passes after it has been damaged.
 fn passes(source: Str, damage: fn(edit Sharing)) -> Bool {
@@ -29,7 +29,6 @@ test "a Sharing that lacks a conflict, a member, a thread or an order is refused
 
 // Whether the Sharing that's made with one version of a thread passes for another version.
 fn passes_for(supposed: Str, actual: Str) -> Bool {
-  writer = "store x, 1; store y, 1"
   flows = flows_of(listing.parse(listing_of([writer, supposed])))
   sharing = Sharing(flows)
   is_complete(

@@ -1,11 +1,10 @@
 import ./flow { flows_of }
 import ./listing
-import ./samples { listing_of }
+import ./samples { listing_of, writer }
 
 test "a region has to have its start, and all that comes after anything in it" {
   // Groups are numbered as their accesses appear. From the store to y, there's no way to x.
-  source =
-    listing_of(["store x, 1; store y, 1", "load r0, x; load r0, y; store z, 1", "load r0, z"])
+  source = listing_of([writer, "load r0, x; load r0, y; store z, 1", "load r0, z"])
   sharing = Sharing(flows_of(listing.parse(source)))
   exits = exits_of(sharing)
   whole = Region { entered: BitSet.of([1, 3, 4, 5]), left: BitSet.of([1, 4]) }

@@ -2,11 +2,11 @@ import random
 import ./listing
 import ./model
 import ./pass
-import ./samples { listing_of, weak }
+import ./samples { dekker, listing_of, weak }
 
 // Whether code is fenced well enough to run beside Dekker's other half.
 fn passes(code: Str) -> Bool {
-  threads = listing.parse(listing_of([code, "store y, 1; load r0, x"]))
+  threads = listing.parse(listing_of([code, dekker]))
   has_every_fence(
     threads[0].code,
     Flow(threads[0].code),

@@ -2,7 +2,7 @@ import random
 import ./flow { Flow }
 import ./listing
 import ./model
-import ./samples { buffered, listing_of, weak }
+import ./samples { buffered, dekker, listing_of, weak, writer }
 import ./sharing { Occurrences }
 
 // The critical pairs of a thread, as "first second fence" with the classes' numbers.
@@ -24,18 +24,17 @@ fn pairs_of_first(threads: [Str], reorderings: Table = weak) -> List<Text> {
 }
 
 test "passing a message" {
-  threads = ["store x, 1; store y, 1", "load r0, y; load r1, x"]
+  threads = [writer, "load r0, y; load r1, x"]
   expect pairs_of_first(threads) == ["0 1 light"]
   expect pairs_of_first(threads, buffered).is_empty()
 }
 
 test "reading in the order of writing makes no cycle" {
-  expect pairs_of_first(["store x, 1; store y, 1", "load r0, x; load r1, y"]).is_empty()
+  expect pairs_of_first([writer, "load r0, x; load r1, y"]).is_empty()
 }
 
 test "Dekker's flags" {
-  expect pairs_of_first(["store x, 1; load r0, y", "store y, 1; load r0, x"], each(weak, buffered))
-    == ["0 1 full"]
+  expect pairs_of_first(["store x, 1; load r0, y", dekker], each(weak, buffered)) == ["0 1 full"]
 }
 
 test "two readers have to agree on the order of two writers" {
@@ -45,11 +44,8 @@ test "two readers have to agree on the order of two writers" {
 }
 
 test "a cycle can't visit a thread twice, unless too many are tracked" {
-  text = listing_of([
-    "store x, 1; store y, 1",
-    "load r0, w; load r0, x; load r0, y; store z, 1",
-    "load r0, z; store w, 1",
-  ])
+  text =
+    listing_of([writer, "load r0, w; load r0, x; load r0, y; store z, 1", "load r0, z; store w, 1"])
 
   expect pairs_in(text, weak, 0).is_empty()
   expect pairs_in(text, weak, 0, limit: 0).keys() == ["0 1 light"]
@@ -64,7 +60,7 @@ fn threads_on_way_back(text: Str) -> List<Int> {
 
 test "a longer cycle is found when the shortest visits a thread twice" {
   text = listing_of([
-    "store x, 1; store y, 1",
+    writer,
     "load r0, w; load r0, x; load r0, y; store z, 1",
     "load r0, z; store w, 1; store v, 1",
     "load r0, v; store u, 1",
@@ -203,7 +199,7 @@ test "an atlas changes no pair and no way back, however few threads are tracked"
     else => samples.random_array_listing(edit rng)
   }
 
-  source = if rng.chance(0.3) { samples.with_atomics(edit rng, plain) } else { plain }
+  source = samples.sometimes_with_atomics(edit rng, plain, chance: 0.3)
   sharing = Sharing(listing.parse(source).map(thread => Flow(thread.code)))
   reorderings = samples.random_table(edit rng)
   home = rng.below(sharing.threads.size)

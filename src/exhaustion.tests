@@ -1,6 +1,6 @@
 import ./flow { flows_of }
 import ./listing
-import ./samples { listing_of }
+import ./samples { listing_of, writer }
 
 // A layer of a round: each thread's exits, and each group that it came to with the thread that it
 // came from. Groups are numbered as their accesses first appear.
@@ -28,8 +28,6 @@ fn passes(threads: [Str], before: Marks, after: Marks = marks([[], []], [])) -> 
 }
 
 // A store conflicts with its own group too, so each round below first comes to group 1.
-const writer = "store x, 1; store y, 1"
-
 test "a round has to be finished, even if there's no cycle" {
   threads = [writer, "load r0, x; load r1, y"]
   expect passes(threads, marks([[], []], [(1, 0), (3, 0)]))

@@ -3,7 +3,7 @@ import ./listing
 import ./pass
 import ./pools { Pool }
 import ./reordering { Table }
-import ./samples { listing_of, weak }
+import ./samples { listing_of, weak, writer }
 
 fn fences_for(code: Str, other: Str, reorderings: Table = weak) -> List<Text> {
   fences = pass.place_fences(listing.parse(listing_of([code, other])), reorderings).fences[0]
@@ -80,7 +80,7 @@ test "an idle poll passes no fence where it rejoins the paths that did some work
 
 test "nor before its branch into a loop that only reads" {
   code = "top: load r0, y; jnz r0, sum; jump top; sum: load r1, x; jnz r1, sum; jump top"
-  expect fences_for(code, "store x, 1; store y, 1") == ["light taken(1)"]
+  expect fences_for(code, writer) == ["light taken(1)"]
 }
 
 // The nodes of a random run, if it comes to an end soon enough.

@@ -1,12 +1,8 @@
 import ./listing
-import ./samples { buffered, listing_of, weak }
+import ./samples { buffered, listing_of, weak, writer }
 
 test "a fence with the wrong strength or a broken cycle is refused" {
-  threads = listing.parse(listing_of([
-    "store x, 1; store y, 1",
-    "load r0, y; store z, 1",
-    "load r0, z; load r0, x",
-  ]))
+  threads = listing.parse(listing_of([writer, "load r0, y; store z, 1", "load r0, z; load r0, x"]))
 
   placed = pass.place_fences(threads, weak).fences[0][0]
   expect are_justified(threads, weak, [[placed]])
@@ -37,25 +33,25 @@ fn accepts(threads: [Str], way_back: [(Size, Size, Size?)]) -> Bool {
   are_justified(listing.parse(listing_of(threads)), weak, [[placed]])
 }
 
-const writer = "nop; store x, 1; store y, 1"
+const late_writer = "nop; {writer}"
 
 test "a cycle that goes against program order is refused" {
-  expect accepts([writer, "top: load r0, x; load r0, y; jump top"], [(1, 1, 0)])
-  expect not accepts([writer, "load r0, x; load r0, y"], [(1, 1, 0)])
-  expect not accepts([writer, "jz r0, b; load r0, y; halt; b: load r0, x"], [(1, 1, 3)])
+  expect accepts([late_writer, "top: load r0, x; load r0, y; jump top"], [(1, 1, 0)])
+  expect not accepts([late_writer, "load r0, x; load r0, y"], [(1, 1, 0)])
+  expect not accepts([late_writer, "jz r0, b; load r0, y; halt; b: load r0, x"], [(1, 1, 3)])
 }
 
 test "a cycle through code that can't be reached is refused" {
-  expect accepts([writer, "nop; load r0, y; load r0, x"], [(1, 1, 2)])
-  expect not accepts([writer, "halt; load r0, y; load r0, x"], [(1, 1, 2)])
+  expect accepts([late_writer, "nop; load r0, y; load r0, x"], [(1, 1, 2)])
+  expect not accepts([late_writer, "halt; load r0, y; load r0, x"], [(1, 1, 2)])
   expect not accepts(["halt; store x, 1; store y, 1", "load r0, y; load r0, x"], [(1, 0, 1)])
 }
 
 test "a cycle can't pass through a lone load, or two accesses to one cell" {
   closer = "store y, 2; load r0, x"
-  expect accepts([writer, "store y, 3", closer], [(1, 0, none), (2, 0, 1)])
-  expect not accepts([writer, "load r0, y", closer], [(1, 0, none), (2, 0, 1)])
-  expect not accepts([writer, "load r0, y; store y, 3", closer], [(1, 0, 1), (2, 0, 1)])
+  expect accepts([late_writer, "store y, 3", closer], [(1, 0, none), (2, 0, 1)])
+  expect not accepts([late_writer, "load r0, y", closer], [(1, 0, none), (2, 0, 1)])
+  expect not accepts([late_writer, "load r0, y; store y, 3", closer], [(1, 0, 1), (2, 0, 1)])
 }
 
 test "a cycle that stays on one cell is refused" {
@@ -66,7 +62,7 @@ test "a cycle that stays on one cell is refused" {
 
 test "a cycle may visit a thread twice only if there are ten threads or more" {
   var threads: List<Str> = [
-    writer,
+    late_writer,
     "load r0, w; load r0, x; load r0, y; store z, 1",
     "load r0, z; store w, 1",
   ]

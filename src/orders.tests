@@ -1,7 +1,7 @@
 import random
 import ./flow { flows_of }
 import ./listing
-import ./samples { listing_of }
+import ./samples { listing_of, writer }
 import ./sharing { Sharing }
 
 test "a thread's classes pass, until any one order is taken from either list" (seed: u64) {
@@ -26,7 +26,7 @@ test "a thread's classes pass, until any one order is taken from either list" (s
 
 test "a lost order is caught, even if the flow graph has lost it too" {
   once = "top: load r0, x; load r0, y"
-  threads = listing.parse(listing_of(["{once}; nop", "{once}; jump top", "store x, 1; store y, 1"]))
+  threads = listing.parse(listing_of(["{once}; nop", "{once}; jump top", writer]))
   flows = flows_of(threads)
   classes = Sharing(flows).threads[0]
   expect not are_complete(classes, classes.numbers(), threads[1].code, flows[0])

@@ -1,7 +1,7 @@
 import random
 import ./listing
 import ./reordering { Table }
-import ./samples { listing_of, weak }
+import ./samples { dekker, listing_of, weak, writer }
 import ./sharing { Sharing }
 import ./tracing { Gap, tracers_for }
 import ./cycles
@@ -22,9 +22,6 @@ fn fences_for(code: Str, other: Str, reorderings: Table = weak) -> List<Text> {
 
 // With this beside it, any two accesses to x, y or z are on a cycle.
 const any_order = "top: store x, 1; store y, 1; store z, 1; jump top"
-
-// With this, only y before x is.
-const writer = "store x, 1; store y, 1"
 
 test "one fence serves pairs that overlap" {
   expect fences_for("store x, 1; store y, 1; load r0, z", "store z, 1; load r0, x; load r0, y")
@@ -73,14 +70,13 @@ test "even if that puts it in the poll, which has no test of its own" {
 }
 
 test "a fence is lighter after an atomic that stands in, unless a path skips it" {
-  dekker = "store y, 1; load r0, x"
   expect fences_for("store x, 1; swap r0, x, 1; load r0, y", dekker) == ["light before(2)"]
   expect fences_for("store x, 1; jz r0, on; swap r0, x, 1; on: load r0, y", dekker)
     == ["full before(3)"]
 }
 
 test "a full fence outside a loop or a wait is preferred to a light one inside" {
-  (dekker, stores_kept) = ("store y, 1; load r0, x", Table { ..weak, store_store: none })
+  stores_kept = Table { ..weak, store_store: none }
   wait = "wait: swap r0, z, 1; load r0, y; jz r0, wait"
   expect fences_for("store x, 1; {wait}", dekker, stores_kept) == ["full after(0)"]
   expect fences_for("{wait}; store x, 1; jump wait", dekker, stores_kept) == ["full before(4)"]
@@ -90,12 +86,12 @@ test "a pair that's only ordered round a loop is fenced there" {
   expect fences_for("top: load r0, x; load r0, y; jnz r0, top", writer) == ["light before(2)"]
 }
 
-// This covers nested loops and waits, which the test of the same rule in rules.tests can't tell
-// from the loop around them.
+// rules.tests checks this for loops, by the model. Here it's by the pass's own heats, which also
+// tell a wait from the loop that shares its label.
 test "each fence would still be needed with a full one at every quieter site" (seed: u64) {
   var rng = random.new(seed)
   plain = samples.random_listing(edit rng, 4, 20)
-  source = if each(false, true) { samples.with_atomics(edit rng, plain) } else { plain }
+  source = samples.with_and_without_atomics(edit rng, plain)
   flows = listing.parse(source).map(thread => Flow(thread.code))
   reorderings = samples.random_table(edit rng)
   judgments = cycles.judge(Sharing(flows), reorderings)

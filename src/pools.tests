@@ -17,7 +17,7 @@ test "a saved pool needs no further fence, as it is or pasted out" (seed: u64) {
   reorderings = samples.random_table(edit rng)
   count = rng.between(2, 14)
   plain = samples.random_pools(edit rng, count, 14)
-  source = if each(false, true) { samples.with_atomics(edit rng, plain) } else { plain }
+  source = samples.with_and_without_atomics(edit rng, plain)
   saved = fencing.fence_listing(source, reorderings).listing
   for text in [saved, pasted(saved)] {
     expect fencing.fence_listing(text, reorderings).listing == text

@@ -1,7 +1,7 @@
 import ./listing
 import ./pass
 import ./reordering { Fence }
-import ./samples { listing_of, weak }
+import ./samples { dekker, listing_of, weak, writer }
 
 // Whether the check can be made to pass. It's offered every need that it would take by itself.
 fn can_pass(code: Str, other: Str) -> Bool {
@@ -21,9 +21,6 @@ fn can_pass(code: Str, other: Str) -> Bool {
   needs.retain(need => are_real(threads[0].code, weak, judgments[0], [need]))
   are_all_relied_on(threads, weak, judgments, [needs, []])
 }
-
-const writer = "store x, 1; store y, 1"
-const dekker = "store y, 1; load r0, x"
 
 test "a fence that a pair relies on passes, even if it's stronger than it has to be" {
   fence = each("fence.light", "fence.full")

@@ -113,7 +113,7 @@ test "no fence outside a loop, however deep, could stand in for one that's insid
   var rng = random.new(seed)
   reorderings = samples.random_table(edit rng)
   plain = samples.random_nested_listing(edit rng)
-  source = if each(false, true) { samples.with_atomics(edit rng, plain) } else { plain }
+  source = samples.with_and_without_atomics(edit rng, plain)
   output = samples.with_labels_apart(fencing.fence_listing(source, reorderings).listing)
   threads = listing.parse(output)
   for home, Thread { code, .. } in threads {
@@ -148,7 +148,7 @@ test "a fence is shown with a pair, and a copy, that needs it in every loop arou
     source = source.replace("store x", "store ring[self]").replace("store y", "store ring[r1]")
   }
 
-  if each(false, true) { source = samples.with_atomics(edit rng, source) }
+  source = samples.with_and_without_atomics(edit rng, source)
   output = fencing.fence_listing(source, reorderings)
   for home, Thread { code, .. } in output.written {
     layout = output.layouts[home]
@@ -368,7 +368,7 @@ test "fenced code of up to twelve threads looks in order on hostile schedules" (
   var rng = random.new(seed)
   reorderings = samples.random_table(edit rng)
   plain = larger_listing(edit rng)
-  source = if each(false, true) { samples.with_atomics(edit rng, plain) } else { plain }
+  source = samples.with_and_without_atomics(edit rng, plain)
   threads = fenced(source, reorderings)
   expect survives_hostile_runs(threads, reorderings, 20, edit rng)
 }
@@ -377,7 +377,7 @@ test "so does trimmed code" (seed: u64) {
   var rng = random.new(seed)
   reorderings = samples.random_table(edit rng)
   plain = larger_listing(edit rng)
-  bare = if each(false, true) { samples.with_atomics(edit rng, plain) } else { plain }
+  bare = samples.with_and_without_atomics(edit rng, plain)
   output = trimming.trim_listing(samples.with_stray_fences(edit rng, bare), reorderings).listing
   expect survives_hostile_runs(listing.parse(output), reorderings, 20, edit rng)
 }

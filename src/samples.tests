@@ -23,6 +23,12 @@ pub const buffered = Table {
 
 pub const declarations = "memory x, y, z, w, v, u, ring[2]\n"
 
+// Beside this thread, loading y and then x is a critical pair, and the other way round isn't.
+pub const writer = "store x, 1; store y, 1"
+
+// Half of Dekker's lock. Beside it, storing x and then loading y is a critical pair.
+pub const dekker = "store y, 1; load r0, x"
+
 // Builds a listing from each thread's code, in which a semicolon ends a line.
 pub fn listing_of(threads: [Str]) -> Text {
   var text = copy declarations
@@ -51,11 +57,11 @@ pub fn random_listing(edit rng: random.Rng, max_threads: Int, max_size: Int) -> 
   cells = ["x", "y", "z", "w", "v", "u", "ring[0]", "ring[1]", "ring[r1]"]
   cell_count = rng.between(2, cells.size)
   first_cell = rng.below(cells.size - cell_count + 1)
-  choices = if rng.chance(0.3) { 10 } else { 17 }
+  mix: Mix = if rng.chance(0.3) { :only_accesses } else { :everything }
 
   var text = copy declarations
   for thread in 0..rng.between(2, max_threads) {
-    code = random_code(edit rng, cells[first_cell..first_cell + cell_count], max_size, choices)
+    code = random_code(edit rng, cells[first_cell..first_cell + cell_count], max_size, mix)
     text.add("thread t{thread}\n{code}")
   }
 
@@ -68,13 +74,13 @@ pub fn random_pools(edit rng: random.Rng, copy_count: Int, max_size: Int) -> Tex
   var cells: List<Str> = ["x", "y", "z", "a[self]", "b[self]", "a[0]", "a[1]", "b[2]", "a[r1]"]
   rng.shuffle(edit cells)
   cells.truncate(rng.between(2, cells.size))
-  choices = if rng.chance(0.3) { 10 } else { 17 }
+  mix: Mix = if rng.chance(0.3) { :only_accesses } else { :everything }
 
   size = max(copy_count, 3)
   var text = "memory x, y, z, a[{size}], b[{size}]\n", left = copy_count
   while left > 0 {
     count = rng.between(1, left)
-    text.add("thread t{left} * {count}\n{random_code(edit rng, cells, max_size, choices)}")
+    text.add("thread t{left} * {count}\n{random_code(edit rng, cells, max_size, mix)}")
     left -= count
   }
 
@@ -91,7 +97,7 @@ pub fn random_handlers(edit rng: random.Rng, copy_count: Int) -> Text {
 
   var text = "memory v[64]\nthread worker * {copy_count}\n"
   for handler in 0..rng.between(2, 16) {
-    code = random_code(edit rng, names, 4, 10).replace("at", "at{handler}_")
+    code = random_code(edit rng, names, 4, :only_accesses).replace("at", "at{handler}_")
     text.add("jz r0, next{handler}\n{code}halt\nnext{handler}:\n")
   }
 
@@ -122,6 +128,15 @@ pub fn with_atomics(edit rng: random.Rng, source: Str) -> Text {
   memory + text
 }
 
+// A test that calls this runs twice: once with the listing as it is, and once with atomics.
+pub fn with_and_without_atomics(edit rng: random.Rng, source: Str) -> Text {
+  if each(false, true) { with_atomics(edit rng, source) } else { source }
+}
+
+pub fn sometimes_with_atomics(edit rng: random.Rng, source: Str, chance: F64) -> Text {
+  if rng.chance(chance) { with_atomics(edit rng, source) } else { source }
+}
+
 // Scatters fences through a generated listing's code, some with labels or comments.
 pub fn with_stray_fences(edit rng: random.Rng, source: Str) -> Text {
   density = [0.1, 0.3, 0.6][rng.below(3)]
@@ -141,8 +156,9 @@ pub fn with_stray_fences(edit rng: random.Rng, source: Str) -> Text {
 
 // A pool on so few cells that its atomics often stand in by sharing one, in just some copies.
 pub fn random_crowded_pool(edit rng: random.Rng, max_size: Int) -> Text {
-  code = random_code(edit rng, ["a[self]", "a[self]", "a[0]", "a[1]", "x"], max_size, 13)
-  other = random_code(edit rng, ["a[0]", "a[1]", "a[r1]", "x", "x"], 4, 10)
+  code =
+    random_code(edit rng, ["a[self]", "a[self]", "a[0]", "a[1]", "x"], max_size, :with_branches)
+  other = random_code(edit rng, ["a[0]", "a[1]", "a[r1]", "x", "x"], 4, :only_accesses)
   pool = with_atomics(edit rng, "thread pool * {rng.between(2, 3)}\n{code}")
   "memory x, a[3]\n{pool}thread other\n{other}"
 }
@@ -181,7 +197,7 @@ pub fn random_array_listing(edit rng: random.Rng) -> Text {
   cells: List<Str> = ["ring[0]", "ring[1]", "ring[r1]", "ring[r2]"]
   var text = copy declarations
   for thread in 0..rng.between(2, 4) {
-    text.add("thread t{thread}\n{random_code(edit rng, cells, 3, 13)}")
+    text.add("thread t{thread}\n{random_code(edit rng, cells, 3, :with_branches)}")
   }
 
   text
@@ -190,13 +206,13 @@ pub fn random_array_listing(edit rng: random.Rng) -> Text {
 // Each thread shares a cell with each neighbor, and a few reach across. So cycles are scarce, and
 // may go through every thread.
 pub fn random_circle(edit rng: random.Rng, thread_count: Int, max_size: Int) -> Text {
-  choices = if rng.chance(0.5) { 10 } else { 17 }
+  mix: Mix = if rng.chance(0.5) { :only_accesses } else { :everything }
   var text = "memory link[{thread_count}]\n"
   for thread in 0..thread_count {
     (left, right) = ("link[{thread}]", "link[{(thread + 1) % thread_count}]")
     across = if rng.chance(0.1) { "link[r1]" } else { "link[{rng.below(thread_count)}]" }
     cells: List<Str> = if rng.chance(0.2) { [left, right, across] } else { [left, right] }
-    code = random_code(edit rng, cells, max_size, choices)
+    code = random_code(edit rng, cells, max_size, mix)
     text.add("thread t{thread}\nload r0, {left}\n{code}store {right}, 1\n")
   }
 
@@ -254,21 +270,36 @@ pub fn decoys(count: Int) -> Text {
   text
 }
 
-// With ten choices, there are only loads and stores.
-fn random_code(edit rng: random.Rng, cells: [Str], max_size: Int, choices: Int) -> Text {
+// The kinds of instruction that random code may have.
+type Mix = only_accesses | with_branches | everything
+type Mnemonic = load | store | jz | jnz | jump | fence | halt_or_nop
+
+// Each is listed as often as it should be drawn.
+fn Mix.mnemonics(self) -> List<Mnemonic> {
+  others: List<Mnemonic> = match self {
+    :only_accesses => []
+    :with_branches => [:jz, :jz, :jnz]
+    :everything => [:jz, :jz, :jnz, :jnz, :jump, :fence, :halt_or_nop]
+  }
+
+  List.filled(5, Mnemonic.load) + List.filled(5, Mnemonic.store) + others
+}
+
+fn random_code(edit rng: random.Rng, cells: [Str], max_size: Int, mix: Mix) -> Text {
   var text = ""
   size = rng.between(1, max_size)
+  mnemonics = mix.mnemonics()
   for at in 0..size {
     cell = cells[rng.below(cells.size)]
     target = rng.below(size + 1)
-    instruction = match rng.below(choices) {
-      0..=4 => "load r0, {cell}"
-      5..=9 => "store {cell}, {at}"
-      10 | 11 => "jz r0, at{target}"
-      12 | 13 => "jnz r0, at{target}"
-      14 => "jump at{target}"
-      15 => if rng.chance(0.5) { "fence.light" } else { "fence.full" }
-      else => if rng.chance(0.3) { "halt" } else { "nop" }
+    instruction = match mnemonics[rng.below(mnemonics.size)] {
+      :load => "load r0, {cell}"
+      :store => "store {cell}, {at}"
+      :jz => "jz r0, at{target}"
+      :jnz => "jnz r0, at{target}"
+      :jump => "jump at{target}"
+      :fence => if rng.chance(0.5) { "fence.light" } else { "fence.full" }
+      :halt_or_nop => if rng.chance(0.3) { "halt" } else { "nop" }
     }
 
     text.add("at{at}:{if rng.chance(0.5) { "\n" } else { "" }}  {instruction}\n")

@@ -1,4 +1,4 @@
-import ./samples { buffered, listing_of, weak }
+import ./samples { buffered, dekker, listing_of, weak, writer }
 
 // The positions of the spare fences in a listing's first thread.
 fn spares_in(source: Str, reorderings: Table = weak) -> List<Int> {
@@ -11,10 +11,6 @@ fn spares_in(source: Str, reorderings: Table = weak) -> List<Int> {
 fn spares_of(code: Str, other: Str, reorderings: Table = weak) -> List<Int> {
   spares_in(listing_of([code, other]), reorderings)
 }
-
-// Beside these, loading y before x needs a light fence, and storing x before loading y a full one.
-const writer = "store x, 1; store y, 1"
-const dekker = "store y, 1; load r0, x"
 
 test "a fence is spare if the processor keeps its pair in order" {
   code = "load r0, y; fence.{each("light", "full")}; load r0, x"

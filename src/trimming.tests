@@ -55,7 +55,7 @@ test "a given fence stays in a loop only if the fences outside all loops can't d
   var rng = random.new(seed)
   reorderings = samples.random_table(edit rng)
   plain = samples.random_listing(edit rng, 3, 14)
-  source = if each(false, true) { samples.with_atomics(edit rng, plain) } else { plain }
+  source = samples.with_and_without_atomics(edit rng, plain)
   Trimmed { fenced, cuts, .. } =
     trim_listing(samples.with_stray_fences(edit rng, source), reorderings)
   for home, Thread { code, .. } in fenced.written {
@@ -153,7 +153,7 @@ test "the checks pass on larger programs, and a second trim changes nothing" (se
   var rng = random.new(seed)
   reorderings = samples.random_table(edit rng)
   for plain in [samples.random_listing(edit rng, 12, 30), samples.random_pools(edit rng, 12, 20)] {
-    source = if rng.chance(0.5) { samples.with_atomics(edit rng, plain) } else { plain }
+    source = samples.sometimes_with_atomics(edit rng, plain, chance: 0.5)
     once = trim_listing(samples.with_stray_fences(edit rng, source), reorderings).listing
     expect trim_listing(once, reorderings).listing == once
   }
