@@ -206,7 +206,7 @@ test "an atlas changes no pair and no way back, however few threads are tracked"
   expect_same_search(sharing, reorderings, home, [0, 1, 2, max_tracked][rng.below(4)])
 }
 
-test "nor does it for a cycle that's longer than its distances can say" {
+test "an atlas changes nothing for a cycle that's longer than its distances can say" {
   size = each(255, 256, 257)
   var source = "memory v[{size}]\nthread worker * 3\n"
   for at in 0..size {

@@ -29,7 +29,7 @@ test "a full fence takes over from a light one just before it" {
   expect fences_for("store x, 1; store y, 1; load r0, z", two_cycles) == ["full before(1)"]
 }
 
-test "but not if it would then run on more paths" {
+test "a full fence doesn't take over from a light one if it would then run on more paths" {
   expect fences_for("store x, 1; store y, 1; jz r0, end; load r0, z; end:", two_cycles)
     == ["light before(1)", "full before(3)"]
 }
@@ -78,7 +78,7 @@ test "an idle poll passes no fence where it rejoins the paths that did some work
     == ["light before(2)", "light before(3)", "full after(4)"]
 }
 
-test "nor before its branch into a loop that only reads" {
+test "an idle poll passes no fence before its branch into a loop that only reads" {
   code = "top: load r0, y; jnz r0, sum; jump top; sum: load r1, x; jnz r1, sum; jump top"
   expect fences_for(code, writer) == ["light taken(1)"]
 }
@@ -120,7 +120,7 @@ test "moving fences never has a run pass more of them, or more full ones" (seed:
   expect_no_slower_run(seed)
 }
 
-test "nor does merging two arms' fences at a branch that looks busier than either" {
+test "merging two arms' fences slows no run, even at a branch that looks busier than either" {
   expect_no_slower_run(13636677397772341730)
 }
 

@@ -38,7 +38,7 @@ test "after a stand-in, only the lighter fence is needed" {
   expect not passes(code, [(:before(1), :full), (:before(2), :light)])
 }
 
-test "each arm may have its own" {
+test "each arm of a branch may have its own fence" {
   expect passes("store x, 1; jz r0, on; nop; on: store y, 1", [
     (:taken(1), :light),
     (:after(1), :light),

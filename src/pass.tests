@@ -50,7 +50,7 @@ test "lookups in a table need no fence if only one of its cells can change" {
   expect first_fences(["load r0, ring[0]; load r1, ring[1]", "store ring[r2], 1"]).is_empty()
 }
 
-test "if two can change, the cycle has both stores" {
+test "if two cells of a table can change, the cycle has both stores" {
   expect first_fences([lookups, "store ring[0], 1; store ring[1], 1"])
       .map(placed => placed.way_back)
     == [[Stretch { thread: 1, first: 0, second: 1 }]]

@@ -64,7 +64,7 @@ test "a fence goes before an inner loop, even if the main loop can skip its stor
   expect fences_for(code, "load r0, x; store y, 1") == ["light after(1)"]
 }
 
-test "even if that puts it in the poll, which has no test of its own" {
+test "a fence goes before an inner loop, even in a poll that has no test of its own" {
   code = "top: load r0, y; send: jz r0, top; store x, 1; jump send"
   expect fences_for(code, "load r0, x; store y, 1") == ["light after(0)"]
 }

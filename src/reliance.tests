@@ -40,7 +40,7 @@ test "a spare fence is refused" {
   expect not can_pass(code, writer)
 }
 
-test "so is one that's too light to help, or that a stand-in makes spare" {
+test "a fence is refused if it's too light to help, or a stand-in makes it spare" {
   expect not can_pass("store x, 1; fence.light; fence.full; load r0, y", dekker)
   expect not can_pass("store x, 1; fence.full; swap r0, x, 2; fence.light; load r0, y", dekker)
 }

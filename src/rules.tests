@@ -2,6 +2,7 @@
 // machine.
 import random
 import ./bytecode { Instruction, Thread }
+import ./expectations { Fences, expect_just_enough }
 import ./fencing
 import ./listing
 import ./machine
@@ -10,35 +11,43 @@ import ./reordering { Table }
 import ./samples { buffered, listing_of, weak }
 import ./trimming
 
+fn fenced_text(source: Str, reorderings: Table) -> Text {
+  fencing.fence_listing(source, reorderings).listing
+}
+
 fn fenced(source: Str, reorderings: Table) -> List<Thread> {
-  listing.parse(fencing.fence_listing(source, reorderings).listing)
+  listing.parse(fenced_text(source, reorderings))
+}
+
+// The code that's left when fences are strewn through a listing, and it's then trimmed.
+fn strewn_and_trimmed(edit rng: random.Rng, source: Str, reorderings: Table) -> List<Thread> {
+  strewn = samples.with_stray_fences(edit rng, source)
+  listing.parse(trimming.trim_listing(strewn, reorderings).listing)
 }
 
 fn is_in_one_loop(code: [Instruction], a: Int, b: Int) -> Bool {
   model.reached_from(code, a, _ => false).has(b) and model.reached_from(code, b, _ => false).has(a)
 }
 
-test "the fences are enough, and none could be weaker, left out or moved out of its loop" (
-  seed: u64,
-) {
+test "the fences are enough, and none could be weaker or left out" (seed: u64) {
   var rng = random.new(seed)
   source = samples.random_listing(edit rng, 4, 12)
   reorderings = samples.random_table(edit rng)
-  output = fencing.fence_listing(source, reorderings).listing
+  expect_just_enough(fenced_text(source, reorderings), reorderings, :added)
+}
+
+test "in tangled code, a fence is in a loop only if a whole critical pair is" (seed: u64) {
+  var rng = random.new(seed)
+  source = samples.random_listing(edit rng, 4, 12)
+  reorderings = samples.random_table(edit rng)
+  output = fenced_text(source, reorderings)
   threads = listing.parse(output)
-  for home, thread in threads {
+  for home, Thread { code, .. } in threads {
     pairs = model.critical_pairs(threads, reorderings, home)
-    expect model.all_are_ordered(thread.code, reorderings, pairs)
-
-    for at in added_fences(output, thread.code) {
-      expect not model.all_are_ordered(with_weaker_fence(thread.code, at), reorderings, pairs)
-
-      if is_in_one_loop(thread.code, at, at) {
-        expect pairs.any(pair => {
-          is_in_one_loop(thread.code, at, pair.first)
-            and is_in_one_loop(thread.code, at, pair.second)
-        })
-      }
+    for at in Fences.added.positions(output, code).filter(at => is_in_one_loop(code, at, at)) {
+      expect pairs.any(pair => {
+        is_in_one_loop(code, at, pair.first) and is_in_one_loop(code, at, pair.second)
+      })
     }
   }
 }
@@ -47,7 +56,8 @@ test "a pool's fences are enough for every copy, and each is needed by one" (see
   var rng = random.new(seed)
   reorderings = samples.random_table(edit rng)
   count = rng.between(2, 5)
-  expect_just_enough(samples.random_pools(edit rng, count, 10), reorderings)
+  source = samples.random_pools(edit rng, count, 10)
+  expect_just_enough(fenced_text(source, reorderings), reorderings, :added)
 }
 
 fn listing_with_atomics(edit rng: random.Rng, max_threads: Int, max_size: Int) -> Text {
@@ -61,51 +71,24 @@ fn listing_with_atomics(edit rng: random.Rng, max_threads: Int, max_size: Int) -
   samples.with_atomics(edit rng, source)
 }
 
-test "with atomics too, the fences are enough, and each is needed" (seed: u64) {
+test "with atomics, the fences are enough, and each is needed" (seed: u64) {
   var rng = random.new(seed)
   for _ in 0..5 {
     reorderings = samples.random_table(edit rng)
-    expect_just_enough(listing_with_atomics(edit rng, 4, 12), reorderings)
+    source = listing_with_atomics(edit rng, 4, 12)
+    expect_just_enough(fenced_text(source, reorderings), reorderings, :added)
   }
 }
 
-test "likewise where atomics stand in on their own cells, and the code acts in order" (seed: u64) {
+test "with stand-ins on their own cells, the fences are just enough to keep order" (seed: u64) {
   var rng = random.new(seed)
   for _ in 0..10 {
     reorderings = samples.random_loose_table(edit rng)
     source = samples.random_crowded_pool(edit rng, 10)
-    expect_just_enough(source, reorderings)
-    expect acts_in_order(fenced(source, reorderings), reorderings, edit rng)
+    output = fenced_text(source, reorderings)
+    expect_just_enough(output, reorderings, :added)
+    expect acts_in_order(listing.parse(output), reorderings, edit rng)
   }
-}
-
-fn expect_just_enough(source: Str, reorderings: Table) {
-  output = fencing.fence_listing(source, reorderings).listing
-  threads = listing.parse(output)
-  var needed_lines = Set<Int>()
-  for home, Thread { code, .. } in threads {
-    pairs = model.critical_pairs(threads, reorderings, home)
-    expect model.all_are_ordered(code, reorderings, pairs)
-    for at in added_fences(output, code) {
-      if not model.all_are_ordered(with_weaker_fence(code, at), reorderings, pairs) {
-        needed_lines.add(code[at].line)
-      }
-    }
-  }
-
-  expect needed_lines.size == output.count("# keeps")
-}
-
-// The positions of a thread's added fences, which are told from given ones by their comments.
-fn added_fences(output: Str, code: [Instruction]) -> List<Int> {
-  lines = output.lines()
-  List.filled_by(code.size, at => at).filter(at => lines[code[at].line - 1].contains("# keeps"))
-}
-
-fn with_weaker_fence(code: [Instruction], at: Int) -> List<Instruction> {
-  var weaker = copy code
-  weaker[at].op = if code[at].op == :fence(:full) { :fence(:light) } else { :compute }
-  weaker
 }
 
 // The model finds the loops, so this doesn't depend on how the pass rates them.
@@ -114,15 +97,15 @@ test "no fence outside a loop, however deep, could stand in for one that's insid
   reorderings = samples.random_table(edit rng)
   plain = samples.random_nested_listing(edit rng)
   source = samples.with_and_without_atomics(edit rng, plain)
-  output = samples.with_labels_apart(fencing.fence_listing(source, reorderings).listing)
+  output = samples.with_labels_apart(fenced_text(source, reorderings))
   threads = listing.parse(output)
   for home, Thread { code, .. } in threads {
     pairs = model.critical_pairs(threads, reorderings, home)
-    fences = added_fences(output, code)
+    fences = Fences.added.positions(output, code)
     for head in 0..code.size {
       inside = model.loop_at(code, head)
       for at in fences.filter(at => inside.has(at)) {
-        walled = walled_in(with_weaker_fence(code, at), inside)
+        walled = walled_in(Fences.added.weakened(code, at), inside)
         own = pairs.filter(pair => inside.has(pair.first) and inside.has(pair.second))
         expect not model.all_are_ordered(walled, reorderings, own)
       }
@@ -221,85 +204,59 @@ fn acts_in_order(threads: [Thread], reorderings: Table, edit rng: random.Rng) ->
   machine.outcomes(traces, reorderings) == machine.outcomes(traces, in_order)
 }
 
-test "fenced code does nothing that an in-order processor couldn't" (seed: u64) {
+// The kinds of program that are small enough to try every schedule of.
+type Shape = plain | one_array | pools | atomics
+
+fn Shape.draw(self, edit rng: random.Rng) -> Text {
+  match self {
+    :plain => samples.random_listing(edit rng, 3, 7)
+    :one_array => samples.random_array_listing(edit rng)
+    :pools => {
+      count = rng.between(2, 3)
+      samples.random_pools(edit rng, count, 7)
+    }
+    :atomics => listing_with_atomics(edit rng, 3, 7)
+  }
+}
+
+fn expect_in_order(seed: u64, shape: Shape, is_trimmed: Bool = false) {
   var rng = random.new(seed)
   for _ in 0..10 {
     reorderings = samples.random_table(edit rng)
-    threads = fenced(samples.random_listing(edit rng, 3, 7), reorderings)
+    source = shape.draw(edit rng)
+    threads = if is_trimmed {
+      strewn_and_trimmed(edit rng, source, reorderings)
+    } else {
+      fenced(source, reorderings)
+    }
+
     expect acts_in_order(threads, reorderings, edit rng)
   }
 }
 
-test "nor does code that shares just one array" (seed: u64) {
-  var rng = random.new(seed)
-  for _ in 0..10 {
-    reorderings = samples.random_table(edit rng)
-    threads = fenced(samples.random_array_listing(edit rng), reorderings)
-    expect acts_in_order(threads, reorderings, edit rng)
-  }
-}
+// These are separate tests because the slower a test is, the fewer seeds it's given.
+test "fenced plain threads act in order" (seed: u64) { expect_in_order(seed, :plain) }
+test "fenced code on just one array acts in order" (seed: u64) { expect_in_order(seed, :one_array) }
+test "fenced pools act in order" (seed: u64) { expect_in_order(seed, :pools) }
+test "fenced code with atomics acts in order" (seed: u64) { expect_in_order(seed, :atomics) }
+test "trimmed code acts in order" (seed: u64) { expect_in_order(seed, :atomics, is_trimmed: true) }
 
-test "nor do pools" (seed: u64) {
-  var rng = random.new(seed)
-  for _ in 0..10 {
+fn count_wrong_unfenced(shape: Shape, draws: Int) -> Int {
+  var rng = random.new(1), wrong = 0
+  for _ in 0..draws {
     reorderings = samples.random_table(edit rng)
-    count = rng.between(2, 3)
-    threads = fenced(samples.random_pools(edit rng, count, 7), reorderings)
-    expect acts_in_order(threads, reorderings, edit rng)
+    threads = listing.parse(shape.draw(edit rng))
+    if not acts_in_order(threads, reorderings, edit rng) { wrong += 1 }
   }
-}
 
-test "nor does code with atomics" (seed: u64) {
-  var rng = random.new(seed)
-  for _ in 0..10 {
-    reorderings = samples.random_table(edit rng)
-    threads = fenced(listing_with_atomics(edit rng, 3, 7), reorderings)
-    expect acts_in_order(threads, reorderings, edit rng)
-  }
-}
-
-test "nor does trimmed code" (seed: u64) {
-  var rng = random.new(seed)
-  for _ in 0..10 {
-    reorderings = samples.random_table(edit rng)
-    bare = listing_with_atomics(edit rng, 3, 7)
-    output = trimming.trim_listing(samples.with_stray_fences(edit rng, bare), reorderings).listing
-    expect acts_in_order(listing.parse(output), reorderings, edit rng)
-  }
+  wrong
 }
 
 // The tests above would show little if random programs seldom needed their fences.
 test "random programs often go wrong without fences" {
-  var rng = random.new(1), wrong = 0
-  for _ in 0..300 {
-    reorderings = samples.random_table(edit rng)
-    threads = listing.parse(samples.random_listing(edit rng, 3, 7))
-    if not acts_in_order(threads, reorderings, edit rng) { wrong += 1 }
-  }
-
-  expect wrong >= 30
-}
-
-test "so do some that share just one array" {
-  var rng = random.new(1), wrong = 0
-  for _ in 0..1000 {
-    reorderings = samples.random_table(edit rng)
-    threads = listing.parse(samples.random_array_listing(edit rng))
-    if not acts_in_order(threads, reorderings, edit rng) { wrong += 1 }
-  }
-
-  expect wrong >= 50
-}
-
-test "and some with atomics" {
-  var rng = random.new(1), wrong = 0
-  for _ in 0..1000 {
-    reorderings = samples.random_table(edit rng)
-    threads = listing.parse(listing_with_atomics(edit rng, 3, 7))
-    if not acts_in_order(threads, reorderings, edit rng) { wrong += 1 }
-  }
-
-  expect wrong >= 50
+  expect count_wrong_unfenced(:plain, draws: 300) >= 30
+  expect count_wrong_unfenced(:one_array, draws: 1000) >= 50
+  expect count_wrong_unfenced(:atomics, draws: 1000) >= 50
 }
 
 test "the classic litmus tests go wrong without their fences, and not with them" {
@@ -373,16 +330,16 @@ test "fenced code of up to twelve threads looks in order on hostile schedules" (
   expect survives_hostile_runs(threads, reorderings, 20, edit rng)
 }
 
-test "so does trimmed code" (seed: u64) {
+test "trimmed code of up to twelve threads looks in order on hostile schedules" (seed: u64) {
   var rng = random.new(seed)
   reorderings = samples.random_table(edit rng)
   plain = larger_listing(edit rng)
   bare = samples.with_and_without_atomics(edit rng, plain)
-  output = trimming.trim_listing(samples.with_stray_fences(edit rng, bare), reorderings).listing
-  expect survives_hostile_runs(listing.parse(output), reorderings, 20, edit rng)
+  threads = strewn_and_trimmed(edit rng, bare, reorderings)
+  expect survives_hostile_runs(threads, reorderings, 20, edit rng)
 }
 
-test "hostile schedules often break such code without its fences" {
+test "hostile schedules often break unfenced code of up to twelve threads" {
   var rng = random.new(1), wrong = 0
   for _ in 0..100 {
     reorderings = samples.random_table(edit rng)
@@ -442,7 +399,7 @@ test "the checks pass on larger programs, and on their output" (seed: u64) {
     samples.random_circle(edit rng, count, 12),
     listing_with_atomics(edit rng, 12, 30),
   ] {
-    once = fencing.fence_listing(source, reorderings).listing
-    expect fencing.fence_listing(once, reorderings).listing == once
+    once = fenced_text(source, reorderings)
+    expect fenced_text(once, reorderings) == once
   }
 }

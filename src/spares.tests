@@ -18,7 +18,7 @@ test "a fence is spare if the processor keeps its pair in order" {
   expect spares_of(code, writer, buffered) == [1]
 }
 
-test "so is one that's outside every pair, or can't be reached" {
+test "a fence is spare if it's outside every pair, or can't be reached" {
   code = "fence.full; load r0, y; fence.light; load r0, x; fence.light; halt; fence.full"
   expect spares_of(code, writer) == [0, 4, 6]
 }

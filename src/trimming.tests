@@ -1,4 +1,5 @@
 import random
+import ./expectations { expect_just_enough }
 import ./model
 import ./samples
 
@@ -30,22 +31,7 @@ test "by the model, the fences that are left are enough, and each is needed" (se
   for _ in 0..3 {
     reorderings = samples.random_table(edit rng)
     output = trim_listing(overfenced_listing(edit rng), reorderings).listing
-    threads = listing.parse(output)
-    var needed_lines = Set<Int>()
-    for home, Thread { code, .. } in threads {
-      pairs = model.critical_pairs(threads, reorderings, home)
-      expect model.all_are_ordered(code, reorderings, pairs)
-      for at, instruction in code {
-        if instruction.op is not :fence(_) { continue }
-        var without = copy code
-        without[at].op = :compute
-        if not model.all_are_ordered(without, reorderings, pairs) {
-          needed_lines.add(instruction.line)
-        }
-      }
-    }
-
-    expect needed_lines.size == output.count("fence.")
+    expect_just_enough(output, reorderings, :left_by_trim)
   }
 }
 
@@ -74,7 +60,7 @@ test "a given fence stays in a loop only if the fences outside all loops can't d
   }
 }
 
-test "or, in nested loops, only if the fences in fewer loops can't" (seed: u64) {
+test "a given fence stays in nested loops only if those in fewer can't do its job" (seed: u64) {
   var rng = random.new(seed)
   reorderings = samples.random_table(edit rng)
   plain = samples.random_nested_listing(edit rng)
