@@ -112,11 +112,11 @@ On a path between a pair, an atomic *stands in* for the first access if the two 
 - **Values aren't tracked.** Either way of a branch may be taken, so data under a lock may be fenced within the lock. An index in a register may name any cell of its own array, even if it was computed from `self`, but nothing outside it. So an array that two threads index by register counts as shared, even if they keep to different cells.
 
 ## How it works
-1. **Sharing** (src/sharing.stet). Two accesses conflict if they're in different threads, may be to one cell, and aren't both loads. The rest are ignored.
-2. **Cycles** (src/cycles.stet). Two accesses of a thread are *critical* if the table lets them be reordered, and conflicts and the other threads' program order lead from the second back to the first, by way of more than one cell. If many threads are nearly copies, one map of where they all lead (src/atlas.stet) spares most of that search.
-3. **Placement** (src/placement.stet, src/hoisting.stet). A pool's copies have their critical pairs merged (src/demands.stet). Starting from a fence everywhere, it removes each that isn't needed, busiest first, and then moves the rest to where they run less often. If any moved, it sweeps once more. No fence in the result can be dropped or weakened, but another placement might have fewer.
+1. **Sharing** (src/pass/sharing.stet). Two accesses conflict if they're in different threads, may be to one cell, and aren't both loads. The rest are ignored.
+2. **Cycles** (src/pass/cycles.stet). Two accesses of a thread are *critical* if the table lets them be reordered, and conflicts and the other threads' program order lead from the second back to the first, by way of more than one cell. If many threads are nearly copies, one map of where they all lead (src/pass/atlas.stet) spares most of that search.
+3. **Placement** (src/pass/placement.stet, src/pass/hoisting.stet). A pool's copies have their critical pairs merged (src/pass/demands.stet). Starting from a fence everywhere, it removes each that isn't needed, busiest first, and then moves the rest to where they run less often. If any moved, it sweeps once more. No fence in the result can be dropped or weakened, but another placement might have fewer.
 4. **Checks** (src/fencing.stet). The fenced listing is read back from its text, and checked as described below.
-5. **Trimming** (src/spares.stet, src/trimming.stet). With `--trim`, each given fence that the fenced listing can do without is then removed, busiest first. That text is read back and checked too.
+5. **Trimming** (src/pass/spares.stet, src/trimming.stet). With `--trim`, each given fence that the fenced listing can do without is then removed, busiest first. That text is read back and checked too.
 
 On four cores, 8 threads of 2,000 instructions take under 0.1 s, and 16 threads of 20,000 that all share 1,000 variables take about 4 s and 230 MB. Time and memory grow with the square of the number of shared cells. Time also grows with the square of a thread's branches, if a path can skip them all without passing a fence, or of the depth of its loops: 5,000 conditional stores in a row take about 5 s. Making a third of the stores atomic adds about half to the time, and more if they're on thousands of cells.
 
@@ -127,11 +127,11 @@ With no main loop, 64 workers that each update 600 counters, or run one of 150 h
 `--trim` usually takes up to twice as long, and up to a third more memory. It traces every fence that stays, so the conditional stores take seconds even when they're already fenced.
 
 ## What's proved, and what's tested
-The claims are on `fence_listing` in src/fencing.stet, and `trim_listing` in src/trimming.stet. src/paths.stet, src/debts.stet and src/criticality.stet say what they mean by a path, a stand-in and a cycle. Each copy of a pool counts as a thread, so the one saved copy is checked for all its cores.
+The claims are on `fence_listing` in src/fencing.stet, and `trim_listing` in src/trimming.stet. src/spec/paths.stet, src/spec/debts.stet and src/spec/criticality.stet say what they mean by a path, a stand-in and a cycle. Each copy of a pool counts as a thread, so the one saved copy is checked for all its cores.
 
 **Checked on every run,** by checkers that are proved never to pass a result that breaks these rules. If one fails, the program panics, and neither saves nor reports anything.
 
-| Rule | Checker, in src/ |
+| Rule | Checker, in src/checks/ |
 |-|-|
 | In the fenced listing, every pair that's on a cycle and may be reordered has a strong enough fence on every path between its two accesses, however often the path loops, unless a stand-in leaves that path needing none. That covers all cycles that visit each thread at most once and don't stay on one cell, and not just those that the search found | exhaustion, closure, census, orders, coverage and ledger, joined in safety |
 | So does any other pair that was judged critical | coverage and ledger |

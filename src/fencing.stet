@@ -1,20 +1,20 @@
 // Runs the pass on a listing, and checks the result before anyone sees it.
 import parallel
-import ./bytecode { Thread }
-import ./census
-import ./coverage
-import ./criticality
-import ./cycles { Judgment }
-import ./flow { Flow, flows_of }
-import ./insertion { Layout }
-import ./justification
-import ./listing
-import ./necessity
-import ./pass { Outcome, Placed, fences_in }
-import ./reordering { Table }
-import ./rewrite
-import ./safety
-import ./sharing { Sharing, key_of }
+import ./checks/census
+import ./checks/coverage
+import ./checks/insertion { Layout }
+import ./checks/justification
+import ./checks/necessity
+import ./checks/safety
+import ./input/bytecode { Thread }
+import ./input/listing
+import ./input/reordering { Table }
+import ./output/rewrite
+import ./pass/cycles { Judgment }
+import ./pass/flow { Flow, flows_of }
+import ./pass/pass { Outcome, Placed, fences_in }
+import ./pass/sharing { Sharing, key_of }
+import ./spec/criticality
 
 // `threads` is the code as it was given, which the outcome's positions refer to. `written` is the
 // code that's in `listing`, and `layouts` say where each instruction went.

@@ -2,9 +2,9 @@
 import cli
 import io
 import system
+import ./input/reordering { Mistake }
+import ./output/report
 import ./fencing
-import ./reordering { Mistake }
-import ./report
 import ./trimming
 
 const byte_order_mark = "\u{feff}"

@@ -1,14 +1,14 @@
 // Tests the rules in NOTES.md on the fenced listing, using only the model and the simulated
 // machine.
 import random
-import ./bytecode { Instruction, Thread }
-import ./expectations { Fences, expect_just_enough }
+import ./input/bytecode { Instruction, Thread }
+import ./input/listing
+import ./input/reordering { Table }
+import ./testing/expectations { Fences, expect_just_enough }
+import ./testing/machine
+import ./testing/model
+import ./testing/samples { buffered, listing_of, weak }
 import ./fencing
-import ./listing
-import ./machine
-import ./model
-import ./reordering { Table }
-import ./samples { buffered, listing_of, weak }
 import ./trimming
 
 fn fenced_text(source: Str, reorderings: Table) -> Text {

@@ -1,18 +1,18 @@
 // Fences a listing, takes its spare fences out, and checks the result before anyone sees it.
 import parallel
-import ./bytecode { Instruction, Pair, Thread }
-import ./coverage
-import ./criticality
+import ./checks/coverage
+import ./checks/need { Need }
+import ./checks/reliance
+import ./checks/removal { Cuts }
+import ./input/bytecode { Instruction, Pair, Thread }
+import ./input/listing
+import ./input/reordering { Table }
+import ./output/rewrite
+import ./pass/flow { flows_of }
+import ./pass/sharing { key_of }
+import ./pass/spares { Choice }
+import ./spec/criticality
 import ./fencing { Fenced, fence_listing }
-import ./flow { flows_of }
-import ./listing
-import ./need { Need }
-import ./reliance
-import ./removal { Cuts }
-import ./reordering { Table }
-import ./rewrite
-import ./sharing { key_of }
-import ./spares { Choice }
 
 // `spare_lines` are the removed fences' lines in the given listing. `left` is the code that's in
 // `listing`, and `cuts` say where each instruction of the fenced code went.

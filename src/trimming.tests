@@ -1,7 +1,7 @@
 import random
-import ./expectations { expect_just_enough }
-import ./model
-import ./samples
+import ./testing/expectations { expect_just_enough }
+import ./testing/model
+import ./testing/samples
 
 // Its fences are strewn at random, or are left from a run for another processor, or both.
 fn overfenced_listing(edit rng: random.Rng) -> Text {
