@@ -133,11 +133,11 @@ The claims are on `fence_listing` in src/fencing.stet, and `trim_listing` in src
 
 | Rule | Checker, in src/checks/ |
 |-|-|
-| In the fenced listing, every pair that's on a cycle and may be reordered has a strong enough fence on every path between its two accesses, however often the path loops, unless a stand-in leaves that path needing none. That covers all cycles that visit each thread at most once and don't stay on one cell, and not just those that the search found | exhaustion, closure, census, orders, coverage and ledger, joined in safety |
-| So does any other pair that was judged critical | coverage and ledger |
+| In the fenced listing, every pair that's on a cycle and may be reordered has a strong enough fence on every path between its two accesses, however often the path loops, unless a stand-in leaves that path needing none. That covers all cycles that visit each thread at most once and don't stay on one cell, and not just those that the search found | exhaustion, confinement, conflicts, orders, coverage and atomic_coverage, joined in safety |
+| So does any other pair that was judged critical | coverage and atomic_coverage |
 | Each thread of the fenced listing is the given one with just the fences reported for it or its pool, at their sites and strengths. No instruction is lost, moved or changed, except that a branch may be turned round for its fence, and each jump leads where it did | insertion |
 | Each added fence has a cycle, so none is added for private memory. The cycle's accesses can all be reached, are in program order within each thread, and may conflict between threads. At least two of its threads each make two accesses that may be to different cells. With up to nine threads, the cycle visits none twice. With more it may, and then that fence may be needless | justification |
-| No added fence could be left out, or made lighter where it is. Its pair would then lack a fence, in at least one copy | justification, necessity and pursuit |
+| No added fence could be left out, or made lighter where it is. Its pair would then lack a fence, in at least one copy | justification, necessity and atomic_reach |
 | The first two rules still hold once the listing is trimmed | the same as for those |
 | Each thread of a trimmed listing is the fenced one, less just the given fences on the lines that go to the report as spare. Nothing else is lost, moved or changed, and each jump leads where it did | removal |
 | No fence in a trimmed listing is spare: with a `nop` in its place, a pair that was judged critical would lack its fence in at least one copy. For a given fence, it's only tested that this pair is really on a cycle | reliance |

@@ -1,6 +1,6 @@
 // Runs the pass on a listing, and checks the result before anyone sees it.
 import parallel
-import ./checks/census
+import ./checks/conflicts
 import ./checks/coverage
 import ./checks/insertion { Layout }
 import ./checks/justification
@@ -240,7 +240,7 @@ pub fn check_safety(written: [Thread], reorderings: Table, outcome: Outcome) {
   check_coverage(written, flows, reorderings, outcome.judgments)
   if key_of(flows) != outcome.key { panic("the fences changed what the threads share") }
   sharing = outcome.key.sharing()
-  if not census.is_complete(sharing, outcome.judgments, written, flows) {
+  if not conflicts.is_complete(sharing, outcome.judgments, written, flows) {
     panic("a conflict or an order in the code was overlooked")
   }
 

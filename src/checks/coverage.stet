@@ -8,7 +8,7 @@ import ../pass/flow { Flow, Gathered }
 import ../pass/sharing { class_of }
 import ../spec/debts { is_exposed }
 import ../spec/paths { can_run, can_step, is_open, leads_to }
-import ./ledger
+import ./atomic_coverage
 
 // `rows` has, for each class, the classes that are listed before it.
 pub spec fn is_listed(classes: Map<Access, u32>, rows: [BitSet], first: Op, second: Op) -> Bool {
@@ -72,7 +72,7 @@ pub fn has_every_fence(
   claim if result { is_fenced(code, reorderings, judgment) }
 
   if has_atomics(code) {
-    return ledger.has_every_fence(code, flow, reorderings, judgment)
+    return atomic_coverage.has_every_fence(code, flow, reorderings, judgment)
   }
 
   proof debts.only_fences_order_plain_code(code, reorderings)

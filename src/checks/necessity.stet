@@ -5,10 +5,10 @@ import ../pass/cycles { Judgment }
 import ../pass/pass { Placed }
 import ../spec/debts
 import ../spec/paths
+import ./atomic_reach
 import ./coverage { check_judged }
 import ./insertion { Layout }
 import ./need { Need, have_paths }
-import ./pursuit
 import ./reach { Route }
 
 // In the written code, a path from the pair's first access to its second goes through this fence,
@@ -107,7 +107,7 @@ fn check_missing(
   (first, second) = (given[placed.pair.first].op, given[placed.pair.second].op)
   needed: Fence = if check_judged(judgment, :full, first, second) { :full } else { placed.fence }
   check_judged(judgment, needed, first, second)
-    and pursuit.finds_path(given, reorderings, placed.pair.first, placed.pair.second, needed)
+    and atomic_reach.finds_path(given, reorderings, placed.pair.first, placed.pair.second, needed)
 }
 
 pub proof fn fenced_code_lacks_nothing(

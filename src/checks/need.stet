@@ -3,7 +3,7 @@
 import ../input/bytecode { Instruction, Pair, has_atomics }
 import ../input/reordering { Fence, Table }
 import ../spec/debts { is_exposed_at }
-import ./pursuit
+import ./atomic_reach
 import ./reach { Route }
 
 // A path between `pair` needs `fence` at this position. The fence that's there may be stronger.
@@ -21,7 +21,7 @@ pub fn have_paths(code: [Instruction], reorderings: Table, needs: [Need]) -> Boo
 
   if has_atomics(code) {
     return needs.all(need => {
-      pursuit.finds_path_via(
+      atomic_reach.finds_path_via(
         code, reorderings, need.pair.first, need.at, need.pair.second, need.fence,
       )
     })

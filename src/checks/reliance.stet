@@ -4,7 +4,7 @@ import ../input/bytecode { Access, Instruction, Pair, Thread }
 import ../input/reordering { Table }
 import ../pass/cycles { Judgment }
 import ../spec/criticality
-import ../spec/debts { Debt, Stop, Trip, carries, is_exposed, is_trip }
+import ../spec/debts { Debt, Stop, DebtPath, carries, is_exposed, is_debt_path }
 import ../spec/paths { can_run }
 import ./coverage
 import ./need { Need, have_paths }
@@ -198,25 +198,25 @@ proof fn still_carries(
   require carries(code, reorderings, second, from, to)
   claim carries(bare, reorderings, second, start, to)
 
-  prove every trip: Trip {
-    if is_trip(code, reorderings, second, trip.stops, from, to) {
+  prove every path: DebtPath {
+    if is_debt_path(code, reorderings, second, path.stops, from, to) {
       carries(bare, reorderings, second, start, to)
     }
   } by {
-    trip_still_carries(
+    path_still_carries(
       code,
       reorderings,
       second,
       gone,
       bare,
       start,
-      trip.stops,
-      trip.stops.size - 1,
+      path.stops,
+      path.stops.size - 1,
     )
   }
 }
 
-proof fn trip_still_carries(
+proof fn path_still_carries(
   code: [Instruction],
   reorderings: Table,
   second: Access,
@@ -227,12 +227,12 @@ proof fn trip_still_carries(
   now: Int,
 ) {
   require 1 <= now < stops.size, lacks_fence(code, gone, bare)
-  require is_trip(code, reorderings, second, stops, stops[0], stops[stops.size - 1])
+  require is_debt_path(code, reorderings, second, stops, stops[0], stops[stops.size - 1])
   require passes(bare, reorderings, second, gone, start, stops[0])
   claim carries(bare, reorderings, second, start, stops[now])
 
   if now > 1 {
-    trip_still_carries(code, reorderings, second, gone, bare, start, stops, now - 1)
+    path_still_carries(code, reorderings, second, gone, bare, start, stops, now - 1)
   }
 
   debts.first_step(bare, reorderings, second, start, stops[now])

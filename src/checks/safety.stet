@@ -7,7 +7,7 @@ import ../pass/sharing { Leg, Sharing }
 import ../spec/criticality {
   access_at, is_cycle, is_in_order, is_link, is_ordered, is_safe, is_stretch, repeats_no_thread,
 }
-import ./census
+import ./conflicts
 import ./coverage
 import ./exhaustion { can_cross, is_leg, is_way_back }
 import ./orders
@@ -18,7 +18,7 @@ pub proof fn checks_suffice(
   sharing: Sharing,
   judgments: [Judgment],
 ) {
-  require census.describes(sharing, judgments, threads)
+  require conflicts.describes(sharing, judgments, threads)
   require every home, judgment in judgments {
     cycles.misses_no_pair(sharing, reorderings, home, judgment.critical)
       and coverage.is_fenced(threads[home].code, reorderings, judgment)
@@ -66,7 +66,7 @@ proof fn link_crosses(
   from: Stretch,
   to: Stretch,
 ) {
-  require census.has_every_conflict(sharing, judgments, threads), is_link(threads, from, to)
+  require conflicts.has_every_conflict(sharing, judgments, threads), is_link(threads, from, to)
   claim can_cross(sharing, leg_of(threads, judgments, from), leg_of(threads, judgments, to))
   claim class_at(threads, judgments, from.thread, from.exit()) is not none
   claim class_at(threads, judgments, to.thread, to.first) is not none
@@ -78,7 +78,7 @@ proof fn stretch_is_leg(
   judgments: [Judgment],
   stretch: Stretch,
 ) {
-  require census.describes(sharing, judgments, threads)
+  require conflicts.describes(sharing, judgments, threads)
   require is_stretch(threads, stretch), has_classes(threads, judgments, stretch)
   claim is_leg(sharing, leg_of(threads, judgments, stretch))
   claim if stretch.second is not none {
@@ -94,7 +94,7 @@ proof fn cycle_has_legs(
   pair: Stretch,
   way_back: [Stretch],
 ) {
-  require census.describes(sharing, judgments, threads), way_back.size <= 1 << 48
+  require conflicts.describes(sharing, judgments, threads), way_back.size <= 1 << 48
   require is_cycle(threads, pair, way_back), repeats_no_thread(way_back)
 
   spec own = leg_of(threads, judgments, pair)

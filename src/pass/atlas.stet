@@ -6,7 +6,7 @@
 // of its reach needs no search, and a way that keeps to its distances is a shortest one.
 import bitset { BitSet }
 import parallel
-import ../checks/closure { Exits, Region }
+import ../checks/confinement { Exits, Region }
 import ../checks/exhaustion { has_no_cycle }
 import ./sharing { Leg, Member, Sharing }
 
@@ -29,7 +29,7 @@ pub type Atlas {
   claim every start, reach in @reaches { is_reach(@sharing, start, reach) }
 
 spec fn is_reach(sharing: Sharing, start: Int, reach: BitSet?) -> Bool {
-  if reach is some(groups) { closure.has_every_first(sharing, start, groups) } else { true }
+  if reach is some(groups) { confinement.has_every_first(sharing, start, groups) } else { true }
 }
 
 // The fewest legs between leaving a thread by one group and entering a thread by another. A way
@@ -62,7 +62,7 @@ pub fn is_worth_mapping(sharing: Sharing) -> Bool {
 pub fn Atlas.new(sharing: Sharing) -> Atlas {
   claim identical(result.sharing, sharing)
 
-  exits = closure.exits_of(sharing)
+  exits = confinement.exits_of(sharing)
   surveys = parallel.filled_by(exits.size, start => Survey(sharing, exits, start))
   distances = parallel.filled_by(exits.size, goal => distances_to(surveys, goal))
   Atlas { sharing, exits, reaches: surveys.map(survey => survey.reach), distances }
@@ -72,7 +72,7 @@ pub fn Atlas.new(sharing: Sharing) -> Atlas {
 type Survey { reach: BitSet? = none, if_changed: List<u8> = [], if_unchanged: List<u8> = [] }
 
 fn Survey.new(sharing: Sharing, exits: [Exits], start: Size) -> Survey {
-  proved require closure.has_every_leg(sharing, exits)
+  proved require confinement.has_every_leg(sharing, exits)
   claim is_reach(sharing, start, result.reach)
 
   if sharing.members[start].is_empty() { return Survey {} }
@@ -82,7 +82,7 @@ fn Survey.new(sharing: Sharing, exits: [Exits], start: Size) -> Survey {
     return Survey { if_changed, if_unchanged }
   }
 
-  if not closure.confines(sharing, exits, region, start) { panic("the atlas left out a way") }
+  if not confinement.confines(sharing, exits, region, start) { panic("the atlas left out a way") }
   Survey { reach: region.entered, if_changed, if_unchanged }
 }
 

@@ -28,9 +28,9 @@ pub spec fn debt_after(reorderings: Table, second: Access, debt: Debt, op: Op) -
 }
 
 // It may be of any length, and go round a loop any number of times.
-pub spec data Trip { stops: List<Stop> }
+pub spec data DebtPath { stops: List<Stop> }
 
-pub spec fn is_trip(
+pub spec fn is_debt_path(
   code: [Instruction],
   reorderings: Table,
   second: Access,
@@ -69,7 +69,9 @@ pub spec fn carries(
   to: Stop,
 ) -> Bool {
   opaque
-  any trip: Trip { is_trip(code, reorderings, second, trip.stops, from, to) }
+  any path: DebtPath {
+    is_debt_path(code, reorderings, second, path.stops, from, to)
+  }
 }
 
 // Whether some path between two accesses, which sets out needing this fence, still needs one when
@@ -132,7 +134,7 @@ pub proof fn first_step(
     carries(code, reorderings, second, from, to)
   }
 
-  trip_carries(code, reorderings, second, Trip { stops: [from, to] }, from, to)
+  debt_path_carries(code, reorderings, second, DebtPath { stops: [from, to] }, from, to)
 }
 
 pub proof fn next_step(
@@ -148,25 +150,25 @@ pub proof fn next_step(
     carries(code, reorderings, second, from, to)
   }
 
-  prove every trip: Trip {
-    if is_trip(code, reorderings, second, trip.stops, from, via)
+  prove every path: DebtPath {
+    if is_debt_path(code, reorderings, second, path.stops, from, via)
         and goes_on(code, reorderings, second, via, to) {
       carries(code, reorderings, second, from, to)
     }
   } by {
-    trip_carries(code, reorderings, second, Trip { stops: trip.stops + [to] }, from, to)
+    debt_path_carries(code, reorderings, second, DebtPath { stops: path.stops + [to] }, from, to)
   }
 }
 
-proof fn trip_carries(
+proof fn debt_path_carries(
   code: [Instruction],
   reorderings: Table,
   second: Access,
-  trip: Trip,
+  path: DebtPath,
   from: Stop,
   to: Stop,
 ) {
-  claim if is_trip(code, reorderings, second, trip.stops, from, to) {
+  claim if is_debt_path(code, reorderings, second, path.stops, from, to) {
     carries(code, reorderings, second, from, to)
   }
 }
@@ -229,18 +231,18 @@ proof fn plain_pair(
       }
     } by {
       to = Stop { at: second, debt }
-      prove every trip: Trip {
-        if is_trip(code, reorderings, b, trip.stops, from, to) {
+      prove every path: DebtPath {
+        if is_debt_path(code, reorderings, b, path.stops, from, to) {
           leads_to(code, first, second, needed)
         }
       } by {
-        plain_trip_leads(code, reorderings, b, trip.stops, from, to, trip.stops.size - 1)
+        plain_debt_path_leads(code, reorderings, b, path.stops, from, to, path.stops.size - 1)
       }
     }
   }
 }
 
-proof fn plain_trip_leads(
+proof fn plain_debt_path_leads(
   code: [Instruction],
   reorderings: Table,
   second: Access,
@@ -249,12 +251,14 @@ proof fn plain_trip_leads(
   to: Stop,
   now: Int,
 ) {
-  require is_plain(code), is_trip(code, reorderings, second, stops, from, to), 1 <= now < stops.size
+  require is_plain(code),
+    is_debt_path(code, reorderings, second, stops, from, to),
+    1 <= now < stops.size
   claim stops[now].debt == from.debt and leads_to(code, from.at, stops[now].at, from.debt.needed)
 
   paths.one_step(code, stops[now - 1].at, stops[now].at, from.debt.needed)
   if now > 1 {
-    plain_trip_leads(code, reorderings, second, stops, from, to, now - 1)
+    plain_debt_path_leads(code, reorderings, second, stops, from, to, now - 1)
     paths.join(code, from.at, stops[now - 1].at, stops[now].at, from.debt.needed)
   }
 }

@@ -10,9 +10,9 @@ import ../pass/flow { Flow }
 import ../pass/sharing { class_of }
 import ../pass/sweep { Sweep }
 import ../spec/criticality { fence_between }
-import ../spec/debts { Debt, Stop, Trip, debt_after, is_exposed, is_trip, need_between }
+import ../spec/debts { Debt, Stop, DebtPath, debt_after, is_exposed, is_debt_path, need_between }
 import ../spec/paths { can_run, can_step }
-import ./census
+import ./conflicts
 import ./coverage { is_fenced, is_judged }
 
 // The debts with which paths may arrive at one instruction.
@@ -153,7 +153,7 @@ fn check_steps(
   require entries.size == code.size
   claim if result { is_balanced(code, reorderings, judgment, entries, fence) }
 
-  is_live = census.live_positions(code, flow) else return false
+  is_live = conflicts.live_positions(code, flow) else return false
   firsts = judgment.critical.firsts_needing(fence)
   every at in 0..code.size {
     not is_live[at] or check_at(code, reorderings, judgment, entries, fence, firsts, at)
@@ -286,16 +286,18 @@ proof fn entries_suffice(
         not debts.carries(code, reorderings, b, from, Stop { at: second, debt })
       } by {
         to = Stop { at: second, debt }
-        prove every trip: Trip { not is_trip(code, reorderings, b, trip.stops, from, to) } by {
-          if is_trip(code, reorderings, b, trip.stops, from, to) {
-            trip_is_entered(
+        prove every path: DebtPath {
+          not is_debt_path(code, reorderings, b, path.stops, from, to)
+        } by {
+          if is_debt_path(code, reorderings, b, path.stops, from, to) {
+            path_is_entered(
               code,
               reorderings,
               judgment,
               entries,
               b,
-              trip.stops,
-              trip.stops.size - 1,
+              path.stops,
+              path.stops.size - 1,
             )
           }
         }
@@ -305,7 +307,7 @@ proof fn entries_suffice(
 }
 
 // A judged pair's debt is in the entry of each instruction on its way.
-proof fn trip_is_entered(
+proof fn path_is_entered(
   code: [Instruction],
   reorderings: Table,
   judgment: Judgment,
@@ -317,7 +319,7 @@ proof fn trip_is_entered(
   require is_balanced(code, reorderings, judgment, entries, :light)
   require is_balanced(code, reorderings, judgment, entries, :full)
   require 1 <= now < stops.size, can_run(code, stops[0].at)
-  require is_trip(code, reorderings, second, stops, stops[0], stops[stops.size - 1])
+  require is_debt_path(code, reorderings, second, stops, stops[0], stops[stops.size - 1])
   require code[stops[0].at].op == :access(stops[0].debt.first)
   require is_judged(judgment, stops[0].debt.needed, code[stops[0].at].op, :access(second))
 
@@ -327,7 +329,7 @@ proof fn trip_is_entered(
 
   last = stops[now - 1]
   if now > 1 {
-    trip_is_entered(code, reorderings, judgment, entries, second, stops, now - 1)
+    path_is_entered(code, reorderings, judgment, entries, second, stops, now - 1)
   }
 
   paths.one_step(code, last.at, stop.at, none)

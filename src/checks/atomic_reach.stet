@@ -38,8 +38,8 @@ pub fn finds_path_via(
     second: b,
   }
 
-  var pursuit = Pursuit(code, quest)
-  while pursuit.next_at(code, quest, via) is some(debt) {
+  var search = DebtSearch(code, quest)
+  while search.next_at(code, quest, via) is some(debt) {
     onward = Quest { ..quest, from: Stop { at: via, debt } }
     if debt.needed == fence and debt_at(code, onward, second) is not none { return true }
   }
@@ -50,13 +50,13 @@ pub fn finds_path_via(
 fn debt_at(code: [Instruction], quest: Quest, at: Size) -> Debt? {
   claim if result is some(debt) { quest.reaches(code, Stop { at, debt }) }
 
-  var pursuit = Pursuit(code, quest)
-  pursuit.next_at(code, quest, at)
+  var search = DebtSearch(code, quest)
+  search.next_at(code, quest, at)
 }
 
 // A breadth-first search. It keeps two stops for each position at most, one with the debt that it
 // set out with, since it makes no difference later which atomic is standing in.
-type Pursuit { stops: List<Stop> = [], seen: Set<(Size, Bool)> = Set(), done: Size = 0 }
+type DebtSearch { stops: List<Stop> = [], seen: Set<(Size, Bool)> = Set(), done: Size = 0 }
 
 // The pair that's being followed.
 data Quest { reorderings: Table, from: Stop, second: Access }
@@ -65,20 +65,20 @@ spec fn Quest.reaches(self, code: [Instruction], stop: Stop) -> Bool {
   carries(code, @reorderings, @second, @from, stop)
 }
 
-spec fn Pursuit.is_true_of(self, code: [Instruction], quest: Quest) -> Bool {
+spec fn DebtSearch.is_true_of(self, code: [Instruction], quest: Quest) -> Bool {
   every stop in @stops { quest.reaches(code, stop) }
 }
 
-fn Pursuit.new(code: [Instruction], quest: Quest) -> Pursuit {
+fn DebtSearch.new(code: [Instruction], quest: Quest) -> DebtSearch {
   claim result.is_true_of(code, quest)
 
-  var pursuit = Pursuit {}
-  pursuit.leave(code, quest, quest.from, quest.from.debt)
-  pursuit
+  var search = DebtSearch {}
+  search.leave(code, quest, quest.from, quest.from.debt)
+  search
 }
 
 // Returns the next debt with which a path arrives at a position.
-fn Pursuit.next_at(edit self, code: [Instruction], quest: Quest, at: Size) -> Debt? {
+fn DebtSearch.next_at(edit self, code: [Instruction], quest: Quest, at: Size) -> Debt? {
   proved require @is_true_of(code, quest)
   claim @is_true_of(code, quest)
   claim if result is some(debt) { quest.reaches(code, Stop { at, debt }) }
@@ -95,7 +95,7 @@ fn Pursuit.next_at(edit self, code: [Instruction], quest: Quest, at: Size) -> De
   none
 }
 
-fn Pursuit.leave(edit self, code: [Instruction], quest: Quest, stop: Stop, debt: Debt) {
+fn DebtSearch.leave(edit self, code: [Instruction], quest: Quest, stop: Stop, debt: Debt) {
   proved require @is_true_of(code, quest)
   proved require (stop == quest.from and debt == stop.debt)
     or (quest.reaches(code, stop)
