@@ -3,7 +3,7 @@
 import bitset { BitSet }
 import parallel
 import ../pass/sharing { Leg, Member, Sharing }
-import ./exhaustion { can_cross, group_of, has_no_cycle, is_leg, is_way_back }
+import ../spec/class_cycles { can_cross, group_of, has_no_cycle, is_leg, is_way_back }
 
 // How a leg that enters by one group can leave, in any thread: by one of the groups in `changing`,
 // or as a single store.

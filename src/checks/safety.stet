@@ -4,12 +4,12 @@ import ../input/bytecode { Stretch, Thread }
 import ../input/reordering { Table }
 import ../pass/cycles { Judgment }
 import ../pass/sharing { Leg, Sharing }
+import ../spec/class_cycles { can_cross, has_no_cycle, is_leg, is_way_back }
 import ../spec/criticality {
   access_at, is_cycle, is_in_order, is_link, is_ordered, is_safe, is_stretch, repeats_no_thread,
 }
 import ./conflicts
 import ./coverage
-import ./exhaustion { can_cross, is_leg, is_way_back }
 import ./orders
 
 pub proof fn checks_suffice(
@@ -99,7 +99,7 @@ proof fn cycle_has_legs(
 
   spec own = leg_of(threads, judgments, pair)
   claim has_classes(threads, judgments, pair)
-  claim not exhaustion.has_no_cycle(sharing, pair.thread, own.entry, own.exit)
+  claim not has_no_cycle(sharing, pair.thread, own.entry, own.exit)
 
   legs = way_back.map(stretch => leg_of(threads, judgments, stretch))
   link_crosses(threads, sharing, judgments, pair, way_back[0])
@@ -137,7 +137,7 @@ proof fn pair_is_ordered(
   require has_classes(threads, judgments, pair), home < sharing.threads.size
   require is_in_order(threads[home].code, pair.first, pair.exit())
   require orders.has_every_order(sharing.threads[home], judgments[home].classes, threads[home].code)
-  require not exhaustion.has_no_cycle(sharing, home, own.entry, own.exit)
+  require not has_no_cycle(sharing, home, own.entry, own.exit)
   require cycles.misses_no_pair(sharing, reorderings, home, judgments[home].critical)
   require coverage.is_fenced(threads[home].code, reorderings, judgments[home])
 

@@ -7,7 +7,7 @@
 import bitset { BitSet }
 import parallel
 import ../checks/confinement { Exits, Region }
-import ../checks/exhaustion { has_no_cycle }
+import ../spec/class_cycles { has_no_cycle }
 import ./sharing { Leg, Member, Sharing }
 
 // Mapping takes about this many steps for each two shared groups.

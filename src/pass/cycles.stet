@@ -11,9 +11,10 @@
 // which doubles its states. An atlas only saves time, and changes no answer.
 import bitset { BitSet }
 import parallel
-import ../checks/exhaustion { Round, has_no_cycle, max_tracked }
+import ../checks/exhaustion { Round, max_tracked }
 import ../input/bytecode { Access }
 import ../input/reordering { Fence, Table }
+import ../spec/class_cycles { has_no_cycle }
 import ../spec/criticality { fence_between }
 import ./atlas { Atlas, is_worth_mapping }
 import ./search { Search }
