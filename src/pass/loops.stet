@@ -97,6 +97,8 @@ fn Trip.work_at(self, node: Size) -> u32 {
 // Returns the loop's nodes, and leaves the least work from the starts to each in `search`. The way
 // from one loop to the next is in neither, so keeping to this depth keeps to this loop.
 fn Trip.explore(self, edit search: Search, edges: Graph, starts: [u32]) -> List<Size> {
+  require search.paths.node_count == @depths.size
+
   var nodes = List<Size>()
   search.start(starts.filter_map(node => @step_to(node)))
   while search.next() is some((node, _)) {
@@ -110,6 +112,8 @@ fn Trip.explore(self, edit search: Search, edges: Graph, starts: [u32]) -> List<
 }
 
 fn Trip.step_to(self, node: u32) -> Step? {
+  claim if result is some(step) { step.to < @depths.size }
+
   if @depths[node] >= @depth { Step { to: node, cost: @work_at(node) } } else { none }
 }
 
