@@ -19,9 +19,10 @@ expect_summary peterson buffered "2 fences to add: 0 light and 2 full, with 0 in
 expect_summary message buffered "No fences to add."
 cmp fenced "$top/examples/message.code"
 
-# README.md quotes this report, and the last thread of the fenced code.
+# README.md quotes this listing, its table, its report, and the last thread of the fenced code.
 expect_summary message weak "2 fences to add: 2 light and 0 full, with 0 in loops."
-tail -n 5 fenced | cat report - | sed 's/^./    &/' > quoted
+tail -n 5 fenced | cat "$top/examples/message.code" "$top/examples/weak.table" report - |
+  sed 's/^./    &/' > quoted
 if grep -vxF -f "$top/README.md" quoted; then echo "README.md lacks those lines"; exit 1; fi
 
 # It quotes the report for the trimmed ring too, which is left with just its two full fences.
