@@ -87,8 +87,13 @@ pub spec fn misses_no_pair(
     }
 }
 
-// The critical pairs of each thread.
+// The critical pairs of each thread. The pass is proved to judge just as this does.
 pub fn judge(sharing: Sharing, reorderings: Table) -> List<Judgment> {
+  claim result.size == sharing.threads.size
+  claim every home, judgment in result {
+    misses_no_pair(sharing, reorderings, home, judgment.critical)
+  }
+
   Finder(sharing, reorderings).judgments()
 }
 

@@ -32,6 +32,7 @@ pub type Search {
   steps: List<Step> = [],
   way: List<Leg> = [],
 }
+  claim every method { identical(@sharing, old @sharing) and @home == old @home }
 
 pub fn Search.new(sharing: Sharing, home: Size) -> Search {
   require home < sharing.threads.size
