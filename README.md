@@ -210,8 +210,8 @@ The fenced listing is read back from its text before it's checked, and so is the
 | conflicts, orders | The search was told of every conflict and every order in the code |
 | exhaustion, confinement | A pair that the search or the atlas ruled out is on no cycle |
 | coverage, atomic_coverage | Every pair that was judged critical is ordered on every path |
-| safety | This is the proof that, by the three above, no fence is missing |
+| safety | This is the proof that, by the three rows above, no fence is missing |
 | justification | Each added fence has a real cycle |
 | necessity, reliance | No added fence could be lighter or left out, and a trim leaves no spare one |
-| need, reach, atomic_reach | The paths that those last three rely on are really there |
+| need, reach, atomic_reach | The paths that justification, necessity and reliance depend on are really there |
 | insertion, removal | The code has gained and lost just the reported fences |
